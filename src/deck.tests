@@ -1,0 +1,85 @@
+import ./syntax { Mistake }
+
+test "reads each kind of box, and the notes" {
+  deck = parse("""
+    # A comment
+    size 720 405.5
+    slide
+      text 10 -20 300.25 40 font 10.5
+        | - One
+        |
+        |   - # Two | three
+      picture 1 2 3 4 my photo.png
+      shape 0 0 720 0 blue line
+      notes
+        | Smile.
+        |
+        | Pause.
+    slide
+    """)
+
+  expect deck.canvas == Canvas { width: 72000, height: 40550 }
+  expect deck.slides == [
+    Slide {
+      number: 1,
+      texts: [
+        TextBox {
+          line: 4,
+          rect: Rect { left: 1000, top: -2000, width: 30025, height: 4000 },
+          font: 1050,
+          paragraphs: [
+            Paragraph { line: 5, text: "- One" },
+            Paragraph { line: 7, text: "  - # Two | three" },
+          ],
+        },
+      ],
+      pictures: [
+        Picture {
+          line: 8,
+          rect: Rect { left: 100, top: 200, width: 300, height: 400 },
+          file: "my photo.png",
+        },
+      ],
+      shapes: [Shape { line: 9, name: "blue line" }],
+      notes: [
+        Paragraph { line: 11, text: "Smile." },
+        Paragraph { line: 12, text: "" },
+        Paragraph { line: 13, text: "Pause." },
+      ],
+    },
+    Slide { number: 2 },
+  ]
+}
+
+test "a file from Windows reads the same" {
+  expect parse("\u{feff}slide\r\nnotes\r\n| Hi\r\n") == parse("slide\nnotes\n| Hi\n")
+}
+
+fn refusal(source: Str) -> Text {
+  _ = parse(source) catch e { return "{e.line}: {e.message}" }
+  "accepted"
+}
+
+expect refusal("") == "accepted"
+expect refusal("| Hi") == "1: this text belongs to nothing"
+expect refusal("notes") == "1: expected `slide`"
+expect refusal("size 0 540") == "1: the width has to be more than 0"
+expect refusal("slide 2") == "1: unexpected `2`"
+expect refusal("slide\ntext 0 0 10") == "2: expected the height"
+expect refusal("slide\ntext 0 0 -1 10 font 9") == "2: the width can't be negative"
+expect refusal("slide\ntext 0 0 10 10 9") == "2: expected `font`, but found `9`"
+expect refusal("slide\npicture 0 0 10 10") == "2: expected the picture's file"
+expect refusal("slide\ntable").ends_with("or `notes`, but found `table`")
+
+test "text that would be lost is refused" {
+  owner = each("slide", "picture 0 0 1 1 a.png", "shape 0 0 1 1")
+  expect parse("slide\n{owner}\n| Hi") fails Mistake { line: 3, .. }
+  expect refusal("size 1 1\n| Hi") == "2: `size` can't have text"
+  expect refusal("slide\nnotes Hi") == "2: unexpected `Hi`"
+}
+
+test "a position has to be a number in range" {
+  word = each("x", "nan", "inf", "1e300", "-1000000.01")
+  expect refusal("slide\nshape {word} 0 1 1")
+    == "2: the left edge has to be a number within 1,000,000 of 0, not `{word}`"
+}
