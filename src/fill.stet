@@ -1,0 +1,48 @@
+// Text in a slot. All placed text goes through Fill, whose claim keeps it within the slot.
+import ./layouts { TextSlot }
+import ./measure
+import ./syntax { Paragraph }
+
+spec fn lines_in(paragraph: Paragraph, slot: TextSlot) -> Int {
+  measure.line_count(paragraph.text, slot.width) else slot.lines + 1
+}
+
+pub type Fill {
+  pub readonly slot: TextSlot,
+  pub readonly paragraphs: List<Paragraph>,
+  pub readonly used: Int,
+}
+  // No slot gets more lines than it holds.
+  claim 0 <= @used <= @slot.lines
+  claim @used == @paragraphs.sum(paragraph => lines_in(paragraph, @slot))
+
+pub fn Fill.empty(slot: TextSlot) -> Fill { Fill { slot, paragraphs: [], used: 0 } }
+
+// Adds the paragraph if there's room for it, and says whether there was.
+pub fn Fill.add(edit self, paragraph: Paragraph) -> Bool {
+  claim result == (old @used + lines_in(paragraph, @slot) <= @slot.lines)
+  claim @paragraphs == if result { old @paragraphs + [paragraph] } else { old @paragraphs }
+  claim @slot == old @slot
+
+  needed = measure.line_count(paragraph.text, @slot.width) else return false
+  if needed > @slot.lines - @used { return false }
+  @paragraphs.push(paragraph)
+  @used += needed
+  true
+}
+
+// Puts all of the paragraphs in the slot, or returns none if they don't fit.
+pub fn whole(slot: TextSlot, paragraphs: [Paragraph]) -> Fill? {
+  claim if result is some(filled) { filled.paragraphs == paragraphs and filled.slot == slot }
+
+  var filled = Fill.empty(slot)
+  for paragraph in paragraphs {
+    if not filled.add(paragraph) { return none }
+  }
+
+  filled
+}
+
+pub fn holds(slot: TextSlot, paragraph: Paragraph) -> Bool {
+  measure.line_count(paragraph.text, slot.width) is some(needed) and needed <= slot.lines
+}

@@ -1,0 +1,42 @@
+import unicode/wrapping
+
+expect line_count("one two", 7) == 1
+expect line_count("one two", 6) == 2
+expect line_count("abcdefghijk", 5) == 3
+expect line_count("a bcdefgh i", 5) == 3
+expect line_count("a", Int.max_value()) == 1
+
+test "an item's lines hang clear of its indent and its marker" {
+  expect line_count("- aaa bbb ccc", 9) == 2
+  expect line_count("- aaa bbb ccc", 8) == 3
+  expect line_count("  10. aaa bbb", 13) == 1
+  expect line_count("  10. aaa bbb", 12) == 2
+  expect line_count("\taaa bbb", 10) == 2
+  expect line_count("    - a", 6) is none
+}
+
+test "counts what's seen, and not bytes" {
+  expect line_count("• cafe\u{301} été", 10) == 1
+  expect line_count("日本語の文章", 5) == 3
+  expect line_count("日", 1) is none
+}
+
+expect is_list_item("  - a") and is_list_item("12) a") and is_list_item("• a")
+
+expect not is_list_item("-5% margin")
+  and not is_list_item("1.5 million")
+  and not is_list_item(". a")
+
+type WordSize = Int where 1 <= it <= 8
+type Width = Int where 8 <= it <= 30
+
+test "agrees with the library's wrapping" (first: WordSize, others: List<WordSize>, width: Width) {
+  text = "x".repeat(first) + others.map(size => " " + "x".repeat(size)).join("")
+  expect line_count(text, width)
+    == wrapping.at_spaces(text, F64(width), word => F64(word.size)).size
+}
+
+test "the lines always have room for all the letters" (sizes: List<u8>, width: Width) {
+  text = sizes.map(size => "x".repeat(size)).join(" ")
+  expect line_count(text, width) is some(count) and count * width >= text.count("x")
+}
