@@ -12,3 +12,26 @@ pub data Canvas { width: Extent = 960 * point, height: Extent = 540 * point }
 
 // Measured from the slide's top left corner.
 pub data Rect { left: Position, top: Position, width: Length, height: Length }
+
+pub fn Rect.right(self) -> Int { @left + @width }
+pub fn Rect.bottom(self) -> Int { @top + @height }
+
+// A stretch of one axis.
+pub data Span { start: Int, end: Int }
+
+pub fn Span.meets(self, other: Span) -> Bool { @start < other.end and other.start < @end }
+
+// Boxes that are placed by hand often overlap a little, so their edges are drawn in by this much.
+const slack = 6 * point
+
+fn inner_span(start: Position, size: Length) -> Span {
+  margin = min(slack, size / 4)
+  Span { start: start + margin, end: start + max(size - margin, 1) }
+}
+
+pub fn Rect.across(self) -> Span { inner_span(@left, @width) }
+pub fn Rect.down(self) -> Span { inner_span(@top, @height) }
+
+pub fn Canvas.shows(self, rect: Rect) -> Bool {
+  rect.left < @width and rect.top < @height and rect.right() >= 0 and rect.bottom() >= 0
+}

@@ -1,0 +1,60 @@
+import ./deck
+import ./samples { heading, picture, text }
+
+// Describes the roles on the first slide.
+fn roles_of(boxes: Str) -> Text {
+  parsed = deck.parse("slide\n{boxes}")
+  roles = infer(parsed.slides[0], parsed.canvas, Repeats(parsed))
+  var found = List<Text>()
+  if roles.title is some(box) { found.push("title {words_of(box)}") }
+  for box in roles.bodies { found.push("body {box.paragraphs[0].text}") }
+  for figure in roles.figures {
+    found.push(figure.picture.file + figure.caption.map(each => " with {each.text}").join(""))
+  }
+
+  for box in roles.footers { found.push("footer {words_of(box)}") }
+  for box in roles.slide_numbers { found.push("number {words_of(box)}") }
+  for box in roles.off_slide { found.push("off {words_of(box)}") }
+  for item in roles.discarded { found.push("discard {item.what}") }
+  found.join(", ")
+}
+
+test "the title is the large type at the top, wherever it is in the file" {
+  body = text("40 120 880 300", 18, "- a/- b")
+  expect roles_of(body + heading("Plan")) == "title Plan, body - a"
+  expect roles_of(body + text("40 30 880 60", 20, "1. Plan")) == "title 1. Plan, body - a"
+  expect roles_of(body + text("40 30 880 60", 18, "Plan")) == "body - a, body Plan"
+}
+
+test "a huge number doesn't take the title's place" {
+  expect roles_of(text("300 200 300 150", 96, "42%") + heading("Growth"))
+    == "title Growth, body 42%"
+}
+
+test "a cover's title is in the middle" {
+  cover = text("40 20 200 20", 12, "Sales")
+    + text("80 200 800 80", 48, "Review")
+    + text("80 300 800 40", 20, "May")
+  expect roles_of(cover) == "title Review, body Sales, body May"
+}
+
+test "neither a list nor a column's heading is a title" {
+  expect roles_of(text("40 30 880 400", 28, "- a/- b")) == "body - a"
+  expect roles_of(text("40 30 400 40", 28, "Pros") + text("500 30 400 40", 28, "Cons"))
+    == "body Pros, body Cons"
+}
+
+test "small print at the bottom is a footer, or the slide's number" {
+  expect roles_of(text("40 510 400 20", 10, "2027") + text("900 510 40 20", 10, "1"))
+    == "footer 2027, number 1"
+  expect roles_of(text("40 490 400 40", 18, "Call us")) == "body Call us"
+}
+
+test "text that the audience never saw stays off the slide" {
+  expect roles_of(text("1000 30 400 60", 40, "Draft")) == "off Draft"
+}
+
+test "shapes and empty boxes are discarded" {
+  boxes = "shape 0 0 9 9 star\nshape 0 0 9 9\n" + heading(" ") + picture("40 120 400 300", "a.png")
+  expect roles_of(boxes) == "a.png, discard shape (star), discard shape, discard empty text box"
+}

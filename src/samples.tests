@@ -1,0 +1,10 @@
+// Builds the text of small decks for tests.
+
+// `place` is the box's left edge, top edge, width and height. A slash separates paragraphs.
+pub fn text(place: Str, font: Int, words: Str) -> Text {
+  "text {place} font {font}\n" + words.split('/').map(each => "| {each}\n").join("")
+}
+
+pub fn picture(place: Str, file: Str) -> Text { "picture {place} {file}\n" }
+
+pub fn heading(words: Str) -> Text { text("40 30 880 60", 32, words) }
