@@ -13,6 +13,9 @@ const small_type = 14 * point
 const max_label_paragraphs = 3
 const max_label_characters = 200
 
+const max_rule_thickness = 8 * point
+const max_icon_size = 48 * point
+
 // A picture travels with its caption, which may be empty.
 pub data Figure { picture: Picture, caption: List<Paragraph> = [] }
 
@@ -28,13 +31,14 @@ pub data Roles {
   discarded: List<Discarded> = [],
 }
 
-// How often each text appears in the same place, in the whole deck.
-pub type Repeats { texts: Map<(Rect, Text), Int> }
+// How often each text and each picture appears in the same place, in the whole deck.
+pub type Repeats { texts: Map<(Rect, Text), Int>, pictures: Map<(Rect, Text), Int> }
 
 pub fn Repeats.new(deck: Deck) -> Repeats {
-  var repeats = Repeats { texts: Map() }
+  var repeats = Repeats { texts: Map(), pictures: Map() }
   for slide in deck.slides {
     for box in slide.texts { repeats.texts.increment((box.rect, words_of(box))) }
+    for picture in slide.pictures { repeats.pictures.increment((picture.rect, picture.file)) }
   }
 
   repeats
@@ -42,6 +46,10 @@ pub fn Repeats.new(deck: Deck) -> Repeats {
 
 fn Repeats.has_text(self, box: TextBox) -> Bool {
   @texts.get((box.rect, words_of(box))) is some(count) and count > 1
+}
+
+fn Repeats.has_picture(self, picture: Picture) -> Bool {
+  @pictures.get((picture.rect, picture.file)) is some(count) and count > 1
 }
 
 fn words_of(box: TextBox) -> Text { box.paragraphs.map(each => each.text).join("\n") }
@@ -69,11 +77,29 @@ pub fn infer(slide: Slide, canvas: Canvas, repeats: Repeats) -> Roles {
   }
 
   if find_title(texts, canvas) is some(at) { roles.title = texts.remove(at) }
-  roles.figures = slide.pictures.map(picture => Figure { picture })
+  var pictures = List<Picture>()
+  is_bare = slide.pictures.size == 1 and texts.is_empty() and roles.title is none
+  for picture in slide.pictures {
+    if backdrop_kind(picture, canvas, repeats, is_bare) is some(kind) {
+      roles.discard(picture.line, "{kind} ({picture.file})")
+    } else {
+      pictures.push(picture)
+    }
+  }
+
+  for figure in take_captions(pictures, edit texts) {
+    if ornament_kind(figure, canvas, repeats) is some(kind) {
+      roles.discard(figure.picture.line, "{kind} ({figure.picture.file})")
+    } else {
+      roles.figures.push(figure)
+    }
+  }
+
   for box in texts {
     if is_footer(box, canvas) { roles.footers.push(box) } else { roles.bodies.push(box) }
   }
 
+  roles.discarded.sort_by(item => item.line)
   roles
 }
 
@@ -125,4 +151,68 @@ fn largest_label(texts: [TextBox], is_wanted: fn(TextBox) -> Bool) -> Size? {
   }
 
   candidates.min_by(at => (-texts[at].font, texts[at].rect.top, texts[at].rect.left))
+}
+
+// Names the pictures that are decoration whatever text is near them. A picture that fills the slide
+// is only a background if it's used again and has something in front of it.
+fn backdrop_kind(picture: Picture, canvas: Canvas, repeats: Repeats, is_bare: Bool) -> Str? {
+  rect = picture.rect
+  if not canvas.shows(rect) { return "picture off the slide" }
+  if min(rect.width, rect.height) <= max_rule_thickness { return "rule" }
+  fills_slide = rect.width * 20 >= canvas.width * 19 and rect.height * 20 >= canvas.height * 19
+  if fills_slide and repeats.has_picture(picture) and not is_bare { "background" } else { none }
+}
+
+// Names the pictures that are decoration unless they have a caption.
+fn ornament_kind(figure: Figure, canvas: Canvas, repeats: Repeats) -> Str? {
+  if not figure.caption.is_empty() { return none }
+  rect = figure.picture.rect
+  is_small = rect.width * rect.height * 30 <= canvas.width * canvas.height
+  if is_small and repeats.has_picture(figure.picture) { return "logo" }
+  if max(rect.width, rect.height) <= max_icon_size { "icon" } else { none }
+}
+
+// Returns how far the box is from the picture, if it's where a caption would be: within two lines
+// of the top or the bottom, or over the lowest fifth.
+fn caption_gap(box: TextBox, picture: Rect) -> Int? {
+  rect = box.rect
+  shared_width = min(rect.right(), picture.right()) - max(rect.left, picture.left)
+  if shared_width * 2 < min(rect.width, picture.width) { return none }
+  if rect.width > picture.width * 2 + 2 * max_icon_size { return none }
+
+  reach = 2 * box.font
+  below = rect.top - picture.bottom()
+  above = picture.top - rect.bottom()
+  if -picture.height / 5 <= below <= reach { return max(below, 0) }
+  if -box.font / 2 <= above <= reach { max(above, 0) } else { none }
+}
+
+data Pairing { gap: Int, picture: Size, text: Size }
+
+// Pairs each picture with a label in small type, nearest first, and removes those from `texts`.
+fn take_captions(pictures: [Picture], edit texts: List<TextBox>) -> List<Figure> {
+  usual = usual_font(texts)
+  var pairings = List<Pairing>()
+  for text, box in texts {
+    is_small = box.font <= small_type or (usual is some(font) and box.font < font)
+    if not is_small or not is_label(box) { continue }
+    for picture, each in pictures {
+      if caption_gap(box, each.rect) is some(gap) { pairings.push(Pairing { gap, picture, text }) }
+    }
+  }
+
+  // A label that's midway between two pictures belongs to the upper one.
+  pairings.sort_by(each => (each.gap, pictures[each.picture].rect.top))
+  var figures = pictures.map(picture => Figure { picture }), taken_lines = Set<Int>()
+  for pairing in pairings {
+    box = texts[pairing.text]
+    edit figure = figures[pairing.picture]
+    if figure.caption.is_empty() and not taken_lines.has(box.line) {
+      figure.caption = box.paragraphs
+      taken_lines.add(box.line)
+    }
+  }
+
+  texts.retain(box => not taken_lines.has(box.line))
+  figures
 }

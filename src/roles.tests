@@ -58,3 +58,45 @@ test "shapes and empty boxes are discarded" {
   boxes = "shape 0 0 9 9 star\nshape 0 0 9 9\n" + heading(" ") + picture("40 120 400 300", "a.png")
   expect roles_of(boxes) == "a.png, discard shape (star), discard shape, discard empty text box"
 }
+
+test "a caption is small type under, over or at the foot of its picture" {
+  place = each("100 405 300 20", "100 175 300 20", "100 380 300 20")
+  expect roles_of(picture("100 200 300 200", "a.png") + text(place, 12, "Oslo"))
+    == "a.png with Oslo"
+}
+
+test "text that's far off, large or a list isn't a caption" {
+  photo = picture("100 120 300 200", "a.png")
+  expect roles_of(photo + text("100 360 300 20", 12, "x")) == "body x, a.png"
+  expect roles_of(photo + text("420 325 300 20", 12, "x")) == "body x, a.png"
+  expect roles_of(photo + text("100 325 300 20", 18, "x")) == "body x, a.png"
+  expect roles_of(photo + text("100 325 300 40", 12, "- x/- y")) == "body - x, a.png"
+}
+
+test "a label between two pictures goes to the nearer, or else the upper" {
+  photos = picture("100 300 300 100", "low.png") + picture("100 160 300 100", "high.png")
+  expect roles_of(photos + text("100 275 300 20", 12, "x")) == "low.png with x, high.png"
+  expect roles_of(photos + text("100 270 300 20", 12, "x")) == "low.png, high.png with x"
+}
+
+test "a picture has one caption, and a footer that repeats isn't it" {
+  photo = picture("100 280 300 200", "a.png")
+  labels = text("100 250 300 20", 12, "far") + text("100 482 300 20", 12, "near")
+  expect roles_of(photo + labels) == "body far, a.png with near"
+  footer = text("100 485 300 20", 10, "Secret")
+  expect roles_of(photo + footer + "slide\n" + footer) == "a.png, footer Secret"
+}
+
+test "a picture is a background or a logo only if it repeats" {
+  both = picture("0 0 960 540", "sky.png") + picture("850 10 100 40", "us.png")
+  expect roles_of(both) == "sky.png, us.png"
+  expect roles_of(both + "slide\n" + both) == "discard background (sky.png), discard logo (us.png)"
+  expect roles_of(picture("0 0 960 540", "sky.png") + "slide\n" + both) == "sky.png"
+}
+
+test "rules and icons are decoration, but an icon with a caption is kept" {
+  icon = picture("100 200 40 40", "i.png")
+  expect roles_of(icon + picture("0 100 960 3", "r.png") + picture("0 600 99 99", "o.png"))
+    == "discard icon (i.png), discard rule (r.png), discard picture off the slide (o.png)"
+  expect roles_of(icon + text("70 245 100 20", 12, "Fast")) == "i.png with Fast"
+}
