@@ -1,0 +1,139 @@
+// Works out the order in which boxes are read, and says where that's only a guess.
+import ./deck { TextBox }
+import ./geometry { Rect, Span }
+import ./roles { Figure }
+
+pub table Puzzle | message: Str {
+  overlap        | "overlap, and were read from the top"
+  grid           | "line up in both rows and columns, and were read by columns"
+  tangle         | "are side by side within a column, and were read from the top"
+  staggered      | "are staggered, and were read from the top"
+  on_picture     | "are a picture and text that lay on it, and were separated"
+}
+
+// `lines` are where the boxes are in the deck's file.
+pub data Doubt { puzzle: Puzzle, lines: List<Int> }
+
+// Boxes are named by their positions in the list of rectangles that was given.
+type Group = List<Size>
+
+// Splits the boxes wherever there's a gap between their spans.
+fn split_at_gaps(boxes: [Size], span_of: fn(Size) -> Span) -> List<Group> {
+  var groups = List<Group>(), end = 0
+  for box in boxes.sorted_by(each => span_of(each).start) {
+    span = span_of(box)
+    if span.start < end and edit groups.last() is some(group) {
+      group.push(box)
+      end = max(end, span.end)
+    } else {
+      groups.push([box])
+      end = span.end
+    }
+  }
+
+  groups
+}
+
+fn rows_of(boxes: [Size], rects: [Rect]) -> List<Group> {
+  split_at_gaps(boxes, box => rects[box].down())
+}
+
+// Returns the columns from left to right, each from top to bottom.
+fn columns_of(boxes: [Size], rects: [Rect]) -> List<Group> {
+  split_at_gaps(boxes, box => rects[box].across())
+    .map(column => column.sorted_by(box => (rects[box].top, rects[box].left)))
+}
+
+// A section is a run of rows that share the same columns. So a box that spans the slide ends one.
+fn sections_of(rects: [Rect]) -> List<Group> {
+  var sections = List<Group>(), column_count = 0
+  for row in rows_of(List.filled_by(rects.size, box => Size(box)), rects) {
+    in_row = columns_of(row, rects).size
+    wanted = max(column_count, in_row)
+    if edit sections.last() is some(section) and columns_of(section + row, rects).size == wanted {
+      section.extend(row)
+      column_count = wanted
+    } else {
+      sections.push(row)
+      column_count = in_row
+    }
+  }
+
+  sections
+}
+
+// Returns the columns in the order that text is read: a section at a time, and by columns in each.
+pub fn by_columns(rects: [Rect]) -> List<List<Size>> {
+  sections_of(rects).flat_map(section => columns_of(section, rects))
+}
+
+// Returns the boxes in the order that pictures are looked at: by rows, from left to right.
+pub fn by_rows(rects: [Rect]) -> List<Size> {
+  rows_of(List.filled_by(rects.size, box => Size(box)), rects)
+    .flat_map(row => columns_of(row, rects).flat_map(column => copy column))
+}
+
+fn overlaps(a: Rect, b: Rect) -> Bool { a.across().meets(b.across()) and a.down().meets(b.down()) }
+
+pub fn doubts(texts: [TextBox], figures: [Figure]) -> List<Doubt> {
+  rects = texts.map(box => box.rect)
+  sections = sections_of(rects)
+  var found = List<Doubt>()
+  for at, section in sections {
+    if at > 0 and is_staggered(sections[at - 1], section, rects) {
+      found.push(doubt(:staggered, sections[at - 1] + section, texts))
+    }
+
+    columns = columns_of(section, rects)
+    if columns.size > 1 and is_grid(section, texts, rects) {
+      found.push(doubt(:grid, section, texts))
+    }
+
+    for column in columns {
+      for row in rows_of(column, rects) {
+        if row.size == 1 { continue }
+        is_piled = columns_of(row, rects).size == 1
+        found.push(doubt(if is_piled { :overlap } else { :tangle }, row, texts))
+      }
+    }
+  }
+
+  found + picture_doubts(texts, figures)
+}
+
+fn doubt(puzzle: Puzzle, boxes: [Size], texts: [TextBox]) -> Doubt {
+  Doubt { puzzle, lines: boxes.map(box => texts[box].line).sorted() }
+}
+
+// The lower section is wholly to the left, so it might be the first of two columns.
+fn is_staggered(upper: [Size], lower: [Size], rects: [Rect]) -> Bool {
+  left_edge = upper.map(box => rects[box].across().start).min() else return false
+  lower.all(box => rects[box].across().end <= left_edge)
+}
+
+// Two full rows could be read across. But one row under larger headings is plainly columns.
+fn is_grid(section: [Size], texts: [TextBox], rects: [Rect]) -> Bool {
+  rows = rows_of(section, rects).filter(row => columns_of(row, rects).size > 1)
+  [headings, cells] = rows else return rows.size > 2
+  not headings.all(heading => cells.all(cell => texts[heading].font > texts[cell].font))
+}
+
+fn picture_doubts(texts: [TextBox], figures: [Figure]) -> List<Doubt> {
+  var found = List<Doubt>(), piled_lines = List<Int>()
+  for figure in figures {
+    picture = figure.picture
+    labels = texts.filter(box => overlaps(box.rect, picture.rect)).map(box => box.line)
+    if not labels.is_empty() {
+      found.push(Doubt { puzzle: :on_picture, lines: (labels + [picture.line]).sorted() })
+    }
+
+    if figures.any(
+      other => other.picture.line != picture.line and overlaps(other.picture.rect, picture.rect)
+    ) {
+      piled_lines.push(picture.line)
+    }
+  }
+
+  if not piled_lines.is_empty() { found.push(Doubt { puzzle: :overlap, lines: piled_lines }) }
+  found
+}

@@ -1,0 +1,65 @@
+import ./deck
+import ./samples { picture, text }
+
+// Shows the columns in order, and then the doubts. Each box's text is its name.
+fn reading(boxes: Str) -> Text {
+  slide = deck.parse("slide\n{boxes}").slides[0]
+  columns = by_columns(slide.texts.map(box => box.rect))
+    .map(column => column.map(at => slide.texts[at].paragraphs[0].text).join(""))
+  found = doubts(slide.texts, slide.pictures.map(each => Figure { picture: each }))
+  columns.join(" ") + found.map(each => "; {each.puzzle.name} {each.lines}").join("")
+}
+
+fn box(name: Str, place: Str, font: Int = 18) -> Text { text(place, font, name) }
+
+test "columns are read from the left, even if they overlap a little" {
+  expect reading(box("b", "435 100 400 300") + box("a", "40 110 400 300")) == "a b"
+  expect reading(box("c", "500 100 400 80") + box("b", "40 300 400 80") + box("a", "40 100 400 80"))
+    == "ab c"
+}
+
+test "headings go with their columns, between the boxes that span them" {
+  above = box("a", "40 100 860 40") + box("b", "40 150 400 30", 24) + box("d", "500 150 400 30", 24)
+  below = box("c", "40 190 400 200") + box("e", "500 190 400 200") + box("f", "40 400 860 40")
+  expect reading(below + above) == "a bc de f"
+}
+
+test "a short line above the gutter isn't a third column" {
+  expect reading(
+    box("b", "40 200 300 200") + box("a", "400 100 160 40") + box("c", "600 200 300 200")
+  ) == "a b c"
+}
+
+test "a grid is read by columns, and doubted" {
+  upper = box("a", "40 100 400 100") + box("c", "500 100 400 100")
+  lower = box("b", "40 250 400 100") + box("d", "500 250 400 100")
+  expect reading(upper + lower) == "ab cd; grid [2, 4, 6, 8]"
+}
+
+test "boxes that overlap, are staggered or are tangled are doubted" {
+  expect reading(box("b", "90 150 400 100") + box("a", "40 100 400 100")) == "ab; overlap [2, 4]"
+  expect reading(box("b", "40 300 400 100") + box("a", "500 100 400 100"))
+    == "a b; staggered [2, 4]"
+  left = box("a", "40 100 400 40") + box("b", "40 200 180 99") + box("c", "260 200 180 99")
+  expect reading(left + box("d", "500 100 400 300")) == "abc d; tangle [4, 6]"
+}
+
+test "what lies on a picture is doubted" {
+  photo = picture("100 100 400 300", "a.png")
+  expect reading(photo + box("a", "200 200 99 30")) == "a; on_picture [2, 3]"
+  expect reading(photo + picture("400 300 200 200", "b.png")) == "; overlap [2, 3]"
+}
+
+test "pictures go by rows" {
+  rects = [(500, 305), (40, 300), (500, 100), (40, 110)].map(((left, top)) => {
+    Rect { left: left * 100, top: top * 100, width: 40000, height: 15000 }
+  })
+
+  expect by_rows(rects) == [3, 2, 1, 0]
+}
+
+test "every box is read once" (rects: List<Rect>) {
+  all = List.filled_by(rects.size, at => Size(at))
+  expect by_columns(rects).flat_map(column => copy column).sorted() == all
+  expect by_rows(rects).sorted() == all
+}
