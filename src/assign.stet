@@ -1,0 +1,42 @@
+// Matches items to slots at the least cost, without changing their order.
+
+// The cheapest way to put an item in a slot, and where that leaves the item before it.
+data Route { cost: Int, previous: Size }
+
+// Returns each item's slot, which is never before the previous item's. `cost(item, slot)` prices a
+// slot, and `step(item, from, to)` prices it given the previous item's. Either may forbid it with
+// none, and if that leaves no way, so is the result.
+pub fn cheapest(
+  item_count: Size,
+  slot_count: Size,
+  cost: fn(Size, Size) -> Int?,
+  step: fn(Size, Size, Size) -> Int?,
+) -> List<Size>? {
+  if item_count == 0 { return List<Size>() }
+  var routes = List<List<Route?>>()
+  for item in 0..item_count {
+    row = List.filled_by(slot_count, slot => {
+      own = try cost(item, slot)
+      if item == 0 { return some(Route { cost: own, previous: 0 }) }
+      var best: Route? = none
+      for previous in 0..=slot {
+        so_far = routes[item - 1][previous] else continue
+        total = so_far.cost + own + (step(item, previous, slot) else continue)
+        if best is not some(known) or total < known.cost { best = Route { cost: total, previous } }
+      }
+
+      best
+    })
+
+    routes.push(row)
+  }
+
+  var slot = try routes[item_count - 1].find_min_by(route => (route is none, route?.cost else 0))
+  var slots = List<Size>()
+  for row in reverse routes {
+    slots.push(slot)
+    slot = (try row[slot]).previous
+  }
+
+  slots.reversed()
+}
