@@ -1,5 +1,6 @@
 // The named layouts that slides are moved onto, and how they're read.
 import ./geometry { Canvas, Rect }
+import ./order
 import ./syntax { Entry, Mistake }
 
 pub type Count = Int where it >= 1
@@ -8,6 +9,7 @@ pub type Count = Int where it >= 1
 pub data TextSlot { name: Text, rect: Rect, lines: Count, width: Count }
 pub data PictureSlot { name: Text, rect: Rect, caption: TextSlot? = none }
 
+// Each list of slots is in reading order.
 pub data Layout {
   name: Text,
   title: TextSlot? = none,
@@ -43,7 +45,22 @@ pub fn parse(source: Str) -> Theme {
   }
 
   if layouts.is_empty() { fail Mistake { line: 1, message: "there are no layouts" } }
-  Theme { canvas, layouts }
+  Theme { canvas, layouts: layouts.map(in_reading_order) }
+}
+
+// Slots are ordered as boxes are, so that like arrangements match up.
+fn in_reading_order(layout: Layout) -> Layout {
+  pictures = order.by_rows(layout.pictures.map(slot => slot.rect)).map(at => layout.pictures[at])
+  Layout {
+    ..layout,
+    bodies: by_columns(layout.bodies),
+    pictures,
+    footers: by_columns(layout.footers),
+  }
+}
+
+fn by_columns(slots: [TextSlot]) -> List<TextSlot> {
+  order.by_columns(slots.map(slot => slot.rect)).flat_map(column => column.map(at => slots[at]))
 }
 
 fn Layout.add_slot(edit self, name: Str, edit entry: Entry) {

@@ -1,0 +1,67 @@
+import ./deck
+import ./samples { text }
+
+const one_slot = "body all 40 120 880 360 lines 4 width 20\n"
+
+const two_slots =
+  "body right 500 120 420 360 lines 2 width 20\nbody left 40 120 420 360 lines 2 width 20\n"
+
+// Shows each slide's slots, until all of the text is placed.
+fn slides_of(boxes: Str, slots: Str) -> Text {
+  source = deck.parse("slide\n{boxes}")
+  theme = layouts.parse("layout A\n{slots}")
+  var streams = streams_of(source.slides[0].texts), slides = List<Text>()
+  while not streams.is_empty() {
+    poured = into_slots(streams, theme.layouts[0].bodies, Canvases {
+      source: source.canvas,
+      target: theme.canvas,
+    })
+
+    expect not poured.fills.is_empty()
+    slides.push(
+      poured.fills
+        .map(each => "{each.slot.name}={each.paragraphs.map(p => p.text.trim()).join("")}")
+        .join(" ")
+    )
+    streams = advance(streams, poured.taken)
+  }
+
+  slides.join("; ")
+}
+
+fn left(words: Str) -> Text { text("40 170 400 300", 18, words) }
+fn right(words: Str) -> Text { text("500 170 400 300", 18, words) }
+
+test "each column continues in its own slot" {
+  expect slides_of(right("v/w/x/y/z") + left("a/b/c"), two_slots)
+    == "left=ab right=vw; left=c right=xy; right=z"
+}
+
+test "columns that share a slot follow one another" {
+  expect slides_of(right("x/y/z") + left("a/b/c"), one_slot) == "all=abcx; all=yz"
+}
+
+test "a heading isn't moved to another column to fill a slot" {
+  expect slides_of(text("40 120 400 40", 24, "H") + left("a"), two_slots) == "left=Ha"
+}
+
+test "a box doesn't overtake the one above it" {
+  stacked = "body top 40 120 400 40 lines 1 width 20\nbody low 40 170 400 300 lines 4 width 20\n"
+  expect slides_of(text("40 120 400 40", 18, "a/b") + left("c"), stacked) == "top=a; top=b low=c"
+}
+
+test "a slide doesn't break before a sub-item or after a heading" {
+  expect slides_of(left("a/b/c/  d/  e"), one_slot) == "all=ab; all=cde"
+  expect slides_of(left("a/b/c/d:/e"), one_slot) == "all=abc; all=d:e"
+  above = text("40 20 400 90", 18, "a/b/c") + text("40 120 400 40", 24, "H")
+  expect slides_of(above + left("x"), one_slot) == "all=abc; all=Hx"
+}
+
+test "but it does if it would be left mostly empty" {
+  expect slides_of(left("a/b/  c/  d/  e/  f"), one_slot) == "all=abcd; all=ef"
+}
+
+test "a paragraph goes to a farther slot if the near one can't hold it" {
+  slots = "body left 40 120 420 360 lines 1 width 2\nbody right 500 120 420 360 lines 1 width 9\n"
+  expect slides_of(left("abcde"), slots) == "right=abcde"
+}
