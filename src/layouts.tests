@@ -1,7 +1,7 @@
-const example_source: [u8] = embed "../examples/company.layouts"
+import ./samples
 
 test "reads the example's layouts, and gives a caption to the picture before it" {
-  theme = parse(example_source.utf8_lossy())
+  theme = parse(samples.company_layouts())
   expect theme.layouts.map(layout => layout.name).join(", ")
     == "Title and text, Cover, Two columns, Comparison, Text and picture, Picture, Two pictures"
 

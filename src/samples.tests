@@ -8,3 +8,10 @@ pub fn text(place: Str, font: Int, words: Str) -> Text {
 pub fn picture(place: Str, file: Str) -> Text { "picture {place} {file}\n" }
 
 pub fn heading(words: Str) -> Text { text("40 30 880 60", 32, words) }
+
+const company: [u8] = embed "../examples/company.layouts"
+
+pub fn company_layouts() -> Text { company.utf8_lossy() }
+
+// Returns "- 1/- 2/…".
+pub fn items(count: Size) -> Text { List.filled_by(count, at => "- {at + 1}").join("/") }

@@ -1,0 +1,95 @@
+// Drafts one new slide on a given layout, from what's left of an old one.
+import ./assign
+import ./deck { TextBox }
+import ./fill { Fill }
+import ./geometry { Canvases }
+import ./layouts { Layout, PictureSlot }
+import ./pour { Poured, Stream }
+import ./roles { Figure }
+
+pub type Framed {
+  pub readonly slot: Text,
+  pub readonly figure: Figure,
+  pub readonly caption: Fill?,
+}
+  // A picture is never placed without the whole of its caption.
+  claim if @caption is some(filled) {
+    filled.paragraphs == @figure.caption
+  } else {
+    @figure.caption.is_empty()
+  }
+
+// Returns none if the figure has a caption that the slot has no room for.
+pub fn frame(figure: Figure, slot: PictureSlot) -> Framed? {
+  claim if result is some(framed) { framed.figure == figure }
+
+  if figure.caption.is_empty() { return Framed { slot: slot.name, figure, caption: none } }
+  caption = try fill.whole(try slot.caption, figure.caption)
+  Framed { slot: slot.name, figure, caption }
+}
+
+// What has yet to be placed, in reading order. The title stays, to be repeated.
+pub data Pending {
+  title: TextBox?,
+  bodies: List<Stream>,
+  figures: Deque<Figure>,
+  footers: List<Stream>,
+  is_continuation: Bool = false,
+}
+
+// A footer is placed if there's room, but doesn't earn a slide of its own.
+pub fn Pending.has_content(self) -> Bool { not @bodies.is_empty() or not @figures.is_empty() }
+
+pub data Draft {
+  layout: Layout,
+  title: Fill?,
+  bodies: Poured,
+  pictures: List<Framed>,
+  footers: Poured,
+  // How far the title, each box of text and each picture has moved.
+  distances: List<Int>,
+}
+
+pub fn draft(pending: Pending, layout: Layout, canvases: Canvases) -> Draft {
+  bodies = pour.into_slots(pending.bodies, layout.bodies, canvases)
+  footers = pour.into_slots(pending.footers, layout.footers, canvases)
+  var title: Fill? = none, pictures = List<Framed>(), distances = copy bodies.distances
+  if pending.title is some(box) and layout.title is some(slot) {
+    title = fill.whole(slot, box.paragraphs)
+    if title is not none { distances.push(canvases.distance(box.rect, slot.rect)) }
+  }
+
+  for at, chosen in choose_frames(pending.figures, layout.pictures, canvases) {
+    figure = pending.figures[at]
+    slot = layout.pictures[chosen]
+    pictures.push(frame(figure, slot) else panic("only slots that fit are chosen"))
+    distances.push(canvases.distance(figure.picture.rect, slot.rect))
+  }
+
+  Draft { layout, title, bodies, pictures, footers, distances }
+}
+
+// Returns a slot for each of the first figures, and for as many of them as it can.
+fn choose_frames(figures: Deque<Figure>, slots: [PictureSlot], canvases: Canvases) -> List<Size> {
+  for last in reverse 0..min(figures.size, slots.size) {
+    chosen = assign.cheapest(
+      last + 1,
+      slots.size,
+      (at, slot) => frame(figures[at], slots[slot])
+        .map(_ => canvases.distance(figures[at].picture.rect, slots[slot].rect)),
+      (_, from, to) => if from == to { none } else { some(0) },
+    )
+
+    if chosen is some(found) { return found }
+  }
+
+  []
+}
+
+pub fn Pending.remove_placed(edit self, placed: Draft) {
+  @bodies = pour.advance(replace(edit @bodies, []), placed.bodies.taken)
+  @footers = pour.advance(replace(edit @footers, []), placed.footers.taken)
+  for _ in placed.pictures { _ = @figures.pop_front() }
+  if placed.title is none and not @is_continuation { @title = none }
+  @is_continuation = true
+}

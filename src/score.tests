@@ -1,0 +1,59 @@
+import ./deck
+import ./geometry { Canvases }
+import ./layouts
+import ./pour
+import ./roles
+import ./samples { heading, items, picture, text }
+
+fn scores_of(boxes: Str) -> List<Score> {
+  source = deck.parse("slide\n{boxes}")
+  theme = layouts.parse(samples.company_layouts())
+  found = roles.infer(source.slides[0], source.canvas, roles.Repeats(source))
+  var figures = Deque<roles.Figure>()
+  for figure in found.figures { figures.push_back(figure) }
+  pending = Pending {
+    title: found.title,
+    bodies: pour.streams_of(found.bodies),
+    figures,
+    footers: [],
+  }
+
+  canvases = Canvases { source: source.canvas, target: theme.canvas }
+  all(theme.layouts.map(layout => page.draft(pending, layout, canvases)), pending)
+}
+
+fn winner(boxes: Str) -> Text {
+  scores = scores_of(boxes)
+  scores[best(scores) else panic("there are layouts")].layout
+}
+
+test "each of the example's layouts wins the slide that looks like it" {
+  top = heading("T")
+  left = text("50 170 400 200", 18, items(3))
+  right = text("510 170 400 200", 18, items(3))
+  headings = text("50 125 400 30", 22, "A") + text("510 125 400 30", 22, "B")
+  photo = picture("510 130 400 250", "a.png")
+  expect winner(text("100 190 700 80", 48, "T") + text("100 290 700 40", 20, "by")) == "Cover"
+  expect winner(top + left) == "Title and text"
+  expect winner(top + left + right) == "Two columns"
+  expect winner(top + left + right + headings) == "Comparison"
+  expect winner(top + left + photo) == "Text and picture"
+  expect winner(top + photo) == "Picture"
+  expect winner(top + photo + picture("50 130 400 250", "b.png")) == "Two pictures"
+}
+
+test "a long list doesn't push its picture off the first slide" {
+  long = text("50 130 400 300", 12, items(100))
+  expect winner(heading("T") + long + picture("510 130 400 250", "a.png")) == "Text and picture"
+}
+
+test "a score is 100 less its flaws" {
+  scores = scores_of(text("40 30 880 70", 32, "T") + text("40 120 880 360", 18, items(8)))
+  expect scores[0].total() == 100
+  expect scores[1].layout == "Cover" and scores[1].total() == 47
+  expect scores[1].penalties == [
+    Penalty { flaw: :less_text, points: 22 },
+    Penalty { flaw: :continues, points: 15 },
+    Penalty { flaw: :moved, points: 16 },
+  ]
+}
