@@ -1,0 +1,157 @@
+// Turns each old slide into one or more new ones, and a list of what couldn't be placed.
+import ./deck { Deck, Picture, Slide, TextBox }
+import ./fill { Fill }
+import ./geometry { Canvases }
+import ./layouts { Layout, Theme }
+import ./order { Doubt }
+import ./page { Draft, Framed, Pending }
+import ./pour
+import ./roles { Figure, Repeats, Roles }
+import ./score { Score }
+import ./syntax { Paragraph }
+
+pub table Reason | message: Str {
+  title          | "the chosen layout has no room for this title"
+  body           | "no body slot can hold this paragraph"
+  picture        | "no layout has a slot for a picture"
+  caption        | "no layout can hold this picture with its caption"
+  footer         | "the chosen layout has no room for this footer"
+  off_slide      | "this text lay off the slide"
+  slide_number   | "an old slide number"
+}
+
+// If there's a picture, the paragraphs are its caption.
+pub data Unplaced { reason: Reason, picture: Picture? = none, paragraphs: List<Paragraph> }
+
+pub fn Unplaced.needs_placing(self) -> Bool { @reason is not :slide_number }
+
+pub fn Unplaced.line(self) -> Int { @picture?.line else @paragraphs[0].line }
+
+// A new slide, with the scores that its layout won against.
+pub data Page {
+  layout: Text,
+  title: Fill?,
+  bodies: List<Fill>,
+  pictures: List<Framed>,
+  footers: List<Fill>,
+  scores: List<Score>,
+}
+
+pub data Remodeled {
+  number: Int,
+  roles: Roles,
+  pages: List<Page>,
+  notes: List<Paragraph>,
+  unplaced: List<Unplaced>,
+  doubts: List<Doubt>,
+}
+
+pub fn whole_deck(deck: Deck, theme: Theme) -> List<Remodeled> {
+  // Each old slide becomes at least one new one, in the same order and with its own notes.
+  claim result.size == deck.slides.size
+  claim every at in 0..result.size {
+    result[at].number == deck.slides[at].number
+      and result[at].notes == deck.slides[at].notes
+      and result[at].pages.size >= 1
+  }
+
+  repeats = Repeats(deck)
+  canvases = Canvases { source: deck.canvas, target: theme.canvas }
+  deck.slides.map(slide => one_slide(slide, repeats, theme, canvases))
+}
+
+fn one_slide(slide: Slide, repeats: Repeats, theme: Theme, canvases: Canvases) -> Remodeled {
+  claim result.number == slide.number and result.notes == slide.notes and result.pages.size >= 1
+
+  found = roles.infer(slide, canvases.source, repeats)
+  var unplaced = List<Unplaced>()
+  var pending = Pending {
+    title: found.title,
+    bodies: pour.streams_of(placeable_text(found.bodies, theme.layouts, edit unplaced)),
+    figures: placeable_figures(found.figures, theme.layouts, edit unplaced),
+    footers: pour.streams_of(found.footers),
+  }
+
+  var pages: List<Page> = [next_page(edit pending, theme, canvases)]
+  while pending.has_content() { pages.push(next_page(edit pending, theme, canvases)) }
+
+  if pages[0].title is none and found.title is some(box) { unplaced.push(whole_box(:title, box)) }
+  for stream in pending.footers {
+    unplaced.push(Unplaced { reason: :footer, paragraphs: stream.waiting() })
+  }
+
+  for box in found.off_slide { unplaced.push(whole_box(:off_slide, box)) }
+  for box in found.slide_numbers { unplaced.push(whole_box(:slide_number, box)) }
+  unplaced.sort_by(item => item.line())
+  doubts = order.doubts(found.bodies, found.figures)
+  Remodeled { number: slide.number, roles: found, pages, notes: slide.notes, unplaced, doubts }
+}
+
+fn whole_box(reason: Reason, box: TextBox) -> Unplaced {
+  Unplaced { reason, paragraphs: box.paragraphs }
+}
+
+// Sets aside the paragraphs that no layout could hold, so that the rest of their boxes can go on.
+fn placeable_text(
+  boxes: [TextBox],
+  layouts: [Layout],
+  edit unplaced: List<Unplaced>,
+) -> List<TextBox> {
+  var kept = List<TextBox>()
+  for box in boxes {
+    var paragraphs = List<Paragraph>()
+    for paragraph in box.paragraphs {
+      if layouts.any(layout => layout.bodies.any(slot => fill.holds(slot, paragraph))) {
+        paragraphs.push(paragraph)
+      } else {
+        unplaced.push(Unplaced { reason: :body, paragraphs: [paragraph] })
+      }
+    }
+
+    if not paragraphs.is_empty() { kept.push(TextBox { ..box, paragraphs }) }
+  }
+
+  kept
+}
+
+// Returns the figures that some layout can hold, in reading order, and sets the others aside.
+fn placeable_figures(
+  figures: [Figure],
+  layouts: [Layout],
+  edit unplaced: List<Unplaced>,
+) -> Deque<Figure> {
+  slots = layouts.flat_map(layout => layout.pictures)
+  var kept = Deque<Figure>()
+  for at in order.by_rows(figures.map(figure => figure.picture.rect)) {
+    figure = figures[at]
+    if slots.any(slot => page.frame(figure, slot) is not none) {
+      kept.push_back(figure)
+    } else {
+      reason: Reason = if slots.is_empty() { :picture } else { :caption }
+      unplaced.push(Unplaced { reason, picture: figure.picture, paragraphs: figure.caption })
+    }
+  }
+
+  kept
+}
+
+// Each slide gets the best layout for what's left, so a continuation may have a different one.
+fn next_page(edit pending: Pending, theme: Theme, canvases: Canvases) -> Page {
+  var drafts = theme.layouts.map(layout => page.draft(pending, layout, canvases))
+  if pending.has_content() {
+    drafts.retain(draft => not draft.bodies.fills.is_empty() or not draft.pictures.is_empty())
+  }
+
+  scores = score.all(drafts, pending)
+  best = score.best(scores) else panic("what no layout can hold was set aside")
+  Draft { layout, title, bodies, pictures, footers, .. } = drafts[best]
+  pending.remove_placed(drafts[best])
+  Page {
+    layout: layout.name,
+    title,
+    bodies: bodies.fills,
+    pictures,
+    footers: footers.fills,
+    scores,
+  }
+}

@@ -1,0 +1,78 @@
+import ./samples { company_layouts, heading, items, picture, text }
+
+fn words(paragraphs: [Paragraph]) -> Text {
+  paragraphs.map(each => each.text.trim_prefix("- ").first_bytes(5)).join(",")
+}
+
+// Shows the new slides, and then what's unplaced.
+fn outcome(boxes: Str, layout_source: Str) -> Text {
+  slide = whole_deck(deck.parse("slide\n{boxes}"), layouts.parse(layout_source))[0]
+  var shown = List<Text>()
+  for each in slide.pages {
+    var parts: List<Text> = [each.layout + ":"]
+    if each.title is some(title) { parts.push(words(title.paragraphs)) }
+    for body in each.bodies + each.footers { parts.push(words(body.paragraphs)) }
+    for framed in each.pictures {
+      parts.push("{framed.figure.picture.file}({words(framed.caption?.paragraphs else [])})")
+    }
+
+    shown.push(parts.join(" "))
+  }
+
+  for item in slide.unplaced {
+    shown.push("unplaced {item.reason.name} {item.picture?.file else ""}({words(item.paragraphs)})")
+  }
+
+  shown.join("; ")
+}
+
+fn captioned(left: Int, name: Str, caption: Str) -> Text {
+  picture("{left} 150 250 200", name) + text("{left} 355 250 20", 12, caption)
+}
+
+const plain =
+  "layout Plain\ntitle t 40 30 880 70 lines 1 width 9\nbody b 40 120 880 360 lines 2 width 9\n"
+
+test "a long list continues under its title, on the layout that suits what's left" {
+  boxes = heading("T") + text("40 120 400 360", 12, items(10)) + captioned(600, "a", "c")
+  expect outcome(boxes, company_layouts())
+    == "Text and picture: T 1,2,3,4,5,6,7,8 a(c); Title and text: T 9,10"
+}
+
+test "extra pictures continue with their captions" {
+  boxes =
+    heading("T") + captioned(650, "c", "z") + captioned(50, "a", "x") + captioned(350, "b", "y")
+  expect outcome(boxes, company_layouts()) == "Two pictures: T a(x) b(y); Picture: T c(z)"
+}
+
+test "a picture goes to the slot that can hold its caption" {
+  pair = "layout Pair\npicture l 0 0 400 400\npicture r 500 0 400 400\ncaption c 500 400 400 20 lines 1 width 3\n"
+  expect outcome(captioned(50, "a", "x") + captioned(650, "b", "y"), pair)
+    == "Pair: a(x); Pair: b(y)"
+  expect outcome(captioned(50, "a", "long"), pair) == "Pair:; unplaced caption a(long)"
+  expect outcome(captioned(50, "a", "x"), plain) == "Plain:; unplaced picture a(x)"
+}
+
+test "a paragraph that fits nowhere doesn't hold up the rest" {
+  expect outcome(text("40 120 880 360", 18, "a/{"x".repeat(19)}/b"), plain)
+    == "Plain: a,b; unplaced body (xxxxx)"
+}
+
+test "a title that doesn't fit is listed once" {
+  expect outcome(heading("Much too long") + text("40 120 880 360", 18, items(3)), plain)
+    == "Plain: 1,2; Plain: 3; unplaced title (Much )"
+}
+
+test "a footer isn't repeated, and is listed if it has no slot" {
+  boxes = text("40 120 880 360", 18, items(9)) + text("40 510 400 20", 10, "Ours")
+  expect outcome(boxes, company_layouts())
+    == "Title and text: 1,2,3,4,5,6,7,8 Ours; Title and text: 9"
+  expect outcome(text("40 510 400 20", 10, "Ours"), plain) == "Plain:; unplaced footer (Ours)"
+}
+
+test "slide numbers and text off the slide are listed" {
+  expect outcome(text("900 510 40 20", 10, "1") + text("0 900 99 20", 18, "Draft"), plain)
+    == "Plain:; unplaced slide_number (1); unplaced off_slide (Draft)"
+}
+
+expect outcome("", plain + "layout Blank") == "Blank:"
