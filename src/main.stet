@@ -9,6 +9,7 @@ import ./deck { Deck }
 import ./layouts
 import ./output
 import ./remodel
+import ./report
 import ./syntax { Mistake }
 
 // Moves decks of freely placed boxes onto a fixed set of layouts.
@@ -16,6 +17,7 @@ data Options {
   layouts: cli.File,  // the layouts to use
   decks: Decks,       // the decks to remodel
   out: cli.File,      // where to write each deck, as NAME.slides
+  explain: Bool,      // also report each box's role and each layout's score
 }
 
 type Decks = List<cli.File> where it.size > 0
@@ -27,7 +29,7 @@ Options is cli.Cli {
 // Each case holds the message for the user.
 type Failure = bad_input(Text) | write_failed(Text)
 
-data Job { deck: Deck, target: Path }
+data Job { deck: Deck, source_name: Text, target_name: Text, target: Path }
 
 fn parse_file<T: Owned>(file: cli.File, parse: fn(Str) -> T fails Mistake) -> T {
   source = io.read_text(file.path()) catch e { fail Failure.bad_input("{e.unquoted()}") }
@@ -73,7 +75,12 @@ fn read_jobs(options: Options) -> List<Job> {
     sources[key] = file.text()
     target: Path = "{options.out.path()}/{name}"
     refuse_to_overwrite_inputs(target, name, options)
-    jobs.push(Job { deck: parsed, target })
+    jobs.push(Job {
+      deck: parsed,
+      source_name: file.text(),
+      target_name: "{options.out.text().trim_suffix("/")}/{name}",
+      target,
+    })
   }
 
   jobs
@@ -84,17 +91,27 @@ fn run(options: Options) -> Bool {
   theme = parse_file(options.layouts, layouts.parse)
   jobs = read_jobs(options)
   io.make_folders(options.out.path()) catch e { fail Failure.write_failed("{e.unquoted()}") }
-  var is_complete = true
+  var is_complete = true, summary = ""
   for job in jobs {
     slides = remodel.whole_deck(job.deck, theme)
     io.save(job.target, output.deck_text(slides)) catch e {
+      print_report(summary)
       fail Failure.write_failed("{e.unquoted()}")
     }
 
+    summary.add(report.deck_text(job.source_name, job.target_name, slides, options.explain))
     if slides.any(slide => slide.unplaced.any(item => item.needs_placing())) { is_complete = false }
   }
 
+  // This comes last, so that closing the pipe can't leave some of the decks unwritten.
+  print_report(summary)
   is_complete
+}
+
+fn print_report(summary: Str) {
+  io.with_stdout(add => add(summary)) catch e {
+    fail Failure.write_failed("the report is incomplete: {e.unquoted()}")
+  }
 }
 
 fn report_error(exit_code: u8, message: Str) -> u8 {

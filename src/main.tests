@@ -16,7 +16,8 @@ fn with_tool(scene: fn()) {
 
 test "writes a deck, with its notes on the first of its slides" with scenarios {
   with_tool(() => {
-    expect run_command("plain a.deck --out new").exit_code == 0
+    expect run_command("plain a.deck --out new")
+      == CommandResult { stdout: "a.deck: 1 slide became 2, in new/a.slides\n" }
     expect read_file("new/a.slides") == """
       slide 1 from 1
         layout Plain
@@ -87,6 +88,15 @@ test "never overwrites an input" with scenarios {
     expect run_command("a.slides a.deck -o .")
       == refusal("writing a.slides would overwrite an input")
     expect read_file("b.slides") == "slide" and read_file("a.slides") == plain
+  })
+}
+
+test "if a write fails, the decks that were written are still reported" with scenarios {
+  with_tool(() => {
+    write_file("b.deck", "slide")
+    write_file("new/b.slides/in-the-way", "")
+    result = run_command("plain a.deck b.deck -o new")
+    expect result.exit_code == 3 and result.stdout == "a.deck: 1 slide became 2, in new/a.slides\n"
   })
 }
 

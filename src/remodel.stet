@@ -40,6 +40,8 @@ pub data Page {
 pub data Remodeled {
   number: Int,
   roles: Roles,
+  // The lines of the body's boxes, a column at a time and in the order that they were read.
+  columns: List<List<Int>>,
   pages: List<Page>,
   notes: List<Paragraph>,
   unplaced: List<Unplaced>,
@@ -72,6 +74,9 @@ fn one_slide(slide: Slide, repeats: Repeats, theme: Theme, canvases: Canvases) -
     footers: pour.streams_of(found.footers),
   }
 
+  columns = pending.bodies
+    .chunks_by(stream => stream.column)
+    .map(column => column.map(stream => stream.box.line))
   var pages: List<Page> = [next_page(edit pending, theme, canvases)]
   while pending.has_content() { pages.push(next_page(edit pending, theme, canvases)) }
 
@@ -84,7 +89,15 @@ fn one_slide(slide: Slide, repeats: Repeats, theme: Theme, canvases: Canvases) -
   for box in found.slide_numbers { unplaced.push(whole_box(:slide_number, box)) }
   unplaced.sort_by(item => item.line())
   doubts = order.doubts(found.bodies, found.figures)
-  Remodeled { number: slide.number, roles: found, pages, notes: slide.notes, unplaced, doubts }
+  Remodeled {
+    number: slide.number,
+    roles: found,
+    columns,
+    pages,
+    notes: slide.notes,
+    unplaced,
+    doubts,
+  }
 }
 
 fn whole_box(reason: Reason, box: TextBox) -> Unplaced {
