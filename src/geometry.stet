@@ -39,11 +39,12 @@ pub fn Canvas.shows(self, rect: Rect) -> Bool {
 // The slide that boxes come from and the one that slots are on, which may differ in size.
 pub data Canvases { source: Canvas, target: Canvas }
 
-// Returns how far a box moves to reach a slot, in thousandths of a slide. The bottom edge doesn't
-// count, since a slot is usually taller than the text in it.
+// Returns how far a box moves to reach a slot, in thousandths of a slide. Height only counts if
+// the box has to shrink, since a slot is usually taller than the text in it.
 pub fn Canvases.distance(self, box: Rect, slot: Rect) -> Int {
   left = box.left * 1000 / @source.width - slot.left * 1000 / @target.width
   right = box.right() * 1000 / @source.width - slot.right() * 1000 / @target.width
   top = box.top * 1000 / @source.height - slot.top * 1000 / @target.height
-  (left.abs() + right.abs()) / 2 + top.abs()
+  shrinking = box.height * 1000 / @source.height - slot.height * 1000 / @target.height
+  (left.abs() + right.abs()) / 2 + top.abs() + max(shrinking, 0)
 }

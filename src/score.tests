@@ -42,6 +42,11 @@ test "each of the example's layouts wins the slide that looks like it" {
   expect winner(top + photo + picture("50 130 400 250", "b.png")) == "Two pictures"
 }
 
+test "a grid's top row doesn't become headings" {
+  cells = ["50 130", "505 130", "50 300", "505 300"].map(at => text("{at} 400 120", 18, "a"))
+  expect winner(heading("T") + cells.join("")) == "Two columns"
+}
+
 test "a long list doesn't push its picture off the first slide" {
   long = text("50 130 400 300", 12, items(100))
   expect winner(heading("T") + long + picture("510 130 400 250", "a.png")) == "Text and picture"
@@ -50,10 +55,10 @@ test "a long list doesn't push its picture off the first slide" {
 test "a score is 100 less its flaws" {
   scores = scores_of(text("40 30 880 70", 32, "T") + text("40 120 880 360", 18, items(8)))
   expect scores[0].total() == 100
-  expect scores[1].layout == "Cover" and scores[1].total() == 47
+  expect scores[1].layout == "Cover" and scores[1].total() == 34
   expect scores[1].penalties == [
     Penalty { flaw: :less_text, points: 22 },
     Penalty { flaw: :continues, points: 15 },
-    Penalty { flaw: :moved, points: 16 },
+    Penalty { flaw: :moved, points: 29 },
   ]
 }
