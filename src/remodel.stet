@@ -1,4 +1,5 @@
 // Turns each old slide into one or more new ones, and a list of what couldn't be placed.
+import ./audit
 import ./deck { Deck, Picture, Slide, TextBox }
 import ./fill { Fill }
 import ./geometry { Canvases }
@@ -57,9 +58,22 @@ pub fn whole_deck(deck: Deck, theme: Theme) -> List<Remodeled> {
       and result[at].pages.size >= 1
   }
 
+  // This holds because each slide is checked once it's made.
+  claim every at in 0..result.size {
+    audit.keeps_text(deck.slides[at], result[at])
+      and audit.accounts_for_the_rest(deck.slides[at], result[at])
+  }
+
   repeats = Repeats(deck)
   canvases = Canvases { source: deck.canvas, target: theme.canvas }
-  deck.slides.map(slide => one_slide(slide, repeats, theme, canvases))
+  deck.slides.map(slide => audited(slide, one_slide(slide, repeats, theme, canvases)))
+}
+
+// Stops before a deck with something missing can be written.
+fn audited(slide: Slide, take remodeled: Remodeled) -> Remodeled {
+  if not audit.keeps_text(slide, remodeled) { panic("text was lost or repeated") }
+  if not audit.accounts_for_the_rest(slide, remodeled) { panic("a box was lost or repeated") }
+  remodeled
 }
 
 fn one_slide(slide: Slide, repeats: Repeats, theme: Theme, canvases: Canvases) -> Remodeled {
