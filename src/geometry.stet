@@ -16,6 +16,12 @@ pub data Rect { left: Position, top: Position, width: Length, height: Length }
 pub fn Rect.right(self) -> Int { @left + @width }
 pub fn Rect.bottom(self) -> Int { @top + @height }
 
+pub fn Rect.gap_to(self, other: Rect) -> Int {
+  sideways = max(@left - other.right(), other.left - @right())
+  vertical = max(@top - other.bottom(), other.top - @bottom())
+  max(sideways, 0) + max(vertical, 0)
+}
+
 // A stretch of one axis.
 pub data Span { start: Int, end: Int }
 

@@ -63,6 +63,17 @@ fn by_columns(slots: [TextSlot]) -> List<TextSlot> {
   order.by_columns(slots.map(slot => slot.rect)).flat_map(column => column.map(at => slots[at]))
 }
 
+// Returns the layout with each picture's nearest body slot as its caption, while any are left.
+pub fn Layout.with_bodies_as_captions(self) -> Layout {
+  var changed = copy self
+  for edit picture in changed.pictures {
+    nearest = changed.bodies.find_min_by(body => body.rect.gap_to(picture.rect)) else break
+    picture.caption = changed.bodies.remove(nearest)
+  }
+
+  changed
+}
+
 fn Layout.add_slot(edit self, name: Str, edit entry: Entry) {
   match entry.keyword {
     "title" => {

@@ -147,14 +147,20 @@ fn placeable_figures(
   layouts: [Layout],
   edit unplaced: List<Unplaced>,
 ) -> Deque<Figure> {
-  slots = layouts.flat_map(layout => layout.pictures)
   var kept = Deque<Figure>()
   for at in order.by_rows(figures.map(figure => figure.picture.rect)) {
     figure = figures[at]
-    if slots.any(slot => page.frame(figure, slot) is not none) {
+    if layouts.any(
+      layout => can_frame(layout, figure) or can_frame(layout.with_bodies_as_captions(), figure)
+    ) {
       kept.push_back(figure)
     } else {
-      reason: Reason = if slots.is_empty() { :picture } else { :caption }
+      reason: Reason = if layouts.all(layout => layout.pictures.is_empty()) {
+        :picture
+      } else {
+        :caption
+      }
+
       unplaced.push(Unplaced { reason, picture: figure.picture, paragraphs: figure.caption })
     }
   }
@@ -162,9 +168,23 @@ fn placeable_figures(
   kept
 }
 
+fn can_frame(layout: Layout, figure: Figure) -> Bool {
+  layout.pictures.any(slot => page.frame(figure, slot) is not none)
+}
+
 // Each slide gets the best layout for what's left, so a continuation may have a different one.
 fn next_page(edit pending: Pending, theme: Theme, canvases: Canvases) -> Page {
-  var drafts = theme.layouts.map(layout => page.draft(pending, layout, canvases))
+  // A caption that fits no caption slot borrows a body slot, so that it can stay with its picture.
+  must_borrow = pending.figures.first() is some(figure)
+    and not theme.layouts.any(layout => can_frame(layout, figure))
+  var drafts = theme.layouts.map(layout => {
+    page.draft(
+      pending,
+      if must_borrow { layout.with_bodies_as_captions() } else { layout },
+      canvases,
+    )
+  })
+
   if pending.has_content() {
     drafts.retain(draft => not draft.bodies.fills.is_empty() or not draft.pictures.is_empty())
   }

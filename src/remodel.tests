@@ -53,6 +53,13 @@ test "a picture goes to the slot that can hold its caption" {
   expect outcome(captioned(50, "a", "x"), plain) == "Plain:; unplaced picture a(x)"
 }
 
+test "a caption that fits no caption slot borrows a body slot" {
+  boxes = heading("T") + captioned(600, "a", "x/y/z")
+  expect outcome(boxes, company_layouts()) == "Text and picture: T a(x,y,z)"
+  expect outcome(boxes + text("40 120 400 360", 18, items(2)), company_layouts())
+    == "Text and picture: T a(x,y,z); Title and text: T 1,2"
+}
+
 test "a paragraph that fits nowhere doesn't hold up the rest" {
   expect outcome(text("40 120 880 360", 18, "a/{"x".repeat(19)}/b"), plain)
     == "Plain: a,b; unplaced body (xxxxx)"

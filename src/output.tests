@@ -1,0 +1,200 @@
+// Generates decks and layouts, and checks the rules on the text that's written for them.
+import tasks
+import unicode/wrapping
+import ./deck
+import ./layouts
+import ./samples { picture, text }
+
+type Cell = Int where 0 <= it <= 5
+type Few = Int where 1 <= it <= 4
+type Many = Int where 0 <= it <= 12
+
+data Place { column: Cell, row: Cell, columns: Few, rows: Few }
+data Room { place: Place, lines: Few, width: Few }
+
+type Item =
+  | words(Place, Few, Many)
+  | photo(Place)
+  | captioned(Place, Few)
+  | footer(Cell)
+  | note
+  | new_slide
+
+type Part = title(Room) | body(Room) | frame(Place, Room?) | small_print(Room) | new_layout
+
+fn Place.numbers(self) -> Text { "{@column * 200} {@row * 95} {@columns * 150} {@rows * 70}" }
+fn Room.numbers(self) -> Text { "{@place.numbers()} lines {@lines} width {@width * 12}" }
+
+// Every piece of text begins with its own name, such as s2n7p0 for slide 2, item 7, paragraph 0.
+data Sample { source: Text = "slide\n", texts: List<Text> = [], notes: List<Text> = [] }
+
+fn sample_of(items: [Item]) -> Sample {
+  var sample = Sample {}, slide = 1
+  for at, item in items {
+    name = "s{slide}n{at}"
+    match item {
+      :words(place, size, count) => {
+        paragraphs = List.filled_by(count, p => "{name}p{p}" + " word".repeat((at + p) % 4))
+        sample.source.add(text(place.numbers(), size * 9, paragraphs.join("/")))
+        sample.texts.extend(paragraphs)
+      }
+      :photo(place) => sample.source.add(picture(place.numbers(), "{name}.png"))
+      :captioned(place, length) => {
+        caption = "{name}p0" + " word".repeat(length)
+        below = "{place.column * 200} {place.row * 95 + place.rows * 70 + 2} 150 15"
+        sample.source.add(picture(place.numbers(), "{name}.png") + text(below, 10, caption))
+        sample.texts.push(caption)
+      }
+      :footer(column) => {
+        sample.source.add(text("{column * 150} 515 140 15", 9, "{name}p0"))
+        sample.texts.push("{name}p0")
+      }
+      :note => {
+        sample.source.add("notes\n| {name}p0\n")
+        sample.notes.push("{name}p0")
+      }
+      :new_slide => {
+        sample.source.add("slide\n")
+        slide += 1
+      }
+    }
+  }
+
+  sample
+}
+
+// A slot's name gives its room, as in 5:3:24 for part 5, with 3 lines of 24 characters.
+fn layouts_of(parts: [Part]) -> Text {
+  var source = "layout first\n", has_title = false
+  for at, part in parts {
+    match part {
+      :title(room) => {
+        if not has_title { source.add(slot_line("title", at, room)) }
+        has_title = true
+      }
+      :body(room) => source.add(slot_line("body", at, room))
+      :small_print(room) => source.add(slot_line("footer", at, room))
+      :frame(place, caption) => {
+        source.add("picture {at} {place.numbers()}\n")
+        if caption is some(room) { source.add(slot_line("caption", at, room)) }
+      }
+      :new_layout => {
+        source.add("layout {at}\n")
+        has_title = false
+      }
+    }
+  }
+
+  source
+}
+
+fn slot_line(kind: Str, at: Int, room: Room) -> Text {
+  "{kind} {at}:{room.lines}:{room.width * 12} {room.numbers()}\n"
+}
+
+fn number_in(word: Str) -> Int { word.to_int() else panic("not a number") }
+
+fn check_rules(items: [Item], parts: [Part]) {
+  sample = sample_of(items)
+  slides = remodel.whole_deck(deck.parse(sample.source), layouts.parse(layouts_of(parts)))
+  written = deck_text(slides)
+  var texts = List<Text>(), notes = List<Text>(), title = List<Text>(), used_slots = Set<Text>()
+  var origin = 0, is_continuation = false, last_placed = Map<Text, Int>()
+  for entry in syntax.entries(written) {
+    var header = copy entry
+    rest = header.rest()
+    words = rest.words().list()
+    held = entry.paragraphs.map(each => each.text)
+    for each in held { expect each.starts_with("s{origin}n") }
+    match entry.keyword {
+      "slide" => {
+        is_continuation = words.has("continued")
+        if not is_continuation {
+          origin += 1
+          title.clear()
+        }
+
+        expect number_in(words[2]) == origin
+        used_slots = Set()
+      }
+      "notes" => {
+        expect not is_continuation
+        notes.extend(held)
+      }
+      "repeated" => expect is_continuation and held == title
+      "title" => title = copy held
+      else => {}
+    }
+
+    if entry.keyword is not "notes" | "repeated" { texts.extend(held) }
+    if words.first_where(word => word.has(':')) is some(slot) {
+      expect not used_slots.has(slot)
+      used_slots.add(slot)
+      room = slot.split(':').map(number_in)
+      expect wrapping.at_spaces(held.join("\n"), F64(room[2]), word => F64(word.size)).size
+        <= room[1]
+
+      // A box's paragraphs are placed in their own order.
+      for each in held {
+        (box, some(number)) = each.cut(' ').0.cut('p') else panic("it has no name")
+        if entry.keyword == "repeated" { continue }
+        expect last_placed.get(box) is not some(before) or before < number_in(number)
+        last_placed[box] = number_in(number)
+      }
+    }
+  }
+
+  expect origin == 1 + items.count(item => item is :new_slide)
+  expect texts.sorted() == sample.texts.sorted()
+  expect notes == sample.notes
+
+  // A caption comes straight after its picture, whether they're placed or not.
+  for figure in slides.flat_map(slide => slide.roles.figures) {
+    (_, some(after)) =
+      written.cut_text(" {figure.picture.file}\n") else panic("a picture is missing")
+    if figure.caption.first() is some(caption) {
+      expect after.lines().first_items(2).any(line => line == "    | {caption.text}")
+    }
+  }
+}
+
+test "the rules hold for any deck on any layouts" (items: List<Item>, parts: List<Part>) {
+  check_rules(items, parts)
+}
+
+test "the example's layouts leave no paragraph or picture unplaced" (items: List<Item>) {
+  source = deck.parse(sample_of(items).source)
+  for slide in remodel.whole_deck(source, layouts.parse(samples.company_layouts())) {
+    expect not slide.unplaced.any(item => item.reason is :body | :picture | :caption)
+  }
+}
+
+const example: [u8] = embed "../examples/sales.deck"
+
+// Changes one byte of the source, or cuts it off there.
+fn damaged(source: [u8], position: u16, new_byte: u8?) -> Text {
+  var bytes = copy source
+  at = Int(position) % bytes.size
+  if new_byte is some(byte) { bytes[at] = byte } else { bytes.truncate(at) }
+  bytes.utf8_lossy()
+}
+
+test "damaged input is refused or remodeled" (in_deck: Bool, position: u16, new_byte: u8?) {
+  intact = samples.company_layouts()
+  source = deck.parse(
+    if in_deck { damaged(example, position, new_byte) } else { example.utf8_lossy() }
+  ) catch _ {
+    return
+  }
+
+  theme = layouts.parse(
+    if in_deck { intact } else { damaged(intact, position, new_byte) }
+  ) catch _ {
+    return
+  }
+
+  _ = tasks.isolated(
+    limits: tasks.Limits { cpu: :total(5s), memory: 1 << 28 },
+    () => deck_text(remodel.whole_deck(source, theme)).size,
+  )
+}
