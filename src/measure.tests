@@ -15,6 +15,13 @@ test "an item's lines hang clear of its indent and its marker" {
   expect line_count("    - a", 6) is none
 }
 
+test "runs of spaces, tabs and forced breaks take room too" {
+  expect line_count("a    b", 6) == 1 and line_count("a    b", 5) == 2
+  expect line_count("a\tb", 6) == 1 and line_count("a\tb", 5) == 2
+  expect line_count("-   abc", 7) == 1 and line_count("-   abc", 6) == 2
+  expect line_count("a\u{b}\u{b}b c\u{2028}d", 2) == 5
+}
+
 test "counts what's seen, and not bytes" {
   expect line_count("• cafe\u{301} été", 10) == 1
   expect line_count("日本語の文章", 5) == 3
@@ -38,5 +45,9 @@ test "agrees with the library's wrapping" (first: WordSize, others: List<WordSiz
 
 test "the lines always have room for all the letters" (sizes: List<u8>, width: Width) {
   text = sizes.map(size => "x".repeat(size)).join(" ")
-  expect line_count(text, width) is some(count) and count * width >= text.count("x")
+  if text.starts_with(" ".repeat(width)) {
+    expect line_count(text, width) is none  // The indent fills the line.
+  } else {
+    expect line_count(text, width) is some(count) and count * width >= text.count("x")
+  }
 }
