@@ -17,7 +17,7 @@ pub table Reason | message: Str {
   picture        | "no layout has a slot for a picture"
   caption        | "no layout can hold this picture with its caption"
   footer         | "the chosen layout has no room for this footer"
-  off_slide      | "this text lay off the slide"
+  off_slide      | "this lay off the slide"
   slide_number   | "an old slide number"
 }
 
@@ -100,6 +100,10 @@ fn one_slide(slide: Slide, repeats: Repeats, theme: Theme, canvases: Canvases) -
   }
 
   for box in found.off_slide { unplaced.push(whole_box(:off_slide, box)) }
+  for picture in found.off_slide_pictures {
+    unplaced.push(Unplaced { reason: :off_slide, picture, paragraphs: [] })
+  }
+
   for box in found.slide_numbers { unplaced.push(whole_box(:slide_number, box)) }
   unplaced.sort_by(item => item.line())
   doubts = order.doubts(found.bodies, found.figures)

@@ -82,4 +82,7 @@ test "slide numbers and text off the slide are listed" {
     == "Plain:; unplaced slide_number (1); unplaced off_slide (Draft)"
 }
 
+expect outcome(captioned(1000, "a", "x"), company_layouts())
+  .ends_with("; unplaced off_slide a(); unplaced off_slide (x)")
+
 expect outcome("", plain + "layout Blank") == "Blank:"

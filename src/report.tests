@@ -17,7 +17,7 @@ test "reports on the example" {
   expect report_on(example.utf8_lossy(), samples.company_layouts()) == """
     old: 4 slides became 5, in new
       Needs manual placement
-        slide 4 (now 5), line 65: this text lay off the slide: "Check these with Dana before presenting"
+        slide 4 (now 5), line 65: this lay off the slide: "Check these with Dana before presenting"
       Uncertain reading order
         slide 4 (now 5): the boxes at lines 56, 58, 60, 62 line up in both rows and columns, and were read by columns
       Discarded decoration

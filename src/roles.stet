@@ -28,6 +28,7 @@ pub data Roles {
   footers: List<TextBox> = [],
   slide_numbers: List<TextBox> = [],
   off_slide: List<TextBox> = [],
+  off_slide_pictures: List<Picture> = [],
   discarded: List<Discarded> = [],
 }
 
@@ -80,7 +81,9 @@ pub fn infer(slide: Slide, canvas: Canvas, repeats: Repeats) -> Roles {
   var pictures = List<Picture>()
   is_bare = slide.pictures.size == 1 and texts.is_empty() and roles.title is none
   for picture in slide.pictures {
-    if backdrop_kind(picture, canvas, repeats, is_bare) is some(kind) {
+    if not canvas.shows(picture.rect) {
+      roles.off_slide_pictures.push(picture)
+    } else if backdrop_kind(picture, canvas, repeats, is_bare) is some(kind) {
       roles.discard(picture.line, "{kind} ({picture.file})")
     } else {
       pictures.push(picture)
@@ -157,7 +160,6 @@ fn largest_label(texts: [TextBox], is_wanted: fn(TextBox) -> Bool) -> Size? {
 // is only a background if it's used again and has something in front of it.
 fn backdrop_kind(picture: Picture, canvas: Canvas, repeats: Repeats, is_bare: Bool) -> Str? {
   rect = picture.rect
-  if not canvas.shows(rect) { return "picture off the slide" }
   if min(rect.width, rect.height) <= max_rule_thickness { return "rule" }
   fills_slide = rect.width * 20 >= canvas.width * 19 and rect.height * 20 >= canvas.height * 19
   if fills_slide and repeats.has_picture(picture) and not is_bare { "background" } else { none }

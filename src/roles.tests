@@ -15,6 +15,7 @@ fn roles_of(boxes: Str) -> Text {
   for box in roles.footers { found.push("footer {words_of(box)}") }
   for box in roles.slide_numbers { found.push("number {words_of(box)}") }
   for box in roles.off_slide { found.push("off {words_of(box)}") }
+  for each in roles.off_slide_pictures { found.push("off {each.file}") }
   for item in roles.discarded { found.push("discard {item.what}") }
   found.join(", ")
 }
@@ -50,8 +51,9 @@ test "small print at the bottom is a footer, or the slide's number" {
   expect roles_of(text("40 490 400 40", 18, "Call us")) == "body Call us"
 }
 
-test "text that the audience never saw stays off the slide" {
+test "what the audience never saw stays off the slide" {
   expect roles_of(text("1000 30 400 60", 40, "Draft")) == "off Draft"
+  expect roles_of(picture("0 600 99 99", "o.png")) == "off o.png"
 }
 
 test "shapes and empty boxes are discarded" {
@@ -96,7 +98,7 @@ test "a picture is a background or a logo only if it repeats" {
 
 test "rules and icons are decoration, but an icon with a caption is kept" {
   icon = picture("100 200 40 40", "i.png")
-  expect roles_of(icon + picture("0 100 960 3", "r.png") + picture("0 600 99 99", "o.png"))
-    == "discard icon (i.png), discard rule (r.png), discard picture off the slide (o.png)"
+  expect roles_of(icon + picture("0 100 960 3", "r.png"))
+    == "discard icon (i.png), discard rule (r.png)"
   expect roles_of(icon + text("70 245 100 20", 12, "Fast")) == "i.png with Fast"
 }
