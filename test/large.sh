@@ -1,0 +1,43 @@
+#!/bin/sh
+# Runs many decks, a very long list and a very crowded slide through the built program, $PROGRAM.
+set -eu
+
+cat > layouts <<'END'
+layout Text
+  title heading 40 30 880 70 lines 2 width 45
+  body text 40 120 880 360 lines 8 width 70
+layout Picture
+  title heading 40 30 880 70 lines 2 width 45
+  picture picture 40 120 880 320
+  caption caption 40 450 880 40 lines 2 width 110
+END
+
+mkdir old
+awk 'BEGIN {
+  for (deck = 0; deck < 200; deck++) {
+    file = "old/" deck ".deck"
+    for (slide = 0; slide < 50; slide++) {
+      print "slide\ntext 40 30 880 60 font 32\n| Title\ntext 40 120 400 360 font 18" > file
+      for (item = 0; item < 10; item++) print "| - piece", deck, slide, item > file
+      print "picture 500 120 400 300 a.png\ntext 500 425 400 20 font 11" > file
+      print "| piece", deck, slide, "caption\nnotes\n| piece", deck, slide, "note" > file
+    }
+    close(file)
+  }
+
+  print "slide\ntext 40 120 880 360 font 18" > "old/list.deck"
+  for (item = 0; item < 100000; item++) print "| - piece", item > "old/list.deck"
+
+  print "slide" > "old/crowd.deck"
+  for (box = 0; box < 2000; box++) {
+    print "text", box * 37 % 900, box * 53 % 450, "30 12 font 18\n| piece", box > "old/crowd.deck"
+  }
+}'
+
+"$PROGRAM" layouts old/*.deck --out new > report
+grep -qxF 'old/list.deck: 1 slide became 12500, in new/list.slides' report
+
+# The new decks have just the pieces that the old ones had.
+cat old/* | grep piece | sort > expected
+cat new/* | grep piece | sed 's/^ *//' | sort > found
+cmp expected found
