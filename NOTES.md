@@ -13,3 +13,30 @@
 4. My speaker notes stay with their slide, and my slides stay in order.
 5. No picture or shape disappears without my being told.
 6. My original files are never overwritten.
+
+## Other rules that a user would notice
+Roles:
+- A *label* is a box of at most 3 paragraphs and 200 characters, with at most one list item. Only a label can be a title, a caption or a footer.
+- The title is the largest label that starts in the top fifth, if it's at least 24 points or larger than the usual type, and has no equal beside it. Failing that, it's a label of at least 24 points that's larger than all other text.
+- A caption is at most 14 points, or smaller than the usual type. It's within two lines above or below its picture, or over its lowest fifth. The nearest pairs are made first.
+- A footer is at most 14 points, and starts in the bottom eighth. If it repeats in the same place it's never a caption. If it's just the slide's own number it isn't placed, and doesn't cause exit code 1.
+- Decoration is shapes, empty text boxes, and pictures that are rules (up to 8 points thick), backgrounds (slide-sized, repeated, and behind something), logos (up to a thirtieth of the slide, and repeated) or icons (up to 48 points). A logo or an icon with a caption is kept.
+- Text and pictures that lie off the slide are unplaced, since the audience never saw them.
+
+Order:
+- Text is read from the top, and by columns where boxes are side by side. Pictures go by rows. Slots are ordered in the same way, by their positions.
+- The order is reported as uncertain for a grid, and for boxes that overlap, are staggered, are side by side within a column or lie on a picture.
+
+Placing:
+- Each new slide gets the best score among the layouts that hold some of what's left, or the first in the file in a tie. The points are in the table in src/score.stet.
+- A box fills one slot on a slide. It continues on the next slide, and not in a spare slot.
+- A slide doesn't break before a sub-item, or after a heading or a colon, unless that would move more than half of the slot's paragraphs.
+- A title that isn't on the first slide is unplaced. A continuation repeats it unchanged, if its layout has room.
+- A footer is placed once, and never causes an extra slide.
+- A caption that fits no caption slot takes the body slot nearest to its picture. If that fails too, both are unplaced.
+- Lines wrap at spaces, and inside a word that's wider than the slot. A list item hangs clear of its marker. A wide character counts as 2 and a tab as 4, and a vertical tab or another line separator forces a break.
+
+Files:
+- Blank paragraphs are dropped, except in notes, and so are spaces at the ends of lines.
+- Positions and sizes are rounded to a hundredth of a point, and have to be within 1,000,000 points of 0.
+- Two decks whose new names differ only in case are refused.
