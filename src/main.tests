@@ -104,5 +104,106 @@ test "whatever fails, a new deck is whole or absent" with scenarios {
   with_tool(() => check_all_or_nothing("plain a.deck -o ."))
 }
 
+const title_slot = "title heading 40 30 880 70 lines 2 width 45\n"
+
+const title_and_text =
+  "layout Title and text\n{title_slot}body text 40 120 880 360 lines 8 width 70\n"
+
+const comparison = "layout Comparison\n{title_slot}"
+  + "body left-heading 40 120 425 40 lines 1 width 28\n"
+  + "body left 40 170 425 310 lines 7 width 34\n"
+  + "body right-heading 495 120 425 40 lines 1 width 28\n"
+  + "body right 495 170 425 310 lines 7 width 34\n"
+
+fn two_columns(lines: Int) -> Text {
+  "layout Two columns\n{title_slot}"
+    + "body left 40 120 425 360 lines {lines} width 34\n"
+    + "body right 495 120 425 360 lines {lines} width 34\n"
+}
+
+fn headed(left: Int, width: Int, name: Str, words: Str) -> Text {
+  text("{left} 120 {width} 40", 22, name) + text("{left} 170 {width} 200", 16, words)
+}
+
+// Runs the command on a.deck, which begins with a slide of these boxes.
+fn run_on(boxes: Str, layout_source: Str) -> CommandResult {
+  write_file("new.layouts", layout_source)
+  write_file("a.deck", "slide\n{boxes}")
+  run_command("new.layouts a.deck --out new")
+}
+
+fn became(count: Int) -> CommandResult {
+  CommandResult { stdout: "a.deck: 1 slide became {count}, in new/a.slides\n" }
+}
+
+// Returns the paragraphs of each slide that was written, with slashes between them.
+fn written_slides() -> List<Text> {
+  written = read_file("new/a.slides") else panic("nothing was written")
+  written.split_text("\n\n")
+    .map(slide => slide.lines().filter_map(line => line.strip_prefix("    | ")).join("/"))
+}
+
+test "three figures stay on one slide, each with its own line" with scenarios {
+  var boxes = heading("Results")
+  for at, (figure, line) in [
+    ("40%", "less time on stock counts"),
+    ("3x", "faster reorders"),
+    ("$2M", "saved in the first year"),
+  ] {
+    left = 40 + 300 * at
+    boxes.add(text("{left} 180 280 80", 60, figure) + text("{left} 270 280 200", 16, line))
+  }
+
+  with_tool(() => {
+    expect run_on(boxes, title_and_text + two_columns(8) + comparison) == became(1)
+    expect written_slides()
+      == ["Results/40%/less time on stock counts/3x/faster reorders/$2M/saved in the first year"]
+  })
+}
+
+test "four headed columns come whole and in order" with scenarios {
+  boxes = heading("Roadmap")
+    + headed(40, 205, "Q1", "- Import/- Pilot")
+    + headed(265, 205, "Q2", "- Train/- Launch")
+    + headed(490, 205, "Q3", "- Review/- Tune")
+    + headed(715, 205, "Q4", "- Expand/- Renew")
+  with_tool(() => {
+    expect run_on(boxes, comparison) == became(1)
+    expect written_slides()
+      == ["Roadmap/Q1/- Import/- Pilot/Q2/- Train/- Launch/Q3/- Review/- Tune/Q4/- Expand/- Renew"]
+  })
+}
+
+test "the third column doesn't start before the second" with scenarios {
+  boxes = heading("Rollout")
+    + headed(40, 280, "Phase 1", "- Survey/- Import/- Check/- Pilot/- Sign off")
+    + headed(340, 280, "Phase 2", "- Train")
+    + headed(640, 280, "Phase 3", "- Launch")
+  with_tool(() => {
+    expect run_on(boxes, two_columns(4)) == became(2)
+    slides = written_slides()
+    expect slides.find_where(slide => slide.contains("Phase 2")) is some(second)
+      and slides.find_where(slide => slide.contains("Phase 3")) is some(third)
+      and second <= third
+  })
+}
+
+fn points(whose: Str, first: Int, last: Int) -> Text {
+  List.filled_by(last - first + 1, at => "- {whose} point {first + at}").join("/")
+}
+
+test "two long columns continue side by side" with scenarios {
+  boxes = heading("Us and them")
+    + headed(40, 430, "Us", points("Our", 1, 6))
+    + headed(490, 430, "Them", points("Their", 1, 6))
+  with_tool(() => {
+    expect run_on(boxes, two_columns(4)) == became(2)
+    expect written_slides() == [
+      "Us and them/Us/{points("Our", 1, 3)}/Them/{points("Their", 1, 3)}",
+      "Us and them/{points("Our", 4, 6)}/{points("Their", 4, 6)}",
+    ]
+  })
+}
+
 expect output_name("old.d/q3.final.deck") == "q3.final.slides"
 expect output_name("old.d/q3") == "q3.slides" and output_name(".deck") == ".deck.slides"
