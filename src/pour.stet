@@ -4,8 +4,8 @@ import ./deck { TextBox }
 import ./fill { Fill }
 import ./geometry { Canvases }
 import ./layouts { TextSlot }
-import ./measure
 import ./order
+import ./plan { Plan }
 import ./syntax { Paragraph }
 
 // These are in the units of Canvases.distance, where 1,000 is a whole slide.
@@ -17,6 +17,11 @@ const bad_fit_cost = 2000
 pub data Stream { box: TextBox, column: Size, done: Size = 0 } where done < box.paragraphs.size
 
 pub fn Stream.waiting(self) -> [Paragraph] { @box.paragraphs[@done..] }
+
+// A heading is one paragraph, in larger type than its text.
+pub fn Stream.could_head(self, text: Stream) -> Bool {
+  @box.paragraphs.size == 1 and text.box.font < @box.font
+}
 
 // Puts the boxes in reading order. None of them may be empty.
 pub fn streams_of(boxes: [TextBox]) -> List<Stream> {
@@ -69,69 +74,34 @@ fn choose_slots(streams: [Stream], slots: [TextSlot], canvases: Canvases) -> Lis
 
 // `slots` have to be in reading order.
 pub fn into_slots(streams: [Stream], slots: [TextSlot], canvases: Canvases) -> Poured {
-  var poured = Poured { taken: List.filled(streams.size, Size(0)) }
-  chosen = choose_slots(streams, slots, canvases) else return poured
-  for at in 1..streams.size {
-    if breaks_column(streams[at - 1], streams[at], slots[chosen[at - 1]], slots[chosen[at]]) {
-      poured.broken_columns += 1
-    }
-  }
-
-  var start = 0, unfinished_column: Size? = none
-  for sharers in chosen.chunks_by(slot => slot) {
-    slot = slots[sharers[0]]
-    group = streams[start..start + sharers.size]
-
-    // A box waits for the ones above it in its column, so that it doesn't overtake them.
-    var room = if unfinished_column == group[0].column {
-      0
-    } else {
-      paragraphs_to_take(group, slot)
-    }
-
-    var paragraphs = List<Paragraph>()
-    for at, stream in group {
-      count = min(room, stream.waiting().size)
-      room -= count
-      paragraphs.extend(stream.waiting()[..count])
-      poured.taken[start + at] = count
-      if count > 0 {
-        poured.distances.push(canvases.distance(stream.box.rect, slot.rect))
-      }
-
-      if count < stream.waiting().size { unfinished_column = stream.column }
-    }
-
-    if not paragraphs.is_empty() {
-      poured.fills.push(fill.whole(slot, paragraphs) else panic("these were measured to fit"))
-    }
-
-    start += sharers.size
-  }
-
-  poured
+  chosen = choose_slots(streams, slots, canvases) else return nothing_from(streams)
+  carry_out(Plan(streams, slots, chosen), canvases)
 }
 
-// Counts the paragraphs that fit. If more are to come, it gives back up to half of them to avoid
-// breaking before a sub-item or after a heading.
-fn paragraphs_to_take(group: [Stream], slot: TextSlot) -> Size {
-  var trial = Fill.empty(slot), good_break = Size(0), is_after_heading = false
-  for at, stream in group {
-    is_heading = stream.box.paragraphs.size == 1
-      and group.get(at + 1) is some(next)
-      and next.box.font < stream.box.font
-    for paragraph in stream.waiting() {
-      count = trial.paragraphs.size
-      if not is_after_heading and not measure.is_indented(paragraph.text) { good_break = count }
-      if not trial.add(paragraph) {
-        return if good_break * 2 >= count { good_break } else { count }
-      }
+fn nothing_from(streams: [Stream]) -> Poured {
+  Poured { taken: List.filled(streams.size, Size(0)) }
+}
 
-      is_after_heading = is_heading or paragraph.text.ends_with(":")
+fn carry_out(plan: Plan, canvases: Canvases) -> Poured {
+  streams = plan.streams
+  var poured = Poured { taken: plan.taken }, contents = Map<Size, List<Paragraph>>()
+  for at, stream in streams {
+    slot = plan.slot_of(at)
+    if at > 0 and breaks_column(streams[at - 1], stream, plan.slot_of(at - 1), slot) {
+      poured.broken_columns += 1
+    }
+
+    if plan.taken[at] > 0 {
+      contents.get_or_insert(plan.chosen[at], []).extend(stream.waiting()[..plan.taken[at]])
+      poured.distances.push(canvases.distance(stream.box.rect, slot.rect))
     }
   }
 
-  trial.paragraphs.size
+  poured.fills = contents.map((slot, paragraphs) => {
+    fill.whole(plan.slots[slot], paragraphs) else panic("these were measured to fit")
+  })
+
+  poured
 }
 
 // Moves the streams past what was taken from them, and drops those that are finished.
