@@ -38,6 +38,10 @@ fn inner_span(start: Position, size: Length) -> Span {
 pub fn Rect.across(self) -> Span { inner_span(@left, @width) }
 pub fn Rect.down(self) -> Span { inner_span(@top, @height) }
 
+pub fn Rect.is_beneath(self, other: Rect) -> Bool {
+  @top > other.top and @across().meets(other.across())
+}
+
 pub fn Canvas.shows(self, rect: Rect) -> Bool {
   rect.left < @width and rect.top < @height and rect.right() >= 0 and rect.bottom() >= 0
 }

@@ -52,7 +52,7 @@ pub data Draft {
 
 pub fn draft(pending: Pending, layout: Layout, canvases: Canvases) -> Draft {
   bodies = pour.into_slots(pending.bodies, layout.bodies, canvases)
-  footers = pour.into_slots(pending.footers, layout.footers, canvases)
+  footers = pour.into_footers(pending.footers, layout.footers, canvases)
   var title: Fill? = none, pictures = List<Framed>(), distances = copy bodies.distances
   if pending.title is some(box) and layout.title is some(slot) {
     title = fill.whole(slot, box.paragraphs)

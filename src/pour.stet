@@ -1,5 +1,6 @@
 // Pours text boxes into a layout's slots, as far as they'll go on one slide.
 import ./assign
+import ./columns
 import ./deck { TextBox }
 import ./fill { Fill }
 import ./geometry { Canvases }
@@ -13,10 +14,14 @@ const broken_column_cost = 400
 const shared_slot_cost = 200
 const bad_fit_cost = 2000
 
-// A box, of which the first `done` paragraphs are on earlier slides.
-pub data Stream { box: TextBox, column: Size, done: Size = 0 } where done < box.paragraphs.size
+// A box, of which the first `done` paragraphs are on earlier slides. `is_top` marks the first box
+// of each column.
+pub data Stream { box: TextBox, column: Size, is_top: Bool, done: Size = 0 }
+  where done < box.paragraphs.size
 
 pub fn Stream.waiting(self) -> [Paragraph] { @box.paragraphs[@done..] }
+
+pub fn Stream.starts_column(self) -> Bool { @is_top and @done == 0 }
 
 // A heading is one paragraph, in larger type than its text.
 pub fn Stream.could_head(self, text: Stream) -> Bool {
@@ -27,7 +32,9 @@ pub fn Stream.could_head(self, text: Stream) -> Bool {
 pub fn streams_of(boxes: [TextBox]) -> List<Stream> {
   var streams = List<Stream>()
   for column, members in order.by_columns(boxes.map(box => box.rect)) {
-    for at in members { streams.push(Stream { box: boxes[at], column }) }
+    for at in members {
+      streams.push(Stream { box: boxes[at], column, is_top: at == members[0] })
+    }
   }
 
   streams
@@ -75,6 +82,12 @@ fn choose_slots(streams: [Stream], slots: [TextSlot], canvases: Canvases) -> Lis
 // `slots` have to be in reading order.
 pub fn into_slots(streams: [Stream], slots: [TextSlot], canvases: Canvases) -> Poured {
   chosen = choose_slots(streams, slots, canvases) else return nothing_from(streams)
+  carry_out(columns.keep_in_order(Plan(streams, slots, chosen)), canvases)
+}
+
+// Footers aren't read as columns, so one that has no room doesn't hold up the others.
+pub fn into_footers(streams: [Stream], slots: [TextSlot], canvases: Canvases) -> Poured {
+  chosen = choose_slots(streams, slots, canvases) else return nothing_from(streams)
   carry_out(Plan(streams, slots, chosen), canvases)
 }
 
@@ -110,7 +123,12 @@ pub fn advance(take streams: List<Stream>, taken: [Size]) -> List<Stream> {
   for at, stream in take streams {
     done = stream.done + taken[at]
     if done < stream.box.paragraphs.size {
-      unfinished.push(Stream { box: take stream.box, column: stream.column, done })
+      unfinished.push(Stream {
+        box: take stream.box,
+        column: stream.column,
+        is_top: stream.is_top,
+        done,
+      })
     }
   }
 

@@ -65,3 +65,18 @@ test "a paragraph goes to a farther slot if the near one can't hold it" {
   slots = "body left 40 120 420 360 lines 1 width 2\nbody right 500 120 420 360 lines 1 width 9\n"
   expect slides_of(left("abcde"), slots) == "right=abcde"
 }
+
+fn middle(words: Str) -> Text { text("330 170 160 300", 18, words) }
+fn narrow_left(words: Str) -> Text { text("40 170 280 300", 18, words) }
+
+test "a column that has no room in its slot takes the next, ahead of later columns" {
+  expect slides_of(narrow_left("a/b") + middle("m") + right("x"), two_slots) == "left=ab right=mx"
+  expect slides_of(narrow_left("a/b/c") + middle("m/n") + right("x"), two_slots)
+    == "left=ab right=mn; left=c right=x"
+}
+
+test "a slot beneath two columns stays empty until both have ended" {
+  slots = two_slots + "body foot 40 490 880 40 lines 1 width 20\n"
+  closing = text("40 490 880 40", 18, "z")
+  expect slides_of(left("a/b/c") + right("x") + closing, slots) == "left=ab right=x; left=c foot=z"
+}

@@ -77,6 +77,14 @@ test "a footer isn't repeated, and is listed if it has no slot" {
   expect outcome(text("40 510 400 20", 10, "Ours"), plain) == "Plain:; unplaced footer (Ours)"
 }
 
+test "a footer that has no room doesn't hold up the next one" {
+  slots = "footer l 40 505 400 20 lines 1 width 4\nfooter r 500 505 400 20 lines 1 width 4\n"
+  boxes = text("40 510 150 20", 10, "a")
+    + text("200 510 150 20", 10, "Too long")
+    + text("500 510 400 20", 10, "c")
+  expect outcome(boxes, "layout Feet\n{slots}") == "Feet: a c; unplaced footer (Too l)"
+}
+
 test "slide numbers and text off the slide are listed" {
   expect outcome(text("900 510 40 20", 10, "1") + text("0 900 99 20", 18, "Draft"), plain)
     == "Plain:; unplaced slide_number (1); unplaced off_slide (Draft)"
