@@ -1,10 +1,7 @@
 # Notes
 
 ## Open questions about the spec
-- **The spec gives no file formats.** The ones in README.md were made up for this program.
-- **Do speaker notes repeat on continuations?** Here they don't. They go on the first slide, since only titles may repeat.
-- **Can text be decoration?** Here it's never thrown away. An old slide number is reported as decoration, and is still listed as unplaced in the new deck.
-- **May a paragraph be split between slides?** Here it's the smallest piece of text, so one that's too long for every slot is unplaced.
+- **Should a heading's text be split over two slots, to use the room beneath the heading?** Here it isn't, since a box fills one slot on a slide. A box that has begun in its slot only moves down if more of it fits there, and if that pushes out no column beside it. Otherwise the rest continues on the next slide, even if the slot beneath is empty.
 
 ## Rules that must always hold
 1. Every piece of my text is placed once, word for word, or listed as unplaced. Only a title is repeated, and only on its own slide's continuations.
@@ -13,6 +10,7 @@
 4. My speaker notes stay with their slide, and my slides stay in order.
 5. No picture or shape disappears without my being told.
 6. My original files are never overwritten.
+7. Text from one column never cuts into another column's, and columns start in the order that they're read.
 
 ## Other rules that a user would notice
 Roles:
@@ -21,6 +19,7 @@ Roles:
 - A caption is at most 14 points, or smaller than the usual type. It's within two lines above or below its picture, or over its lowest fifth. The nearest pairs are made first.
 - A footer is at most 14 points, and starts in the bottom eighth. If it repeats in the same place it's never a caption. If it's just the slide's own number it isn't placed, and doesn't cause exit code 1.
 - Decoration is shapes, empty text boxes, and pictures that are rules (up to 8 points thick), backgrounds (slide-sized, repeated, and behind something), logos (up to a thirtieth of the slide, and repeated) or icons (up to 48 points). A logo or an icon with a caption is kept.
+- Text is never thrown away. An old slide number is reported as decoration, and is still listed as unplaced in the new deck.
 - Text and pictures that lie off the slide are unplaced, since the audience never saw them.
 
 Order:
@@ -30,6 +29,12 @@ Order:
 Placing:
 - Each new slide gets the best score among the layouts that hold some of what's left, or the first in the file in a tie. The points are in the table in src/score.stet.
 - A box fills one slot on a slide. It continues on the next slide, and not in a spare slot.
+- A paragraph is never split between slides, so one that's too long for every slot is unplaced.
+- Columns are merged where a layout has too few. A column's text goes after another's, in the same slot or one beneath it, only once that other column has been placed to its end. Footers aren't columns.
+- No column starts on an earlier slide than one that's read before it. One that has no room in its slot goes to the next slot, ahead of the later columns.
+- A heading is a box of one paragraph, above smaller type in its column. Its text isn't held over to a later slide while the slot beneath the heading has room for it. If that slot is also beneath an unfinished column, the heading moves on with its text.
+- A box with no heading takes the slot beneath its own from a later column, if more of it fits there.
+- Speaker notes go on the first slide only.
 - A slide doesn't break before a sub-item, or after a heading or a colon, unless that would move more than half of the slot's paragraphs.
 - A title that isn't on the first slide is unplaced. A continuation repeats it unchanged, if its layout has room.
 - A footer is placed once, and never causes an extra slide.
@@ -37,6 +42,7 @@ Placing:
 - Lines wrap at spaces, and inside a word that's wider than the slot. A list item hangs clear of its marker. A wide character counts as 2 and a tab as 4, and a vertical tab or another line separator forces a break.
 
 Files:
+- The formats are the ones in README.md.
 - Blank paragraphs are dropped, except in notes, and so are spaces at the ends of lines.
 - Positions and sizes are rounded to a hundredth of a point, and have to be within 1,000,000 points of 0.
 - Two decks whose new names differ only in case are refused.

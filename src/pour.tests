@@ -80,3 +80,45 @@ test "a slot beneath two columns stays empty until both have ended" {
   closing = text("40 490 880 40", 18, "z")
   expect slides_of(left("a/b/c") + right("x") + closing, slots) == "left=ab right=x; left=c foot=z"
 }
+
+// A slot for a heading above each of two columns.
+fn headed_slots(heading_lines: Int) -> Text {
+  [("left", 40), ("right", 500)]
+    .map(((name, edge)) => {
+      "body {name}-top {edge} 120 420 40 lines {heading_lines} width 20\n"
+        + "body {name} {edge} 170 420 300 lines 4 width 20\n"
+    })
+    .join("")
+}
+
+test "a heading's text goes beneath it if more fits there, and other columns follow" {
+  first = text("40 120 280 20", 24, "H") + text("40 140 280 40", 18, "a/b")
+  others = middle("m") + right("x")
+  expect slides_of(first + others, headed_slots(each(1, 2))) == "left-top=H left=abm right=x"
+  expect slides_of(first + others, headed_slots(3)) == "left-top=Hab left=m right=x"
+}
+
+test "so does its second box" {
+  boxes = text("40 120 400 20", 24, "H") + text("40 140 400 20", 18, "a")
+  note = "body top 40 120 420 40 lines 2 width 20\nbody note 40 470 420 40 lines 1 width 20\n"
+  expect slides_of(boxes + text("40 160 400 20", 18, "b"), note) == "top=Ha note=b"
+}
+
+test "a column takes the slot beneath it from a later column, if it needs the room" {
+  boxes = text("40 120 280 40", 18, "a/b") + middle("m") + right("x")
+  expect slides_of(boxes, headed_slots(1)) == "left=abm right=x"
+}
+
+test "long columns stay side by side above a larger slot" {
+  headings = text("40 120 400 40", 24, "H") + text("500 120 400 40", 24, "J")
+  slots = two_slots + "body foot 40 490 880 40 lines 3 width 20\n"
+  expect slides_of(headings + left("a/b/c") + right("x/y/z"), slots)
+    == "left=Ha right=Jx; left=bc right=yz"
+}
+
+test "a heading waits with its text, if the slot beneath is also beneath an unfinished column" {
+  slots = "body left 40 120 420 300 lines 2 width 20\nbody right 500 120 420 300 lines 1 width 20\n"
+    + "body foot 40 430 880 40 lines 1 width 20\n"
+  boxes = left("a/b/c") + text("500 120 400 40", 24, "J") + right("x")
+  expect slides_of(boxes, slots) == "left=ab; left=c right=J foot=x"
+}
