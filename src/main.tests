@@ -205,5 +205,91 @@ test "two long columns continue side by side" with scenarios {
   })
 }
 
+fn one_picture(caption_lines: Int) -> Text {
+  "layout Picture\n{title_slot}picture picture 40 120 880 320\n"
+    + "caption caption 40 450 880 40 lines {caption_lines} width 110\n"
+}
+
+const two_pictures = "layout Two pictures\n{title_slot}"
+  + "picture left 40 120 425 310\ncaption left-caption 40 440 425 40 lines 2 width 55\n"
+  + "picture right 495 120 425 310\ncaption right-caption 495 440 425 40 lines 2 width 55\n"
+
+fn portrait(left: Int, file: Str, name: Str) -> Text {
+  picture("{left} 150 200 200", file) + text("{left} 355 200 24", 14, name)
+}
+
+fn card(left: Int, file: Str, name: Str, job: Str) -> Text {
+  portrait(left, file, name) + text("{left} 380 200 22", 12, job)
+}
+
+test "a name and a job both stay with their photo" with scenarios {
+  boxes = heading("Your team")
+    + card(80, "sales.jpg", "Sales", "Your first call")
+    + card(380, "engineering.jpg", "Engineering", "Sets you up")
+    + card(680, "support.jpg", "Support", "Open all hours")
+  with_tool(() => {
+    expect run_on(boxes, title_and_text + comparison + one_picture(2) + two_pictures) == became(2)
+    expect written_slides() == [
+      "Your team/Sales/Your first call/Engineering/Sets you up",
+      "Your team/Support/Open all hours",
+    ]
+  })
+}
+
+test "a photo is unplaced with both, if they don't fit" with scenarios {
+  boxes = heading("Your team") + card(380, "sales.jpg", "Sales", "Your first call")
+  with_tool(() => {
+    expect run_on(boxes, one_picture(1)) == CommandResult {
+      exit_code: 1,
+      stdout: """
+        a.deck: 1 slide became 1, in new/a.slides
+          Needs manual placement
+            slide 1 (now 1), line 4: no layout can hold this picture with its caption: sales.jpg
+
+        """,
+    }
+
+    expect read_file("new/a.slides") is some(written)
+      and written.ends_with("unplaced picture sales.jpg\n    | Sales\n    | Your first call\n")
+  })
+}
+
+test "a caption doesn't take a box that's too far, too large or one too many" with scenarios {
+  slides = [
+    heading("Near enough") + portrait(380, "a.jpg", "Sales") + text("380 403 200 22", 12, "Joins"),
+    heading("Too far")
+      + portrait(380, "b.jpg", "Sales")
+      + text("380 404 200 22", 12, "Too far down"),
+    heading("Too large")
+      + portrait(380, "c.jpg", "Sales")
+      + text("380 380 200 22", 15, "Larger type"),
+    heading("Too many")
+      + card(380, "d.jpg", "Sales", "Second")
+      + text("380 403 200 22", 12, "Third")
+      + text("380 426 200 22", 12, "Fourth"),
+  ]
+
+  with_tool(() => {
+    expect run_on(slides.join("slide\n"), one_picture(4)) == CommandResult {
+      exit_code: 1,
+      stdout: """
+        a.deck: 4 slides became 4, in new/a.slides
+          Needs manual placement
+            slide 2 (now 2), line 16: no body slot can hold this paragraph: "Too far down"
+            slide 3 (now 3), line 24: no body slot can hold this paragraph: "Larger type"
+            slide 4 (now 4), line 36: no body slot can hold this paragraph: "Fourth"
+
+        """,
+    }
+
+    expect written_slides() == [
+      "Near enough/Sales/Joins",
+      "Too far/Sales/Too far down",
+      "Too large/Sales/Larger type",
+      "Too many/Sales/Second/Third/Fourth",
+    ]
+  })
+}
+
 expect output_name("old.d/q3.final.deck") == "q3.final.slides"
 expect output_name("old.d/q3") == "q3.slides" and output_name(".deck") == ".deck.slides"
