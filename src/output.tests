@@ -169,6 +169,48 @@ test "the example's layouts leave no paragraph or picture unplaced" (items: List
   }
 }
 
+// A photo with one to three boxes beneath it, each no larger than the last and within its reach.
+data Card { first: CardLine, second: CardLine?, third: CardLine? }
+data CardLine { gap: Many, is_smaller: Bool, length: Few }
+type Cards = List<Card> where it.size <= 8
+
+fn Card.lines(self) -> List<CardLine> { [some(@first), @second, @third].filter_map(line => line) }
+
+// Returns the text that's written under the picture, whether that's placed or not.
+fn written_caption(written: Str, file: Str) -> List<Text> {
+  (_, some(after)) = written.cut_text(" {file}\n") else panic("a picture is missing")
+  var found = List<Text>()
+  for at, line in after.lines() {
+    if at == 0 and line.starts_with("  caption ") { continue }
+    found.push(line.strip_prefix("    | ") else break)
+  }
+
+  found
+}
+
+test "each photo keeps all of the lines beneath it" (cards: Cards, parts: List<Part>?) {
+  var source = "slide\n", captions = List<List<Text>>()
+  for at, card in cards {
+    left = 20 + at % 4 * 230
+    var top = 20 + at / 4 * 230, font = 14, caption = List<Text>()
+    source.add(picture("{left} {top} 200 100", "{at}.png"))
+    top += 100
+    for number, line in card.lines() {
+      if line.is_smaller { font -= 1 }
+      words = "c{at}p{number}" + " word".repeat(line.length)
+      source.add(text("{left} {top + line.gap} 200 18", font, words))
+      caption.push(words)
+      top += line.gap + 18
+    }
+
+    captions.push(caption)
+  }
+
+  theme = layouts.parse(parts.map(each => layouts_of(each)) else samples.company_layouts())
+  written = deck_text(remodel.whole_deck(deck.parse(source), theme))
+  for at, caption in captions { expect written_caption(written, "{at}.png") == caption }
+}
+
 const example: [u8] = embed "../examples/sales.deck"
 
 // Changes one byte of the source, or cuts it off there.
