@@ -5,7 +5,7 @@
 
 ## Rules that must always hold
 1. Every piece of my text is placed once, word for word, or listed as unplaced. Only a title is repeated, and only on its own slide's continuations.
-2. A picture and its caption are on the same slide, or are unplaced together.
+2. A picture and the whole of its caption are on the same slide, or are unplaced together.
 3. No slot gets more lines than it holds.
 4. My speaker notes stay with their slide, and my slides stay in order.
 5. No picture or shape disappears without my being told.
@@ -16,7 +16,7 @@
 Roles:
 - A *label* is a box of at most 3 paragraphs and 200 characters, with at most one list item. Only a label can be a title, a caption or a footer.
 - The title is the largest label that starts in the top fifth, if it's at least 24 points or larger than the usual type, and has no equal beside it. Failing that, it's a label of at least 24 points that's larger than all other text.
-- A caption is at most 14 points, or smaller than the usual type. It's within two lines above or below its picture, or over its lowest fifth. The nearest pairs are made first.
+- A caption is at most 14 points, or smaller than the usual type. It's within two lines above or below its picture, or over its lowest fifth. The nearest pairs are made first. README.md says when it takes in more boxes.
 - A footer is at most 14 points, and starts in the bottom eighth. If it repeats in the same place it's never a caption. If it's just the slide's own number it isn't placed, and doesn't cause exit code 1.
 - Decoration is shapes, empty text boxes, and pictures that are rules (up to 8 points thick), backgrounds (slide-sized, repeated, and behind something), logos (up to a thirtieth of the slide, and repeated) or icons (up to 48 points). A logo or an icon with a caption is kept.
 - Text is never thrown away. An old slide number is reported as decoration, and is still listed as unplaced in the new deck.

@@ -57,6 +57,16 @@ Files are UTF-8. Indentation and blank lines don't matter, and a line that begin
 
 An extra slide is headed like `slide 2 from 1 continued`, and has a `repeated title`. What couldn't be placed is kept in full on the first slide, as `unplaced text` or `unplaced picture FILE`. NOTES.md has the rules for inferring and choosing.
 
+## Captions in several boxes
+Once each picture is paired with a caption, a caption that isn't above its picture takes in the next box down, if that box:
+- starts lower than the caption's last box does, and at most two of its own lines (twice its type size) below that box's bottom edge;
+- has type no larger than that box's;
+- lines up with the picture, so that they overlap by at least half of the narrower one's width, and it's at most twice as wide as the picture plus 96 points;
+- isn't the title, a footer or part of another caption;
+- leaves the whole caption with at most 3 paragraphs, 200 characters and one list item.
+
+This repeats while a box qualifies, taking the highest and then the leftmost. A box that two captions could take goes to the picture that's looked at first, by rows and from the left. The caption is then placed whole, or unplaced with its picture. A box outside these limits is ordinary text, and may land on another slide.
+
 ## What's proved and what's tested
 Proved, of the slides as they're held before being written out:
 - The lines counted for a slot's paragraphs never add up to more than it holds. Counting one paragraph's lines is only tested, and goes by characters and not by a font's widths.
@@ -68,3 +78,5 @@ Checked on every run, which stops rather than write a deck that fails:
 - Every picture and shape is placed, listed as unplaced or marked as discarded.
 
 Only tested: reading the files, roles, reading order, scores, the report, leaving the inputs untouched, and the text that's written. That text is checked against the rules above on generated decks and layouts.
+
+The rules for columns in NOTES.md are only tested too, on drawn slides and layouts: no column cuts into another, columns start in order, and a heading's text isn't held over from the slot beneath it.

@@ -2,6 +2,7 @@
 import ./deck { Deck, Picture, Slide, TextBox }
 import ./geometry { Canvas, Rect, point }
 import ./measure
+import ./order
 import ./syntax { Paragraph }
 
 // Type that's this large suits a title, and type that's this small suits a caption or a footer,
@@ -55,7 +56,7 @@ fn Repeats.has_picture(self, picture: Picture) -> Bool {
 
 fn words_of(box: TextBox) -> Text { box.paragraphs.map(each => each.text).join("\n") }
 
-fn characters_in(box: TextBox) -> Int { box.paragraphs.sum(each => each.text.char_count()) }
+fn characters_in(paragraphs: [Paragraph]) -> Int { paragraphs.sum(each => each.text.char_count()) }
 
 pub fn infer(slide: Slide, canvas: Canvas, repeats: Repeats) -> Roles {
   var roles = Roles {}, texts = List<TextBox>()
@@ -90,14 +91,16 @@ pub fn infer(slide: Slide, canvas: Canvas, repeats: Repeats) -> Roles {
     }
   }
 
-  for figure in take_captions(pictures, edit texts) {
-    if ornament_kind(figure, canvas, repeats) is some(kind) {
-      roles.discard(figure.picture.line, "{kind} ({figure.picture.file})")
+  var kept = List<Labeled>()
+  for labeled in take_labels(pictures, edit texts) {
+    if ornament_kind(labeled, canvas, repeats) is some(kind) {
+      roles.discard(labeled.picture.line, "{kind} ({labeled.picture.file})")
     } else {
-      roles.figures.push(figure)
+      kept.push(labeled)
     }
   }
 
+  roles.figures = take_captions(kept, edit texts, canvas)
   for box in texts {
     if is_footer(box, canvas) { roles.footers.push(box) } else { roles.bodies.push(box) }
   }
@@ -109,21 +112,24 @@ pub fn infer(slide: Slide, canvas: Canvas, repeats: Repeats) -> Roles {
 fn Roles.discard(edit self, line: Int, what: Str) { @discarded.push(Discarded { line, what }) }
 
 // A label is a few words, and not a list or a passage.
-fn is_label(box: TextBox) -> Bool {
-  box.paragraphs.size <= max_label_paragraphs
-    and characters_in(box) <= max_label_characters
-    and box.paragraphs.count(each => measure.is_list_item(each.text)) <= 1
+fn is_label(paragraphs: [Paragraph]) -> Bool {
+  paragraphs.size <= max_label_paragraphs
+    and characters_in(paragraphs) <= max_label_characters
+    and paragraphs.count(each => measure.is_list_item(each.text)) <= 1
 }
 
 // A footer is small print that starts in the bottom eighth of the slide.
 fn is_footer(box: TextBox, canvas: Canvas) -> Bool {
-  box.font <= small_type and box.rect.top * 8 >= canvas.height * 7 and is_label(box)
+  box.font <= small_type and box.rect.top * 8 >= canvas.height * 7 and is_label(box.paragraphs)
 }
 
 // Returns the type size that most of the characters have, or the smaller in a tie.
 fn usual_font(texts: [TextBox]) -> Int? {
   var characters = Map<Int, Int>()
-  for box in texts { characters.get_or_insert(box.font, 0) += characters_in(box) }
+  for box in texts {
+    characters.get_or_insert(box.font, 0) += characters_in(box.paragraphs)
+  }
+
   characters.entry_list().max_by(entry => (entry.value, -entry.key))?.key
 }
 
@@ -150,7 +156,7 @@ fn find_title(texts: [TextBox], canvas: Canvas) -> Size? {
 fn largest_label(texts: [TextBox], is_wanted: fn(TextBox) -> Bool) -> Size? {
   var candidates = List<Size>()
   for at, box in texts {
-    if is_wanted(box) and is_label(box) { candidates.push(at) }
+    if is_wanted(box) and is_label(box.paragraphs) { candidates.push(at) }
   }
 
   candidates.min_by(at => (-texts[at].font, texts[at].rect.top, texts[at].rect.left))
@@ -166,38 +172,49 @@ fn backdrop_kind(picture: Picture, canvas: Canvas, repeats: Repeats, is_bare: Bo
 }
 
 // Names the pictures that are decoration unless they have a caption.
-fn ornament_kind(figure: Figure, canvas: Canvas, repeats: Repeats) -> Str? {
-  if not figure.caption.is_empty() { return none }
-  rect = figure.picture.rect
+fn ornament_kind(labeled: Labeled, canvas: Canvas, repeats: Repeats) -> Str? {
+  if labeled.label is not none { return none }
+  rect = labeled.picture.rect
   is_small = rect.width * rect.height * 30 <= canvas.width * canvas.height
-  if is_small and repeats.has_picture(figure.picture) { return "logo" }
+  if is_small and repeats.has_picture(labeled.picture) { return "logo" }
   if max(rect.width, rect.height) <= max_icon_size { "icon" } else { none }
 }
 
-// Returns how far the box is from the picture, if it's where a caption would be: within two lines
-// of the top or the bottom, or over the lowest fifth.
-fn caption_gap(box: TextBox, picture: Rect) -> Int? {
-  rect = box.rect
+// Whether the box lines up with the picture from side to side, as a caption has to.
+fn lines_up(rect: Rect, picture: Rect) -> Bool {
   shared_width = min(rect.right(), picture.right()) - max(rect.left, picture.left)
-  if shared_width * 2 < min(rect.width, picture.width) { return none }
-  if rect.width > picture.width * 2 + 2 * max_icon_size { return none }
-
-  reach = 2 * box.font
-  below = rect.top - picture.bottom()
-  above = picture.top - rect.bottom()
-  if -picture.height / 5 <= below <= reach { return max(below, 0) }
-  if -box.font / 2 <= above <= reach { max(above, 0) } else { none }
+  shared_width * 2 >= min(rect.width, picture.width)
+    and rect.width <= picture.width * 2 + 2 * max_icon_size
 }
+
+// How far a caption's box may be from its picture, or from the box before it: two of its own lines.
+fn reach_of(box: TextBox) -> Int { 2 * box.font }
+
+// Whether the box starts just below the picture, or over its lowest fifth.
+fn is_at_foot(box: TextBox, picture: Rect) -> Bool {
+  -picture.height / 5 <= box.rect.top - picture.bottom() <= reach_of(box)
+}
+
+// Returns how far the box is from the picture, if it's where a caption would be.
+fn caption_gap(box: TextBox, picture: Rect) -> Int? {
+  if not lines_up(box.rect, picture) { return none }
+  if is_at_foot(box, picture) { return max(box.rect.top - picture.bottom(), 0) }
+  above = picture.top - box.rect.bottom()
+  if -box.font / 2 <= above <= reach_of(box) { max(above, 0) } else { none }
+}
+
+// A picture and the first box of its caption.
+data Labeled { picture: Picture, label: TextBox? = none }
 
 data Pairing { gap: Int, picture: Size, text: Size }
 
 // Pairs each picture with a label in small type, nearest first, and removes those from `texts`.
-fn take_captions(pictures: [Picture], edit texts: List<TextBox>) -> List<Figure> {
+fn take_labels(pictures: [Picture], edit texts: List<TextBox>) -> List<Labeled> {
   usual = usual_font(texts)
   var pairings = List<Pairing>()
   for text, box in texts {
     is_small = box.font <= small_type or (usual is some(font) and box.font < font)
-    if not is_small or not is_label(box) { continue }
+    if not is_small or not is_label(box.paragraphs) { continue }
     for picture, each in pictures {
       if caption_gap(box, each.rect) is some(gap) { pairings.push(Pairing { gap, picture, text }) }
     }
@@ -205,16 +222,56 @@ fn take_captions(pictures: [Picture], edit texts: List<TextBox>) -> List<Figure>
 
   // A label that's midway between two pictures belongs to the upper one.
   pairings.sort_by(each => (each.gap, pictures[each.picture].rect.top))
-  var figures = pictures.map(picture => Figure { picture }), taken_lines = Set<Int>()
+  var labeled = pictures.map(picture => Labeled { picture }), taken_lines = Set<Int>()
   for pairing in pairings {
     box = texts[pairing.text]
-    edit figure = figures[pairing.picture]
-    if figure.caption.is_empty() and not taken_lines.has(box.line) {
-      figure.caption = box.paragraphs
+    edit owner = labeled[pairing.picture]
+    if owner.label is none and not taken_lines.has(box.line) {
+      owner.label = box
       taken_lines.add(box.line)
     }
   }
 
   texts.retain(box => not taken_lines.has(box.line))
+  labeled
+}
+
+// Gives each picture its whole caption. They take boxes in the order that they're looked at.
+fn take_captions(pictures: [Labeled], edit texts: List<TextBox>, canvas: Canvas) -> List<Figure> {
+  var figures = pictures.map(each => Figure { picture: each.picture })
+  for at in order.by_rows(pictures.map(each => each.picture.rect)) {
+    label = pictures[at].label else continue
+    figures[at].caption = take_caption(label, pictures[at].picture.rect, edit texts, canvas)
+  }
+
   figures
+}
+
+// Returns the label's paragraphs and those of the boxes that continue it, which leave `texts`.
+fn take_caption(
+  label: TextBox,
+  picture: Rect,
+  edit texts: List<TextBox>,
+  canvas: Canvas,
+) -> List<Paragraph> {
+  if not is_at_foot(label, picture) { return label.paragraphs }
+  var caption = copy label.paragraphs, last = copy label
+  loop {
+    candidates = texts.filter(box => {
+      follows(box, last)
+        and lines_up(box.rect, picture)
+        and not is_footer(box, canvas)
+        and is_label(caption[..] + box.paragraphs)
+    })
+
+    next = candidates.min_by(box => (box.rect.top, box.rect.left)) else return caption
+    texts.retain(box => box.line != next.line)
+    caption.extend(next.paragraphs)
+    last = next
+  }
+}
+
+// Whether the box is close beneath the last one, in type that's no larger.
+fn follows(box: TextBox, last: TextBox) -> Bool {
+  last.rect.top < box.rect.top <= last.rect.bottom() + reach_of(box) and box.font <= last.font
 }

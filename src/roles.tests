@@ -89,6 +89,67 @@ test "a picture has one caption, and a footer that repeats isn't it" {
   expect roles_of(photo + footer + "slide\n" + footer) == "a.png, footer Secret"
 }
 
+// The name's box ends at 345.
+fn named_photo() -> Text {
+  picture("100 120 300 200", "a.png") + text("100 325 300 20", 12, "a")
+}
+
+test "a caption takes in a box that starts lower, within two of that box's lines" {
+  expect roles_of(named_photo() + text("100 {each(326, 365)} 300 20", 10, "b"))
+    == "a.png with a with b"
+  expect roles_of(named_photo() + text("100 {each("325", "365.01")} 300 20", 10, "b"))
+    == "body b, a.png with a"
+}
+
+test "each box is measured against the last one, and lines up with the picture" {
+  second = named_photo() + text("100 350 100 20", 10, "b")
+  expect roles_of(second + text("300 390 200 20", 10, "c")) == "a.png with a with b with c"
+  expect roles_of(second + text("100 375 300 20", 11, "c")) == "body c, a.png with a with b"
+  expect roles_of(second + text(each("301 375 200 20", "0 375 697 20"), 10, "c"))
+    == "body c, a.png with a with b"
+}
+
+test "the whole caption has to be a label" {
+  below = "100 350 300 20"
+  expect roles_of(named_photo() + text(below, 12, "b/c")) == "a.png with a with b with c"
+  expect roles_of(named_photo() + text(below, 12, "b/c/d")) == "body b, a.png with a"
+  expect roles_of(named_photo() + text(below, 12, "b".repeat(199))).starts_with("a.png")
+  expect roles_of(named_photo() + text(below, 12, "b".repeat(200))).starts_with("body b")
+  expect roles_of(named_photo() + text(below, 12, "- b") + text("100 372 300 20", 12, "- c"))
+    == "body - c, a.png with a with - b"
+}
+
+test "a caption over its picture's foot grows, but not one above it" {
+  photo = picture("100 200 300 200", "a.png")
+  expect roles_of(photo + text("100 398 300 20", 12, "a") + text("100 420 300 20", 12, "b"))
+    == "a.png with a with b"
+  expect roles_of(photo + text("100 180 300 20", 12, "a") + text("100 202 300 20", 12, "b"))
+    == "body b, a.png with a"
+}
+
+test "a caption doesn't take a footer or another caption" {
+  low = picture("100 240 300 200", "a.png") + text("100 445 300 20", 12, "a")
+  expect roles_of(low + text("100 475 300 20", 10, "b")) == "a.png with a, footer b"
+  next = text("100 350 300 20", 12, "b") + picture("100 372 300 90", "b.png")
+  expect roles_of(named_photo() + next) == "a.png with a, b.png with b"
+}
+
+test "a caption takes the highest box that qualifies, and then the leftmost" {
+  right = text("260 350 140 20", 12, "right")
+  expect roles_of(named_photo() + right + text("100 350 140 20", 12, "left"))
+    == "body right, a.png with a with left"
+  expect roles_of(named_photo() + text("100 351 140 20", 12, "left") + right)
+    == "a.png with a with right with left"
+  expect roles_of(named_photo() + text("100 346 140 20", 13, "large") + right)
+    == "body large, a.png with a with right"
+}
+
+test "a box that two captions could take goes to the picture that's looked at first" {
+  right = picture("410 110 300 210", "b.png") + text("410 321 300 28", 12, "b")
+  expect roles_of(right + named_photo() + text("200 350 410 20", 12, "x"))
+    == "b.png with b, a.png with a with x"
+}
+
 test "a picture is a background or a logo only if it repeats" {
   both = picture("0 0 960 540", "sky.png") + picture("850 10 100 40", "us.png")
   expect roles_of(both) == "sky.png, us.png"
