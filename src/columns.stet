@@ -4,20 +4,24 @@ import ./fill
 import ./plan { Plan }
 
 pub fn keep_in_order(take first: Plan) -> Plan {
-  var current = first, at = 0
+  var current = first, at = 0, has_joined_text = false
 
   // Everything past the end waits for the next slide, so it's in nobody's way.
   while at < current.streams.size and at <= current.end {
     if cuts_in(current, at) and follows_heading(current, at) {
-      // The heading joins its text, so that they move on together.
-      current.move(at - 1, current.chosen[at])
-      at -= 1
+      // Its headings join it, so that they move on together. They mustn't then go back to a roomier
+      // slot, or this loop would never end.
+      slot = current.chosen[at]
+      while follows_heading(current, at) { at -= 1 }
+      current.move(at, slot)
+      has_joined_text = true
     } else if cuts_in(current, at) or is_overtaken(current, at) {
       current.move(at, current.chosen[at] + 1)
-    } else if roomier_slot(current, at) is some(slot) {
+    } else if not has_joined_text and roomier_slot(current, at) is some(slot) {
       current.move(at, slot)
     } else {
       at += 1
+      has_joined_text = false
     }
   }
 
@@ -61,6 +65,7 @@ fn roomier_slot(current: Plan, at: Size) -> Size? {
   taken = current.taken[at]
   if taken == current.streams[at].waiting().size { return none }
   slot = try fallback_slot(current, at)
+  if slot == current.chosen[at] { return none }
 
   // A box that has some room doesn't push out a column that continues beside it.
   if taken > 0 and current.chosen.any(other => current.chosen[at] < other < slot) { return none }

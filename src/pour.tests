@@ -122,3 +122,14 @@ test "a heading waits with its text, if the slot beneath is also beneath an unfi
   boxes = left("a/b/c") + text("500 120 400 40", 24, "J") + right("x")
   expect slides_of(boxes, slots) == "left=ab; left=c right=J foot=x"
 }
+
+test "a subheading that waits with its text isn't drawn back under its own heading" {
+  slots = "body left 40 120 420 300 lines 2 width 20\nbody foot 40 430 880 40 lines 1 width 20\n"
+    + "body top 500 120 420 40 lines 1 width 20\nbody right 500 170 420 250 lines 2 width 20\n"
+  boxes = text("40 120 400 350", 18, "a/b/c")
+    + text("500 120 400 40", 24, "H")
+    + text("500 170 400 40", 18, "t")
+    + text("500 220 400 40", 20, "J")
+    + text("500 430 400 40", 18, "x")
+  expect slides_of(boxes, slots) == "left=ab top=H right=t; left=c right=J foot=x"
+}
