@@ -47,6 +47,8 @@ pub data Poured {
   // How far each box that was placed has moved.
   distances: List<Int> = [],
   broken_columns: Size = 0,
+  // Whether some box had to leave the slot that its position suggests.
+  is_rearranged: Bool = false,
 }
 
 // Whether two streams in a row were two columns that now share a slot, or one that's now two.
@@ -82,7 +84,8 @@ fn choose_slots(streams: [Stream], slots: [TextSlot], canvases: Canvases) -> Lis
 // `slots` have to be in reading order.
 pub fn into_slots(streams: [Stream], slots: [TextSlot], canvases: Canvases) -> Poured {
   chosen = choose_slots(streams, slots, canvases) else return nothing_from(streams)
-  carry_out(columns.keep_in_order(Plan(streams, slots, chosen)), canvases)
+  orderly = columns.keep_in_order(Plan(streams, slots, chosen))
+  Poured { ..carry_out(orderly, canvases), is_rearranged: orderly.chosen != chosen }
 }
 
 // Footers aren't read as columns, so one that has no room doesn't hold up the others.

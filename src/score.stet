@@ -8,6 +8,7 @@ pub table Flaw      | points: Int | label: Str {
   fewer_pictures    | 30          | "holds fewer pictures"
   continues         | 15          | "needs another slide"
   broken_column     | 20          | "merges or splits columns"
+  rearranged        | 10          | "moves text to keep columns in order"
   no_footer         | 5           | "no room for a footer"
   empty_slot        | 10          | "empty slots"
   empty_title       | 5           | "empty title"
@@ -52,6 +53,7 @@ fn one(draft: Draft, pending: Pending, most_text: Int, most_pictures: Int) -> Sc
     share(:fewer_pictures, most_pictures - draft.pictures.size, most_pictures),
     once(:continues, is_unfinished),
     share(:broken_column, draft.bodies.broken_columns, 1),
+    once(:rearranged, draft.bodies.is_rearranged),
     once(:no_footer, lacks_footer),
     share(:empty_slot, empty_slots, 1),
     once(:empty_title, layout.title is not none and draft.title is none),

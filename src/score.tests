@@ -47,6 +47,17 @@ test "a grid's top row doesn't become headings" {
   expect winner(heading("T") + cells.join("")) == "Two columns"
 }
 
+test "a layout that takes the columns as they lie beats one that has to move their text" {
+  columns = [40, 340, 640].map(left => {
+    text("{left} 120 280 40", 22, "H") + text("{left} 170 280 40", 16, items(2))
+  })
+
+  scores = scores_of(heading("T") + columns.join(""))
+  moving = scores.filter(each => each.penalties.any(penalty => penalty.flaw is :rearranged))
+  expect moving.any(each => each.layout == "Comparison")
+  expect winner(heading("T") + columns.join("")) == "Two columns"
+}
+
 test "a long list doesn't push its picture off the first slide" {
   long = text("50 130 400 300", 12, items(100))
   expect winner(heading("T") + long + picture("510 130 400 250", "a.png")) == "Text and picture"
