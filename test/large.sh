@@ -1,5 +1,5 @@
 #!/bin/sh
-# Runs many decks, a very long list and a very crowded slide through the built program, $PROGRAM.
+# Runs many decks, a very long list and very crowded slides through the built program, $PROGRAM.
 set -eu
 
 cat > layouts <<'END'
@@ -32,10 +32,21 @@ awk 'BEGIN {
   for (box = 0; box < 2000; box++) {
     print "text", box * 37 % 900, box * 53 % 450, "30 12 font 18\n| piece", box > "old/crowd.deck"
   }
+
+  print "size 100000 540\nslide" > "old/columns.deck"
+  print "size 100000 540\nslide" > "old/cards.deck"
+  for (at = 0; at < 1000; at++) {
+    print "text", at * 100, "120 90 30 font 22\n| piece", at, "heading" > "old/columns.deck"
+    print "text", at * 100, "170 90 200 font 16\n| piece", at, "text" > "old/columns.deck"
+    print "picture", at * 100, "150 90 90 a.png" > "old/cards.deck"
+    print "text", at * 100, "245 90 20 font 14\n| piece", at, "name" > "old/cards.deck"
+    print "text", at * 100, "268 90 20 font 12\n| piece", at, "job" > "old/cards.deck"
+  }
 }'
 
 "$PROGRAM" layouts old/*.deck --out new > report
 grep -qxF 'old/list.deck: 1 slide became 12500, in new/list.slides' report
+grep -qxF 'old/cards.deck: 1 slide became 1000, in new/cards.slides' report
 
 # The new decks have just the pieces that the old ones had.
 cat old/* | grep piece | sort > expected
