@@ -65,6 +65,15 @@ test "a paragraph that fits nowhere doesn't hold up the rest" {
     == "Plain: a,b; unplaced body (xxxxx)"
 }
 
+test "a box that fits nowhere doesn't regroup the columns around it" {
+  boxes = text("40 120 280 100", 18, "a")
+    + text("340 120 280 100", 18, "x".repeat(19))
+    + text("640 120 280 100", 18, "e")
+    + text("40 250 280 100", 18, "b")
+    + text("340 250 280 100", 18, "d")
+  expect outcome(boxes, plain) == "Plain: a,b; Plain: d,e; unplaced body (xxxxx)"
+}
+
 test "a title that doesn't fit is listed once" {
   expect outcome(heading("Much too long") + text("40 120 880 360", 18, items(3)), plain)
     == "Plain: 1,2; Plain: 3; unplaced title (Much )"
