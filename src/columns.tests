@@ -12,7 +12,15 @@ type Few = Int where 1 <= it <= 3
 type Several = Int where 1 <= it <= 9
 type Cell = Int where 0 <= it <= 3
 
-data Box { paragraphs: Several, words: Cell }
+table Length  | words: Size {
+  bare        | 0
+  short       | 2
+  medium      | 4
+  long        | 6
+  unplaceable | 200
+}
+
+data Box { paragraphs: Several, length: Length }
 data Column { has_heading: Bool, is_tall: Bool, upper: Box, lower: Box? }
 
 // The opening and the closing span the slide, above and below the columns.
@@ -24,7 +32,7 @@ type Choice = company | comparison | drawn(Slots)
 
 // Each paragraph begins with its column and its part, such as "2 upper".
 fn box_source(place: Str, name: Str, box: Box) -> Text {
-  text(place, 16, List.filled(box.paragraphs, name + " word".repeat(box.words * 2)).join("/"))
+  text(place, 16, List.filled(box.paragraphs, name + " word".repeat(box.length.words)).join("/"))
 }
 
 fn Drawing.source(self) -> Text {
@@ -50,7 +58,7 @@ fn Drawing.source(self) -> Text {
   source
 }
 
-// A drawn layout's last slot holds any paragraph, so that nothing is unplaced.
+// A drawn layout's last slot holds any paragraph that's meant to fit.
 fn Choice.source(self) -> Text {
   company = samples.company_layouts()
   match self {
@@ -93,7 +101,9 @@ fn outcome_of(drawing: Drawing, choice: Choice) -> Outcome {
     }
   }
 
-  expect remodeled.unplaced.all(item => item.reason is :title)
+  expect remodeled.unplaced.all(
+    item => item.reason is :title or item.paragraphs[0].text.size > 1000
+  )
   outcome
 }
 
@@ -123,8 +133,8 @@ test "a heading's text isn't held over from the slot beneath" (drawing: Drawing,
   outcome = outcome_of(drawing, choice)
   for above in outcome.landings.filter(each => each.part == "heading") {
     first = outcome.landings.first_where(
-      each => each.column == above.column and each.part == "upper"
-    ) else panic("a heading has text")
+      each => each.column == above.column and each.part != "heading"
+    ) else continue
     if first.slide == above.slide { continue }
 
     // Those slots have to be empty, since the column isn't at its end.
