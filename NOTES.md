@@ -23,7 +23,7 @@ Roles:
 - Text and pictures that lie off the slide are unplaced, since the audience never saw them.
 
 Order:
-- Text is read from the top, and by columns where boxes are side by side. Pictures go by rows. Slots are ordered in the same way, by their positions.
+- Text is read from the top, and by columns where boxes are side by side. Pictures go by rows. Slots are ordered in the same way, by their positions. A box that ends up unplaced still counts in finding the columns.
 - The order is reported as uncertain for a grid, and for boxes that overlap, are staggered, are side by side within a column or lie on a picture.
 
 Placing:

@@ -6,7 +6,7 @@ import ./geometry { Canvases }
 import ./layouts { Layout, Theme }
 import ./order { Doubt }
 import ./page { Draft, Framed, Pending }
-import ./pour
+import ./pour { Stream }
 import ./roles { Figure, Repeats, Roles }
 import ./score { Score }
 import ./syntax { Paragraph }
@@ -83,7 +83,7 @@ fn one_slide(slide: Slide, repeats: Repeats, theme: Theme, canvases: Canvases) -
   var unplaced = List<Unplaced>()
   var pending = Pending {
     title: found.title,
-    bodies: pour.streams_of(placeable_text(found.bodies, theme.layouts, edit unplaced)),
+    bodies: placeable_text(found.bodies, theme.layouts, edit unplaced),
     figures: placeable_figures(found.figures, theme.layouts, edit unplaced),
     footers: pour.streams_of(found.footers),
   }
@@ -123,15 +123,16 @@ fn whole_box(reason: Reason, box: TextBox) -> Unplaced {
 }
 
 // Sets aside the paragraphs that no layout could hold, so that the rest of their boxes can go on.
+// The columns are found first, since a missing box could regroup them.
 fn placeable_text(
   boxes: [TextBox],
   layouts: [Layout],
   edit unplaced: List<Unplaced>,
-) -> List<TextBox> {
-  var kept = List<TextBox>()
-  for box in boxes {
+) -> List<Stream> {
+  var kept = List<Stream>()
+  for stream in pour.streams_of(boxes) {
     var paragraphs = List<Paragraph>()
-    for paragraph in box.paragraphs {
+    for paragraph in stream.box.paragraphs {
       if layouts.any(layout => layout.bodies.any(slot => fill.holds(slot, paragraph))) {
         paragraphs.push(paragraph)
       } else {
@@ -139,7 +140,9 @@ fn placeable_text(
       }
     }
 
-    if not paragraphs.is_empty() { kept.push(TextBox { ..box, paragraphs }) }
+    if paragraphs.is_empty() { continue }
+    is_top = kept.last()?.column != stream.column
+    kept.push(Stream { box: TextBox { ..stream.box, paragraphs }, column: stream.column, is_top })
   }
 
   kept
