@@ -1,4 +1,5 @@
 import unicode/wrapping
+import ./typeset
 
 expect line_count("one two", 7) == 1
 expect line_count("one two", 6) == 2
@@ -50,4 +51,43 @@ test "the lines always have room for all the letters" (sizes: List<u8>, width: W
   } else {
     expect line_count(text, width) is some(count) and count * width >= text.count("x")
   }
+}
+
+table Start | text: Str {
+  bare      | ""
+  indented  | "  "
+  tabbed    | "\t"
+  dash      | "- "
+  sub_item  | "  • "
+  spaced    | "*   "
+  numbered  | "12. "
+  lettered  | "a) "
+  tab_after | "3)\t"
+}
+
+table Piece | text: Str {
+  letter    | "x"
+  word      | " word"
+  long_word | "abcdefghijk"
+  space     | " "
+  tab       | "\t"
+  wide      | "日本"
+  emoji     | "🎉"
+  accent    | "e\u{301}"
+  dash      | "-"
+  vertical  | "\u{b}"
+  feed      | "\u{c}"
+  carriage  | "\r"
+  next_line | "\u{85}"
+  separator | "\u{2028}"
+  paragraph | "\u{2029}"
+}
+
+type AnyWidth = Int where 1 <= it <= 24
+
+test "counts the lines that a model sets" (start: Start, pieces: List<Piece>, width: AnyWidth) {
+  text = start.text + pieces.map(piece => piece.text).join("")
+  lines = typeset.lines_of(text, width)
+  expect line_count(text, width) == lines?.size
+  for line in lines else [] { expect typeset.width_of(line) <= width }
 }

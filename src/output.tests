@@ -1,9 +1,11 @@
 // Generates decks and layouts, and checks the rules on the text that's written for them.
 import tasks
+import unicode
 import unicode/wrapping
 import ./deck
 import ./layouts
 import ./samples { picture, text }
+import ./typeset
 
 type Cell = Int where 0 <= it <= 5
 type Few = Int where 1 <= it <= 4
@@ -12,11 +14,25 @@ type Many = Int where 0 <= it <= 12
 data Place { column: Cell, row: Cell, columns: Few, rows: Few }
 data Room { place: Place, lines: Few, width: Few }
 
+table Style | before: Str | after: Str {
+  plain     | ""          | ""
+  item      | "- "        | ""
+  sub_item  | "  • "      | ""
+  numbered  | "\t10. "    | "\tcafe\u{301}"
+  wide      | ""          | " 日本語日本語🎉"
+  broken    | ""          | "\u{b}next"
+  lead_in   | ""          | ":"
+  mixed     | " 2) "      | "   日本\u{2028} 語"
+}
+
+fn Style.around(self, words: Str) -> Text { "{@before}{words}{@after}" }
+
+// A box's paragraphs take turns at its two styles.
 type Item =
-  | words(Place, Few, Many)
+  | words(Place, Few, Many, [Style; 2])
   | photo(Place)
-  | captioned(Place, Few)
-  | footer(Cell)
+  | captioned(Place, Few, Style)
+  | footer(Cell, Style)
   | note
   | new_slide
 
@@ -25,7 +41,14 @@ type Part = title(Room) | body(Room) | frame(Place, Room?) | small_print(Room) |
 fn Place.numbers(self) -> Text { "{@column * 200} {@row * 95} {@columns * 150} {@rows * 70}" }
 fn Room.numbers(self) -> Text { "{@place.numbers()} lines {@lines} width {@width * 12}" }
 
-// Every piece of text begins with its own name, such as s2n7p0 for slide 2, item 7, paragraph 0.
+// Every piece of text has its own name, such as s2n7p0 for slide 2, item 7, paragraph 0.
+fn name_in(paragraph: Str) -> Str {
+  start = paragraph.find('s') else panic("it has no name")
+  paragraph[start..paragraph.skip(start, name_letters)]
+}
+
+const name_letters = ascii_set("snp0123456789")
+
 data Sample { source: Text = "slide\n", texts: List<Text> = [], notes: List<Text> = [] }
 
 fn sample_of(items: [Item]) -> Sample {
@@ -33,21 +56,24 @@ fn sample_of(items: [Item]) -> Sample {
   for at, item in items {
     name = "s{slide}n{at}"
     match item {
-      :words(place, size, count) => {
-        paragraphs = List.filled_by(count, p => "{name}p{p}" + " word".repeat((at + p) % 4))
+      :words(place, size, count, styles) => {
+        paragraphs = List.filled_by(count, p => {
+          styles[p % 2].around("{name}p{p}" + " word".repeat((at + p) % 4))
+        })
+
         sample.source.add(text(place.numbers(), size * 9, paragraphs.join("/")))
         sample.texts.extend(paragraphs)
       }
       :photo(place) => sample.source.add(picture(place.numbers(), "{name}.png"))
-      :captioned(place, length) => {
-        caption = "{name}p0" + " word".repeat(length)
+      :captioned(place, length, style) => {
+        caption = style.around("{name}p0" + " word".repeat(length))
         below = "{place.column * 200} {place.row * 95 + place.rows * 70 + 2} 150 15"
         sample.source.add(picture(place.numbers(), "{name}.png") + text(below, 10, caption))
         sample.texts.push(caption)
       }
-      :footer(column) => {
-        sample.source.add(text("{column * 150} 515 140 15", 9, "{name}p0"))
-        sample.texts.push("{name}p0")
+      :footer(column, style) => {
+        sample.source.add(text("{column * 150} 515 140 15", 9, style.around("{name}p0")))
+        sample.texts.push(style.around("{name}p0"))
       }
       :note => {
         sample.source.add("notes\n| {name}p0\n")
@@ -94,6 +120,18 @@ fn slot_line(kind: Str, at: Int, room: Room) -> Text {
 
 fn number_in(word: Str) -> Int { word.to_int() else panic("not a number") }
 
+// The text fits its slot, and the header, which ends as in "lines 2 of 8", tells the truth.
+fn check_lines(held: [Text], lines: Int, width: Int, header: [Str]) {
+  expect wrapping.at_spaces(
+    held.join("\n"),
+    F64(width),
+    word => F64(unicode.display_width(word)),
+  ).size <= lines
+  used = held.sum(each => typeset.lines_of(each, width)?.size else lines + 1)
+  expect used <= lines
+  expect header.last_items(4).join(" ") == "lines {used} of {lines}"
+}
+
 fn check_rules(items: [Item], parts: [Part]) {
   sample = sample_of(items)
   slides = remodel.whole_deck(deck.parse(sample.source), layouts.parse(layouts_of(parts)))
@@ -105,7 +143,7 @@ fn check_rules(items: [Item], parts: [Part]) {
     rest = header.rest()
     words = rest.words().list()
     held = entry.paragraphs.map(each => each.text)
-    for each in held { expect each.starts_with("s{origin}n") }
+    for each in held { expect name_in(each).starts_with("s{origin}n") }
     match entry.keyword {
       "slide" => {
         is_continuation = words.has("continued")
@@ -131,12 +169,11 @@ fn check_rules(items: [Item], parts: [Part]) {
       expect not used_slots.has(slot)
       used_slots.add(slot)
       room = slot.split(':').map(number_in)
-      expect wrapping.at_spaces(held.join("\n"), F64(room[2]), word => F64(word.size)).size
-        <= room[1]
+      check_lines(held, room[1], room[2], words)
 
       // A box's paragraphs are placed in their own order.
       for each in held {
-        (box, some(number)) = each.cut(' ').0.cut('p') else panic("it has no name")
+        (box, some(number)) = name_in(each).cut('p') else panic("it has no name")
         if entry.keyword == "repeated" { continue }
         expect last_placed.get(box) is not some(before) or before < number_in(number)
         last_placed[box] = number_in(number)
