@@ -1,10 +1,10 @@
-// Draws slides of columns, and checks where their text lands. A paragraph's column is known from
-// how it was drawn, and not from what the program made of it.
-import ./deck
+// Draws slides, and checks where their text lands. On a tidy slide, a paragraph's column is known
+// from how it was drawn, and not from what the program made of it.
+import ./deck { TextBox }
 import ./fill { Fill }
 import ./geometry { Rect }
 import ./layouts { Layout }
-import ./remodel
+import ./remodel { Remodeled }
 import ./samples { heading, text }
 import ./syntax
 
@@ -80,39 +80,96 @@ fn Choice.source(self) -> Text {
   }
 }
 
-// A paragraph, with the slide and the slot that it landed in.
-data Landing { column: Int, part: Text, paragraph: syntax.Paragraph, slide: Int, filled: Fill }
+// Boxes and slots that are thrown anywhere, so that they overlap, straddle and stagger.
+type Across = Int where 0 <= it <= 7
+type Down = Int where 0 <= it <= 8
+data Spot { left: Across, top: Down, width: Few, height: Few }
+data LooseBox { spot: Spot, size: Cell, is_one_paragraph: Bool, box: Box }
+data LooseSlot { spot: Spot, lines: Several, is_narrow: Bool }
+type Scatter = List<LooseBox> where it.size <= 14
+type LooseSlots = List<LooseSlot> where 1 <= it.size <= 6
+type Target = tidy(Choice) | loose(LooseSlots, LooseSlots?)
+
+fn Spot.numbers(self) -> Text {
+  "{20 + @left * 110} {115 + @top * 40} {@width * @width * 100} {@height * @height * 30}"
+}
+
+fn LooseBox.source(self) -> Text {
+  count = if @is_one_paragraph { 1 } else { @box.paragraphs }
+  words = List.filled(count, "x" + " word".repeat(@box.length.words)).join("/")
+  text(@spot.numbers(), 16 + 2 * @size, words)
+}
+
+fn loose_layout(name: Str, slots: LooseSlots) -> Text {
+  var source = "layout {name}\n"
+  for at, slot in slots {
+    width = if slot.is_narrow { 15 } else { 40 }
+    source.add("body {at} {slot.spot.numbers()} lines {slot.lines} width {width}\n")
+  }
+
+  source
+}
+
+fn Target.source(self) -> Text {
+  match self {
+    :tidy(choice) => choice.source()
+    :loose(first, second) => {
+      loose_layout("First", first) + (second.map(slots => loose_layout("Second", slots)) else "")
+    }
+  }
+}
+
+// A paragraph, with the box that it came from, and the slide and the slot that it landed in.
+data Landing { column: Int, box: TextBox, paragraph: syntax.Paragraph, slide: Int, filled: Fill }
 
 // The landings are in the order that they're written, and there's a layout for each slide.
-data Outcome { landings: List<Landing> = [], layouts: List<Layout> = [] }
+data Outcome { remodeled: Remodeled, landings: List<Landing> = [], layouts: List<Layout> = [] }
 
-fn outcome_of(drawing: Drawing, choice: Choice) -> Outcome {
-  theme = layouts.parse(choice.source())
-  remodeled = remodel.whole_deck(deck.parse(drawing.source()), theme)[0]
-  var outcome = Outcome {}
+// A box's column is taken to be the one that --explain reports for it.
+fn reported_outcome(source: Str, layout_source: Str) -> Outcome {
+  parsed = deck.parse(source)
+  theme = layouts.parse(layout_source)
+  remodeled = remodel.whole_deck(parsed, theme)[0]
+  var outcome = Outcome { remodeled }
   for slide, page in remodeled.pages {
     outcome.layouts.extend(theme.layouts.filter(layout => layout.name == page.layout))
     for filled in page.bodies {
       for paragraph in filled.paragraphs {
-        [number, part, ..] = paragraph.text.words().list() else panic("it has no name")
-        column = number.to_int() else panic("it has no column")
-        outcome.landings.push(Landing { column, part, paragraph, slide, filled })
+        box = parsed.slides[0].texts.first_where(each => each.paragraphs.has(paragraph))
+          else panic("it has no box")
+        column =
+          remodeled.columns.find_where(lines => lines.has(box.line)) else panic("it has no column")
+        outcome.landings.push(Landing { column, box, paragraph, slide, filled })
       }
     }
   }
 
-  expect remodeled.unplaced.all(
+  outcome
+}
+
+fn outcome_of(drawing: Drawing, choice: Choice) -> Outcome {
+  var outcome = reported_outcome(drawing.source(), choice.source())
+  for edit landing in outcome.landings {
+    landing.column = landing.paragraph.text.cut(' ').0.to_int() else panic("it has no column")
+  }
+
+  expect outcome.remodeled.unplaced.all(
     item => item.reason is :title or item.paragraphs[0].text.size > 1000
   )
   outcome
+}
+
+// Nobody drew these boxes as columns, so there's only the program's word for which they're in.
+fn scattered_outcome(boxes: Scatter, target: Target) -> Outcome {
+  source = "slide\n" + heading("Title") + boxes.map(box => box.source()).join("")
+  reported_outcome(source, target.source())
 }
 
 fn lies_beneath(lower: Rect, upper: Rect) -> Bool {
   lower.top > upper.top and lower.left < upper.right() and upper.left < lower.right()
 }
 
-test "a column's text never cuts into another's" (drawing: Drawing, choice: Choice) {
-  landings = outcome_of(drawing, choice).landings
+fn check_no_column_cuts_in(landings: [Landing]) {
   for earlier in landings {
     end = landings.find_last_where(each => each.column == earlier.column) else panic("it's there")
     for later in landings[..end] {
@@ -123,19 +180,55 @@ test "a column's text never cuts into another's" (drawing: Drawing, choice: Choi
   }
 }
 
-test "columns start in the order that they're read" (drawing: Drawing, choice: Choice) {
+test "a column's text never cuts into another's" (drawing: Drawing, choice: Choice) {
+  check_no_column_cuts_in(outcome_of(drawing, choice).landings)
+}
+
+test "scattered columns never cut into each other" (boxes: Scatter, target: Target) {
+  check_no_column_cuts_in(scattered_outcome(boxes, target).landings)
+}
+
+fn check_columns_start_in_order(landings: [Landing]) {
   var started = List<Int>()
-  for landing in outcome_of(drawing, choice).landings { started.push_unique(landing.column) }
+  for landing in landings { started.push_unique(landing.column) }
   expect started.is_sorted()
 }
 
-test "a heading's text isn't held over from the slot beneath" (drawing: Drawing, choice: Choice) {
-  outcome = outcome_of(drawing, choice)
-  for above in outcome.landings.filter(each => each.part == "heading") {
-    first = outcome.landings.first_where(
-      each => each.column == above.column and each.part != "heading"
-    ) else continue
-    if first.slide == above.slide { continue }
+test "columns start in the order that they're read" (drawing: Drawing, choice: Choice) {
+  check_columns_start_in_order(outcome_of(drawing, choice).landings)
+}
+
+test "scattered columns start in the order that they're read" (boxes: Scatter, target: Target) {
+  check_columns_start_in_order(scattered_outcome(boxes, target).landings)
+}
+
+// Within a column, nothing is written before a box that began higher, or shown above it.
+fn check_each_column_goes_down(landings: [Landing]) {
+  for at, later in landings {
+    for earlier in landings[..at].filter(each => each.column == later.column) {
+      expect earlier.box.rect.top <= later.box.rect.top
+      expect earlier.box != later.box or earlier.paragraph.line < later.paragraph.line
+      if earlier.slide == later.slide {
+        expect not lies_beneath(earlier.filled.slot.rect, later.filled.slot.rect)
+      }
+    }
+  }
+}
+
+test "a box is placed after the one above it" (drawing: Drawing, choice: Choice) {
+  check_each_column_goes_down(outcome_of(drawing, choice).landings)
+}
+
+test "a scattered box is placed after the one above it" (boxes: Scatter, target: Target) {
+  check_each_column_goes_down(scattered_outcome(boxes, target).landings)
+}
+
+fn check_headings_keep_their_text(outcome: Outcome) {
+  for at, above in outcome.landings {
+    first =
+      outcome.landings[at + 1..].first_where(each => each.column == above.column) else continue
+    is_heading = above.box.paragraphs.size == 1 and first.box.font < above.box.font
+    if not is_heading or first.slide == above.slide { continue }
 
     // Those slots have to be empty, since the column isn't at its end.
     for slot in outcome.layouts[above.slide].bodies {
@@ -143,4 +236,12 @@ test "a heading's text isn't held over from the slot beneath" (drawing: Drawing,
         and fill.holds(slot, first.paragraph))
     }
   }
+}
+
+test "a heading's text isn't held over from the slot beneath" (drawing: Drawing, choice: Choice) {
+  check_headings_keep_their_text(outcome_of(drawing, choice))
+}
+
+test "nor is a scattered heading's" (boxes: Scatter, target: Target) {
+  check_headings_keep_their_text(scattered_outcome(boxes, target))
 }
