@@ -1,4 +1,5 @@
 // Which slot each box goes to on one slide, and how much of its text that lets in.
+import ./assign
 import ./fill { Fill }
 import ./layouts { TextSlot }
 import ./measure
@@ -17,22 +18,59 @@ pub type Plan {
   // The columns that have text left for a later slide.
   pub readonly unfinished: Set<Size>,
 }
+  claim @chosen.size == @streams.size and @taken.size == @streams.size
+  claim assign.is_orderly(@chosen, @slots.size + 1)
+  claim every at, count in @taken { count <= @streams[at].waiting().size }
+  claim every at, count in @taken {
+    if count > 0 { @chosen[at] < @slots.size }
+  }
+  claim @end <= @taken.size and (@end == 0 or @taken[@end - 1] > 0)
+  // A box gets no room until the ones above it in its column have been placed to their ends.
+  claim goes_down_columns(@streams, @taken)
+
+pub spec fn goes_down_columns(streams: [Stream], taken: [Size]) -> Bool {
+  taken.size <= streams.size and every lower, count in taken {
+    every upper in 0..lower {
+      if count > 0 and streams[upper].column == streams[lower].column {
+        taken[upper] == streams[upper].waiting().size
+      }
+    }
+  }
+}
 
 pub fn Plan.new(streams: [Stream], slots: [TextSlot], take chosen: List<Size>) -> Plan {
-  var taken = List<Size>(), end = Size(0), unfinished = Set<Size>()
-  for sharers in chosen.chunks_by(slot => slot) {
-    group = streams[taken.size..taken.size + sharers.size]
+  proved require chosen.size == streams.size and assign.is_orderly(chosen, slots.size + 1)
+  claim result.streams == streams and result.slots == slots and result.chosen == old chosen
+
+  var taken = List<Size>(), end = Size(0), unfinished = Set<Size>(), room = Size(0)
+  for at, stream in streams {
+    invariant taken.size == at and goes_down_columns(streams, taken)
+    invariant every i, count in taken { count <= streams[i].waiting().size }
+    invariant every i, count in taken {
+      count == streams[i].waiting().size or unfinished.has(streams[i].column)
+    }
+
+    invariant every i, count in taken {
+      if count > 0 { chosen[i] < slots.size }
+    }
+
+    invariant end <= at and (end == 0 or taken[end - 1] > 0)
+
+    slot = chosen[at]
 
     // A box waits for the ones above it in its column, so that it doesn't overtake them.
-    must_wait = unfinished.has(group[0].column) or sharers[0] == slots.size
-    var room = if must_wait { 0 } else { paragraphs_to_take(group, slots[sharers[0]]) }
-    for stream in group {
-      count = min(room, stream.waiting().size)
-      room -= count
-      taken.push(count)
-      if count > 0 { end = taken.size }
-      if count < stream.waiting().size { unfinished.add(stream.column) }
+    if unfinished.has(stream.column) or slot == slots.size {
+      room = 0
+    } else if at == 0 or chosen[at - 1] != slot {
+      sharers = chosen[at..].find_where(other => other != slot) else chosen.size - at
+      room = paragraphs_to_take(streams[at..at + sharers], slots[slot])
     }
+
+    count = min(room, stream.waiting().size)
+    room -= count
+    taken.push(count)
+    if count > 0 { end = taken.size }
+    if count < stream.waiting().size { unfinished.add(stream.column) }
   }
 
   Plan { streams, slots, chosen, taken, end, unfinished }
@@ -43,9 +81,15 @@ pub fn Plan.slot_of(self, at: Size) -> read TextSlot { @slots[min(@chosen[at], @
 
 // Moves a stream to the slot, along with any later ones that would be left before it.
 pub fn Plan.move(edit self, at: Size, slot: Size) {
-  @chosen[at] = slot
-  for edit later in @chosen[at + 1..] { later = max(later, slot) }
-  self = Plan(@streams, @slots, @chosen)
+  proved require at < @chosen.size and slot <= @slots.size and (at == 0 or @chosen[at - 1] <= slot)
+  claim @streams == old @streams and @slots == old @slots and @chosen[at] == slot
+  claim every earlier in 0..at { @chosen[earlier] == (old @chosen)[earlier] }
+
+  chosen: List<Size> = List.filled_by(@chosen.size, other => {
+    if other < at { @chosen[other] } else if other == at { slot } else { max(@chosen[other], slot) }
+  })
+
+  self = Plan(@streams, @slots, chosen)
 }
 
 // Counts the paragraphs that fit. If more are to come, it gives back up to half of them to avoid
