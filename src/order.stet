@@ -17,10 +17,33 @@ pub data Doubt { puzzle: Puzzle, lines: List<Int> }
 // Boxes are named by their positions in the list of rectangles that was given.
 type Group = List<Size>
 
+// How many times the groups name the box.
+pub spec fn mentions(groups: [List<Size>], box: Size) -> Int {
+  groups.sum(group => group.count_of(box))
+}
+
+fn every_box(rects: [Rect]) -> Group {
+  claim every box: Size { result.count_of(box) == Int(box < rects.size) }
+
+  var boxes = List<Size>()
+  for at in 0..rects.size {
+    invariant every box: Size { boxes.count_of(box) == Int(box < at) }
+
+    boxes.push(at)
+  }
+
+  boxes
+}
+
 // Splits the boxes wherever there's a gap between their spans.
 fn split_at_gaps(boxes: [Size], span_of: fn(Size) -> Span) -> List<Group> {
+  claim every box: Size { mentions(result, box) == boxes.count_of(box) }
+
   var groups = List<Group>(), end = 0
-  for box in boxes.sorted_by(each => span_of(each).start) {
+  sorted = boxes.sorted_by(each => span_of(each).start)
+  for at, box in sorted {
+    invariant every other: Size { mentions(groups, other) == sorted[..at].count_of(other) }
+
     span = span_of(box)
     if span.start < end and edit groups.last() is some(group) {
       group.push(box)
@@ -35,19 +58,35 @@ fn split_at_gaps(boxes: [Size], span_of: fn(Size) -> Span) -> List<Group> {
 }
 
 fn rows_of(boxes: [Size], rects: [Rect]) -> List<Group> {
+  claim every box: Size { mentions(result, box) == boxes.count_of(box) }
+
   split_at_gaps(boxes, box => rects[box].down())
 }
 
 // Returns the columns from left to right, each from top to bottom.
 fn columns_of(boxes: [Size], rects: [Rect]) -> List<Group> {
-  split_at_gaps(boxes, box => rects[box].across())
-    .map(column => column.sorted_by(box => (rects[box].top, rects[box].left)))
+  claim every box: Size { mentions(result, box) == boxes.count_of(box) }
+
+  var columns = List<Group>()
+  groups = split_at_gaps(boxes, box => rects[box].across())
+  for at, group in groups {
+    invariant every box: Size { mentions(columns, box) == mentions(groups[..at], box) }
+
+    columns.push(group.sorted_by(box => (rects[box].top, rects[box].left)))
+  }
+
+  columns
 }
 
 // A section is a run of rows that share the same columns. So a box that spans the slide ends one.
 fn sections_of(rects: [Rect]) -> List<Group> {
+  claim every box: Size { mentions(result, box) == Int(box < rects.size) }
+
   var sections = List<Group>(), column_count = 0
-  for row in rows_of(List.filled_by(rects.size, box => Size(box)), rects) {
+  rows = rows_of(every_box(rects), rects)
+  for at, row in rows {
+    invariant every box: Size { mentions(sections, box) == mentions(rows[..at], box) }
+
     in_row = columns_of(row, rects).size
     wanted = max(column_count, in_row)
     if edit sections.last() is some(section) and columns_of(section + row, rects).size == wanted {
@@ -64,13 +103,69 @@ fn sections_of(rects: [Rect]) -> List<Group> {
 
 // Returns the columns in the order that text is read: a section at a time, and by columns in each.
 pub fn by_columns(rects: [Rect]) -> List<List<Size>> {
-  sections_of(rects).flat_map(section => columns_of(section, rects))
+  // Every box is read once.
+  claim every box: Size { mentions(result, box) == Int(box < rects.size) }
+
+  columns_within(sections_of(rects), rects)
 }
 
 // Returns the boxes in the order that pictures are looked at: by rows, from left to right.
 pub fn by_rows(rects: [Rect]) -> List<Size> {
-  rows_of(List.filled_by(rects.size, box => Size(box)), rects)
-    .flat_map(row => columns_of(row, rects).flat_map(column => copy column))
+  // Every box is looked at once.
+  claim every box: Size { result.count_of(box) == Int(box < rects.size) }
+
+  var boxes = List<Size>()
+  columns = columns_within(rows_of(every_box(rects), rects), rects)
+  for at, column in columns {
+    invariant every box: Size { boxes.count_of(box) == mentions(columns[..at], box) }
+
+    boxes.extend(column)
+  }
+
+  boxes
+}
+
+fn columns_within(groups: [Group], rects: [Rect]) -> List<Group> {
+  claim every box: Size { mentions(result, box) == mentions(groups, box) }
+
+  var columns = List<Group>()
+  for at, group in groups {
+    invariant every box: Size { mentions(columns, box) == mentions(groups[..at], box) }
+
+    columns.append(columns_of(group, rects))
+  }
+
+  columns
+}
+
+// So whatever is taken from a list in that order is the whole list, rearranged.
+pub proof fn visits_each_once<T: Exact>(visits: [Size], items: [T], weight: fn(T) -> Int) {
+  require items.size <= 1 << 56
+  require every box: Size { visits.count_of(box) == Int(box < items.size) }
+  claim visits.sum(at => weight_at(items, at, weight)) == items.sum(weight)
+
+  if items.size > 0 {
+    last = Size(items.size - 1)
+    prove visits.count_of(last) == 1
+    if visits.find(last) is some(at) {
+      rest = visits.without(at)
+      prove every box: Size { rest.count_of(box) == Int(box < last) }
+      visits_each_once(rest, items[..last], weight)
+      prove every box in rest { box < last } by { prove rest.count_of(box) > 0 }
+      sum_same(
+        rest,
+        box => weight_at(items[..last], box, weight),
+        box => weight_at(items, box, weight),
+      )
+      sum_without(visits, at, box => weight_at(items, box, weight))
+    }
+  } else {
+    prove every box in visits { false } by { prove visits.count_of(box) > 0 }
+  }
+}
+
+pub spec fn weight_at<T: Exact>(items: [T], at: Size, weight: fn(T) -> Int) -> Int {
+  if at < items.size { weight(items[at]) } else { 0 }
 }
 
 fn overlaps(a: Rect, b: Rect) -> Bool { a.across().meets(b.across()) and a.down().meets(b.down()) }
