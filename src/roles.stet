@@ -4,6 +4,7 @@ import ./geometry { Canvas, Rect, point }
 import ./measure
 import ./order
 import ./syntax { Paragraph }
+import ./tally { Piece }
 
 // Type that's this large suits a title, and type that's this small suits a caption or a footer,
 // whatever else is on the slide.
@@ -59,54 +60,129 @@ fn words_of(box: TextBox) -> Text { box.paragraphs.map(each => each.text).join("
 fn characters_in(paragraphs: [Paragraph]) -> Int { paragraphs.sum(each => each.text.char_count()) }
 
 pub fn infer(slide: Slide, canvas: Canvas, repeats: Repeats) -> Roles {
-  var roles = Roles {}, texts = List<TextBox>()
-  for shape in slide.shapes {
+  // Every paragraph, picture and shape gets one role.
+  claim every piece: Piece { piece.in_roles(result) == piece.in_slide(slide) }
+  claim terminates
+
+  var roles = Roles {}
+  for at, shape in slide.shapes {
+    invariant roles.title is none
+    invariant every piece: Piece {
+      piece.in_roles(roles) == slide.shapes[..at].sum(each => piece.at_line(each.line))
+    }
+
     roles.discard(shape.line, if shape.name.is_empty() { "shape" } else { "shape ({shape.name})" })
   }
 
-  for box in slide.texts {
-    if box.paragraphs.is_empty() {
-      roles.discard(box.line, "empty text box")
-    } else if not canvas.shows(box.rect) {
-      roles.off_slide.push(box)
-    } else if is_footer(box, canvas) and words_of(box).trim().to_int() == slide.number {
-      roles.slide_numbers.push(box)
-    } else if is_footer(box, canvas) and repeats.has_text(box) {
-      roles.footers.push(box)
-    } else {
-      texts.push(box)
-    }
-  }
-
+  var texts = roles.sift_texts(slide, canvas, repeats)
   if find_title(texts, canvas) is some(at) { roles.title = texts.remove(at) }
-  var pictures = List<Picture>()
   is_bare = slide.pictures.size == 1 and texts.is_empty() and roles.title is none
-  for picture in slide.pictures {
-    if not canvas.shows(picture.rect) {
-      roles.off_slide_pictures.push(picture)
-    } else if backdrop_kind(picture, canvas, repeats, is_bare) is some(kind) {
-      roles.discard(picture.line, "{kind} ({picture.file})")
-    } else {
-      pictures.push(picture)
+  pictures = roles.sift_pictures(slide.pictures, canvas, repeats, is_bare)
+  kept = roles.sift_ornaments(take_labels(pictures, edit texts), canvas, repeats)
+  roles.figures.append(take_captions(kept, edit texts, canvas))
+  spec before = roles
+  for at, box in texts {
+    invariant every piece: Piece {
+      piece.in_roles(roles) == piece.in_roles(before) + piece.in_boxes(texts[..at])
     }
-  }
 
-  var kept = List<Labeled>()
-  for labeled in take_labels(pictures, edit texts) {
-    if ornament_kind(labeled, canvas, repeats) is some(kind) {
-      roles.discard(labeled.picture.line, "{kind} ({labeled.picture.file})")
-    } else {
-      kept.push(labeled)
-    }
-  }
-
-  roles.figures = take_captions(kept, edit texts, canvas)
-  for box in texts {
     if is_footer(box, canvas) { roles.footers.push(box) } else { roles.bodies.push(box) }
   }
 
   roles.discarded.sort_by(item => item.line)
   roles
+}
+
+// Gives a role to each box whose role doesn't depend on the others, and returns the rest.
+fn Roles.sift_texts(edit self, slide: Slide, canvas: Canvas, repeats: Repeats) -> List<TextBox> {
+  claim @title == old @title
+  claim every piece: Piece {
+    piece.in_roles(self) + piece.in_boxes(result)
+      == piece.in_roles(old self) + slide.texts.sum(box => piece.in_old_box(box))
+  }
+
+  var texts = List<TextBox>()
+  for at, box in slide.texts {
+    invariant every piece: Piece {
+      piece.in_roles(self) + piece.in_boxes(texts)
+        == piece.in_roles(old self) + slide.texts[..at].sum(each => piece.in_old_box(each))
+    }
+
+    if box.paragraphs.is_empty() {
+      @discard(box.line, "empty text box")
+    } else if not canvas.shows(box.rect) {
+      @off_slide.push(box)
+    } else if is_footer(box, canvas) and words_of(box).trim().to_int() == slide.number {
+      @slide_numbers.push(box)
+    } else if is_footer(box, canvas) and repeats.has_text(box) {
+      @footers.push(box)
+    } else {
+      texts.push(box)
+    }
+  }
+
+  texts
+}
+
+// Returns the pictures that could have a caption, and gives the others their roles.
+fn Roles.sift_pictures(
+  edit self,
+  all: [Picture],
+  canvas: Canvas,
+  repeats: Repeats,
+  is_bare: Bool,
+) -> List<Picture> {
+  claim every piece: Piece {
+    piece.in_roles(self) + piece.in_pictures(result)
+      == piece.in_roles(old self) + piece.in_pictures(all)
+  }
+
+  var pictures = List<Picture>()
+  for at, picture in all {
+    invariant every piece: Piece {
+      piece.in_roles(self) + piece.in_pictures(pictures)
+        == piece.in_roles(old self) + piece.in_pictures(all[..at])
+    }
+
+    if not canvas.shows(picture.rect) {
+      @off_slide_pictures.push(picture)
+    } else if backdrop_kind(picture, canvas, repeats, is_bare) is some(kind) {
+      @discard(picture.line, "{kind} ({picture.file})")
+    } else {
+      pictures.push(picture)
+    }
+  }
+
+  pictures
+}
+
+// Discards the logos and icons, and returns the other pictures.
+fn Roles.sift_ornaments(
+  edit self,
+  all: [Labeled],
+  canvas: Canvas,
+  repeats: Repeats,
+) -> List<Labeled> {
+  claim every piece: Piece {
+    piece.in_roles(self) + in_labeled(piece, result)
+      == piece.in_roles(old self) + in_labeled(piece, all)
+  }
+
+  var kept = List<Labeled>()
+  for at, labeled in all {
+    invariant every piece: Piece {
+      piece.in_roles(self) + in_labeled(piece, kept)
+        == piece.in_roles(old self) + in_labeled(piece, all[..at])
+    }
+
+    if ornament_kind(labeled, canvas, repeats) is some(kind) {
+      @discard(labeled.picture.line, "{kind} ({labeled.picture.file})")
+    } else {
+      kept.push(labeled)
+    }
+  }
+
+  kept
 }
 
 fn Roles.discard(edit self, line: Int, what: Str) { @discarded.push(Discarded { line, what }) }
@@ -153,13 +229,18 @@ fn find_title(texts: [TextBox], canvas: Canvas) -> Size? {
   if is_largest and box.font >= large_type { at } else { none }
 }
 
-fn largest_label(texts: [TextBox], is_wanted: fn(TextBox) -> Bool) -> Size? {
-  var candidates = List<Size>()
+fn positions_where(texts: [TextBox], is_wanted: fn(TextBox) -> Bool) -> List<Size> {
+  var positions = List<Size>()
   for at, box in texts {
-    if is_wanted(box) and is_label(box.paragraphs) { candidates.push(at) }
+    if is_wanted(box) { positions.push(at) }
   }
 
-  candidates.min_by(at => (-texts[at].font, texts[at].rect.top, texts[at].rect.left))
+  positions
+}
+
+fn largest_label(texts: [TextBox], is_wanted: fn(TextBox) -> Bool) -> Size? {
+  positions_where(texts, box => is_wanted(box) and is_label(box.paragraphs))
+    .min_by(at => (-texts[at].font, texts[at].rect.top, texts[at].rect.left))
 }
 
 // Names the pictures that are decoration whatever text is near them. A picture that fills the slide
@@ -206,10 +287,44 @@ fn caption_gap(box: TextBox, picture: Rect) -> Int? {
 // A picture and the first box of its caption.
 data Labeled { picture: Picture, label: TextBox? = none }
 
+spec fn in_labeled(piece: Piece, pictures: [Labeled]) -> Int {
+  pictures.sum(each => piece.at_line(each.picture.line))
+    + pictures.sum(each => piece.in_box(each.label))
+}
+
 data Pairing { gap: Int, picture: Size, text: Size }
 
 // Pairs each picture with a label in small type, nearest first, and removes those from `texts`.
 fn take_labels(pictures: [Picture], edit texts: List<TextBox>) -> List<Labeled> {
+  claim every piece: Piece {
+    in_labeled(piece, result) + piece.in_boxes(texts)
+      == piece.in_pictures(pictures) + piece.in_boxes(old texts)
+  }
+
+  var labeled = pictures.map(picture => Labeled { picture }), unpaired = texts.map(box => some(box))
+  for pairing in nearest_pairings(pictures, texts) {
+    invariant every piece: Piece {
+      in_labeled(piece, labeled) + unpaired.sum(box => piece.in_box(box))
+        == piece.in_pictures(pictures) + piece.in_boxes(texts)
+    }
+
+    edit owner = labeled[pairing.picture]
+    if owner.label is none { owner.label = unpaired[pairing.text].take() }
+  }
+
+  texts.clear()
+  for at, box in unpaired {
+    invariant every piece: Piece {
+      piece.in_boxes(texts) == unpaired[..at].sum(each => piece.in_box(each))
+    }
+
+    if box is some(left) { texts.push(left) }
+  }
+
+  labeled
+}
+
+fn nearest_pairings(pictures: [Picture], texts: [TextBox]) -> List<Pairing> {
   usual = usual_font(texts)
   var pairings = List<Pairing>()
   for text, box in texts {
@@ -222,26 +337,37 @@ fn take_labels(pictures: [Picture], edit texts: List<TextBox>) -> List<Labeled> 
 
   // A label that's midway between two pictures belongs to the upper one.
   pairings.sort_by(each => (each.gap, pictures[each.picture].rect.top))
-  var labeled = pictures.map(picture => Labeled { picture }), taken_lines = Set<Int>()
-  for pairing in pairings {
-    box = texts[pairing.text]
-    edit owner = labeled[pairing.picture]
-    if owner.label is none and not taken_lines.has(box.line) {
-      owner.label = box
-      taken_lines.add(box.line)
-    }
-  }
-
-  texts.retain(box => not taken_lines.has(box.line))
-  labeled
+  pairings
 }
 
 // Gives each picture its whole caption. They take boxes in the order that they're looked at.
 fn take_captions(pictures: [Labeled], edit texts: List<TextBox>, canvas: Canvas) -> List<Figure> {
+  claim every piece: Piece {
+    piece.in_figures(result) + piece.in_boxes(texts)
+      == in_labeled(piece, pictures) + piece.in_boxes(old texts)
+  }
+
   var figures = pictures.map(each => Figure { picture: each.picture })
-  for at in order.by_rows(pictures.map(each => each.picture.rect)) {
+  turns = order.by_rows(pictures.map(each => each.picture.rect))
+  for turn, at in turns {
+    invariant every piece: Piece {
+      piece.in_figures(figures) + piece.in_boxes(texts)
+        == pictures.sum(each => piece.at_line(each.picture.line))
+          + turns[..turn].sum(
+            done => order.weight_at(pictures, done, each => piece.in_box(each.label))
+          )
+          + piece.in_boxes(old texts)
+    }
+
     label = pictures[at].label else continue
-    figures[at].caption = take_caption(label, pictures[at].picture.rect, edit texts, canvas)
+    figures[at].caption.append(take_caption(label, pictures[at].picture.rect, edit texts, canvas))
+  }
+
+  prove every piece: Piece {
+    turns.sum(done => order.weight_at(pictures, done, each => piece.in_box(each.label)))
+      == pictures.sum(each => piece.in_box(each.label))
+  } by {
+    order.visits_each_once(turns, pictures, each => piece.in_box(each.label))
   }
 
   figures
@@ -254,20 +380,31 @@ fn take_caption(
   edit texts: List<TextBox>,
   canvas: Canvas,
 ) -> List<Paragraph> {
+  claim every piece: Piece {
+    piece.in_text(result) + piece.in_boxes(texts)
+      == piece.in_text(label.paragraphs) + piece.in_boxes(old texts)
+  }
+
   if not is_at_foot(label, picture) { return label.paragraphs }
   var caption = copy label.paragraphs, last = copy label
   loop {
-    candidates = texts.filter(box => {
+    invariant every piece: Piece {
+      piece.in_text(caption) + piece.in_boxes(texts)
+        == piece.in_text(label.paragraphs) + piece.in_boxes(old texts)
+    }
+
+    decreases texts.size
+
+    candidates = positions_where(texts, box => {
       follows(box, last)
         and lines_up(box.rect, picture)
         and not is_footer(box, canvas)
         and is_label(caption[..] + box.paragraphs)
     })
 
-    next = candidates.min_by(box => (box.rect.top, box.rect.left)) else return caption
-    texts.retain(box => box.line != next.line)
-    caption.extend(next.paragraphs)
-    last = next
+    next = candidates.min_by(at => (texts[at].rect.top, texts[at].rect.left)) else return caption
+    last = texts.remove(next)
+    caption.extend(last.paragraphs)
   }
 }
 

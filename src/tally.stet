@@ -1,0 +1,61 @@
+// Counts how often a piece of a slide turns up, for the claims that nothing is lost or repeated.
+// Each stage claims that what it hands on has the same count as what it was given.
+import ./deck { Picture, Slide, TextBox }
+import ./roles { Figure, Roles }
+import ./syntax { Paragraph }
+
+// A picture, a shape or an empty text box is known by its line in the deck's file.
+pub spec type Piece = paragraph(Paragraph) | object(Int)
+
+pub spec fn Piece.in_text(self, paragraphs: [Paragraph]) -> Int {
+  paragraphs.count(each => self is :paragraph(wanted) and each == wanted)
+}
+
+pub spec fn Piece.at_line(self, line: Int) -> Int {
+  Int(self is :object(wanted) and line == wanted)
+}
+
+pub spec fn Piece.in_box(self, box: TextBox?) -> Int {
+  if box is some(found) { @in_text(found.paragraphs) } else { 0 }
+}
+
+pub spec fn Piece.in_boxes(self, boxes: [TextBox]) -> Int {
+  boxes.sum(box => @in_text(box.paragraphs))
+}
+
+pub spec fn Piece.in_pictures(self, pictures: [Picture]) -> Int {
+  pictures.sum(picture => @at_line(picture.line))
+}
+
+pub spec fn Piece.in_figure(self, figure: Figure) -> Int {
+  @at_line(figure.picture.line) + @in_text(figure.caption)
+}
+
+pub spec fn Piece.in_figures(self, figures: [Figure]) -> Int {
+  figures.sum(figure => @in_figure(figure))
+}
+
+pub spec fn Piece.in_old_box(self, box: TextBox) -> Int {
+  if box.paragraphs.is_empty() { @at_line(box.line) } else { @in_text(box.paragraphs) }
+}
+
+pub spec fn Piece.in_slide(self, slide: Slide) -> Int {
+  slide.texts.sum(box => @in_old_box(box))
+    + @in_pictures(slide.pictures)
+    + slide.shapes.sum(shape => @at_line(shape.line))
+}
+
+pub spec fn Piece.in_discarded(self, found: Roles) -> Int {
+  found.discarded.sum(item => @at_line(item.line))
+}
+
+pub spec fn Piece.in_roles(self, found: Roles) -> Int {
+  @in_box(found.title)
+    + @in_boxes(found.bodies)
+    + @in_figures(found.figures)
+    + @in_boxes(found.footers)
+    + @in_boxes(found.slide_numbers)
+    + @in_boxes(found.off_slide)
+    + @in_pictures(found.off_slide_pictures)
+    + @in_discarded(found)
+}
