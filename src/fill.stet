@@ -31,16 +31,26 @@ pub fn Fill.add(edit self, paragraph: Paragraph) -> Bool {
   true
 }
 
+// Adds paragraphs while there's room, and says whether there was for all of them.
+pub fn Fill.add_all(edit self, paragraphs: [Paragraph]) -> Bool {
+  claim if result { @paragraphs == old @paragraphs + paragraphs }
+  claim @slot == old @slot
+
+  for at, paragraph in paragraphs {
+    invariant @paragraphs == old @paragraphs + paragraphs[..at] and @slot == old @slot
+
+    if not @add(paragraph) { return false }
+  }
+
+  true
+}
+
 // Puts all of the paragraphs in the slot, or returns none if they don't fit.
 pub fn whole(slot: TextSlot, paragraphs: [Paragraph]) -> Fill? {
   claim if result is some(filled) { filled.paragraphs == paragraphs and filled.slot == slot }
 
   var filled = Fill.empty(slot)
-  for paragraph in paragraphs {
-    if not filled.add(paragraph) { return none }
-  }
-
-  filled
+  if filled.add_all(paragraphs) { filled } else { none }
 }
 
 pub fn holds(slot: TextSlot, paragraph: Paragraph) -> Bool {

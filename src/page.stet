@@ -6,6 +6,7 @@ import ./geometry { Canvases }
 import ./layouts { Layout, PictureSlot }
 import ./pour { Poured, Stream }
 import ./roles { Figure }
+import ./tally { Piece }
 
 pub type Framed {
   pub readonly slot: Text,
@@ -50,7 +51,23 @@ pub data Draft {
   distances: List<Int>,
 }
 
+// A draft holds the whole title or none of it, and the start of each of the other lists.
+pub spec fn Draft.comes_from(self, pending: Pending) -> Bool {
+  (if @title is some(filled) {
+    pending.title is some(box) and filled.paragraphs == box.paragraphs
+  } else {
+    true
+  })
+    and @bodies.comes_from(pending.bodies)
+    and @footers.comes_from(pending.footers)
+    and figures_in(@pictures).is_prefix_of(pending.figures.items())
+}
+
+pub spec fn figures_in(pictures: [Framed]) -> [Figure] { pictures.map(framed => framed.figure) }
+
 pub fn draft(pending: Pending, layout: Layout, canvases: Canvases) -> Draft {
+  claim result.comes_from(pending)
+
   bodies = pour.into_slots(pending.bodies, layout.bodies, canvases)
   footers = pour.into_footers(pending.footers, layout.footers, canvases)
   var title: Fill? = none, pictures = List<Framed>(), distances = copy bodies.distances
@@ -60,6 +77,9 @@ pub fn draft(pending: Pending, layout: Layout, canvases: Canvases) -> Draft {
   }
 
   for at, chosen in choose_frames(pending.figures, layout.pictures, canvases) {
+    invariant pictures.size == at and at <= pending.figures.size
+    invariant figures_in(pictures) == pending.figures.items()[..at]
+
     figure = pending.figures[at]
     slot = layout.pictures[chosen]
     pictures.push(frame(figure, slot) else panic("only slots that fit are chosen"))
@@ -87,9 +107,29 @@ fn choose_frames(figures: Deque<Figure>, slots: [PictureSlot], canvases: Canvase
 }
 
 pub fn Pending.remove_placed(edit self, placed: Draft) {
+  proved require placed.comes_from(self)
+  claim every piece: Piece {
+    piece.in_streams(@bodies) + piece.in_fills(placed.bodies.fills) == piece.in_streams(old @bodies)
+  }
+
+  claim every piece: Piece {
+    piece.in_streams(@footers) + piece.in_fills(placed.footers.fills)
+      == piece.in_streams(old @footers)
+  }
+
+  claim figures_in(placed.pictures) + @figures.items() == (old @figures).items()
+  claim pour.waiting_in(@bodies) == pour.waiting_in(old @bodies) - placed.bodies.taken.sum()
+  claim @is_continuation
+  claim @title == if placed.title is none and not old @is_continuation { none } else { old @title }
+
   @bodies = pour.advance(replace(edit @bodies, []), placed.bodies.taken)
   @footers = pour.advance(replace(edit @footers, []), placed.footers.taken)
-  for _ in placed.pictures { _ = @figures.pop_front() }
+  for at in 0..placed.pictures.size {
+    invariant @figures.items() == (old @figures).items()[at..]
+
+    _ = @figures.pop_front()
+  }
+
   if placed.title is none and not @is_continuation { @title = none }
   @is_continuation = true
 }

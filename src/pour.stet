@@ -8,6 +8,7 @@ import ./layouts { TextSlot }
 import ./order
 import ./plan { Plan }
 import ./syntax { Paragraph }
+import ./tally { Piece }
 
 // These are in the units of Canvases.distance, where 1,000 is a whole slide.
 const broken_column_cost = 400
@@ -30,11 +31,33 @@ pub fn Stream.could_head(self, text: Stream) -> Bool {
 
 // Puts the boxes in reading order. None of them may be empty.
 pub fn streams_of(boxes: [TextBox]) -> List<Stream> {
+  claim every piece: Piece { piece.in_streams(result) == piece.in_boxes(boxes) }
+
   var streams = List<Stream>()
-  for column, members in order.by_columns(boxes.map(box => box.rect)) {
-    for at in members {
-      streams.push(Stream { box: boxes[at], column, is_top: at == members[0] })
+  columns = order.by_columns(boxes.map(box => box.rect))
+  spec var visits = List<Size>()
+  for column, members in columns {
+    invariant every box: Size {
+      visits.count_of(box) == order.mentions(columns[..column], box)
     }
+
+    invariant every piece: Piece { piece.in_streams(streams) == piece.in_visited(boxes, visits) }
+
+    for row, at in members {
+      invariant every box: Size {
+        visits.count_of(box)
+          == order.mentions(columns[..column], box) + members[..row].count_of(box)
+      }
+
+      invariant every piece: Piece { piece.in_streams(streams) == piece.in_visited(boxes, visits) }
+
+      streams.push(Stream { box: boxes[at], column, is_top: row == 0 })
+      spec visits = visits + [at]
+    }
+  }
+
+  prove every piece: Piece { piece.in_visited(boxes, visits) == piece.in_boxes(boxes) } by {
+    order.visits_each_once(visits, boxes, box => piece.in_text(box.paragraphs))
   }
 
   streams
@@ -49,6 +72,14 @@ pub data Poured {
   broken_columns: Size = 0,
   // Whether some box had to leave the slot that its position suggests.
   is_rearranged: Bool = false,
+}
+
+// The slots hold just what was taken from the streams.
+pub spec fn Poured.comes_from(self, streams: [Stream]) -> Bool {
+  @taken.size == streams.size
+    and (every at, count in @taken { streams[at].done + count <= streams[at].box.paragraphs.size })
+    and (@fills.is_empty() or @taken.sum() > 0)
+    and every piece: Piece { piece.in_fills(@fills) == piece.in_taken(streams, @taken) }
 }
 
 // Whether two streams in a row were two columns that now share a slot, or one that's now two.
@@ -83,6 +114,8 @@ fn choose_slots(streams: [Stream], slots: [TextSlot], canvases: Canvases) -> Lis
 
 // `slots` have to be in reading order.
 pub fn into_slots(streams: [Stream], slots: [TextSlot], canvases: Canvases) -> Poured {
+  claim result.comes_from(streams)
+
   chosen = choose_slots(streams, slots, canvases) else return nothing_from(streams)
   orderly = columns.keep_in_order(Plan(streams, slots, chosen))
   Poured { ..carry_out(orderly, canvases), is_rearranged: orderly.chosen != chosen }
@@ -90,17 +123,35 @@ pub fn into_slots(streams: [Stream], slots: [TextSlot], canvases: Canvases) -> P
 
 // Footers aren't read as columns, so one that has no room doesn't hold up the others.
 pub fn into_footers(streams: [Stream], slots: [TextSlot], canvases: Canvases) -> Poured {
+  claim result.comes_from(streams)
+
   chosen = choose_slots(streams, slots, canvases) else return nothing_from(streams)
   carry_out(Plan(streams, slots, chosen), canvases)
 }
 
 fn nothing_from(streams: [Stream]) -> Poured {
-  Poured { taken: List.filled(streams.size, Size(0)) }
+  claim result.comes_from(streams)
+
+  taken = List.filled(streams.size, Size(0))
+  prove every piece: Piece { piece.in_taken(streams, taken) == 0 } by {
+    nothing_taken(piece, streams, taken)
+  }
+
+  Poured { taken }
+}
+
+proof fn nothing_taken(piece: Piece, streams: [Stream], taken: [Size]) {
+  require every count in taken { count == 0 }
+  claim piece.in_taken(streams, taken) == 0
+
+  if taken.size > 0 { nothing_taken(piece, streams, taken[..taken.size - 1]) }
 }
 
 fn carry_out(plan: Plan, canvases: Canvases) -> Poured {
+  claim result.comes_from(plan.streams) and result.taken == plan.taken
+
   streams = plan.streams
-  var poured = Poured { taken: plan.taken }, contents = Map<Size, List<Paragraph>>()
+  var poured = Poured { taken: plan.taken, fills: fills_of(plan) }
   for at, stream in streams {
     slot = plan.slot_of(at)
     if at > 0 and breaks_column(streams[at - 1], stream, plan.slot_of(at - 1), slot) {
@@ -108,22 +159,62 @@ fn carry_out(plan: Plan, canvases: Canvases) -> Poured {
     }
 
     if plan.taken[at] > 0 {
-      contents.get_or_insert(plan.chosen[at], []).extend(stream.waiting()[..plan.taken[at]])
       poured.distances.push(canvases.distance(stream.box.rect, slot.rect))
     }
   }
 
-  poured.fills = contents.map((slot, paragraphs) => {
-    fill.whole(plan.slots[slot], paragraphs) else panic("these were measured to fit")
-  })
-
   poured
+}
+
+fn fills_of(plan: Plan) -> List<Fill> {
+  claim result.is_empty() or plan.taken.sum() > 0
+  claim every piece: Piece {
+    piece.in_fills(result) == piece.in_taken(plan.streams, plan.taken)
+  }
+
+  var fills = List<Fill>(), first_unused = Size(0)
+  for at, stream in plan.streams {
+    invariant fills.is_empty() or plan.taken[..at].sum() > 0
+    invariant every piece: Piece {
+      piece.in_fills(fills) == piece.in_taken(plan.streams, plan.taken[..at])
+    }
+
+    if plan.taken[at] == 0 { continue }
+    slot = plan.chosen[at]
+    if slot >= first_unused { fills.push(Fill.empty(plan.slots[slot])) }
+    first_unused = slot + 1
+    if not fills[fills.size - 1].add_all(stream.waiting()[..plan.taken[at]]) {
+      panic("these were measured to fit")
+    }
+  }
+
+  fills
+}
+
+pub spec fn waiting_in(streams: [Stream]) -> Int {
+  streams.sum(stream => stream.box.paragraphs.size - stream.done)
 }
 
 // Moves the streams past what was taken from them, and drops those that are finished.
 pub fn advance(take streams: List<Stream>, taken: [Size]) -> List<Stream> {
+  proved require taken.size == streams.size
+  proved require every at, count in taken {
+    streams[at].done + count <= streams[at].box.paragraphs.size
+  }
+
+  claim waiting_in(result) == waiting_in(old streams) - taken.sum()
+  claim every piece: Piece {
+    piece.in_streams(result) + piece.in_taken(old streams, taken) == piece.in_streams(old streams)
+  }
+
   var unfinished = List<Stream>()
   for at, stream in take streams {
+    invariant waiting_in(unfinished) == waiting_in((old streams)[..at]) - taken[..at].sum()
+    invariant every piece: Piece {
+      piece.in_streams(unfinished) + piece.in_taken(old streams, taken[..at])
+        == piece.in_streams((old streams)[..at])
+    }
+
     done = stream.done + taken[at]
     if done < stream.box.paragraphs.size {
       unfinished.push(Stream {

@@ -1,6 +1,9 @@
 // Counts how often a piece of a slide turns up, for the claims that nothing is lost or repeated.
 // Each stage claims that what it hands on has the same count as what it was given.
 import ./deck { Picture, Slide, TextBox }
+import ./fill { Fill }
+import ./order
+import ./pour { Stream }
 import ./roles { Figure, Roles }
 import ./syntax { Paragraph }
 
@@ -21,6 +24,10 @@ pub spec fn Piece.in_box(self, box: TextBox?) -> Int {
 
 pub spec fn Piece.in_boxes(self, boxes: [TextBox]) -> Int {
   boxes.sum(box => @in_text(box.paragraphs))
+}
+
+pub spec fn Piece.in_visited(self, boxes: [TextBox], visits: [Size]) -> Int {
+  visits.sum(at => order.weight_at(boxes, at, box => @in_text(box.paragraphs)))
 }
 
 pub spec fn Piece.in_pictures(self, pictures: [Picture]) -> Int {
@@ -58,4 +65,20 @@ pub spec fn Piece.in_roles(self, found: Roles) -> Int {
     + @in_boxes(found.off_slide)
     + @in_pictures(found.off_slide_pictures)
     + @in_discarded(found)
+}
+
+pub spec fn Piece.in_streams(self, streams: [Stream]) -> Int {
+  streams.sum(stream => @in_text(stream.box.paragraphs[stream.done..]))
+}
+
+// Counts it in the first `taken` paragraphs that each stream has waiting.
+pub spec fn Piece.in_taken(self, streams: [Stream], taken: [Size]) -> Int {
+  if taken.is_empty() or taken.size > streams.size { return 0 }
+  last = taken.size - 1
+  waiting = streams[last].box.paragraphs[streams[last].done..]
+  @in_taken(streams, taken[..last]) + @in_text(waiting[..min(taken[last], waiting.size)])
+}
+
+pub spec fn Piece.in_fills(self, fills: [Fill]) -> Int {
+  fills.sum(filled => @in_text(filled.paragraphs))
 }
