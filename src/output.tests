@@ -2,6 +2,7 @@
 import tasks
 import unicode
 import unicode/wrapping
+import ./audit
 import ./deck
 import ./layouts
 import ./samples { picture, text }
@@ -134,7 +135,12 @@ fn check_lines(held: [Text], lines: Int, width: Int, header: [Str]) {
 
 fn check_rules(items: [Item], parts: [Part]) {
   sample = sample_of(items)
-  slides = remodel.whole_deck(deck.parse(sample.source), layouts.parse(layouts_of(parts)))
+  source = deck.parse(sample.source)
+  slides = remodel.whole_deck(source, layouts.parse(layouts_of(parts)))
+  for at, slide in source.slides {
+    expect audit.keeps_text(slide, slides[at]) and audit.accounts_for_the_rest(slide, slides[at])
+  }
+
   written = deck_text(slides)
   var texts = List<Text>(), notes = List<Text>(), title = List<Text>(), used_slots = Set<Text>()
   var origin = 0, is_continuation = false, last_placed = Map<Text, Int>()

@@ -41,6 +41,8 @@ pub data Pending {
 // A footer is placed if there's room, but doesn't earn a slide of its own.
 pub fn Pending.has_content(self) -> Bool { not @bodies.is_empty() or not @figures.is_empty() }
 
+pub spec fn Pending.amount(self) -> Int { pour.waiting_in(@bodies) + @figures.size }
+
 pub data Draft {
   layout: Layout,
   title: Fill?,

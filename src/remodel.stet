@@ -1,5 +1,4 @@
 // Turns each old slide into one or more new ones, and a list of what couldn't be placed.
-import ./audit
 import ./deck { Deck, Picture, Slide, TextBox }
 import ./fill { Fill }
 import ./geometry { Canvases }
@@ -10,6 +9,7 @@ import ./pour { Stream }
 import ./roles { Figure, Repeats, Roles }
 import ./score { Score }
 import ./syntax { Paragraph }
+import ./tally { Piece }
 
 pub table Reason | message: Str {
   title          | "the chosen layout has no room for this title"
@@ -58,53 +58,63 @@ pub fn whole_deck(deck: Deck, theme: Theme) -> List<Remodeled> {
       and result[at].pages.size >= 1
   }
 
-  // This holds because each slide is checked once it's made.
+  // Every paragraph is placed once or listed as unplaced, and every picture and shape is placed,
+  // listed or discarded, just once.
   claim every at in 0..result.size {
-    audit.keeps_text(deck.slides[at], result[at])
-      and audit.accounts_for_the_rest(deck.slides[at], result[at])
+    every piece: Piece {
+      piece.in_remodeled(result[at]) == piece.in_slide(deck.slides[at])
+    }
   }
+
+  // The only text that's repeated is the first slide's title.
+  claim every each in result { repeats_first_title(each.pages) }
+
+  // No slide continues forever.
+  claim terminates
 
   repeats = Repeats(deck)
   canvases = Canvases { source: deck.canvas, target: theme.canvas }
-  deck.slides.map(slide => audited(slide, one_slide(slide, repeats, theme, canvases)))
+  deck.slides.map(slide => one_slide(slide, repeats, theme, canvases))
 }
 
-// Stops before a deck with something missing can be written.
-fn audited(slide: Slide, take remodeled: Remodeled) -> Remodeled {
-  if not audit.keeps_text(slide, remodeled) { panic("text was lost or repeated") }
-  if not audit.accounts_for_the_rest(slide, remodeled) { panic("a box was lost or repeated") }
-  remodeled
+spec fn repeats_first_title(pages: [Page]) -> Bool {
+  every each in pages {
+    if each.title is some(shown) {
+      pages[0].title is some(first) and shown.paragraphs == first.paragraphs
+    }
+  }
 }
 
 fn one_slide(slide: Slide, repeats: Repeats, theme: Theme, canvases: Canvases) -> Remodeled {
   claim result.number == slide.number and result.notes == slide.notes and result.pages.size >= 1
+  claim every piece: Piece { piece.in_remodeled(result) == piece.in_slide(slide) }
+  claim repeats_first_title(result.pages)
 
   found = roles.infer(slide, canvases.source, repeats)
-  var unplaced = List<Unplaced>()
+  var unplaced = never_placed(found)
+  bodies = placeable_text(found.bodies, theme.layouts, edit unplaced)
+  figures = placeable_figures(found.figures, theme.layouts, edit unplaced)
+  columns =
+    bodies.chunks_by(stream => stream.column).map(column => column.map(stream => stream.box.line))
   var pending = Pending {
     title: found.title,
-    bodies: placeable_text(found.bodies, theme.layouts, edit unplaced),
-    figures: placeable_figures(found.figures, theme.layouts, edit unplaced),
+    bodies,
+    figures,
     footers: pour.streams_of(found.footers),
   }
 
-  columns = pending.bodies
-    .chunks_by(stream => stream.column)
-    .map(column => column.map(stream => stream.box.line))
-  var pages: List<Page> = [next_page(edit pending, theme, canvases)]
-  while pending.has_content() { pages.push(next_page(edit pending, theme, canvases)) }
-
+  pages = all_pages(edit pending, theme, canvases)
   if pages[0].title is none and found.title is some(box) { unplaced.push(whole_box(:title, box)) }
-  for stream in pending.footers {
+  spec before = unplaced
+  for at, stream in pending.footers {
+    invariant every piece: Piece {
+      piece.in_unplaced(unplaced)
+        == piece.in_unplaced(before) + piece.in_streams(pending.footers[..at])
+    }
+
     unplaced.push(Unplaced { reason: :footer, paragraphs: stream.waiting() })
   }
 
-  for box in found.off_slide { unplaced.push(whole_box(:off_slide, box)) }
-  for picture in found.off_slide_pictures {
-    unplaced.push(Unplaced { reason: :off_slide, picture, paragraphs: [] })
-  }
-
-  for box in found.slide_numbers { unplaced.push(whole_box(:slide_number, box)) }
   unplaced.sort_by(item => item.line())
   doubts = order.doubts(found.bodies, found.figures)
   Remodeled {
@@ -118,6 +128,56 @@ fn one_slide(slide: Slide, repeats: Repeats, theme: Theme, canvases: Canvases) -
   }
 }
 
+// Adds slides until only the title and some footers are left.
+fn all_pages(edit pending: Pending, theme: Theme, canvases: Canvases) -> List<Page> {
+  proved require not pending.is_continuation
+  claim result.size >= 1 and repeats_first_title(result)
+  claim if result[0].title is some(shown) {
+    (old pending).title is some(box) and shown.paragraphs == box.paragraphs
+  }
+
+  claim every piece: Piece {
+    result.sum(each => piece.in_page(each)) + piece.in_streams(pending.footers)
+      == piece.in_pending(old pending)
+  }
+
+  var pages: List<Page> = [next_page(edit pending, theme, canvases)]
+  spec first = pages[0]
+  while pending.has_content() {
+    invariant pages.size >= 1 and pages[0] == first and repeats_first_title(pages)
+    invariant pending.is_continuation
+    invariant pending.title == if first.title is none { none } else { (old pending).title }
+    invariant every piece: Piece {
+      pages.sum(each => piece.in_page(each)) + piece.in_pending(pending)
+        == piece.in_pending(old pending)
+    }
+
+    decreases pending.amount()
+
+    pages.push(next_page(edit pending, theme, canvases))
+  }
+
+  pages
+}
+
+// Lists what no layout is asked to hold.
+fn never_placed(found: Roles) -> List<Unplaced> {
+  claim every piece: Piece {
+    piece.in_unplaced(result)
+      == piece.in_boxes(found.off_slide)
+        + piece.in_pictures(found.off_slide_pictures)
+        + piece.in_boxes(found.slide_numbers)
+  }
+
+  found.off_slide.map(box => whole_box(:off_slide, box))
+    + found.off_slide_pictures.map(picture => Unplaced {
+      reason: :off_slide,
+      picture,
+      paragraphs: [],
+    })
+    + found.slide_numbers.map(box => whole_box(:slide_number, box))
+}
+
 fn whole_box(reason: Reason, box: TextBox) -> Unplaced {
   Unplaced { reason, paragraphs: box.paragraphs }
 }
@@ -129,20 +189,50 @@ fn placeable_text(
   layouts: [Layout],
   edit unplaced: List<Unplaced>,
 ) -> List<Stream> {
+  claim every piece: Piece {
+    piece.in_streams(result) + piece.in_unplaced(unplaced)
+      == piece.in_boxes(boxes) + piece.in_unplaced(old unplaced)
+  }
+
   var kept = List<Stream>()
-  for stream in pour.streams_of(boxes) {
-    var paragraphs = List<Paragraph>()
-    for paragraph in stream.box.paragraphs {
-      if layouts.any(layout => layout.bodies.any(slot => fill.holds(slot, paragraph))) {
-        paragraphs.push(paragraph)
-      } else {
-        unplaced.push(Unplaced { reason: :body, paragraphs: [paragraph] })
-      }
+  streams = pour.streams_of(boxes)
+  for at, stream in streams {
+    invariant every piece: Piece {
+      piece.in_streams(kept) + piece.in_unplaced(unplaced)
+        == piece.in_streams(streams[..at]) + piece.in_unplaced(old unplaced)
     }
 
+    paragraphs = placeable_paragraphs(stream.waiting(), layouts, edit unplaced)
     if paragraphs.is_empty() { continue }
     is_top = kept.last()?.column != stream.column
     kept.push(Stream { box: TextBox { ..stream.box, paragraphs }, column: stream.column, is_top })
+  }
+
+  kept
+}
+
+fn placeable_paragraphs(
+  all: [Paragraph],
+  layouts: [Layout],
+  edit unplaced: List<Unplaced>,
+) -> List<Paragraph> {
+  claim every piece: Piece {
+    piece.in_text(result) + piece.in_unplaced(unplaced)
+      == piece.in_text(all) + piece.in_unplaced(old unplaced)
+  }
+
+  var kept = List<Paragraph>()
+  for at, paragraph in all {
+    invariant every piece: Piece {
+      piece.in_text(kept) + piece.in_unplaced(unplaced)
+        == piece.in_text(all[..at]) + piece.in_unplaced(old unplaced)
+    }
+
+    if layouts.any(layout => layout.bodies.any(slot => fill.holds(slot, paragraph))) {
+      kept.push(paragraph)
+    } else {
+      unplaced.push(Unplaced { reason: :body, paragraphs: [paragraph] })
+    }
   }
 
   kept
@@ -154,8 +244,20 @@ fn placeable_figures(
   layouts: [Layout],
   edit unplaced: List<Unplaced>,
 ) -> Deque<Figure> {
+  claim every piece: Piece {
+    piece.in_figures(result.items()) + piece.in_unplaced(unplaced)
+      == piece.in_figures(figures) + piece.in_unplaced(old unplaced)
+  }
+
   var kept = Deque<Figure>()
-  for at in order.by_rows(figures.map(figure => figure.picture.rect)) {
+  turns = order.by_rows(figures.map(figure => figure.picture.rect))
+  for turn, at in turns {
+    invariant every piece: Piece {
+      piece.in_figures(kept.items()) + piece.in_unplaced(unplaced)
+        == turns[..turn].sum(done => order.weight_at(figures, done, each => piece.in_figure(each)))
+          + piece.in_unplaced(old unplaced)
+    }
+
     figure = figures[at]
     if layouts.any(
       layout => can_frame(layout, figure) or can_frame(layout.with_bodies_as_captions(), figure)
@@ -172,6 +274,13 @@ fn placeable_figures(
     }
   }
 
+  prove every piece: Piece {
+    turns.sum(done => order.weight_at(figures, done, each => piece.in_figure(each)))
+      == piece.in_figures(figures)
+  } by {
+    order.visits_each_once(turns, figures, each => piece.in_figure(each))
+  }
+
   kept
 }
 
@@ -181,6 +290,24 @@ fn can_frame(layout: Layout, figure: Figure) -> Bool {
 
 // Each slide gets the best layout for what's left, so a continuation may have a different one.
 fn next_page(edit pending: Pending, theme: Theme, canvases: Canvases) -> Page {
+  claim every piece: Piece {
+    piece.in_page(result) + piece.in_pending(pending) == piece.in_pending(old pending)
+  }
+
+  claim if result.title is some(shown) {
+    (old pending).title is some(box) and shown.paragraphs == box.paragraphs
+  }
+
+  claim pending.is_continuation
+  claim pending.title
+    == if result.title is none and not (old pending).is_continuation {
+      none
+    } else {
+      (old pending).title
+    }
+
+  claim if (old pending).has_content() { 0 <= pending.amount() < (old pending).amount() }
+
   // A caption that fits no caption slot borrows a body slot, so that it can stay with its picture.
   must_borrow = pending.figures.first() is some(figure)
     and not theme.layouts.any(layout => can_frame(layout, figure))

@@ -3,7 +3,9 @@
 import ./deck { Picture, Slide, TextBox }
 import ./fill { Fill }
 import ./order
+import ./page { Framed, Pending }
 import ./pour { Stream }
+import ./remodel { Page, Remodeled, Unplaced }
 import ./roles { Figure, Roles }
 import ./syntax { Paragraph }
 
@@ -81,4 +83,37 @@ pub spec fn Piece.in_taken(self, streams: [Stream], taken: [Size]) -> Int {
 
 pub spec fn Piece.in_fills(self, fills: [Fill]) -> Int {
   fills.sum(filled => @in_text(filled.paragraphs))
+}
+
+pub spec fn Piece.in_fill(self, filled: Fill?) -> Int {
+  if filled is some(found) { @in_text(found.paragraphs) } else { 0 }
+}
+
+pub spec fn Piece.in_frames(self, pictures: [Framed]) -> Int {
+  pictures.sum(framed => @at_line(framed.figure.picture.line) + @in_fill(framed.caption))
+}
+
+// This and the next leave out the title, which may be repeated.
+pub spec fn Piece.in_page(self, page: Page) -> Int {
+  @in_fills(page.bodies) + @in_frames(page.pictures) + @in_fills(page.footers)
+}
+
+pub spec fn Piece.in_pending(self, pending: Pending) -> Int {
+  @in_streams(pending.bodies) + @in_figures(pending.figures.items()) + @in_streams(pending.footers)
+}
+
+pub spec fn Piece.in_item(self, item: Unplaced) -> Int {
+  @in_text(item.paragraphs) + (if item.picture is some(found) { @at_line(found.line) } else { 0 })
+}
+
+pub spec fn Piece.in_unplaced(self, unplaced: [Unplaced]) -> Int {
+  unplaced.sum(item => @in_item(item))
+}
+
+// Only the first slide's title is counted.
+pub spec fn Piece.in_remodeled(self, remodeled: Remodeled) -> Int {
+  (if remodeled.pages.size > 0 { @in_fill(remodeled.pages[0].title) } else { 0 })
+    + remodeled.pages.sum(page => @in_page(page))
+    + @in_unplaced(remodeled.unplaced)
+    + @in_discarded(remodeled.roles)
 }
