@@ -9,7 +9,7 @@ import ./pour { Stream }
 import ./roles { Figure, Repeats, Roles }
 import ./score { Score }
 import ./syntax { Paragraph }
-import ./tally { Piece }
+import ./tally { Piece, times_framed, times_unplaced }
 
 pub table Reason | message: Str {
   title          | "the chosen layout has no room for this title"
@@ -69,6 +69,9 @@ pub fn whole_deck(deck: Deck, theme: Theme) -> List<Remodeled> {
   // The only text that's repeated is the first slide's title.
   claim every each in result { repeats_first_title(each.pages) }
 
+  // A picture and the whole of its caption are on one slide, or are unplaced together.
+  claim every each in result { keeps_captions(each) }
+
   // No slide continues forever.
   claim terminates
 
@@ -85,10 +88,17 @@ spec fn repeats_first_title(pages: [Page]) -> Bool {
   }
 }
 
+spec fn keeps_captions(remodeled: Remodeled) -> Bool {
+  every figure: Figure {
+    times_framed(figure, remodeled.pages) + times_unplaced(figure, remodeled.unplaced)
+      == remodeled.roles.figures.count_of(figure)
+  }
+}
+
 fn one_slide(slide: Slide, repeats: Repeats, theme: Theme, canvases: Canvases) -> Remodeled {
   claim result.number == slide.number and result.notes == slide.notes and result.pages.size >= 1
   claim every piece: Piece { piece.in_remodeled(result) == piece.in_slide(slide) }
-  claim repeats_first_title(result.pages)
+  claim repeats_first_title(result.pages) and keeps_captions(result)
 
   found = roles.infer(slide, canvases.source, repeats)
   var unplaced = never_placed(found)
@@ -107,6 +117,10 @@ fn one_slide(slide: Slide, repeats: Repeats, theme: Theme, canvases: Canvases) -
   if pages[0].title is none and found.title is some(box) { unplaced.push(whole_box(:title, box)) }
   spec before = unplaced
   for at, stream in pending.footers {
+    invariant every figure: Figure {
+      times_unplaced(figure, unplaced) == times_unplaced(figure, before)
+    }
+
     invariant every piece: Piece {
       piece.in_unplaced(unplaced)
         == piece.in_unplaced(before) + piece.in_streams(pending.footers[..at])
@@ -132,6 +146,10 @@ fn one_slide(slide: Slide, repeats: Repeats, theme: Theme, canvases: Canvases) -
 fn all_pages(edit pending: Pending, theme: Theme, canvases: Canvases) -> List<Page> {
   proved require not pending.is_continuation
   claim result.size >= 1 and repeats_first_title(result)
+  claim every figure: Figure {
+    times_framed(figure, result) == (old pending).figures.items().count_of(figure)
+  }
+
   claim if result[0].title is some(shown) {
     (old pending).title is some(box) and shown.paragraphs == box.paragraphs
   }
@@ -152,6 +170,11 @@ fn all_pages(edit pending: Pending, theme: Theme, canvases: Canvases) -> List<Pa
         == piece.in_pending(old pending)
     }
 
+    invariant every figure: Figure {
+      times_framed(figure, pages) + pending.figures.items().count_of(figure)
+        == (old pending).figures.items().count_of(figure)
+    }
+
     decreases pending.amount()
 
     pages.push(next_page(edit pending, theme, canvases))
@@ -162,6 +185,7 @@ fn all_pages(edit pending: Pending, theme: Theme, canvases: Canvases) -> List<Pa
 
 // Lists what no layout is asked to hold.
 fn never_placed(found: Roles) -> List<Unplaced> {
+  claim every figure: Figure { times_unplaced(figure, result) == 0 }
   claim every piece: Piece {
     piece.in_unplaced(result)
       == piece.in_boxes(found.off_slide)
@@ -189,6 +213,10 @@ fn placeable_text(
   layouts: [Layout],
   edit unplaced: List<Unplaced>,
 ) -> List<Stream> {
+  claim every figure: Figure {
+    times_unplaced(figure, unplaced) == times_unplaced(figure, old unplaced)
+  }
+
   claim every piece: Piece {
     piece.in_streams(result) + piece.in_unplaced(unplaced)
       == piece.in_boxes(boxes) + piece.in_unplaced(old unplaced)
@@ -197,6 +225,10 @@ fn placeable_text(
   var kept = List<Stream>()
   streams = pour.streams_of(boxes)
   for at, stream in streams {
+    invariant every figure: Figure {
+      times_unplaced(figure, unplaced) == times_unplaced(figure, old unplaced)
+    }
+
     invariant every piece: Piece {
       piece.in_streams(kept) + piece.in_unplaced(unplaced)
         == piece.in_streams(streams[..at]) + piece.in_unplaced(old unplaced)
@@ -216,6 +248,10 @@ fn placeable_paragraphs(
   layouts: [Layout],
   edit unplaced: List<Unplaced>,
 ) -> List<Paragraph> {
+  claim every figure: Figure {
+    times_unplaced(figure, unplaced) == times_unplaced(figure, old unplaced)
+  }
+
   claim every piece: Piece {
     piece.in_text(result) + piece.in_unplaced(unplaced)
       == piece.in_text(all) + piece.in_unplaced(old unplaced)
@@ -223,6 +259,10 @@ fn placeable_paragraphs(
 
   var kept = List<Paragraph>()
   for at, paragraph in all {
+    invariant every figure: Figure {
+      times_unplaced(figure, unplaced) == times_unplaced(figure, old unplaced)
+    }
+
     invariant every piece: Piece {
       piece.in_text(kept) + piece.in_unplaced(unplaced)
         == piece.in_text(all[..at]) + piece.in_unplaced(old unplaced)
@@ -244,6 +284,11 @@ fn placeable_figures(
   layouts: [Layout],
   edit unplaced: List<Unplaced>,
 ) -> Deque<Figure> {
+  claim every figure: Figure {
+    result.items().count_of(figure) + times_unplaced(figure, unplaced)
+      == figures.count_of(figure) + times_unplaced(figure, old unplaced)
+  }
+
   claim every piece: Piece {
     piece.in_figures(result.items()) + piece.in_unplaced(unplaced)
       == piece.in_figures(figures) + piece.in_unplaced(old unplaced)
@@ -252,6 +297,12 @@ fn placeable_figures(
   var kept = Deque<Figure>()
   turns = order.by_rows(figures.map(figure => figure.picture.rect))
   for turn, at in turns {
+    invariant every wanted: Figure {
+      kept.items().count_of(wanted) + times_unplaced(wanted, unplaced)
+        == turns[..turn].sum(done => order.weight_at(figures, done, each => Int(each == wanted)))
+          + times_unplaced(wanted, old unplaced)
+    }
+
     invariant every piece: Piece {
       piece.in_figures(kept.items()) + piece.in_unplaced(unplaced)
         == turns[..turn].sum(done => order.weight_at(figures, done, each => piece.in_figure(each)))
@@ -281,6 +332,13 @@ fn placeable_figures(
     order.visits_each_once(turns, figures, each => piece.in_figure(each))
   }
 
+  prove every wanted: Figure {
+    turns.sum(done => order.weight_at(figures, done, each => Int(each == wanted)))
+      == figures.count_of(wanted)
+  } by {
+    order.visits_each_once(turns, figures, each => Int(each == wanted))
+  }
+
   kept
 }
 
@@ -298,6 +356,7 @@ fn next_page(edit pending: Pending, theme: Theme, canvases: Canvases) -> Page {
     (old pending).title is some(box) and shown.paragraphs == box.paragraphs
   }
 
+  claim page.figures_in(result.pictures) + pending.figures.items() == (old pending).figures.items()
   claim pending.is_continuation
   claim pending.title
     == if result.title is none and not (old pending).is_continuation {

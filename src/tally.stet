@@ -3,7 +3,7 @@
 import ./deck { Picture, Slide, TextBox }
 import ./fill { Fill }
 import ./order
-import ./page { Framed, Pending }
+import ./page { Framed, Pending, figures_in }
 import ./pour { Stream }
 import ./remodel { Page, Remodeled, Unplaced }
 import ./roles { Figure, Roles }
@@ -116,4 +116,18 @@ pub spec fn Piece.in_remodeled(self, remodeled: Remodeled) -> Int {
     + remodeled.pages.sum(page => @in_page(page))
     + @in_unplaced(remodeled.unplaced)
     + @in_discarded(remodeled.roles)
+}
+
+// A Framed holds its figure's whole caption, so these two count a picture and its caption together.
+pub spec fn times_framed(figure: Figure, pages: [Page]) -> Int {
+  pages.sum(each => figures_in(each.pictures).count_of(figure))
+}
+
+// A picture that lay off the slide was never given a caption.
+pub spec fn times_unplaced(figure: Figure, unplaced: [Unplaced]) -> Int {
+  unplaced.count(item => {
+    item.reason is not :off_slide
+      and item.picture == figure.picture
+      and item.paragraphs == figure.caption
+  })
 }
