@@ -26,17 +26,28 @@ pub fn cheapest(
 ) -> List<Size>? {
   claim if result is some(chosen) { chosen.size == item_count and is_orderly(chosen, slot_count) }
 
+  claim if result is some(chosen) {
+    every item in 1..item_count { step(item, chosen[item - 1], chosen[item]) is not none }
+  }
+
   if item_count == 0 { return List<Size>() }
   var routes = List<List<Route?>>()
   for item in 0..item_count {
     invariant every row in routes { leads_back(row) }
+    invariant routes.size == item and every done in 1..item {
+      every slot, route in routes[done] {
+        if route is some(known) { step(done, known.previous, slot) is not none }
+      }
+    }
 
     row = List.filled_by(slot_count, slot => {
       own = try cost(item, slot)
       if item == 0 { return some(Route { cost: own, previous: 0 }) }
       var best: Route? = none
       for previous in 0..slot + 1 {
-        invariant if best is some(known) { known.previous <= slot }
+        invariant if best is some(known) {
+          known.previous <= slot and step(item, known.previous, slot) is not none
+        }
 
         so_far = routes[item - 1][previous] else continue
         total = so_far.cost + own + (step(item, previous, slot) else continue)
@@ -51,7 +62,10 @@ pub fn cheapest(
 
   var slot = try routes[item_count - 1].find_min_by(route => (route is none, route?.cost else 0))
   var slots = List<Size>()
-  for row in reverse routes {
+  for item, row in reverse routes {
+    invariant slots.size == item_count - item
+    invariant if 0 < item < item_count { step(item, slot, slots[slots.size - 1]) is not none }
+    invariant every j in 1..slots.size { step(item_count - j, slots[j], slots[j - 1]) is not none }
     invariant every j, later in slots {
       slot <= later < slot_count and every i in 0..j { slots[i] >= later }
     }

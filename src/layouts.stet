@@ -18,12 +18,37 @@ pub data Layout {
   footers: List<TextSlot> = [],
 }
 
-pub data Theme { canvas: Canvas, layouts: List<Layout> } where layouts.size > 0
+pub type Theme { pub readonly canvas: Canvas, pub readonly layouts: List<Layout> }
+  where layouts.size > 0
+  // A name tells a slot from the others in its layout.
+  claim every layout in @layouts { layout.has_distinct_slots() }
+
+spec fn Layout.has_distinct_slots(self) -> Bool {
+  every name: Text { @slots_named(name) <= 1 }
+}
+
+pub spec fn Layout.slots_named(self, name: Str) -> Int {
+  Int(@title is some(slot) and slot.name == name)
+    + named(@bodies, name)
+    + @pictures.sum(slot => slot.slots_named(name))
+    + named(@footers, name)
+}
+
+pub spec fn PictureSlot.slots_named(self, name: Str) -> Int {
+  Int(@name == name) + Int(@caption is some(slot) and slot.name == name)
+}
+
+pub spec fn named(slots: [TextSlot], name: Str) -> Int { slots.sum(slot => Int(slot.name == name)) }
 
 pub fn parse(source: Str) -> Theme {
   var entries = syntax.entries(source), layouts = List<Layout>(), slot_names = Set<Text>()
   canvas = syntax.take_canvas(edit entries)
   for edit entry in entries {
+    invariant every layout in layouts { layout.has_distinct_slots() }
+    invariant every name: Text {
+      layouts.is_empty() or slot_names.has(name) or layouts[layouts.size - 1].slots_named(name) == 0
+    }
+
     entry.refuse_text()
     if entry.keyword == "layout" {
       name = entry.rest()
@@ -50,7 +75,17 @@ pub fn parse(source: Str) -> Theme {
 
 // Slots are ordered as boxes are, so that like arrangements match up.
 fn in_reading_order(layout: Layout) -> Layout {
-  pictures = order.by_rows(layout.pictures.map(slot => slot.rect)).map(at => layout.pictures[at])
+  claim every name: Text { result.slots_named(name) == layout.slots_named(name) }
+
+  turns = order.by_rows(layout.pictures.map(slot => slot.rect))
+  pictures = turns.map(at => layout.pictures[at])
+  prove every name: Text {
+    pictures.sum(slot => slot.slots_named(name))
+      == layout.pictures.sum(slot => slot.slots_named(name))
+  } by {
+    order.picks_each_once(turns, layout.pictures, pictures, slot => slot.slots_named(name))
+  }
+
   Layout {
     ..layout,
     bodies: by_columns(layout.bodies),
@@ -60,21 +95,56 @@ fn in_reading_order(layout: Layout) -> Layout {
 }
 
 fn by_columns(slots: [TextSlot]) -> List<TextSlot> {
-  order.by_columns(slots.map(slot => slot.rect)).flat_map(column => column.map(at => slots[at]))
+  claim every name: Text { named(result, name) == named(slots, name) }
+
+  turns = order.joined(order.by_columns(slots.map(slot => slot.rect)))
+  ordered = turns.map(at => slots[at])
+  prove every name: Text { named(ordered, name) == named(slots, name) } by {
+    order.picks_each_once(turns, slots, ordered, slot => Int(slot.name == name))
+  }
+
+  ordered
+}
+
+// Whether this is the original, except that some body slots may have become captions.
+pub spec fn Layout.is_form_of(self, original: Layout) -> Bool {
+  @name == original.name
+    and @title == original.title
+    and @footers == original.footers
+    and (every slot in @bodies { original.bodies.has(slot) })
+    and (every slot in @pictures { original.offers(slot.name, slot.caption) })
+    and every name: Text { @slots_named(name) <= original.slots_named(name) }
+}
+
+// Whether there's a picture slot of that name, whose caption can go in that slot.
+pub spec fn Layout.offers(self, picture: Str, caption: TextSlot?) -> Bool {
+  any slot in @pictures {
+    slot.name == picture
+      and (caption is not some(used) or slot.caption == used or @bodies.has(used))
+  }
 }
 
 // Returns the layout with each picture's nearest body slot as its caption, while any are left.
 pub fn Layout.with_bodies_as_captions(self) -> Layout {
+  claim result.is_form_of(self)
+
   var changed = copy self
-  for edit picture in changed.pictures {
+  for at, picture in @pictures {
+    invariant changed.is_form_of(self) and changed.pictures.size == @pictures.size
+    invariant every i, slot in changed.pictures { slot.name == @pictures[i].name }
+
     nearest = changed.bodies.find_min_by(body => body.rect.gap_to(picture.rect)) else break
-    picture.caption = changed.bodies.remove(nearest)
+    changed.pictures[at].caption = changed.bodies.remove(nearest)
   }
 
   changed
 }
 
 fn Layout.add_slot(edit self, name: Str, edit entry: Entry) {
+  claim every other: Text {
+    @slots_named(other) <= (old self).slots_named(other) + Int(other == name)
+  }
+
   match entry.keyword {
     "title" => {
       if @title is not none { fail entry.mistake("a layout can only have one title") }

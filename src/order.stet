@@ -114,12 +114,17 @@ pub fn by_rows(rects: [Rect]) -> List<Size> {
   // Every box is looked at once.
   claim every box: Size { result.count_of(box) == Int(box < rects.size) }
 
-  var boxes = List<Size>()
-  columns = columns_within(rows_of(every_box(rects), rects), rects)
-  for at, column in columns {
-    invariant every box: Size { boxes.count_of(box) == mentions(columns[..at], box) }
+  joined(columns_within(rows_of(every_box(rects), rects), rects))
+}
 
-    boxes.extend(column)
+pub fn joined(groups: [List<Size>]) -> List<Size> {
+  claim every box: Size { result.count_of(box) == mentions(groups, box) }
+
+  var boxes = List<Size>()
+  for at, group in groups {
+    invariant every box: Size { boxes.count_of(box) == mentions(groups[..at], box) }
+
+    boxes.extend(group)
   }
 
   boxes
@@ -162,6 +167,21 @@ pub proof fn visits_each_once<T: Exact>(visits: [Size], items: [T], weight: fn(T
   } else {
     prove every box in visits { false } by { prove visits.count_of(box) > 0 }
   }
+}
+
+pub proof fn picks_each_once<T: Exact>(
+  visits: [Size],
+  items: [T],
+  picked: [T],
+  weight: fn(T) -> Int,
+) {
+  require items.size <= 1 << 56
+  require every box: Size { visits.count_of(box) == Int(box < items.size) }
+  require picked.size == visits.size
+  require every turn, at in visits { at < items.size and identical(picked[turn], items[at]) }
+  claim picked.sum(weight) == items.sum(weight)
+
+  visits_each_once(visits, items, weight)
 }
 
 pub spec fn weight_at<T: Exact>(items: [T], at: Size, weight: fn(T) -> Int) -> Int {

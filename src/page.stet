@@ -20,9 +20,19 @@ pub type Framed {
     @figure.caption.is_empty()
   }
 
+spec fn Framed.is_in(self, slot: PictureSlot) -> Bool {
+  @slot == slot.name and (@caption is not some(filled) or slot.caption == filled.slot)
+}
+
+pub spec fn frames_named(pictures: [Framed], name: Str) -> Int {
+  pictures.sum(framed => {
+    Int(framed.slot == name) + Int(framed.caption is some(filled) and filled.slot.name == name)
+  })
+}
+
 // Returns none if the figure has a caption that the slot has no room for.
 pub fn frame(figure: Figure, slot: PictureSlot) -> Framed? {
-  claim if result is some(framed) { framed.figure == figure }
+  claim if result is some(framed) { framed.figure == figure and framed.is_in(slot) }
 
   if figure.caption.is_empty() { return Framed { slot: slot.name, figure, caption: none } }
   caption = try fill.whole(try slot.caption, figure.caption)
@@ -67,8 +77,26 @@ pub spec fn Draft.comes_from(self, pending: Pending) -> Bool {
 
 pub spec fn figures_in(pictures: [Framed]) -> [Figure] { pictures.map(framed => framed.figure) }
 
+// Each part is in a slot of its own, and of its own kind.
+pub spec fn Draft.keeps_to_layout(self) -> Bool {
+  (@title is not some(filled) or @layout.title == filled.slot)
+    and pour.fill_slots_once(@bodies.fills, @layout.bodies)
+    and pour.fill_slots_once(@footers.fills, @layout.footers)
+    and frame_slots_once(@pictures, @layout.pictures)
+}
+
+spec fn frame_slots_once(pictures: [Framed], slots: [PictureSlot]) -> Bool {
+  (every framed in pictures {
+    any slot in slots { framed.is_in(slot) }
+  })
+    and every name: Text {
+      frames_named(pictures, name) <= slots.sum(slot => slot.slots_named(name))
+    }
+}
+
 pub fn draft(pending: Pending, layout: Layout, canvases: Canvases) -> Draft {
   claim result.comes_from(pending)
+  claim result.layout == layout and result.keeps_to_layout()
 
   bodies = pour.into_slots(pending.bodies, layout.bodies, canvases)
   footers = pour.into_footers(pending.footers, layout.footers, canvases)
@@ -78,7 +106,12 @@ pub fn draft(pending: Pending, layout: Layout, canvases: Canvases) -> Draft {
     if title is not none { distances.push(canvases.distance(box.rect, slot.rect)) }
   }
 
-  for at, chosen in choose_frames(pending.figures, layout.pictures, canvases) {
+  frames = choose_frames(pending.figures, layout.pictures, canvases)
+  for at, chosen in frames {
+    invariant frame_slots_once(
+      pictures,
+      layout.pictures[..if at == 0 { 0 } else { frames[at - 1] + 1 }],
+    )
     invariant pictures.size == at and at <= pending.figures.size
     invariant figures_in(pictures) == pending.figures.items()[..at]
 
@@ -93,6 +126,9 @@ pub fn draft(pending: Pending, layout: Layout, canvases: Canvases) -> Draft {
 
 // Returns a slot for each of the first figures, and for as many of them as it can.
 fn choose_frames(figures: Deque<Figure>, slots: [PictureSlot], canvases: Canvases) -> List<Size> {
+  claim every slot in result { slot < slots.size }
+  claim every at in 1..result.size { result[at - 1] < result[at] }
+
   for last in reverse 0..min(figures.size, slots.size) {
     chosen = assign.cheapest(
       last + 1,

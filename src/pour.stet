@@ -4,7 +4,7 @@ import ./columns
 import ./deck { TextBox }
 import ./fill { Fill }
 import ./geometry { Canvases }
-import ./layouts { TextSlot }
+import ./layouts { TextSlot, named }
 import ./order
 import ./plan { Plan }
 import ./syntax { Paragraph }
@@ -82,6 +82,16 @@ pub spec fn Poured.comes_from(self, streams: [Stream]) -> Bool {
     and every piece: Piece { piece.in_fills(@fills) == piece.in_taken(streams, @taken) }
 }
 
+pub spec fn fills_named(fills: [Fill], name: Str) -> Int {
+  fills.sum(filled => Int(filled.slot.name == name))
+}
+
+// Each fill has one of the slots to itself.
+pub spec fn fill_slots_once(fills: [Fill], slots: [TextSlot]) -> Bool {
+  (every filled in fills { slots.has(filled.slot) })
+    and every name: Text { fills_named(fills, name) <= named(slots, name) }
+}
+
 // Whether two streams in a row were two columns that now share a slot, or one that's now two.
 fn breaks_column(first: Stream, second: Stream, from: TextSlot, to: TextSlot) -> Bool {
   if first.column == second.column {
@@ -114,7 +124,7 @@ fn choose_slots(streams: [Stream], slots: [TextSlot], canvases: Canvases) -> Lis
 
 // `slots` have to be in reading order.
 pub fn into_slots(streams: [Stream], slots: [TextSlot], canvases: Canvases) -> Poured {
-  claim result.comes_from(streams)
+  claim result.comes_from(streams) and fill_slots_once(result.fills, slots)
 
   chosen = choose_slots(streams, slots, canvases) else return nothing_from(streams)
   orderly = columns.keep_in_order(Plan(streams, slots, chosen))
@@ -123,14 +133,14 @@ pub fn into_slots(streams: [Stream], slots: [TextSlot], canvases: Canvases) -> P
 
 // Footers aren't read as columns, so one that has no room doesn't hold up the others.
 pub fn into_footers(streams: [Stream], slots: [TextSlot], canvases: Canvases) -> Poured {
-  claim result.comes_from(streams)
+  claim result.comes_from(streams) and fill_slots_once(result.fills, slots)
 
   chosen = choose_slots(streams, slots, canvases) else return nothing_from(streams)
   carry_out(Plan(streams, slots, chosen), canvases)
 }
 
 fn nothing_from(streams: [Stream]) -> Poured {
-  claim result.comes_from(streams)
+  claim result.comes_from(streams) and result.fills.is_empty()
 
   taken = List.filled(streams.size, Size(0))
   prove every piece: Piece { piece.in_taken(streams, taken) == 0 } by {
@@ -149,6 +159,7 @@ proof fn nothing_taken(piece: Piece, streams: [Stream], taken: [Size]) {
 
 fn carry_out(plan: Plan, canvases: Canvases) -> Poured {
   claim result.comes_from(plan.streams) and result.taken == plan.taken
+  claim fill_slots_once(result.fills, plan.slots)
 
   streams = plan.streams
   var poured = Poured { taken: plan.taken, fills: fills_of(plan) }
@@ -167,6 +178,7 @@ fn carry_out(plan: Plan, canvases: Canvases) -> Poured {
 }
 
 fn fills_of(plan: Plan) -> List<Fill> {
+  claim fill_slots_once(result, plan.slots)
   claim result.is_empty() or plan.taken.sum() > 0
   claim every piece: Piece {
     piece.in_fills(result) == piece.in_taken(plan.streams, plan.taken)
@@ -174,6 +186,8 @@ fn fills_of(plan: Plan) -> List<Fill> {
 
   var fills = List<Fill>(), first_unused = Size(0)
   for at, stream in plan.streams {
+    invariant first_unused <= plan.slots.size and fill_slots_once(fills, plan.slots[..first_unused])
+    invariant every later in at..plan.chosen.size { first_unused <= plan.chosen[later] + 1 }
     invariant fills.is_empty() or plan.taken[..at].sum() > 0
     invariant every piece: Piece {
       piece.in_fills(fills) == piece.in_taken(plan.streams, plan.taken[..at])

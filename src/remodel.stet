@@ -38,6 +38,26 @@ pub data Page {
   scores: List<Score>,
 }
 
+spec fn Page.uses_of(self, name: Str) -> Int {
+  Int(@title is some(filled) and filled.slot.name == name)
+    + pour.fills_named(@bodies, name)
+    + page.frames_named(@pictures, name)
+    + pour.fills_named(@footers, name)
+}
+
+// Everything is in a slot that the layout has for it, with that slot's own lines and width.
+spec fn Page.is_on(self, layout: Layout) -> Bool {
+  @layout == layout.name
+    and (@title is not some(filled) or layout.title == filled.slot)
+    and (every body in @bodies { layout.bodies.has(body.slot) })
+    and (every framed in @pictures { layout.offers(framed.slot, framed.caption?.slot) })
+    and every footer in @footers { layout.footers.has(footer.slot) }
+}
+
+spec fn Page.keeps_to(self, theme: Theme) -> Bool {
+  (any layout in theme.layouts { @is_on(layout) }) and every name: Text { @uses_of(name) <= 1 }
+}
+
 pub data Remodeled {
   number: Int,
   roles: Roles,
@@ -72,6 +92,11 @@ pub fn whole_deck(deck: Deck, theme: Theme) -> List<Remodeled> {
   // A picture and the whole of its caption are on one slide, or are unplaced together.
   claim every each in result { keeps_captions(each) }
 
+  // A slide only uses the slots of the layout that it names, and none of them twice.
+  claim every each in result {
+    every shown in each.pages { shown.keeps_to(theme) }
+  }
+
   // No slide continues forever.
   claim terminates
 
@@ -99,6 +124,7 @@ fn one_slide(slide: Slide, repeats: Repeats, theme: Theme, canvases: Canvases) -
   claim result.number == slide.number and result.notes == slide.notes and result.pages.size >= 1
   claim every piece: Piece { piece.in_remodeled(result) == piece.in_slide(slide) }
   claim repeats_first_title(result.pages) and keeps_captions(result)
+  claim every each in result.pages { each.keeps_to(theme) }
 
   found = roles.infer(slide, canvases.source, repeats)
   var unplaced = never_placed(found)
@@ -146,6 +172,7 @@ fn one_slide(slide: Slide, repeats: Repeats, theme: Theme, canvases: Canvases) -
 fn all_pages(edit pending: Pending, theme: Theme, canvases: Canvases) -> List<Page> {
   proved require not pending.is_continuation
   claim result.size >= 1 and repeats_first_title(result)
+  claim every each in result { each.keeps_to(theme) }
   claim every figure: Figure {
     times_framed(figure, result) == (old pending).figures.items().count_of(figure)
   }
@@ -164,6 +191,7 @@ fn all_pages(edit pending: Pending, theme: Theme, canvases: Canvases) -> List<Pa
   while pending.has_content() {
     invariant pages.size >= 1 and pages[0] == first and repeats_first_title(pages)
     invariant pending.is_continuation
+    invariant every each in pages { each.keeps_to(theme) }
     invariant pending.title == if first.title is none { none } else { (old pending).title }
     invariant every piece: Piece {
       pages.sum(each => piece.in_page(each)) + piece.in_pending(pending)
@@ -357,6 +385,7 @@ fn next_page(edit pending: Pending, theme: Theme, canvases: Canvases) -> Page {
   }
 
   claim page.figures_in(result.pictures) + pending.figures.items() == (old pending).figures.items()
+  claim result.keeps_to(theme)
   claim pending.is_continuation
   claim pending.title
     == if result.title is none and not (old pending).is_continuation {
@@ -366,6 +395,24 @@ fn next_page(edit pending: Pending, theme: Theme, canvases: Canvases) -> Page {
     }
 
   claim if (old pending).has_content() { 0 <= pending.amount() < (old pending).amount() }
+
+  drafts = useful_drafts(pending, theme, canvases)
+  scores = score.all(drafts, pending)
+  best = score.best(scores) else panic("what no layout can hold was set aside")
+  pending.remove_placed(drafts[best])
+  page_of(drafts[best], scores, proof_only(theme))
+}
+
+spec fn is_drafted_on(draft: Draft, theme: Theme) -> Bool {
+  draft.keeps_to_layout() and any layout in theme.layouts { draft.layout.is_form_of(layout) }
+}
+
+// Drafts the slide on each layout that holds some of what's left.
+fn useful_drafts(pending: Pending, theme: Theme, canvases: Canvases) -> List<Draft> {
+  claim every draft in result { draft.comes_from(pending) and is_drafted_on(draft, theme) }
+  claim every draft in result {
+    not pending.has_content() or not draft.bodies.fills.is_empty() or not draft.pictures.is_empty()
+  }
 
   // A caption that fits no caption slot borrows a body slot, so that it can stay with its picture.
   must_borrow = pending.figures.first() is some(figure)
@@ -378,20 +425,26 @@ fn next_page(edit pending: Pending, theme: Theme, canvases: Canvases) -> Page {
     )
   })
 
+  prove every at, draft in drafts { draft.layout.is_form_of(theme.layouts[at]) }
   if pending.has_content() {
     drafts.retain(draft => not draft.bodies.fills.is_empty() or not draft.pictures.is_empty())
   }
 
-  scores = score.all(drafts, pending)
-  best = score.best(scores) else panic("what no layout can hold was set aside")
-  Draft { layout, title, bodies, pictures, footers, .. } = drafts[best]
-  pending.remove_placed(drafts[best])
+  drafts
+}
+
+fn page_of(draft: Draft, take scores: List<Score>, theme: ProofOnly<Theme>) -> Page {
+  proved require is_drafted_on(draft, theme)
+  claim result.keeps_to(theme)
+  claim result.title == draft.title and result.pictures == draft.pictures
+  claim result.bodies == draft.bodies.fills and result.footers == draft.footers.fills
+
   Page {
-    layout: layout.name,
-    title,
-    bodies: bodies.fills,
-    pictures,
-    footers: footers.fills,
+    layout: draft.layout.name,
+    title: draft.title,
+    bodies: draft.bodies.fills,
+    pictures: draft.pictures,
+    footers: draft.footers.fills,
     scores,
   }
 }
