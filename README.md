@@ -13,6 +13,7 @@ Give it any number of decks. Each is written to the folder as NAME.slides, repla
 | 1 | The decks were written, and something needs manual placement, as in the example above. |
 | 2 | An input or an option is wrong, and nothing was written. |
 | 3 | A write failed. |
+| 101 | A deck brought out a fault in this program, and was skipped. The others were written. |
 
 ## Files
 Files are UTF-8. Indentation and blank lines don't matter, and a line that begins with `#` is a comment. A box or a slot is given by its left edge, top edge, width and height, in points. A file may begin with the size of its slides, which is otherwise `size 960 540`.

@@ -3,14 +3,21 @@
 // This is the only module that touches files. It reads every input before it writes anything.
 import cli
 import io
+import runtime
 import system
+import tasks
 import unicode
 import ./deck { Deck }
-import ./layouts
+import ./layouts { Theme }
 import ./output
-import ./remodel
+import ./remodel { Remodeled }
 import ./report
 import ./syntax { Mistake }
+
+// Nothing is written except by io.save, and only to a path that passed the check against the
+// inputs.
+claim never uses files except [files.read, io.make_folders, io.save]
+claim before io.save(path, _, _) { refuse_to_overwrite_inputs(target: path) returned _ }
 
 // Moves decks of freely placed boxes onto a fixed set of layouts.
 data Options {
@@ -61,8 +68,14 @@ fn refuse_to_overwrite_inputs(target: Path, name: Str, options: Options) {
 }
 
 fn read_jobs(options: Options) -> List<Job> {
+  claim if succeeds {
+    every job in result { refuse_to_overwrite_inputs(target: job.target) returned _ }
+  }
+
   var jobs = List<Job>(), sources = Map<Text, Text>()
   for file in options.decks {
+    invariant every job in jobs { refuse_to_overwrite_inputs(target: job.target) returned _ }
+
     parsed = parse_file(file, deck.parse)
     name = output_name(file.text())
 
@@ -86,26 +99,58 @@ fn read_jobs(options: Options) -> List<Job> {
   jobs
 }
 
-// Returns true if everything was placed.
-fn run(options: Options) -> Bool {
+// What there is to write and to say about one deck.
+data Converted { slides: Text, summary: Text, is_complete: Bool }
+
+fn convert(job: Job, slides: [Remodeled], explain: Bool) -> Converted {
+  Converted {
+    slides: output.deck_text(slides),
+    summary: report.deck_text(job.source_name, job.target_name, slides, explain),
+    is_complete: not slides.any(slide => slide.unplaced.any(item => item.needs_placing())),
+  }
+}
+
+// The worst one gives the exit code. A fault has the code that any other panic would.
+table Outcome   | exit_code: u8 {
+  all_placed    | 0
+  needs_placing | 1
+  fault         | 101
+}
+
+// Tests pass a `remodel_deck` that panics.
+fn run(options: Options, remodel_deck: concurrent fn(Deck, Theme) -> List<Remodeled>) -> Outcome {
   theme = parse_file(options.layouts, layouts.parse)
   jobs = read_jobs(options)
   io.make_folders(options.out.path()) catch e { fail Failure.write_failed("{e.unquoted()}") }
-  var is_complete = true, summary = ""
+  var outcome = Outcome.all_placed, summary = ""
   for job in jobs {
-    slides = remodel.whole_deck(job.deck, theme)
-    io.save(job.target, output.deck_text(slides)) catch e {
+    // A bug that one deck brings out mustn't cost the user the others.
+    converted = tasks.isolated(
+      () => convert(job, remodel_deck(job.deck, theme), options.explain)
+    ) catch _ {
+      report_fault(job)
+      outcome = :fault
+      continue
+    }
+
+    io.save(job.target, converted.slides) catch e {
       print_report(summary)
       fail Failure.write_failed("{e.unquoted()}")
     }
 
-    summary.add(report.deck_text(job.source_name, job.target_name, slides, options.explain))
-    if slides.any(slide => slide.unplaced.any(item => item.needs_placing())) { is_complete = false }
+    summary.add(converted.summary)
+    if not converted.is_complete and outcome is :all_placed { outcome = :needs_placing }
   }
 
   // This comes last, so that closing the pipe can't leave some of the decks unwritten.
   print_report(summary)
-  is_complete
+  outcome
+}
+
+fn report_fault(job: Job) {
+  place = runtime.last_stop().map(stop => " ({stop.kind} at {stop.file}:{stop.line})") else ""
+  message = "{job.source_name} was skipped, because of a fault in this program{place}"
+  _ = report_error(Outcome.fault.exit_code, message)
 }
 
 fn print_report(summary: Str) {
@@ -118,14 +163,16 @@ fn report_error(exit_code: u8, message: Str) -> u8 {
   io.report(exit_code, "reslide: {system.unquoted_line(message)}")
 }
 
-fn main() -> u8 {
+fn command(remodel_deck: concurrent fn(Deck, Theme) -> List<Remodeled>) -> u8 {
   options = cli.read<Options>("reslide") catch e { return cli.report(e) }
-  is_complete = run(options) catch failure {
+  outcome = run(options, remodel_deck) catch failure {
     return match failure {
       :bad_input(message) => report_error(2, message)
       :write_failed(message) => report_error(3, message)
     }
   }
 
-  if is_complete { 0 } else { 1 }
+  outcome.exit_code
 }
+
+fn main() -> u8 { command(remodel.whole_deck) }

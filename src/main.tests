@@ -1,4 +1,5 @@
 // These tests run the real main on a simulated machine.
+import sim
 import server/scenarios { CommandResult, check_all_or_nothing, read_file, run_command, write_file }
 import ./samples { heading, items, picture, text }
 
@@ -97,6 +98,32 @@ test "if a write fails, the decks that were written are still reported" with sce
     write_file("new/b.slides/in-the-way", "")
     result = run_command("plain a.deck b.deck -o new")
     expect result.exit_code == 3 and result.stdout == "a.deck: 1 slide became 2, in new/a.slides\n"
+  })
+}
+
+fn main_with_a_bug() -> u8 {
+  command((source, theme) => {
+    if source.slides.size == 2 { panic("a bug") }
+    remodel.whole_deck(source, theme)
+  })
+}
+
+test "a fault on one deck doesn't stop the others" with scenarios {
+  sim.allow_panics(1)
+  scenarios.run(main_with_a_bug, autostart: false, files: [("plain", plain)], () => {
+    write_file("a.deck", "slide")
+    write_file("b.deck", "slide\nslide")
+    write_file("c.deck", "slide\n" + picture("40 120 300 200", "c.png"))
+    result = run_command("plain a.deck b.deck c.deck -o new")
+    expect result.exit_code == 101
+    expect result.stderr.lines() is [line]
+      and line.starts_with(
+        "reslide: b.deck was skipped, because of a fault in this program (Panic at "
+      )
+    expect result.stdout.starts_with(
+      "a.deck: 1 slide became 1, in new/a.slides\nc.deck: 1 slide became 1, in new/c.slides\n"
+    )
+    expect ["a", "b", "c"].filter(name => read_file("new/{name}.slides") is not none) == ["a", "c"]
   })
 }
 

@@ -27,12 +27,24 @@ pub type Plan {
   claim @end <= @taken.size and (@end == 0 or @taken[@end - 1] > 0)
   // A box gets no room until the ones above it in its column have been placed to their ends.
   claim goes_down_columns(@streams, @taken)
+  // Nor does it until those before it in its slot have, so no column cuts into another in a slot.
+  claim goes_down_slots(@streams, @chosen, @taken)
 
 pub spec fn goes_down_columns(streams: [Stream], taken: [Size]) -> Bool {
   taken.size <= streams.size and every lower, count in taken {
     every upper in 0..lower {
       if count > 0 and streams[upper].column == streams[lower].column {
         taken[upper] == streams[upper].waiting().size
+      }
+    }
+  }
+}
+
+spec fn goes_down_slots(streams: [Stream], chosen: [Size], taken: [Size]) -> Bool {
+  taken.size <= streams.size and taken.size <= chosen.size and every later, count in taken {
+    every earlier in 0..later {
+      if count > 0 and chosen[earlier] == chosen[later] {
+        taken[earlier] == streams[earlier].waiting().size
       }
     }
   }
@@ -52,6 +64,11 @@ pub fn Plan.new(streams: [Stream], slots: [TextSlot], take chosen: List<Size>) -
 
     invariant every i, count in taken {
       if count > 0 { chosen[i] < slots.size }
+    }
+
+    invariant goes_down_slots(streams, chosen, taken)
+    invariant every i, count in taken {
+      room == 0 or chosen[i] < chosen[at - 1] or count == streams[i].waiting().size
     }
 
     invariant end <= at and (end == 0 or taken[end - 1] > 0)
