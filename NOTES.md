@@ -6,11 +6,11 @@
 ## Rules that must always hold
 1. Every piece of my text is placed once, word for word, or listed as unplaced. Only a title is repeated, and only on its own slide's continuations.
 2. A picture and the whole of its caption are on the same slide, or are unplaced together.
-3. No slot gets more lines than it holds.
+3. No slot gets more lines than it holds. A slide uses only its layout's slots, and none of them twice.
 4. My speaker notes stay with their slide, and my slides stay in order.
 5. No picture or shape disappears without my being told.
 6. My original files are never overwritten.
-7. Text from one column never cuts into another column's, and columns start in the order that they're read.
+7. Text from one column never cuts into another column's, and columns start in the order that they're read. A box is placed after the one above it in its column.
 
 ## Other rules that a user would notice
 Roles:

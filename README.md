@@ -69,15 +69,24 @@ Once each picture is paired with a caption, a caption that isn't above its pictu
 This repeats while a box qualifies, taking the highest and then the leftmost. A box that two captions could take goes to the picture that's looked at first, by rows and from the left. The caption is then placed whole, or unplaced with its picture. A box outside these limits is ordinary text, and may land on another slide.
 
 ## What's proved and what's tested
-Proved, of the slides as they're held before being written out:
-- The lines counted for a slot's paragraphs never add up to more than it holds. Counting one paragraph's lines is only tested, and goes by characters and not by a font's widths.
-- A picture that's placed has the whole of the caption that was found for it. Finding captions is only tested.
+**Proved,** for every deck and set of layouts. These start from the deck as it was read, and stop at the slides as they're held before being written out.
+- Every paragraph is placed once, word for word, or listed as unplaced. The only exception is a title, and a continuation's is always the first slide's.
+- Every picture, shape and empty box is placed, listed as unplaced or marked as discarded, just once. Each is known here by its line in the deck.
+- A picture is on one slide with the whole of the caption that was found for it, or they're unplaced together. Finding captions is only tested.
+- A slide uses only the slots of the layout that it names, and none of them twice. Each holds its own kind of thing, except that a caption may borrow a body slot.
+- The lines counted for a slot's paragraphs never add up to more than it holds.
+- A paragraph counts at least a line for each part between its forced breaks, and enough lines to hold that part's characters beside its indent and marker. Finding those parts, the characters' widths and the room that's lost by wrapping at spaces are only tested. Widths go by characters, and not by a font.
 - Each old slide becomes one or more new ones, in the same order and with its own notes.
+- Remodeling always ends, including the loops that keep columns in order and add continuations. That doesn't say how soon.
 
-Checked on every run, which stops rather than write a deck that fails:
-- Every paragraph is placed once or listed as unplaced, apart from a title repeated on its continuations.
-- Every picture and shape is placed, listed as unplaced or marked as discarded.
+A program that listed everything as unplaced would meet those too. That what fits does get placed is only tested.
 
-Only tested: reading the files, roles, reading order, scores, the report, leaving the inputs untouched, and the text that's written. That text is checked against the rules above on generated decks and layouts.
+Also proved, of smaller parts:
+- When a slide's room is shared out, a box gets none until the boxes before it in its column, and those before it in its slot, have been placed to their ends. Finding the columns, and writing the text in that order, are only tested.
+- A file is only written at a path that has passed the check against the inputs. That check is only tested.
 
-The rules for columns in NOTES.md are only tested too, on drawn slides and layouts: no column cuts into another, columns start in order, and a heading's text isn't held over from the slot beneath it.
+**Checked at run time:** that the text and the pictures that were chosen for a slot fit it, that some layout takes what's left of a slide, and that indexes and sums are in range. A deck that fails one of these is skipped, with exit code 101.
+
+**Only tested:** reading the files, roles, reading order, scores, the report and the text that's written.
+- The written text is checked on generated decks and layouts, with list markers, indents, wide characters and forced breaks. Line counts are compared with a separate model, src/typeset.tests.
+- The rules for columns in NOTES.md are checked on tidy columns, and on boxes and slots that are scattered at random: no column cuts in beneath another, columns start in order, a box comes after the one above it, and a heading's text isn't held over from the slot beneath it. For scattered boxes, the columns are the ones that the program found.
