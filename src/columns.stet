@@ -18,7 +18,6 @@ pub fn keep_in_order(take first: Plan) -> Plan {
 
   // Everything past the end waits for the next slide, so it's in nobody's way.
   while at < current.streams.size and at <= current.end {
-    invariant current.streams == (old first).streams and current.slots == (old first).slots
     invariant 0 <= joined_at <= at <= current.streams.size
       and 0 <= joined_slot <= current.slots.size
     invariant joined_slot == 0

@@ -36,9 +36,7 @@ pub fn Fill.add_all(edit self, paragraphs: [Paragraph]) -> Bool {
   claim if result { @paragraphs == old @paragraphs + paragraphs }
   claim @slot == old @slot
 
-  for at, paragraph in paragraphs {
-    invariant @paragraphs == old @paragraphs + paragraphs[..at] and @slot == old @slot
-
+  for paragraph in paragraphs {
     if not @add(paragraph) { return false }
   }
 

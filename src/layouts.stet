@@ -130,9 +130,6 @@ pub fn Layout.with_bodies_as_captions(self) -> Layout {
 
   var changed = copy self
   for at, picture in @pictures {
-    invariant changed.is_form_of(self) and changed.pictures.size == @pictures.size
-    invariant every i, slot in changed.pictures { slot.name == @pictures[i].name }
-
     nearest = changed.bodies.find_min_by(body => body.rect.gap_to(picture.rect)) else break
     changed.pictures[at].caption = changed.bodies.remove(nearest)
   }

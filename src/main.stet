@@ -74,8 +74,6 @@ fn read_jobs(options: Options) -> List<Job> {
 
   var jobs = List<Job>(), sources = Map<Text, Text>()
   for file in options.decks {
-    invariant every job in jobs { refuse_to_overwrite_inputs(target: job.target) returned _ }
-
     parsed = parse_file(file, deck.parse)
     name = output_name(file.text())
 

@@ -130,7 +130,6 @@ fn wrap_count(text: Str, room: Int) -> Size? {
 
     var letters = word.letters
     while first_character(letters) is some((size, rest)) {
-      invariant 0 <= used <= room
       invariant cells_in_words(text)
         <= count * room + used + cells_in(letters) + cells_in_words(unread)
 

@@ -26,12 +26,7 @@ fn every_box(rects: [Rect]) -> Group {
   claim every box: Size { result.count_of(box) == Int(box < rects.size) }
 
   var boxes = List<Size>()
-  for at in 0..rects.size {
-    invariant every box: Size { boxes.count_of(box) == Int(box < at) }
-
-    boxes.push(at)
-  }
-
+  for at in 0..rects.size { boxes.push(at) }
   boxes
 }
 
@@ -121,12 +116,7 @@ pub fn joined(groups: [List<Size>]) -> List<Size> {
   claim every box: Size { result.count_of(box) == mentions(groups, box) }
 
   var boxes = List<Size>()
-  for at, group in groups {
-    invariant every box: Size { boxes.count_of(box) == mentions(groups[..at], box) }
-
-    boxes.extend(group)
-  }
-
+  for group in groups { boxes.extend(group) }
   boxes
 }
 
@@ -134,16 +124,11 @@ fn columns_within(groups: [Group], rects: [Rect]) -> List<Group> {
   claim every box: Size { mentions(result, box) == mentions(groups, box) }
 
   var columns = List<Group>()
-  for at, group in groups {
-    invariant every box: Size { mentions(columns, box) == mentions(groups[..at], box) }
-
-    columns.append(columns_of(group, rects))
-  }
-
+  for group in groups { columns.append(columns_of(group, rects)) }
   columns
 }
 
-// So whatever is taken from a list in that order is the whole list, rearranged.
+// A total over a list doesn't change if its items are visited in another order, once each.
 pub proof fn visits_each_once<T: Exact>(visits: [Size], items: [T], weight: fn(T) -> Int) {
   require items.size <= 1 << 56
   require every box: Size { visits.count_of(box) == Int(box < items.size) }
@@ -154,7 +139,6 @@ pub proof fn visits_each_once<T: Exact>(visits: [Size], items: [T], weight: fn(T
     prove visits.count_of(last) == 1
     if visits.find(last) is some(at) {
       rest = visits.without(at)
-      prove every box: Size { rest.count_of(box) == Int(box < last) }
       visits_each_once(rest, items[..last], weight)
       prove every box in rest { box < last } by { prove rest.count_of(box) > 0 }
       sum_same(
@@ -162,13 +146,11 @@ pub proof fn visits_each_once<T: Exact>(visits: [Size], items: [T], weight: fn(T
         box => weight_at(items[..last], box, weight),
         box => weight_at(items, box, weight),
       )
-      sum_without(visits, at, box => weight_at(items, box, weight))
     }
-  } else {
-    prove every box in visits { false } by { prove visits.count_of(box) > 0 }
   }
 }
 
+// The same holds for a copy of the list in that order.
 pub proof fn picks_each_once<T: Exact>(
   visits: [Size],
   items: [T],

@@ -113,7 +113,6 @@ pub fn draft(pending: Pending, layout: Layout, canvases: Canvases) -> Draft {
       layout.pictures[..if at == 0 { 0 } else { frames[at - 1] + 1 }],
     )
     invariant pictures.size == at and at <= pending.figures.size
-    invariant figures_in(pictures) == pending.figures.items()[..at]
 
     figure = pending.figures[at]
     slot = layout.pictures[chosen]

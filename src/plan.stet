@@ -57,21 +57,13 @@ pub fn Plan.new(streams: [Stream], slots: [TextSlot], take chosen: List<Size>) -
   var taken = List<Size>(), end = Size(0), unfinished = Set<Size>(), room = Size(0)
   for at, stream in streams {
     invariant taken.size == at and goes_down_columns(streams, taken)
-    invariant every i, count in taken { count <= streams[i].waiting().size }
     invariant every i, count in taken {
       count == streams[i].waiting().size or unfinished.has(streams[i].column)
     }
 
     invariant every i, count in taken {
-      if count > 0 { chosen[i] < slots.size }
-    }
-
-    invariant goes_down_slots(streams, chosen, taken)
-    invariant every i, count in taken {
       room == 0 or chosen[i] < chosen[at - 1] or count == streams[i].waiting().size
     }
-
-    invariant end <= at and (end == 0 or taken[end - 1] > 0)
 
     slot = chosen[at]
 

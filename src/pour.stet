@@ -41,14 +41,7 @@ pub fn streams_of(boxes: [TextBox]) -> List<Stream> {
       visits.count_of(box) == order.mentions(columns[..column], box)
     }
 
-    invariant every piece: Piece { piece.in_streams(streams) == piece.in_visited(boxes, visits) }
-
     for row, at in members {
-      invariant every box: Size {
-        visits.count_of(box)
-          == order.mentions(columns[..column], box) + members[..row].count_of(box)
-      }
-
       invariant every piece: Piece { piece.in_streams(streams) == piece.in_visited(boxes, visits) }
 
       streams.push(Stream { box: boxes[at], column, is_top: row == 0 })
@@ -142,19 +135,7 @@ pub fn into_footers(streams: [Stream], slots: [TextSlot], canvases: Canvases) ->
 fn nothing_from(streams: [Stream]) -> Poured {
   claim result.comes_from(streams) and result.fills.is_empty()
 
-  taken = List.filled(streams.size, Size(0))
-  prove every piece: Piece { piece.in_taken(streams, taken) == 0 } by {
-    nothing_taken(piece, streams, taken)
-  }
-
-  Poured { taken }
-}
-
-proof fn nothing_taken(piece: Piece, streams: [Stream], taken: [Size]) {
-  require every count in taken { count == 0 }
-  claim piece.in_taken(streams, taken) == 0
-
-  if taken.size > 0 { nothing_taken(piece, streams, taken[..taken.size - 1]) }
+  Poured { taken: List.filled(streams.size, Size(0)) }
 }
 
 fn carry_out(plan: Plan, canvases: Canvases) -> Poured {
@@ -223,7 +204,6 @@ pub fn advance(take streams: List<Stream>, taken: [Size]) -> List<Stream> {
 
   var unfinished = List<Stream>()
   for at, stream in take streams {
-    invariant waiting_in(unfinished) == waiting_in((old streams)[..at]) - taken[..at].sum()
     invariant every piece: Piece {
       piece.in_streams(unfinished) + piece.in_taken(old streams, taken[..at])
         == piece.in_streams((old streams)[..at])

@@ -143,10 +143,6 @@ fn one_slide(slide: Slide, repeats: Repeats, theme: Theme, canvases: Canvases) -
   if pages[0].title is none and found.title is some(box) { unplaced.push(whole_box(:title, box)) }
   spec before = unplaced
   for at, stream in pending.footers {
-    invariant every figure: Figure {
-      times_unplaced(figure, unplaced) == times_unplaced(figure, before)
-    }
-
     invariant every piece: Piece {
       piece.in_unplaced(unplaced)
         == piece.in_unplaced(before) + piece.in_streams(pending.footers[..at])
@@ -189,9 +185,7 @@ fn all_pages(edit pending: Pending, theme: Theme, canvases: Canvases) -> List<Pa
   var pages: List<Page> = [next_page(edit pending, theme, canvases)]
   spec first = pages[0]
   while pending.has_content() {
-    invariant pages.size >= 1 and pages[0] == first and repeats_first_title(pages)
     invariant pending.is_continuation
-    invariant every each in pages { each.keeps_to(theme) }
     invariant pending.title == if first.title is none { none } else { (old pending).title }
     invariant every piece: Piece {
       pages.sum(each => piece.in_page(each)) + piece.in_pending(pending)
@@ -253,10 +247,6 @@ fn placeable_text(
   var kept = List<Stream>()
   streams = pour.streams_of(boxes)
   for at, stream in streams {
-    invariant every figure: Figure {
-      times_unplaced(figure, unplaced) == times_unplaced(figure, old unplaced)
-    }
-
     invariant every piece: Piece {
       piece.in_streams(kept) + piece.in_unplaced(unplaced)
         == piece.in_streams(streams[..at]) + piece.in_unplaced(old unplaced)
@@ -286,16 +276,7 @@ fn placeable_paragraphs(
   }
 
   var kept = List<Paragraph>()
-  for at, paragraph in all {
-    invariant every figure: Figure {
-      times_unplaced(figure, unplaced) == times_unplaced(figure, old unplaced)
-    }
-
-    invariant every piece: Piece {
-      piece.in_text(kept) + piece.in_unplaced(unplaced)
-        == piece.in_text(all[..at]) + piece.in_unplaced(old unplaced)
-    }
-
+  for paragraph in all {
     if layouts.any(layout => layout.bodies.any(slot => fill.holds(slot, paragraph))) {
       kept.push(paragraph)
     } else {

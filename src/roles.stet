@@ -388,6 +388,7 @@ fn take_caption(
   if not is_at_foot(label, picture) { return label.paragraphs }
   var caption = copy label.paragraphs, last = copy label
   loop {
+    // Each box that the caption gains is one that `texts` loses.
     invariant every piece: Piece {
       piece.in_text(caption) + piece.in_boxes(texts)
         == piece.in_text(label.paragraphs) + piece.in_boxes(old texts)
