@@ -56,6 +56,11 @@ test "what the audience never saw stays off the slide" {
   expect roles_of(picture("0 600 99 99", "o.png")) == "off o.png"
 }
 
+test "a box that only touches the slide from outside is off it" {
+  place = each("-400 30 400 60", "40 -60 400 60", "960 30 400 60", "40 540 400 60")
+  expect roles_of(text(place, 40, "Draft") + heading("Plan")) == "title Plan, off Draft"
+}
+
 test "shapes and empty boxes are discarded" {
   boxes = "shape 0 0 9 9 star\nshape 0 0 9 9\n" + heading(" ") + picture("40 120 400 300", "a.png")
   expect roles_of(boxes) == "a.png, discard shape (star), discard shape, discard empty text box"
