@@ -42,7 +42,15 @@ pub fn Rect.is_beneath(self, other: Rect) -> Bool {
   @top > other.top and @across().meets(other.across())
 }
 
+// Whether a box covers any of the slide along one axis. One with no thickness is a hairline.
+spec fn covers_some(start: Position, size: Length, extent: Extent) -> Bool {
+  max(start, 0) < min(start + max(size, 1), extent)
+}
+
 pub fn Canvas.shows(self, rect: Rect) -> Bool {
+  claim result
+    == (covers_some(rect.left, rect.width, @width) and covers_some(rect.top, rect.height, @height))
+
   rect.left < @width and rect.top < @height and rect.right() >= 0 and rect.bottom() >= 0
 }
 
