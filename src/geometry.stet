@@ -51,7 +51,10 @@ pub fn Canvas.shows(self, rect: Rect) -> Bool {
   claim result
     == (covers_some(rect.left, rect.width, @width) and covers_some(rect.top, rect.height, @height))
 
-  rect.left < @width and rect.top < @height and rect.right() >= 0 and rect.bottom() >= 0
+  rect.left < @width
+    and rect.top < @height
+    and (rect.left >= 0 or rect.right() > 0)
+    and (rect.top >= 0 or rect.bottom() > 0)
 }
 
 // The slide that boxes come from and the one that slots are on, which may differ in size.
