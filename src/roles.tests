@@ -162,6 +162,12 @@ test "a picture is a background or a logo only if it repeats" {
   expect roles_of(picture("0 0 960 540", "sky.png") + "slide\n" + both) == "sky.png"
 }
 
+test "a picture off the slide doesn't make a photo a background" {
+  photo = picture("0 0 960 540", "sky.png")
+  expect roles_of(photo + picture("1000 0 200 200", "spare.png") + "slide\n" + photo)
+    == "sky.png, off spare.png"
+}
+
 test "rules and icons are decoration, but an icon with a caption is kept" {
   icon = picture("100 200 40 40", "i.png")
   expect roles_of(icon + picture("0 100 960 3", "r.png"))
