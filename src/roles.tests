@@ -174,3 +174,53 @@ test "rules and icons are decoration, but an icon with a caption is kept" {
     == "discard icon (i.png), discard rule (r.png)"
   expect roles_of(icon + text("70 245 100 20", 12, "Fast")) == "i.png with Fast"
 }
+
+// Boxes are drawn on a coarse grid, so that they often touch, line up and tie.
+type Step = Int where 0 <= it <= 2
+data Spot { column: Step, row: Step }
+
+// How far below the top of a photo in the same spot a box of text starts.
+table Level | drop: Int {
+  above     | -25
+  foot      | 102
+  edge      | 115
+  below     | 130
+  lower     | 155
+}
+
+type Drawn = backdrop | photo(Spot) | words(Spot, Level, size: Step, width: Step)
+type Drawing = List<Drawn> where it.size <= 10
+
+fn Drawn.source(self, name: Str, shift: Int = 0) -> Text {
+  match self {
+    :backdrop => picture("{shift} 0 960 540", name)
+    :photo(spot) => picture("{shift + spot.column * 220} {25 + spot.row * 155} 200 125", name)
+    :words(spot, level, size, width) => {
+      corner = "{shift + spot.column * 220} {25 + spot.row * 155 + level.drop}"
+      text("{corner} {200 + width * 110} 20", [12, 14, 32][size], name)
+    }
+  }
+}
+
+fn sources_of(drawing: [Drawn]) -> List<Text> {
+  List.filled_by(drawing.size, at => drawing[at].source("box{at}"))
+}
+
+fn sorted_roles(boxes: Str) -> List<Text> {
+  roles_of(boxes)
+    .split_text(", ")
+    .filter(role => not role.is_empty())
+    .map(role => copy role)
+    .sorted()
+}
+
+test "what lies off the slide changes no role on it" (
+  drawing: Drawing,
+  spare: Drawn,
+  repeats: Bool,
+) {
+  boxes = sources_of(drawing).join("")
+  rest = if repeats { "slide\n{boxes}" } else { "" }
+  expected = sorted_roles(boxes + rest) + ["off spare"]
+  expect sorted_roles(boxes + spare.source("spare", shift: 1000) + rest) == expected.sorted()
+}
