@@ -76,7 +76,9 @@ pub fn infer(slide: Slide, canvas: Canvas, repeats: Repeats) -> Roles {
 
   var texts = roles.sift_texts(slide, canvas, repeats)
   if find_title(texts, canvas) is some(at) { roles.title = texts.remove(at) }
-  is_bare = slide.pictures.size == 1 and texts.is_empty() and roles.title is none
+  is_bare = slide.pictures.count(picture => canvas.shows(picture.rect)) == 1
+    and texts.is_empty()
+    and roles.title is none
   pictures = roles.sift_pictures(slide.pictures, canvas, repeats, is_bare)
   kept = roles.sift_ornaments(take_labels(pictures, edit texts), canvas, repeats)
   roles.figures.append(take_captions(kept, edit texts, canvas))
