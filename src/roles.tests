@@ -132,6 +132,13 @@ test "a caption over its picture's foot grows, but not one above it" {
     == "body b, a.png with a"
 }
 
+test "a caption in two boxes over its picture's foot is whole, whichever is first in the file" {
+  photo = picture("100 100 400 300", "a.png")
+  name = text("100 350 400 22", 14, "Name")
+  job = text("100 375 400 20", 12, "Job")
+  expect roles_of(photo + each(name + job, job + name)) == "a.png with Name with Job"
+}
+
 test "a caption doesn't take a footer or another caption" {
   low = picture("100 240 300 200", "a.png") + text("100 445 300 20", 12, "a")
   expect roles_of(low + text("100 475 300 20", 10, "b")) == "a.png with a, footer b"
