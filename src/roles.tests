@@ -231,3 +231,17 @@ test "what lies off the slide changes no role on it" (
   expected = sorted_roles(boxes + rest) + ["off spare"]
   expect sorted_roles(boxes + spare.source("spare", shift: 1000) + rest) == expected.sorted()
 }
+
+// Returns the kind of box and its top left corner.
+fn corner_of(source: Str) -> Text { source.words().list()[..3].join(" ") }
+
+test "roles don't depend on the order of the boxes in the file" (drawing: Drawing) {
+  // Only the file can put two boxes in order if they start at the very same point.
+  var corners = Set<Text>(), boxes = List<Text>()
+  for source in sources_of(drawing) {
+    if not corners.has(corner_of(source)) { boxes.push(source) }
+    corners.add(corner_of(source))
+  }
+
+  expect sorted_roles(boxes.join("")) == sorted_roles(boxes.reversed().join(""))
+}
