@@ -16,7 +16,7 @@
 Roles:
 - A *label* is a box of at most 3 paragraphs and 200 characters, with at most one list item. Only a label can be a title, a caption or a footer.
 - The title is the largest label that starts in the top fifth, if it's at least 24 points or larger than the usual type, and has no equal beside it. Failing that, it's a label of at least 24 points that's larger than all other text.
-- A caption is at most 14 points, or smaller than the usual type. It's within two lines above or below its picture, or over its lowest fifth. The nearest pairs are made first. README.md says when it takes in more boxes.
+- A caption is at most 14 points, or smaller than the usual type. It's within two lines above or below its picture, or over its lowest fifth. The nearest pairs are made first, and a tie goes to the highest and then the leftmost. README.md says when it takes in more boxes.
 - A footer is at most 14 points, and starts in the bottom eighth. If it repeats in the same place it's never a caption. If it's just the slide's own number it isn't placed, and doesn't cause exit code 1.
 - Decoration is shapes, empty text boxes, and pictures that are rules (up to 8 points thick), backgrounds (slide-sized, repeated, and behind something), logos (up to a thirtieth of the slide, and repeated) or icons (up to 48 points). A logo or an icon with a caption is kept.
 - Text is never thrown away. An old slide number is reported as decoration, and is still listed as unplaced in the new deck.

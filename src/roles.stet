@@ -337,8 +337,14 @@ fn nearest_pairings(pictures: [Picture], texts: [TextBox]) -> List<Pairing> {
     }
   }
 
-  // A label that's midway between two pictures belongs to the upper one.
-  pairings.sort_by(each => (each.gap, pictures[each.picture].rect.top))
+  // A label that's midway between two pictures belongs to the upper one. Of two labels, the upper
+  // is taken, since a caption only grows downward.
+  pairings.sort_by(each => {
+    picture = pictures[each.picture].rect
+    label = texts[each.text].rect
+    (each.gap, picture.top, picture.left, label.top, label.left)
+  })
+
   pairings
 }
 
