@@ -78,6 +78,10 @@ test "text that would be lost is refused" {
   expect refusal("slide\nnotes Hi") == "2: unexpected `Hi`"
 }
 
+test "a comment can't hide the slides after a lone carriage return" {
+  expect parse("# Ours\rslide\rtext 0 0 9 9 font 9\r| Hi\r") fails Mistake { line: 1, .. }
+}
+
 test "a position has to be a number in range" {
   word = each("x", "nan", "inf", "1e300", "-1000000.01")
   expect refusal("slide\nshape {word} 0 1 1")
