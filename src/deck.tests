@@ -82,6 +82,30 @@ test "a comment can't hide the slides after a lone carriage return" {
   expect parse("# Ours\rslide\rtext 0 0 9 9 font 9\r| Hi\r") fails Mistake { line: 1, .. }
 }
 
+table Line  | source: Str {
+  comment   | "# Ours"
+  slide     | "slide"
+  text      | "text 0 0 9 9 font 9"
+  picture   | "picture 0 0 9 9 a.png"
+  shape     | "shape 0 0 9 9 star"
+  notes     | "notes"
+  paragraph | "| Hi"
+}
+
+table Ending | source: Str {
+  lf         | "\n"
+  cr_lf      | "\r\n"
+  cr         | "\r"
+}
+
+test "however its lines end, a deck is refused or keeps all of its text" {
+  source = "slide\ntext 0 0 9 9 font 9\n{each(Line.all).source}{each(Ending.all).source}"
+    + "{each(Line.all).source}{each(Ending.all).source}| Hi"
+  parsed = parse(source) catch _ { return }
+  kept = parsed.slides.flat_map(slide => slide.texts.flat_map(box => box.paragraphs) + slide.notes)
+  expect kept.sum(paragraph => paragraph.text.count("Hi")) == source.count("Hi")
+}
+
 test "a position has to be a number in range" {
   word = each("x", "nan", "inf", "1e300", "-1000000.01")
   expect refusal("slide\nshape {word} 0 1 1")
