@@ -43,6 +43,7 @@ Placing:
 
 Files:
 - The formats are the ones in README.md.
+- Lines end with LF or CR LF. A lone CR is a forced break in a paragraph, and is refused within any other line.
 - Blank paragraphs are dropped, except in notes, and so are spaces at the ends of lines.
 - Positions and sizes are rounded to a hundredth of a point, and have to be within 1,000,000 points of 0.
 - A deck that's skipped for a fault is named on standard error, and any earlier NAME.slides is left as it was.

@@ -82,6 +82,8 @@ test "a comment can't hide the slides after a lone carriage return" {
   expect parse("# Ours\rslide\rtext 0 0 9 9 font 9\r| Hi\r") fails Mistake { line: 1, .. }
 }
 
+expect parse("slide\nnotes\n| a\rb").slides[0].notes == [Paragraph { line: 3, text: "a\rb" }]
+
 table Line  | source: Str {
   comment   | "# Ours"
   slide     | "slide"

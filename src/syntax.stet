@@ -26,6 +26,12 @@ pub fn entries(source: Str) -> List<Entry> {
   for index, raw in source.trim_prefix("\u{feff}").lines() {
     line = index + 1
     content = raw.trim()
+
+    // In a paragraph this is a forced break. Anywhere else, it could hide the lines after it.
+    if content.has('\r') and not content.starts_with("|") {
+      fail Mistake { line, message: "a line has to end with LF or CR LF, and not with CR alone" }
+    }
+
     if content.is_empty() or content.starts_with("#") { continue }
     if content.strip_prefix("|") is some(text) {
       edit owner = found.last() else fail Mistake { line, message: "this text belongs to nothing" }
