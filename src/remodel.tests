@@ -94,6 +94,12 @@ test "a footer that has no room doesn't hold up the next one" {
   expect outcome(boxes, "layout Feet\n{slots}") == "Feet: a c; unplaced footer (Too l)"
 }
 
+test "a first footer that's too long doesn't keep the others out" {
+  boxes = text("40 505 600 20", 9, "x".repeat(91)) + text("700 505 200 20", 9, "Ours")
+  expect outcome(text("40 120 880 360", 18, "a") + boxes, company_layouts())
+    == "Title and text: a Ours; unplaced footer (xxxxx)"
+}
+
 test "slide numbers and text off the slide are listed" {
   expect outcome(text("900 510 40 20", 10, "1") + text("0 900 99 20", 18, "Draft"), plain)
     == "Plain:; unplaced slide_number (1); unplaced off_slide (Draft)"
