@@ -212,6 +212,33 @@ test "the example's layouts leave no paragraph or picture unplaced" (items: List
   }
 }
 
+// Text that's too wide for the slot counts as too long for it.
+fn lines_needed(paragraphs: [Paragraph], slot: layouts.TextSlot) -> Int {
+  paragraphs.sum(each => typeset.lines_of(each.text, slot.width)?.size else slot.lines + 1)
+}
+
+data Footer { column: Cell, is_lower: Bool, length: Many, style: Style }
+
+test "a footer is only unplaced if no footer slot has room left" (
+  footers: List<Footer>,
+  rooms: List<Room>,
+) {
+  var source = "slide\n"
+  for footer in footers {
+    place = "{footer.column * 150} {if footer.is_lower { 520 } else { 500 }} 140 15"
+    source.add(text(place, 9, footer.style.around("x" + " word".repeat(footer.length))))
+  }
+
+  theme = layouts.parse(layouts_of(rooms.map(room => Part.small_print(room))))
+  slide = remodel.whole_deck(deck.parse(source), theme)[0]
+  for slot in theme.layouts[0].footers {
+    used = slide.pages[0].footers.first_where(filled => filled.slot == slot)?.used else 0
+    for item in slide.unplaced {
+      expect used + lines_needed(item.paragraphs, slot) > slot.lines
+    }
+  }
+}
+
 // A photo with one to three boxes beneath it, each no larger than the last and within its reach.
 data Card { first: CardLine, second: CardLine?, third: CardLine? }
 data CardLine { gap: Many, is_smaller: Bool, length: Few }
