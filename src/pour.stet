@@ -128,8 +128,54 @@ pub fn into_slots(streams: [Stream], slots: [TextSlot], canvases: Canvases) -> P
 pub fn into_footers(streams: [Stream], slots: [TextSlot], canvases: Canvases) -> Poured {
   claim result.comes_from(streams) and fill_slots_once(result.fills, slots)
 
-  chosen = choose_slots(streams, slots, canvases) else return nothing_from(streams)
-  carry_out(Plan(streams, slots, chosen), canvases)
+  in_order = if choose_slots(streams, slots, canvases) is some(chosen) {
+    carry_out(Plan(streams, slots, chosen), canvases)
+  } else {
+    nothing_from(streams)
+  }
+
+  // Each one that was left out gets the nearest slot that still has room for it.
+  var fills = copy in_order.fills, taken = List<Size>()
+  for at, stream in streams {
+    invariant taken.size == at and fill_slots_once(fills, slots)
+    invariant every i, count in taken { count <= streams[i].waiting().size }
+    invariant fills.is_empty() or taken.sum() + in_order.taken[at..].sum() > 0
+    invariant every piece: Piece {
+      piece.in_fills(fills) + piece.in_taken(streams, in_order.taken[..at])
+        == piece.in_fills(in_order.fills) + piece.in_taken(streams, taken)
+    }
+
+    is_added = in_order.taken[at] == 0 and add_to_nearest(edit fills, stream, slots, canvases)
+    taken.push(if is_added { stream.waiting().size } else { in_order.taken[at] })
+  }
+
+  Poured { fills, taken }
+}
+
+// Adds all of the stream to the nearest slot with room for it, and says whether there was one.
+fn add_to_nearest(
+  edit fills: List<Fill>,
+  stream: Stream,
+  slots: [TextSlot],
+  canvases: Canvases,
+) -> Bool {
+  proved require fill_slots_once(fills, slots)
+  claim fill_slots_once(fills, slots)
+  claim result or fills == old fills
+  claim every piece: Piece {
+    piece.in_fills(fills)
+      == piece.in_fills(old fills) + (if result { piece.in_text(stream.waiting()) } else { 0 })
+  }
+
+  for slot in slots.sorted_by(each => canvases.distance(stream.box.rect, each.rect)) {
+    position = fills.find_where(each => each.slot.name == slot.name)
+    var filled = if position is some(at) { copy fills[at] } else { Fill.empty(slot) }
+    if not filled.add_all(stream.waiting()) { continue }
+    if position is some(at) { fills[at] = filled } else { fills.push(filled) }
+    return true
+  }
+
+  false
 }
 
 fn nothing_from(streams: [Stream]) -> Poured {
