@@ -60,6 +60,25 @@ test "a caption that fits no caption slot borrows a body slot" {
     == "Text and picture: T a(x,y,z); Title and text: T 1,2"
 }
 
+const two_frames =
+  "layout Pair\npicture l 50 150 250 200\ncaption lc 50 355 250 20 lines 1 width 3\n"
+    + "picture r 650 150 250 200\ncaption rc 650 355 250 20 lines 1 width 3\n"
+
+const right_body = "body rb 650 380 250 90 lines 2 width 9\n"
+
+test "a caption doesn't borrow the body slot beneath another picture" {
+  boxes = captioned(50, "a", "long") + captioned(650, "b", "y")
+  expect outcome(boxes, two_frames + right_body) == "Pair: a(long); Pair: b(y)"
+}
+
+test "only a caption that needs a body slot borrows one" {
+  layout = two_frames + right_body + "body lb 50 380 250 90 lines 2 width 9\n"
+  boxes = captioned(50, "a", "long") + captioned(650, "b", "y") + text("650 420 250 40", 18, "t")
+  expect outcome(boxes, layout) == "Pair: t a(long) b(y)"
+  expect outcome(captioned(50, "a", "x") + captioned(650, "b", "long"), layout)
+    == "Pair: a(x) b(long)"
+}
+
 test "a paragraph that fits nowhere doesn't hold up the rest" {
   expect outcome(text("40 120 880 360", 18, "a/{"x".repeat(19)}/b"), plain)
     == "Plain: a,b; unplaced body (xxxxx)"
