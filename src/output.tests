@@ -281,6 +281,37 @@ test "each photo keeps all of the lines beneath it" (cards: Cards, parts: List<P
   for at, caption in captions { expect written_caption(written, "{at}.png") == caption }
 }
 
+type Frames = List<(Place, Room?)> where 1 <= it.size <= 4
+type Rooms = List<Room> where 1 <= it.size <= 4
+type Lengths = List<Many> where 1 <= it.size <= 4
+
+test "a caption only borrows a body slot that it needs, and that's by its own picture" (
+  lengths: Lengths,
+  frames: Frames,
+  bodies: Rooms,
+) {
+  var source = "slide\n"
+  for at, length in lengths {
+    source.add(picture("{at * 230} 150 200 100", "{at}.png"))
+    source.add(text("{at * 230} 255 200 20", 12, "word ".repeat(length)))
+  }
+
+  parts =
+    frames.map(((place, room)) => Part.frame(place, room)) + bodies.map(room => Part.body(room))
+  theme = layouts.parse(layouts_of(parts))
+  slots = theme.layouts[0].pictures
+  for framed in remodel.whole_deck(deck.parse(source), theme)[0].pages
+      .flat_map(page => page.pictures) {
+    caption = framed.caption else continue
+    own = slots.first_where(slot => slot.name == framed.slot) else panic("it has no slot")
+    if own.caption == caption.slot { continue }
+    for other in slots {
+      expect other.caption is not some(slot) or lines_needed(caption.paragraphs, slot) > slot.lines
+      expect caption.slot.rect.gap_to(own.rect) <= caption.slot.rect.gap_to(other.rect)
+    }
+  }
+}
+
 const example: [u8] = embed "../examples/sales.deck"
 
 // Changes one byte of the source, or cuts it off there.
