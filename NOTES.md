@@ -38,7 +38,7 @@ Placing:
 - A slide doesn't break before a sub-item, or after a heading or a colon, unless that would move more than half of the slot's paragraphs.
 - A title that isn't on the first slide is unplaced. A continuation repeats it unchanged, if its layout has room.
 - A footer is placed once, and no slide is added just to hold it. One that gets no room in its own slot goes to the nearest footer slot that has room for all of it.
-- A caption that fits no caption slot takes the body slot nearest to its picture. If that fails too, both are unplaced.
+- A caption that fits no caption slot takes the body slot nearest to its picture, but never one that's nearer to another picture slot. If that fails too, both are unplaced.
 - Lines wrap at spaces, and inside a word that's wider than the slot. A list item hangs clear of its marker. A wide character counts as 2 and a tab as 4, and a vertical tab or another line separator forces a break.
 
 Files:

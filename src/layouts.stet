@@ -124,17 +124,28 @@ pub spec fn Layout.offers(self, picture: Str, caption: TextSlot?) -> Bool {
   }
 }
 
-// Returns the layout with each picture's nearest body slot as its caption, while any are left.
-pub fn Layout.with_bodies_as_captions(self) -> Layout {
+// Gives each picture slot that `borrows` its nearest body slot as its caption. That's never one
+// that is nearer to another picture, and it doesn't depend on which of the others borrow.
+pub fn Layout.with_bodies_as_captions(self, borrows: fn(Size) -> Bool) -> Layout {
   claim result.is_form_of(self)
 
-  var changed = copy self
+  var changed = copy self, spare = copy @bodies
   for at, picture in @pictures {
-    nearest = changed.bodies.find_min_by(body => body.rect.gap_to(picture.rect)) else break
-    changed.pictures[at].caption = changed.bodies.remove(nearest)
+    nearest = spare
+        .filter(body => @is_nearest(picture, body))
+        .min_by(body => body.rect.gap_to(picture.rect))?.name
+      else continue
+    spare.retain(body => body.name != nearest)
+    if not borrows(at) { continue }
+    position = changed.bodies.find_where(body => body.name == nearest) else panic("it was spare")
+    changed.pictures[at].caption = changed.bodies.remove(position)
   }
 
   changed
+}
+
+fn Layout.is_nearest(self, picture: PictureSlot, body: TextSlot) -> Bool {
+  @pictures.all(other => body.rect.gap_to(picture.rect) <= body.rect.gap_to(other.rect))
 }
 
 fn Layout.add_slot(edit self, name: Str, edit entry: Entry) {

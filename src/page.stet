@@ -106,7 +106,10 @@ pub fn draft(pending: Pending, layout: Layout, canvases: Canvases) -> Draft {
     if title is not none { distances.push(canvases.distance(box.rect, slot.rect)) }
   }
 
-  frames = choose_frames(pending.figures, layout.pictures, canvases)
+  frames = choose_frames(pending.figures, layout.pictures, canvases, (at, slot) => {
+    frame(pending.figures[at], layout.pictures[slot]) is not none
+  })
+
   for at, chosen in frames {
     invariant frame_slots_once(
       pictures,
@@ -124,7 +127,13 @@ pub fn draft(pending: Pending, layout: Layout, canvases: Canvases) -> Draft {
 }
 
 // Returns a slot for each of the first figures, and for as many of them as it can.
-fn choose_frames(figures: Deque<Figure>, slots: [PictureSlot], canvases: Canvases) -> List<Size> {
+// `fits(figure, slot)` takes their positions.
+pub fn choose_frames(
+  figures: Deque<Figure>,
+  slots: [PictureSlot],
+  canvases: Canvases,
+  fits: fn(Size, Size) -> Bool,
+) -> List<Size> {
   claim every slot in result { slot < slots.size }
   claim every at in 1..result.size { result[at - 1] < result[at] }
 
@@ -132,8 +141,10 @@ fn choose_frames(figures: Deque<Figure>, slots: [PictureSlot], canvases: Canvase
     chosen = assign.cheapest(
       last + 1,
       slots.size,
-      (at, slot) => frame(figures[at], slots[slot])
-        .map(_ => canvases.distance(figures[at].picture.rect, slots[slot].rect)),
+      (at, slot) => {
+        if not fits(at, slot) { return none }
+        some(canvases.distance(figures[at].picture.rect, slots[slot].rect))
+      },
       (_, from, to) => if from == to { none } else { some(0) },
     )
 

@@ -320,7 +320,8 @@ fn placeable_figures(
 
     figure = figures[at]
     if layouts.any(
-      layout => can_frame(layout, figure) or can_frame(layout.with_bodies_as_captions(), figure)
+      layout => can_frame(layout, figure)
+        or can_frame(layout.with_bodies_as_captions(_ => true), figure)
     ) {
       kept.push_back(figure)
     } else {
@@ -395,15 +396,9 @@ fn useful_drafts(pending: Pending, theme: Theme, canvases: Canvases) -> List<Dra
     not pending.has_content() or not draft.bodies.fills.is_empty() or not draft.pictures.is_empty()
   }
 
-  // A caption that fits no caption slot borrows a body slot, so that it can stay with its picture.
-  must_borrow = pending.figures.first() is some(figure)
-    and not theme.layouts.any(layout => can_frame(layout, figure))
+  borrowers = find_borrowers(pending.figures, theme.layouts)
   var drafts = theme.layouts.map(layout => {
-    page.draft(
-      pending,
-      if must_borrow { layout.with_bodies_as_captions() } else { layout },
-      canvases,
-    )
+    page.draft(pending, lend_bodies(layout, pending.figures, borrowers, canvases), canvases)
   })
 
   prove every at, draft in drafts { draft.layout.is_form_of(theme.layouts[at]) }
@@ -412,6 +407,37 @@ fn useful_drafts(pending: Pending, theme: Theme, canvases: Canvases) -> List<Dra
   }
 
   drafts
+}
+
+// A caption that fits no caption slot borrows a body slot, so that it can stay with its picture.
+// Returns the positions of those figures, among the ones that could be on the next slide.
+fn find_borrowers(figures: Deque<Figure>, layouts: [Layout]) -> List<Size> {
+  var borrowers = List<Size>()
+  for at, figure in figures {
+    if layouts.all(layout => layout.pictures.size <= at) { break }
+    if not layouts.any(layout => can_frame(layout, figure)) { borrowers.push(at) }
+  }
+
+  borrowers
+}
+
+// Turns body slots into captions, but only for the picture slots that the borrowers will go to.
+fn lend_bodies(
+  layout: Layout,
+  figures: Deque<Figure>,
+  borrowers: [Size],
+  canvases: Canvases,
+) -> Layout {
+  claim result.is_form_of(layout)
+
+  if borrowers.is_empty() { return layout }
+  lent = layout.with_bodies_as_captions(_ => true)
+  chosen = page.choose_frames(figures, layout.pictures, canvases, (at, slot) => {
+    form = if borrowers.has(at) { lent } else { layout }
+    page.frame(figures[at], form.pictures[slot]) is not none
+  })
+
+  layout.with_bodies_as_captions(slot => borrowers.any(at => chosen.get(at) == slot))
 }
 
 fn page_of(draft: Draft, take scores: List<Score>, theme: ProofOnly<Theme>) -> Page {
