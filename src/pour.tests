@@ -57,6 +57,11 @@ test "a slide doesn't break before a sub-item or after a heading" {
   expect slides_of(above + left("x"), one_slot) == "all=abc; all=Hx"
 }
 
+test "nor after a heading that follows larger type in another column" {
+  boxes = text("40 120 400 300", 60, "9") + text("500 120 400 40", 24, "H") + right("x")
+  expect slides_of(boxes, "body all 40 120 880 360 lines 2 width 20\n") == "all=9; all=Hx"
+}
+
 test "but it does if it would be left mostly empty" {
   expect slides_of(left("a/b/  c/  d/  e/  f"), one_slot) == "all=abcd; all=ef"
 }
