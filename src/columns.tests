@@ -245,3 +245,33 @@ test "a heading's text isn't held over from the slot beneath" (drawing: Drawing,
 test "nor is a scattered heading's" (boxes: Scatter, target: Target) {
   check_headings_keep_their_text(scattered_outcome(boxes, target))
 }
+
+fn heads(above: Landing, next: Landing) -> Bool {
+  above.box.paragraphs.size == 1 and next.box.font < above.box.font and next.column == above.column
+}
+
+test "a slide only ends in headings if they're most of it" (sizes: [Cell?; 12], lines: Few) {
+  // Three columns of one-line boxes, in any sizes of type.
+  var boxes = List<LooseBox>()
+  for at, drawn in sizes {
+    spot = Spot { left: at / 4, top: at % 4, width: 1, height: 1 }
+    size = drawn else continue
+    boxes.push(LooseBox {
+      spot,
+      size,
+      is_one_paragraph: true,
+      box: Box { paragraphs: 1, length: :bare },
+    })
+  }
+
+  slot = Slot { column: 0, row: 0, columns: 3, lines: lines + 1, is_narrow: false }
+  landings = scattered_outcome(boxes, :tidy(:drawn([slot]))).landings
+  var headings = 0
+  for at, last in landings {
+    next = landings.get(at + 1) else break
+    headings = if heads(last, next) { headings + 1 } else { 0 }
+    if next.slide == last.slide { continue }
+    expect headings == 0 or headings * 2 > last.filled.paragraphs.size
+    headings = 0
+  }
+}
