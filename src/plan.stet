@@ -106,7 +106,10 @@ pub fn Plan.move(edit self, at: Size, slot: Size) {
 fn paragraphs_to_take(group: [Stream], slot: TextSlot) -> Size {
   var trial = Fill.empty(slot), good_break = Size(0), is_after_heading = false
   for at, stream in group {
-    is_heading = group.get(at + 1) is some(next) and stream.could_head(next)
+    // A heading that spans several columns isn't in any of them, but is above them.
+    is_heading = group.get(at + 1) is some(next)
+      and stream.could_head(next)
+      and (next.column == stream.column or next.box.rect.is_beneath(stream.box.rect))
     for paragraph in stream.waiting() {
       count = trial.paragraphs.size
       if not is_after_heading and not measure.is_indented(paragraph.text) { good_break = count }

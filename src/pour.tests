@@ -62,6 +62,11 @@ test "nor after a heading that follows larger type in another column" {
   expect slides_of(boxes, "body all 40 120 880 360 lines 2 width 20\n") == "all=9; all=Hx"
 }
 
+test "nor after a heading that spans two columns" {
+  above = text("40 20 860 90", 18, "a/b/c") + text("40 120 860 40", 24, "H")
+  expect slides_of(above + left("x") + right("y"), one_slot) == "all=abc; all=Hxy"
+}
+
 test "but it does if it would be left mostly empty" {
   expect slides_of(left("a/b/  c/  d/  e/  f"), one_slot) == "all=abcd; all=ef"
 }
