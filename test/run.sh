@@ -29,5 +29,11 @@ cmp a.deck original
 mkdir -p blocked/a.slides
 expect_exit 3 "$PROGRAM" plain a.deck --out blocked
 
+# The deck that wasn't written is named, even if the report can't be written either.
+without_stdout() { "$@" >&-; }
+cp a.deck b.deck
+expect_exit 3 without_stdout "$PROGRAM" plain b.deck a.deck --out blocked
+grep -qF blocked/a.slides err
+
 expect_exit 0 "$PROGRAM" --help
 grep -q usage out
