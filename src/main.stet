@@ -117,6 +117,9 @@ table Outcome   | exit_code: u8 {
 
 // Tests pass a `remodel_deck` that panics.
 fn run(options: Options, remodel_deck: concurrent fn(Deck, Theme) -> List<Remodeled>) -> Outcome {
+  // Whatever else goes wrong, the user is told of a deck that couldn't be written.
+  claim after io.save(_, _, _) failed e { report_error(message: "{e.unquoted()}") called }
+
   theme = parse_file(options.layouts, layouts.parse)
   jobs = read_jobs(options)
   io.make_folders(options.out.path()) catch e { fail Failure.write_failed("{e.unquoted()}") }
