@@ -113,6 +113,7 @@ table Outcome   | exit_code: u8 {
   all_placed    | 0
   needs_placing | 1
   fault         | 101
+  write_failed  | 3
 }
 
 // Tests pass a `remodel_deck` that panics.
@@ -135,8 +136,9 @@ fn run(options: Options, remodel_deck: concurrent fn(Deck, Theme) -> List<Remode
     }
 
     io.save(job.target, converted.slides) catch e {
-      print_report(summary)
-      fail Failure.write_failed("{e.unquoted()}")
+      outcome = :write_failed
+      _ = report_error(outcome.exit_code, "{e.unquoted()}")
+      break
     }
 
     summary.add(converted.summary)
@@ -169,7 +171,7 @@ fn command(remodel_deck: concurrent fn(Deck, Theme) -> List<Remodeled>) -> u8 {
   outcome = run(options, remodel_deck) catch failure {
     return match failure {
       :bad_input(message) => report_error(2, message)
-      :write_failed(message) => report_error(3, message)
+      :write_failed(message) => report_error(Outcome.write_failed.exit_code, message)
     }
   }
 
