@@ -73,13 +73,14 @@ This repeats while a box qualifies, taking the highest and then the leftmost. A 
 - Every paragraph is placed once, word for word, or listed as unplaced. The only exception is a title, and a continuation's is always the first slide's.
 - Every picture, shape and empty box is placed, listed as unplaced or marked as discarded, just once. Each is known here by its line in the deck.
 - A picture is on one slide with the whole of the caption that was found for it, or they're unplaced together. Finding captions is only tested.
+- A paragraph of body text is placed in a body slot, if any layout has one with room for the lines that were counted. A picture that's on the slide and isn't decoration is placed, if any layout has a slot for it, with a caption slot that holds its caption if it has one.
 - A slide uses only the slots of the layout that it names, and none of them twice. Each holds its own kind of thing, except that a caption may borrow a body slot.
 - The lines counted for a slot's paragraphs never add up to more than it holds.
 - A paragraph counts at least a line for each part between its forced breaks, and enough lines to hold that part's characters beside its indent and marker. Finding those parts, the characters' widths and the room that's lost by wrapping at spaces are only tested. Widths go by characters, and not by a font.
 - Each old slide becomes one or more new ones, in the same order and with its own notes.
 - Remodeling always ends, including the loops that keep columns in order and add continuations. That doesn't say how soon.
 
-A program that listed everything as unplaced would meet those too. That what fits does get placed is only tested.
+They'd still hold if every picture were taken for decoration, or all text for lying off the slide, since giving each box its role is only tested. So is finding room for a title, a footer or a caption that needs a body slot.
 
 Also proved, of smaller parts:
 - When a slide's room is shared out, a box gets none until the boxes before it in its column, and those before it in its slot, have been placed to their ends. Finding the columns, and writing the text in that order, are only tested.

@@ -3,8 +3,12 @@ import ./layouts { TextSlot }
 import ./measure
 import ./syntax { Paragraph }
 
-spec fn lines_in(paragraph: Paragraph, slot: TextSlot) -> Int {
+pub spec fn lines_in(paragraph: Paragraph, slot: TextSlot) -> Int {
   measure.line_count(paragraph.text, slot.width) else slot.lines + 1
+}
+
+pub spec fn total_lines(paragraphs: [Paragraph], slot: TextSlot) -> Int {
+  paragraphs.sum(paragraph => lines_in(paragraph, slot))
 }
 
 pub type Fill {
@@ -14,7 +18,7 @@ pub type Fill {
 }
   // No slot gets more lines than it holds.
   claim 0 <= @used <= @slot.lines
-  claim @used == @paragraphs.sum(paragraph => lines_in(paragraph, @slot))
+  claim @used == total_lines(@paragraphs, @slot)
 
 pub fn Fill.empty(slot: TextSlot) -> Fill { Fill { slot, paragraphs: [], used: 0 } }
 
@@ -33,6 +37,7 @@ pub fn Fill.add(edit self, paragraph: Paragraph) -> Bool {
 
 // Adds paragraphs while there's room, and says whether there was for all of them.
 pub fn Fill.add_all(edit self, paragraphs: [Paragraph]) -> Bool {
+  claim result == (old @used + total_lines(paragraphs, @slot) <= @slot.lines)
   claim if result { @paragraphs == old @paragraphs + paragraphs }
   claim @slot == old @slot
 
@@ -45,6 +50,7 @@ pub fn Fill.add_all(edit self, paragraphs: [Paragraph]) -> Bool {
 
 // Puts all of the paragraphs in the slot, or returns none if they don't fit.
 pub fn whole(slot: TextSlot, paragraphs: [Paragraph]) -> Fill? {
+  claim (result is not none) == (total_lines(paragraphs, slot) <= slot.lines)
   claim if result is some(filled) { filled.paragraphs == paragraphs and filled.slot == slot }
 
   var filled = Fill.empty(slot)

@@ -33,6 +33,9 @@ pub spec fn frames_named(pictures: [Framed], name: Str) -> Int {
 // Returns none if the figure has a caption that the slot has no room for.
 pub fn frame(figure: Figure, slot: PictureSlot) -> Framed? {
   claim if result is some(framed) { framed.figure == figure and framed.is_in(slot) }
+  claim (result is not none)
+    == (figure.caption.is_empty()
+      or (slot.caption is some(room) and fill.total_lines(figure.caption, room) <= room.lines))
 
   if figure.caption.is_empty() { return Framed { slot: slot.name, figure, caption: none } }
   caption = try fill.whole(try slot.caption, figure.caption)

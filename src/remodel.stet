@@ -86,6 +86,12 @@ pub fn whole_deck(deck: Deck, theme: Theme) -> List<Remodeled> {
     }
   }
 
+  // A paragraph of the body is placed in a body slot, if any layout has one that can hold it.
+  claim every each in result { places_text(each, theme.layouts) }
+
+  // So is a picture, if any layout has a slot for it and its caption.
+  claim every each in result { places_figures(each, theme.layouts) }
+
   // The only text that's repeated is the first slide's title.
   claim every each in result { repeats_first_title(each.pages) }
 
@@ -103,6 +109,30 @@ pub fn whole_deck(deck: Deck, theme: Theme) -> List<Remodeled> {
   repeats = Repeats(deck)
   canvases = Canvases { source: deck.canvas, target: theme.canvas }
   deck.slides.map(slide => one_slide(slide, repeats, theme, canvases))
+}
+
+spec fn has_room_for(layouts: [Layout], piece: Piece) -> Bool {
+  piece is :paragraph(paragraph) and any layout in layouts {
+    any slot in layout.bodies { fill.lines_in(paragraph, slot) <= slot.lines }
+  }
+}
+
+spec fn places_text(remodeled: Remodeled, layouts: [Layout]) -> Bool {
+  every piece: Piece {
+    if has_room_for(layouts, piece) {
+      piece.in_bodies(remodeled.pages) == piece.in_boxes(remodeled.roles.bodies)
+    }
+  }
+}
+
+spec fn has_frame_for(layouts: [Layout], figure: Figure) -> Bool {
+  any layout in layouts { can_frame(layout, figure) }
+}
+
+spec fn places_figures(remodeled: Remodeled, layouts: [Layout]) -> Bool {
+  every figure: Figure {
+    if has_frame_for(layouts, figure) { times_unplaced(figure, remodeled.unplaced) == 0 }
+  }
 }
 
 spec fn repeats_first_title(pages: [Page]) -> Bool {
@@ -124,6 +154,7 @@ fn one_slide(slide: Slide, repeats: Repeats, theme: Theme, canvases: Canvases) -
   claim result.number == slide.number and result.notes == slide.notes and result.pages.size >= 1
   claim every piece: Piece { piece.in_remodeled(result) == piece.in_slide(slide) }
   claim repeats_first_title(result.pages) and keeps_captions(result)
+  claim places_text(result, theme.layouts) and places_figures(result, theme.layouts)
   claim every each in result.pages { each.keeps_to(theme) }
 
   found = roles.infer(slide, canvases.source, repeats)
@@ -182,6 +213,10 @@ fn all_pages(edit pending: Pending, theme: Theme, canvases: Canvases) -> List<Pa
       == piece.in_pending(old pending)
   }
 
+  claim every piece: Piece {
+    piece.in_bodies(result) == piece.in_streams((old pending).bodies)
+  }
+
   var pages: List<Page> = [next_page(edit pending, theme, canvases)]
   spec first = pages[0]
   while pending.has_content() {
@@ -195,6 +230,11 @@ fn all_pages(edit pending: Pending, theme: Theme, canvases: Canvases) -> List<Pa
     invariant every figure: Figure {
       times_framed(figure, pages) + pending.figures.items().count_of(figure)
         == (old pending).figures.items().count_of(figure)
+    }
+
+    invariant every piece: Piece {
+      piece.in_bodies(pages) + piece.in_streams(pending.bodies)
+        == piece.in_streams((old pending).bodies)
     }
 
     decreases pending.amount()
@@ -244,12 +284,20 @@ fn placeable_text(
       == piece.in_boxes(boxes) + piece.in_unplaced(old unplaced)
   }
 
+  claim every piece: Piece {
+    if has_room_for(layouts, piece) { piece.in_streams(result) == piece.in_boxes(boxes) }
+  }
+
   var kept = List<Stream>()
   streams = pour.streams_of(boxes)
   for at, stream in streams {
     invariant every piece: Piece {
       piece.in_streams(kept) + piece.in_unplaced(unplaced)
         == piece.in_streams(streams[..at]) + piece.in_unplaced(old unplaced)
+    }
+
+    invariant every piece: Piece {
+      if has_room_for(layouts, piece) { piece.in_streams(kept) == piece.in_streams(streams[..at]) }
     }
 
     paragraphs = placeable_paragraphs(stream.waiting(), layouts, edit unplaced)
@@ -273,6 +321,10 @@ fn placeable_paragraphs(
   claim every piece: Piece {
     piece.in_text(result) + piece.in_unplaced(unplaced)
       == piece.in_text(all) + piece.in_unplaced(old unplaced)
+  }
+
+  claim every piece: Piece {
+    if has_room_for(layouts, piece) { piece.in_text(result) == piece.in_text(all) }
   }
 
   var kept = List<Paragraph>()
@@ -303,6 +355,12 @@ fn placeable_figures(
       == piece.in_figures(figures) + piece.in_unplaced(old unplaced)
   }
 
+  claim every figure: Figure {
+    if has_frame_for(layouts, figure) {
+      times_unplaced(figure, unplaced) == times_unplaced(figure, old unplaced)
+    }
+  }
+
   var kept = Deque<Figure>()
   turns = order.by_rows(figures.map(figure => figure.picture.rect))
   for turn, at in turns {
@@ -316,6 +374,12 @@ fn placeable_figures(
       piece.in_figures(kept.items()) + piece.in_unplaced(unplaced)
         == turns[..turn].sum(done => order.weight_at(figures, done, each => piece.in_figure(each)))
           + piece.in_unplaced(old unplaced)
+    }
+
+    invariant every wanted: Figure {
+      if has_frame_for(layouts, wanted) {
+        times_unplaced(wanted, unplaced) == times_unplaced(wanted, old unplaced)
+      }
     }
 
     figure = figures[at]
@@ -364,6 +428,11 @@ fn next_page(edit pending: Pending, theme: Theme, canvases: Canvases) -> Page {
 
   claim if result.title is some(shown) {
     (old pending).title is some(box) and shown.paragraphs == box.paragraphs
+  }
+
+  claim every piece: Piece {
+    piece.in_fills(result.bodies) + piece.in_streams(pending.bodies)
+      == piece.in_streams((old pending).bodies)
   }
 
   claim page.figures_in(result.pictures) + pending.figures.items() == (old pending).figures.items()

@@ -93,6 +93,10 @@ pub spec fn Piece.in_frames(self, pictures: [Framed]) -> Int {
   pictures.sum(framed => @at_line(framed.figure.picture.line) + @in_fill(framed.caption))
 }
 
+pub spec fn Piece.in_bodies(self, pages: [Page]) -> Int {
+  pages.sum(page => @in_fills(page.bodies))
+}
+
 // This and the next leave out the title, which may be repeated.
 pub spec fn Piece.in_page(self, page: Page) -> Int {
   @in_fills(page.bodies) + @in_frames(page.pictures) + @in_fills(page.footers)
