@@ -84,7 +84,8 @@ They'd still hold if every picture were taken for decoration, or all text for ly
 
 Also proved, of smaller parts:
 - When a slide's room is shared out, a box gets none until the boxes before it in its column, and those before it in its slot, have been placed to their ends. Finding the columns, and writing the text in that order, are only tested.
-- A file is only written at a path that has passed the check against the inputs. That check is only tested.
+- A file is only written at a path that has passed the check against the inputs. To pass, it has to lead to nothing, or to a file that the system says is none of them. The check is made once, before any writing.
+- If a deck can't be saved, its error is passed to the code that prints errors.
 
 **Checked at run time:** that the text and the pictures that were chosen for a slot fit it, that some layout takes what's left of a slide, and that indexes and sums are in range. A deck that fails one of these is skipped, with exit code 101.
 

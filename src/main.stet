@@ -54,6 +54,13 @@ fn output_name(path: Str) -> Text {
 }
 
 fn refuse_to_overwrite_inputs(target: Path, name: Str, options: Options) {
+  // It only passes a path that leads to nothing, or that the system says is none of the inputs.
+  claim if succeeds {
+    io.exists(target) returned false
+      or (io.is_same_file(target, options.layouts.path()) returned false
+        and every file in options.decks { io.is_same_file(target, file.path()) returned false })
+  }
+
   is_input = {
     io.exists(target)
       and (io.is_same_file(target, options.layouts.path())
