@@ -1,6 +1,9 @@
 # Notes
 
 ## Open questions about the spec
+- **Should a caption between two stacked pictures go to the nearer one, even if that leaves the other with none?** Here it does. If each has a caption beneath it, and the first is a little nearer to the lower picture, that picture gets the wrong caption, and its own becomes body text, which may land on another slide. Nothing is reported. The alternative is to give as many pictures a caption as possible, which would be wrong where the lower picture has a label above it and a source beneath.
+- **Should a layout with room for the title always win?** Here it needn't, since a missing title only costs 40 points. Three photos under a title can go to one untitled layout, with the title listed as unplaced. The alternative is three titled slides. The same goes for a footer, at 5 points.
+- **Should a heading move on with text that has no room on its slide?** Here it only does if both were bound for one slot, or the slot beneath is blocked by another column. Otherwise it can end a slide. The alternative leaves more room empty.
 - **Should a heading's text be split over two slots, to use the room beneath the heading?** Here it isn't, since a box fills one slot on a slide. A box that has begun in its slot only moves down if more of it fits there, and if that pushes out no column beside it. Otherwise the rest continues on the next slide, even if the slot beneath is empty.
 
 ## Rules that must always hold
@@ -15,12 +18,13 @@
 ## Other rules that a user would notice
 Roles:
 - A *label* is a box of at most 3 paragraphs and 200 characters, with at most one list item. Only a label can be a title, a caption or a footer.
+- A list item begins with one of `-` `*` `•` `–` `◦` `▪`, or a number such as `1.` or `1)`, as a word of its own.
 - The title is the largest label that starts in the top fifth, if it's at least 24 points or larger than the usual type, and has no equal beside it. Failing that, it's a label of at least 24 points that's larger than all other text.
 - A caption is at most 14 points, or smaller than the usual type. It's within two lines above or below its picture, or over its lowest fifth. The nearest pairs are made first, and a tie goes to the highest and then the leftmost. README.md says when it takes in more boxes.
 - A footer is at most 14 points, and starts in the bottom eighth. If it repeats in the same place it's never a caption. If it's just the slide's own number it isn't placed, and doesn't cause exit code 1.
 - Decoration is shapes, empty text boxes, and pictures that are rules (up to 8 points thick), backgrounds (slide-sized, repeated, and behind something), logos (up to a thirtieth of the slide, and repeated) or icons (up to 48 points). A logo or an icon with a caption is kept.
 - Text is never thrown away. An old slide number is reported as decoration, and is still listed as unplaced in the new deck.
-- Text and pictures that lie off the slide are unplaced, since the audience never saw them.
+- Text and pictures that lie off the slide are unplaced, since the audience never saw them. That includes those that only touch its edge.
 
 Order:
 - Text is read from the top, and by columns where boxes are side by side. Pictures go by rows. Slots are ordered in the same way, by their positions. A box that ends up unplaced still counts in finding the columns.
@@ -35,7 +39,7 @@ Placing:
 - A heading is a box of one paragraph, above smaller type in its column. Its text isn't held over to a later slide while the slot beneath the heading has room for it. If that slot is also beneath an unfinished column, the heading moves on with its text.
 - A box with no heading takes the slot beneath its own from a later column, if more of it fits there.
 - Speaker notes go on the first slide only.
-- A slide doesn't break before a sub-item, or after a heading or a colon, unless that would move more than half of the slot's paragraphs.
+- The text that's bound for one slot isn't broken before a sub-item, or after a heading or a colon, unless that would move more than half of the slot's paragraphs.
 - A title that isn't on the first slide is unplaced. A continuation repeats it unchanged, if its layout has room.
 - A footer is placed once, and no slide is added just to hold it. One that gets no room in its own slot goes to the nearest footer slot that has room for all of it.
 - A caption that fits no caption slot takes the body slot nearest to its picture, but never one that's nearer to another picture slot. If that fails too, both are unplaced.

@@ -12,7 +12,7 @@ Give it any number of decks. Each is written to the folder as NAME.slides, repla
 | 0 | Everything was placed. |
 | 1 | The decks were written, and something needs manual placement, as in the example above. |
 | 2 | An input or an option is wrong, and nothing was written. |
-| 3 | A write failed. |
+| 3 | A write failed. If it was a deck's, the decks after it weren't written either. |
 | 101 | A deck brought out a fault in this program, and was skipped. The others were written. |
 
 ## Files
@@ -74,9 +74,9 @@ This repeats while a box qualifies, taking the highest and then the leftmost. A 
 - Every picture, shape and empty box is placed, listed as unplaced or marked as discarded, just once. Each is known here by its line in the deck.
 - A picture is on one slide with the whole of the caption that was found for it, or they're unplaced together. Finding captions is only tested.
 - A paragraph of body text is placed in a body slot, if any layout has one with room for the lines that were counted. A picture that's on the slide and isn't decoration is placed, if any layout has a slot for it, with a caption slot that holds its caption if it has one.
-- A slide uses only the slots of the layout that it names, and none of them twice. Each holds its own kind of thing, except that a caption may borrow a body slot.
+- A slide uses only the slots of the layout that it names, and none of them twice. Each is used as the kind of slot that it is, except that a caption may borrow a body slot. Which one it borrows is only tested.
 - The lines counted for a slot's paragraphs never add up to more than it holds.
-- A paragraph counts at least a line for each part between its forced breaks, and enough lines to hold that part's characters beside its indent and marker. Finding those parts, the characters' widths and the room that's lost by wrapping at spaces are only tested. Widths go by characters, and not by a font.
+- A paragraph counts at least a line for each part between its forced breaks, and enough lines to hold that part's characters beside its indent and marker. Finding those parts and the marker, the characters' widths and the room that's lost by wrapping at spaces are only tested. Widths go by characters, and not by a font.
 - Each old slide becomes one or more new ones, in the same order and with its own notes.
 - Remodeling always ends, including the loops that keep columns in order and add continuations. That doesn't say how soon.
 
@@ -91,4 +91,5 @@ Also proved, of smaller parts:
 
 **Only tested:** reading the files, roles, reading order, scores, the report and the text that's written.
 - The written text is checked on generated decks and layouts, with list markers, indents, wide characters and forced breaks. Line counts are compared with a separate model, src/typeset.tests.
+- Roles are checked on drawn slides not to depend on the order of the boxes in the file, or on what lies off the slide.
 - The rules for columns in NOTES.md are checked on tidy columns, and on boxes and slots that are scattered at random: no column cuts in beneath another, columns start in order, a box comes after the one above it, and a heading's text isn't held over from the slot beneath it. For scattered boxes, the columns are the ones that the program found.
