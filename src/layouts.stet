@@ -131,10 +131,8 @@ pub fn Layout.with_bodies_as_captions(self, borrows: fn(Size) -> Bool) -> Layout
 
   var changed = copy self, spare = copy @bodies
   for at, picture in @pictures {
-    nearest = spare
-        .filter(body => @is_nearest(picture, body))
-        .min_by(body => body.rect.gap_to(picture.rect))?.name
-      else continue
+    nearby = spare.filter(body => @is_nearest(picture, body))
+    nearest = nearby.min_by(body => body.rect.gap_to(picture.rect))?.name else continue
     spare.retain(body => body.name != nearest)
     if not borrows(at) { continue }
     position = changed.bodies.find_where(body => body.name == nearest) else panic("it was spare")

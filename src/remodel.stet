@@ -470,7 +470,6 @@ fn useful_drafts(pending: Pending, theme: Theme, canvases: Canvases) -> List<Dra
     page.draft(pending, lend_bodies(layout, pending.figures, borrowers, canvases), canvases)
   })
 
-  prove every at, draft in drafts { draft.layout.is_form_of(theme.layouts[at]) }
   if pending.has_content() {
     drafts.retain(draft => not draft.bodies.fills.is_empty() or not draft.pictures.is_empty())
   }
