@@ -39,7 +39,7 @@ Placing:
 - A heading is a box of one paragraph, above smaller type in its column. Its text isn't held over to a later slide while the slot beneath the heading has room for it. If that slot is also beneath an unfinished column, the heading moves on with its text.
 - A box with no heading takes the slot beneath its own from a later column, if more of it fits there.
 - Speaker notes go on the first slide only.
-- The text that's bound for one slot isn't broken before a sub-item, or after a heading or a colon, unless that would move more than half of the slot's paragraphs.
+- The text that's bound for one slot isn't broken before a sub-item, or after a heading or a colon, unless that would move more than half of the slot's paragraphs. For this, a heading may also lie above the columns that it introduces.
 - A title that isn't on the first slide is unplaced. A continuation repeats it unchanged, if its layout has room.
 - A footer is placed once, and no slide is added just to hold it. One that gets no room in its own slot goes to the nearest footer slot that has room for all of it.
 - A caption that fits no caption slot takes the body slot nearest to its picture, but never one that's nearer to another picture slot. If that fails too, both are unplaced.

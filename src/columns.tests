@@ -246,8 +246,11 @@ test "nor is a scattered heading's" (boxes: Scatter, target: Target) {
   check_headings_keep_their_text(scattered_outcome(boxes, target))
 }
 
+// A heading is in its text's column, or lies above the columns that it introduces.
 fn heads(above: Landing, next: Landing) -> Bool {
-  above.box.paragraphs.size == 1 and next.box.font < above.box.font and next.column == above.column
+  above.box.paragraphs.size == 1
+    and next.box.font < above.box.font
+    and (next.column == above.column or lies_beneath(next.box.rect, above.box.rect))
 }
 
 test "a slide only ends in headings if they're most of it" (sizes: [Cell?; 12], lines: Few) {
