@@ -318,5 +318,67 @@ test "a caption doesn't take a box that's too far, too large or one too many" wi
   })
 }
 
+// Returns each picture that was placed, with the paragraphs of its caption.
+fn written_figures() -> List<Text> {
+  written = read_file("new/a.slides") else panic("nothing was written")
+  var figures = List<Text>(), is_in_figure = false
+  for line in written.lines() {
+    if line.starts_with("  picture ") {
+      figures.push(line.words().list()[2])
+      is_in_figure = true
+    } else if line.strip_prefix("    | ") is some(words) {
+      if is_in_figure { figures[figures.size - 1].add("/{words}") }
+    } else if not line.starts_with("  caption ") {
+      is_in_figure = false
+    }
+  }
+
+  figures
+}
+
+test "stacked photos keep the names beneath them" with scenarios {
+  boxes = heading("Our stores")
+    + picture("280 120 400 140", "leeds.jpg")
+    + text("280 264 400 24", 12, "Leeds")
+    + picture("280 290 400 140", "york.jpg")
+    + text("280 434 400 24", 12, "York")
+  with_tool(() => {
+    result = run_on(boxes, title_and_text + two_pictures)
+    expect written_figures() == ["leeds.jpg/Leeds", "york.jpg/York"]
+    expect result == became(1)
+  })
+}
+
+test "stacked photos keep the names above them" with scenarios {
+  boxes = heading("Three regions")
+    + text("280 115 400 24", 12, "North")
+    + picture("280 143 400 86", "north.png")
+    + text("280 231 400 24", 12, "South")
+    + picture("280 259 400 86", "south.png")
+    + text("280 347 400 24", 12, "West")
+    + picture("280 375 400 86", "west.png")
+  with_tool(() => {
+    result = run_on(boxes, two_pictures)
+    expect written_figures() == ["north.png/North", "south.png/South", "west.png/West"]
+    expect result == became(2)
+  })
+}
+
+test "stacked photos keep both of the lines beneath them" with scenarios {
+  boxes = heading("Your team")
+    + picture("380 115 200 120", "sales.jpg")
+    + text("380 239 200 24", 14, "Sales")
+    + text("380 263 200 24", 12, "Your first call")
+    + picture("380 289 200 120", "support.jpg")
+    + text("380 413 200 24", 14, "Support")
+    + text("380 437 200 24", 12, "Open all hours")
+  with_tool(() => {
+    result = run_on(boxes, title_and_text + two_pictures)
+    expect written_figures()
+      == ["sales.jpg/Sales/Your first call", "support.jpg/Support/Open all hours"]
+    expect result == became(1)
+  })
+}
+
 expect output_name("old.d/q3.final.deck") == "q3.final.slides"
 expect output_name("old.d/q3") == "q3.slides" and output_name(".deck") == ".deck.slides"
