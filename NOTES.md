@@ -1,7 +1,6 @@
 # Notes
 
 ## Open questions about the spec
-- **Should a caption between two stacked pictures go to the nearer one, even if that leaves the other with none?** Here it does. If each has a caption beneath it, and the first is a little nearer to the lower picture, that picture gets the wrong caption, and its own becomes body text, which may land on another slide. Nothing is reported. The alternative is to give as many pictures a caption as possible, which would be wrong where the lower picture has a label above it and a source beneath.
 - **Should a layout with room for the title always win?** Here it needn't, since a missing title only costs 40 points. Three photos under a title can go to one untitled layout, with the title listed as unplaced. The alternative is three titled slides. The same goes for a footer, at 5 points.
 - **Should a heading move on with text that has no room on its slide?** Here it only does if both were bound for one slot, or the slot beneath is blocked by another column. Otherwise it can end a slide. The alternative leaves more room empty.
 - **Should a heading's text be split over two slots, to use the room beneath the heading?** Here it isn't, since a box fills one slot on a slide. A box that has begun in its slot only moves down if more of it fits there, and if that pushes out no column beside it. Otherwise the rest continues on the next slide, even if the slot beneath is empty.
@@ -20,7 +19,7 @@ Roles:
 - A *label* is a box of at most 3 paragraphs and 200 characters, with at most one list item. Only a label can be a title, a caption or a footer.
 - A list item begins with one of `-` `*` `•` `–` `◦` `▪`, or a number such as `1.` or `1)`, as a word of its own.
 - The title is the largest label that starts in the top fifth, if it's at least 24 points or larger than the usual type, and has no equal beside it. Failing that, it's a label of at least 24 points that's larger than all other text.
-- A caption is at most 14 points, or smaller than the usual type. It's within two lines above or below its picture, or over its lowest fifth. The nearest pairs are made first, and a tie goes to the highest and then the leftmost. README.md says when it takes in more boxes.
+- A caption is at most 14 points, or smaller than the usual type. It's within two lines above or below its picture, or over its lowest fifth. README.md says which picture it goes to, and when it takes in more boxes. Of pairs that are equally near, the highest and then the leftmost is made first.
 - A footer is at most 14 points, and starts in the bottom eighth. If it repeats in the same place it's never a caption. If it's just the slide's own number it isn't placed, and doesn't cause exit code 1.
 - Decoration is shapes, empty text boxes, and pictures that are rules (up to 8 points thick), backgrounds (slide-sized, repeated, and behind something), logos (up to a thirtieth of the slide, and repeated) or icons (up to 48 points). A logo or an icon with a caption is kept.
 - Text is never thrown away. An old slide number is reported as decoration, and is still listed as unplaced in the new deck.

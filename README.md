@@ -58,6 +58,16 @@ Files are UTF-8. Indentation and blank lines don't matter, and a line that begin
 
 An extra slide is headed like `slide 2 from 1 continued`, and has a `repeated title`. What couldn't be placed is kept in full on the first slide, as `unplaced text` or `unplaced picture FILE`. NOTES.md has the rules for inferring and choosing.
 
+## Which picture a caption goes to
+A slide's pictures and the labels that could be their captions are paired nearest first, in two trials. One allows only a label beneath the picture or over its lowest fifth, and the other only a label above it.
+- If one trial gives more pictures a caption, its pairs stand. The remaining pictures and labels are then paired nearest first, on either side.
+- If they give equally many, the whole slide is paired nearest first, on either side.
+
+That's a guess, which suits a slide whose pictures all have their captions on the same side. It has these limits:
+- The trials can tie on a stack of photos with captions beneath, if the last photo has none or there's also a label just above the first. A caption that's nearer to the next photo then goes to that one.
+- One side wins for the whole slide. If some captions are above and some beneath, a label between two pictures can go to the wrong one, and a picture with a label on each side takes the winning side's even if the other is nearer.
+- Pairing comes before a caption takes in more boxes, so a picture that has no caption can take the second box of the one above it.
+
 ## Captions in several boxes
 Once each picture is paired with a caption, a caption that isn't above its picture takes in the next box down, if that box:
 - starts lower than the caption's last box does, and at most two of its own lines (twice its type size) below that box's bottom edge;

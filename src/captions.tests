@@ -58,3 +58,89 @@ test "each photo in a grid keeps its caption, if they're all on one side" (
 
   expect found.sorted() == expected
 }
+
+// The rest is a slow model of the rule in README.md, which shares no code with roles.stet. Boxes
+// are drawn on a coarse grid, so that they often overlap and tie.
+type Column = Int where 0 <= it <= 2
+type Row = Int where 0 <= it <= 15
+
+// Each is 200 points wide, so it lines up with those in the next columns. A label is two rows high.
+// A photo is five, and so its lowest fifth is one.
+data Item { is_label: Bool, column: Column, row: Row }
+type Scatter = List<Item> where it.size <= 12
+
+// Each box is named by its position in the list.
+fn source_of(items: [Item]) -> Text {
+  var boxes = ""
+  for at, item in items {
+    corner = "{item.column * 100} {400 + item.row * 10}"
+    boxes.add(
+      if item.is_label {
+        text("{corner} 200 20", 12, "{at}")
+      } else {
+        picture("{corner} 200 50", "{at}")
+      }
+    )
+  }
+
+  boxes
+}
+
+// A label that could be a photo's caption, and how many rows lie between them.
+data Pair { label: Size, photo: Size, is_above: Bool, distance: Int }
+
+fn possible_pairs(items: [Item]) -> List<Pair> {
+  var pairs = List<Pair>()
+  for label, words in items {
+    for photo, frame in items {
+      if not words.is_label or frame.is_label or (words.column - frame.column).abs() > 1 {
+        continue
+      }
+
+      beneath = words.row - (frame.row + 5)
+      above = frame.row - (words.row + 2)
+      if -1 <= beneath <= 2 {
+        pairs.push(Pair { label, photo, is_above: false, distance: max(beneath, 0) })
+      }
+
+      if 0 <= above <= 2 {
+        pairs.push(Pair { label, photo, is_above: true, distance: above })
+      }
+    }
+  }
+
+  pairs
+}
+
+// Adds the nearest of the allowed pairs whose boxes are both free, until there are no more.
+fn pair_off(items: [Item], allowed: [Pair], standing: [Pair]) -> List<Pair> {
+  var made = copy standing
+  loop {
+    free = allowed.filter(
+      pair => made.all(each => each.label != pair.label and each.photo != pair.photo)
+    )
+    nearest = free.min_by(pair => {
+      (photo, label) = (items[pair.photo], items[pair.label])
+      (pair.distance, photo.row, photo.column, label.row, label.column)
+    }) else return made
+
+    made.push(nearest)
+  }
+}
+
+fn modeled_pairs(items: [Item]) -> List<Pair> {
+  all = possible_pairs(items)
+  beneath = pair_off(items, all.filter(pair => not pair.is_above), [])
+  above = pair_off(items, all.filter(pair => pair.is_above), [])
+  if beneath.size == above.size { return pair_off(items, all, []) }
+  pair_off(items, all, if beneath.size > above.size { beneath } else { above })
+}
+
+test "scattered photos and labels are paired as the model pairs them" (items: Scatter) {
+  found = remodeled(source_of(items)).roles.figures.filter_map(figure => {
+    figure.caption.first().map(first => "{figure.picture.file} with {first.text}")
+  })
+
+  expect found.sorted()
+    == modeled_pairs(items).map(pair => "{pair.photo} with {pair.label}").sorted()
+}

@@ -294,9 +294,10 @@ spec fn in_labeled(piece: Piece, pictures: [Labeled]) -> Int {
     + pictures.sum(each => piece.in_box(each.label))
 }
 
-data Pairing { gap: Int, picture: Size, text: Size }
+data Pairing { gap: Int, picture: Size, text: Size, is_at_foot: Bool }
 
-// Pairs each picture with a label in small type, nearest first, and removes those from `texts`.
+// Pairs each picture with a label in small type, and removes those from `texts`. The pairs of the
+// better trial are made first, and then the rest, nearest first.
 fn take_labels(pictures: [Picture], edit texts: List<TextBox>) -> List<Labeled> {
   claim every piece: Piece {
     in_labeled(piece, result) + piece.in_boxes(texts)
@@ -304,7 +305,8 @@ fn take_labels(pictures: [Picture], edit texts: List<TextBox>) -> List<Labeled> 
   }
 
   var labeled = pictures.map(picture => Labeled { picture }), unpaired = texts.map(box => some(box))
-  for pairing in nearest_pairings(pictures, texts) {
+  pairings = nearest_pairings(pictures, texts)
+  for pairing in better_trial(pairings) + pairings {
     invariant every piece: Piece {
       in_labeled(piece, labeled) + unpaired.sum(box => piece.in_box(box))
         == piece.in_pictures(pictures) + piece.in_boxes(texts)
@@ -333,7 +335,8 @@ fn nearest_pairings(pictures: [Picture], texts: [TextBox]) -> List<Pairing> {
     is_small = box.font <= small_type or (usual is some(font) and box.font < font)
     if not is_small or not is_label(box.paragraphs) { continue }
     for picture, each in pictures {
-      if caption_gap(box, each.rect) is some(gap) { pairings.push(Pairing { gap, picture, text }) }
+      gap = caption_gap(box, each.rect) else continue
+      pairings.push(Pairing { gap, picture, text, is_at_foot: is_at_foot(box, each.rect) })
     }
   }
 
@@ -346,6 +349,27 @@ fn nearest_pairings(pictures: [Picture], texts: [TextBox]) -> List<Pairing> {
   })
 
   pairings
+}
+
+// A slide's captions tend to be on one side of their pictures, even if some are nearer to the next
+// picture. Returns the pairs of the side that gives more pictures a caption, or none in a tie.
+fn better_trial(pairings: [Pairing]) -> List<Pairing> {
+  beneath = trial(pairings.filter(each => each.is_at_foot))
+  above = trial(pairings.filter(each => not each.is_at_foot))
+  if beneath.size > above.size { beneath } else if above.size > beneath.size { above } else { [] }
+}
+
+// Keeps each pairing whose picture and label are both still free.
+fn trial(pairings: [Pairing]) -> List<Pairing> {
+  var pairs = List<Pairing>(), pictures = Set<Size>(), texts = Set<Size>()
+  for each in pairings {
+    if pictures.has(each.picture) or texts.has(each.text) { continue }
+    pictures.add(each.picture)
+    texts.add(each.text)
+    pairs.push(each)
+  }
+
+  pairs
 }
 
 // Gives each picture its whole caption. They take boxes in the order that they're looked at.

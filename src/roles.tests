@@ -94,6 +94,26 @@ test "a picture has one caption, and a footer that repeats isn't it" {
   expect roles_of(photo + footer + "slide\n" + footer) == "a.png, footer Secret"
 }
 
+// The label between them is nearer to the lower photo.
+fn stacked_photos() -> Text {
+  picture("100 140 300 100", "a.png")
+    + text("100 250 300 20", 12, "a")
+    + picture("100 272 300 100", "b.png")
+    + text("100 382 300 20", 12, "b")
+}
+
+test "a picture that the winning side leaves out takes a label on the other side" {
+  beside = text("500 250 300 20", 12, "c") + picture("500 272 300 100", "c.png")
+  third = picture("500 120 300 60", "d.png") + text("500 182 300 20", 12, "d")
+  expect roles_of(stacked_photos() + beside + third)
+    == "a.png with a, b.png with b, c.png with c, d.png with d"
+}
+
+test "if neither side has more captions, the nearest pairs are made" {
+  expect roles_of(text("100 118 300 20", 12, "x") + stacked_photos())
+    == "body b, a.png with x, b.png with a"
+}
+
 // The name's box ends at 345.
 fn named_photo() -> Text {
   picture("100 120 300 200", "a.png") + text("100 325 300 20", 12, "a")
