@@ -345,7 +345,14 @@ test "stacked photos keep the names beneath them" with scenarios {
   with_tool(() => {
     result = run_on(boxes, title_and_text + two_pictures)
     expect written_figures() == ["leeds.jpg/Leeds", "york.jpg/York"]
-    expect result == became(1)
+    expect result == CommandResult {
+      stdout: """
+        a.deck: 1 slide became 1, in new/a.slides
+          Uncertain reading order
+            slide 1 (now 1): the boxes at lines 4, 5, 7 are a caption and the pictures that it could belong to
+
+        """,
+    }
   })
 }
 
@@ -360,7 +367,15 @@ test "stacked photos keep the names above them" with scenarios {
   with_tool(() => {
     result = run_on(boxes, two_pictures)
     expect written_figures() == ["north.png/North", "south.png/South", "west.png/West"]
-    expect result == became(2)
+    expect result == CommandResult {
+      stdout: """
+        a.deck: 1 slide became 2, in new/a.slides
+          Uncertain reading order
+            slide 1 (now 1-2): the boxes at lines 6, 7, 9 are a caption and the pictures that it could belong to
+            slide 1 (now 1-2): the boxes at lines 9, 10, 12 are a caption and the pictures that it could belong to
+
+        """,
+    }
   })
 }
 
@@ -377,6 +392,42 @@ test "stacked photos keep both of the lines beneath them" with scenarios {
     expect written_figures()
       == ["sales.jpg/Sales/Your first call", "support.jpg/Support/Open all hours"]
     expect result == became(1)
+  })
+}
+
+const uncaptioned_picture = "layout Picture\n{title_slot}picture picture 40 120 880 320\n"
+
+test "a caption midway between two photos is reported, even if it's unplaced" with scenarios {
+  slides = [
+    heading("Nearer the lower")
+      + picture("280 120 400 140", "a.jpg")
+      + text("280 264 400 24", 12, "One")
+      + picture("280 290 400 140", "b.jpg"),
+    heading("Midway")
+      + picture("280 120 400 140", "c.jpg")
+      + text("280 263 400 24", 12, "Two")
+      + picture("280 290 400 140", "d.jpg"),
+    heading("Both sides")
+      + text("280 120 400 24", 12, "Above")
+      + picture("280 146 400 140", "e.jpg")
+      + text("280 290 400 24", 12, "Beneath"),
+  ]
+
+  with_tool(() => {
+    expect run_on(slides.join("slide\n"), uncaptioned_picture) == CommandResult {
+      exit_code: 1,
+      stdout: """
+        a.deck: 3 slides became 3, in new/a.slides
+          Needs manual placement
+            slide 1 (now 1), line 7: no layout can hold this picture with its caption: b.jpg
+            slide 2 (now 2), line 11: no layout can hold this picture with its caption: c.jpg
+            slide 3 (now 3), line 20: no layout can hold this picture with its caption: e.jpg
+            slide 3 (now 3), line 22: no body slot can hold this paragraph: "Beneath"
+          Uncertain reading order
+            slide 2 (now 2): the boxes at lines 11, 12, 14 are a caption and the pictures that it could belong to
+
+        """,
+    }
   })
 }
 

@@ -29,6 +29,23 @@ test "reports on the example" {
     """
 }
 
+test "a close caption comes after the slide's other doubts, and may be close to an icon" {
+  boxes = picture("100 150 100 100", "a.png")
+    + text("100 255 100 20", 12, "a")
+    + picture("130 280 40 40", "icon.png")
+    + text("500 150 300 100", 18, "b")
+    + text("520 170 300 100", 18, "c")
+  expect report_on("slide\n{boxes}", samples.company_layouts()) == """
+    old: 1 slide became 1, in new
+      Uncertain reading order
+        slide 1 (now 1): the boxes at lines 6, 8 overlap, and were read from the top
+        slide 1 (now 1): the boxes at lines 2, 3, 5 are a caption and the pictures that it could belong to
+      Discarded decoration
+        slide 1 (now 1), line 5: icon (icon.png)
+
+    """
+}
+
 test "explains the roles and the scores" {
   source = "slide\n" + heading("T") + text("40 120 880 300", 18, "a")
   body = "body b 40 120 880 300 lines 1 width 9\n"
