@@ -2,6 +2,7 @@
 import ./deck
 import ./layouts
 import ./remodel { Remodeled }
+import ./report
 import ./samples { picture, text }
 
 // The boxes all lie between 400 and 1,750 points down, where there are no titles and no footers.
@@ -143,4 +144,24 @@ test "scattered photos and labels are paired as the model pairs them" (items: Sc
 
   expect found.sorted()
     == modeled_pairs(items).map(pair => "{pair.photo} with {pair.label}").sorted()
+}
+
+// The deck has two lines before its boxes, and a label has a second line for its text.
+fn line_of(items: [Item], at: Size) -> Int { 3 + at + items[..at].count(item => item.is_label) }
+
+test "just the captions that are as near to another photo are reported" (items: Scatter) {
+  var expected = List<Text>()
+  for own in modeled_pairs(items).sorted_by(pair => pair.label) {
+    near = possible_pairs(items)
+      .filter(pair => pair.label == own.label and pair.distance <= own.distance)
+    if near.all(pair => pair == own) { continue }
+    boxes = (near.map(pair => pair.photo) + [own.label]).sorted()
+    lines = boxes.map(at => "{line_of(items, at)}").join(", ")
+    expected.push("{lines} are a caption and the pictures that it could belong to")
+  }
+
+  printed = report.deck_text("old", "new", [remodeled(source_of(items))], false)
+  entries = printed.lines().filter_map(line => line.cut_text(": the boxes at lines ").1)
+  expect entries.count(entry => entry.contains("caption")) == expected.size
+  expect entries.last_items(expected.size).join("\n") == expected.join("\n")
 }
