@@ -13,6 +13,7 @@
 5. No picture or shape disappears without my being told.
 6. My original files are never overwritten.
 7. Text from one column never cuts into another column's, and columns start in the order that they're read. A box is placed after the one above it in its column.
+8. I'm told of every caption that's at least as near to another picture that it could belong to. A caption is measured by its first box.
 
 ## Other rules that a user would notice
 Roles:
@@ -28,6 +29,7 @@ Roles:
 Order:
 - Text is read from the top, and by columns where boxes are side by side. Pictures go by rows. Slots are ordered in the same way, by their positions. A box that ends up unplaced still counts in finding the columns.
 - The order is reported as uncertain for a grid, and for boxes that overlap, are staggered, are side by side within a column or lie on a picture.
+- Close captions are reported after the slide's other entries, in the order of their lines, even if they're unplaced. The other picture may be a logo or an icon that's discarded, but not a rule or a background.
 
 Placing:
 - Each new slide gets the best score among the layouts that hold some of what's left, or the first in the file in a tie. The points are in the table in src/score.stet.

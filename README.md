@@ -68,6 +68,12 @@ That's a guess, which suits a slide whose pictures all have their captions on th
 - One side wins for the whole slide. If some captions are above and some beneath, a label between two pictures can go to the wrong one, and a picture with a label on each side takes the winning side's even if the other is nearer.
 - Pairing comes before a caption takes in more boxes, so a picture that has no caption can take the second box of the one above it.
 
+The close ones are reported under "Uncertain reading order", which doesn't change the exit code. A caption is close if its first box could also be the caption of another picture, and is no farther from that one. A box that overlaps a picture is at distance 0. The entry gives the lines of that box, its picture and every such other picture:
+
+    slide 1 (now 1): the boxes at lines 4, 5, 7 are a caption and the pictures that it could belong to
+
+A caption that went to its nearest picture, with no tie, isn't reported even if that's the wrong one.
+
 ## Captions in several boxes
 Once each picture is paired with a caption, a caption that isn't above its picture takes in the next box down, if that box:
 - starts lower than the caption's last box does, and at most two of its own lines (twice its type size) below that box's bottom edge;

@@ -9,6 +9,7 @@ pub table Puzzle | message: Str {
   tangle         | "are side by side within a column, and were read from the top"
   staggered      | "are staggered, and were read from the top"
   on_picture     | "are a picture and text that lay on it, and were separated"
+  caption        | "are a caption and the pictures that it could belong to"
 }
 
 // `lines` are where the boxes are in the deck's file.

@@ -183,7 +183,7 @@ fn one_slide(slide: Slide, repeats: Repeats, theme: Theme, canvases: Canvases) -
   }
 
   unplaced.sort_by(item => item.line())
-  doubts = order.doubts(found.bodies, found.figures)
+  doubts = order.doubts(found.bodies, found.figures) + found.close_captions
   Remodeled {
     number: slide.number,
     roles: found,

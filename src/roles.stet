@@ -2,7 +2,7 @@
 import ./deck { Deck, Picture, Slide, TextBox }
 import ./geometry { Canvas, Rect, point }
 import ./measure
-import ./order
+import ./order { Doubt }
 import ./syntax { Paragraph }
 import ./tally { Piece }
 
@@ -32,6 +32,8 @@ pub data Roles {
   off_slide: List<TextBox> = [],
   off_slide_pictures: List<Picture> = [],
   discarded: List<Discarded> = [],
+  // The captions that might belong to another picture, in the order of their lines.
+  close_captions: List<Doubt> = [],
 }
 
 // How often each text and each picture appears in the same place, in the whole deck.
@@ -80,7 +82,9 @@ pub fn infer(slide: Slide, canvas: Canvas, repeats: Repeats) -> Roles {
     and texts.is_empty()
     and roles.title is none
   pictures = roles.sift_pictures(slide.pictures, canvas, repeats, is_bare)
-  kept = roles.sift_ornaments(take_labels(pictures, edit texts), canvas, repeats)
+  labeled = take_labels(pictures, edit texts)
+  roles.close_captions = close_captions(labeled)
+  kept = roles.sift_ornaments(labeled, canvas, repeats)
   roles.figures.append(take_captions(kept, edit texts, canvas))
   spec before = roles
   for at, box in texts {
@@ -370,6 +374,27 @@ fn trial(pairings: [Pairing]) -> List<Pairing> {
   }
 
   pairs
+}
+
+// Finds the labels that are no farther from another picture that they could belong to. That may be
+// a logo or an icon, which is only discarded because it got no label.
+fn close_captions(pictures: [Labeled]) -> List<Doubt> {
+  var doubts = List<Doubt>()
+  for own in pictures.sorted_by(each => each.label?.line else 0) {
+    label = own.label else continue
+    rivals = pictures.filter(other => is_rival(other.picture, own.picture, label))
+    if rivals.is_empty() { continue }
+    lines = rivals.map(rival => rival.picture.line) + [own.picture.line, label.line]
+    doubts.push(Doubt { puzzle: :caption, lines: lines.sorted() })
+  }
+
+  doubts
+}
+
+fn is_rival(other: Picture, own: Picture, label: TextBox) -> Bool {
+  other.line != own.line
+    and caption_gap(label, other.rect) is some(gap)
+    and gap <= label.rect.gap_to(own.rect)
 }
 
 // Gives each picture its whole caption. They take boxes in the order that they're looked at.
