@@ -312,6 +312,57 @@ test "a caption only borrows a body slot that it needs, and that's by its own pi
   }
 }
 
+// A layout. Its title slot may be too small for the title, but a body slot always holds an item.
+data Offer { title: Room?, body: Room?, frames: Cell }
+type Offers = List<Offer> where 1 <= it.size <= 5
+
+fn offered_layouts(offers: [Offer]) -> Text {
+  var source = ""
+  for at, offer in offers {
+    source.add("layout {at}\n")
+    if offer.title is some(room) { source.add(slot_line("title", 0, room)) }
+    if offer.body is some(room) { source.add(slot_line("body", 1, room)) }
+    for frame in 0..offer.frames { source.add("picture {frame} {frame * 150} 300 140 100\n") }
+  }
+
+  source
+}
+
+test "a titled slide starts on the best titled layout that holds some of it" (
+  offers: Offers,
+  title_length: Many,
+  item_count: Cell,
+  photo_count: Cell,
+) {
+  var source = "slide\n" + samples.heading("word ".repeat(title_length))
+  if item_count > 0 {
+    source.add(text("40 120 880 150", 18, samples.items(item_count)))
+  }
+
+  for at in 0..photo_count { source.add(picture("{at * 150} 300 140 100", "{at}.png")) }
+  pages = remodel.whole_deck(deck.parse(source), layouts.parse(offered_layouts(offers)))[0].pages
+
+  could_start = title_length > 0 and offers.any(offer => {
+    offer.title is not none
+      and ((item_count > 0 and offer.body is not none) or (photo_count > 0 and offer.frames > 0))
+  })
+
+  if could_start { expect offers[number_in(pages[0].layout)].title is not none }
+
+  // Any other slide goes by the scores alone, which are in the order of the file.
+  for at, page in pages {
+    titled = page.scores.filter(each => offers[number_in(each.layout)].title is not none)
+    rivals = if at == 0 and title_length > 0 and not titled.is_empty() {
+      titled
+    } else {
+      page.scores
+    }
+
+    best = rivals.first_where(each => rivals.all(other => other.total() <= each.total()))
+    expect best?.layout == page.layout
+  }
+}
+
 const example: [u8] = embed "../examples/sales.deck"
 
 // Changes one byte of the source, or cuts it off there.

@@ -58,6 +58,17 @@ spec fn Page.keeps_to(self, theme: Theme) -> Bool {
   (any layout in theme.layouts { @is_on(layout) }) and every name: Text { @uses_of(name) <= 1 }
 }
 
+// If any layout with a title slot was scored, the slide is on a layout that has one.
+spec fn Page.prefers_title_slot(self, theme: Theme) -> Bool {
+  if any layout in theme.layouts {
+    layout.title is not none and any scored in @scores { scored.layout == layout.name }
+  } {
+    any layout in theme.layouts { layout.title is not none and @is_on(layout) }
+  } else {
+    true
+  }
+}
+
 pub data Remodeled {
   number: Int,
   roles: Roles,
@@ -91,6 +102,11 @@ pub fn whole_deck(deck: Deck, theme: Theme) -> List<Remodeled> {
 
   // So is a picture, if any layout has a slot for it and its caption.
   claim every each in result { places_figures(each, theme.layouts) }
+
+  // A slide with a title starts on a layout with a title slot, if any was scored.
+  claim every each in result {
+    if each.roles.title is not none { each.pages[0].prefers_title_slot(theme) }
+  }
 
   // The only text that's repeated is the first slide's title.
   claim every each in result { repeats_first_title(each.pages) }
@@ -156,6 +172,7 @@ fn one_slide(slide: Slide, repeats: Repeats, theme: Theme, canvases: Canvases) -
   claim repeats_first_title(result.pages) and keeps_captions(result)
   claim places_text(result, theme.layouts) and places_figures(result, theme.layouts)
   claim every each in result.pages { each.keeps_to(theme) }
+  claim if result.roles.title is not none { result.pages[0].prefers_title_slot(theme) }
 
   found = roles.infer(slide, canvases.source, repeats)
   var unplaced = never_placed(found)
@@ -200,6 +217,7 @@ fn all_pages(edit pending: Pending, theme: Theme, canvases: Canvases) -> List<Pa
   proved require not pending.is_continuation
   claim result.size >= 1 and repeats_first_title(result)
   claim every each in result { each.keeps_to(theme) }
+  claim if (old pending).title is not none { result[0].prefers_title_slot(theme) }
   claim every figure: Figure {
     times_framed(figure, result) == (old pending).figures.items().count_of(figure)
   }
@@ -437,6 +455,10 @@ fn next_page(edit pending: Pending, theme: Theme, canvases: Canvases) -> Page {
 
   claim page.figures_in(result.pictures) + pending.figures.items() == (old pending).figures.items()
   claim result.keeps_to(theme)
+  claim if (old pending).title is not none and not (old pending).is_continuation {
+    result.prefers_title_slot(theme)
+  }
+
   claim pending.is_continuation
   claim pending.title
     == if result.title is none and not (old pending).is_continuation {
