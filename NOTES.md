@@ -1,7 +1,6 @@
 # Notes
 
 ## Open questions about the spec
-- **Should a layout with room for the title always win?** Here it needn't, since a missing title only costs 40 points. Three photos under a title can go to one untitled layout, with the title listed as unplaced. The alternative is three titled slides. The same goes for a footer, at 5 points.
 - **Should a heading move on with text that has no room on its slide?** Here it only does if both were bound for one slot, or the slot beneath is blocked by another column. Otherwise it can end a slide. The alternative leaves more room empty.
 - **Should a heading's text be split over two slots, to use the room beneath the heading?** Here it isn't, since a box fills one slot on a slide. A box that has begun in its slot only moves down if more of it fits there, and if that pushes out no column beside it. Otherwise the rest continues on the next slide, even if the slot beneath is empty.
 
@@ -14,6 +13,7 @@
 6. My original files are never overwritten.
 7. Text from one column never cuts into another column's, and columns start in the order that they're read. A box is placed after the one above it in its column.
 8. I'm told of every caption that's at least as near to another picture that it could belong to. A caption is measured by its first box.
+9. My titled slide starts on a layout with a title slot, whenever one holds some of it. That means some of its body text or pictures, and not the title alone.
 
 ## Other rules that a user would notice
 Roles:
@@ -32,7 +32,7 @@ Order:
 - Close captions are reported after the slide's other entries, in the order of their lines, even if they're unplaced. The other picture may be a logo or an icon that's discarded, but not a rule or a background.
 
 Placing:
-- Each new slide gets the best score among the layouts that hold some of what's left, or the first in the file in a tie. The points are in the table in src/score.stet.
+- Each new slide gets the best score among the layouts that hold some of what's left, or the first in the file in a tie. The points are in the table in src/score.stet. README.md has the exception for a slide with a title.
 - A box fills one slot on a slide. It continues on the next slide, and not in a spare slot.
 - A paragraph is never split between slides, so one that's too long for every slot is unplaced.
 - Columns are merged where a layout has too few. A column's text goes after another's, in the same slot or one beneath it, only once that other column has been placed to its end. Footers aren't columns.

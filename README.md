@@ -58,6 +58,11 @@ Files are UTF-8. Indentation and blank lines don't matter, and a line that begin
 
 An extra slide is headed like `slide 2 from 1 continued`, and has a `repeated title`. What couldn't be placed is kept in full on the first slide, as `unplaced text` or `unplaced picture FILE`. NOTES.md has the rules for inferring and choosing.
 
+## Which layout a titled slide gets
+A layout is scored if it holds the start of the slide's remaining body text or pictures, or if the slide has neither. If an old slide has a title, its first new slide gets the best score among the scored layouts that have a title slot, or the first of those in the file in a tie. That holds even if the title is too long for the slot, and it's then listed as unplaced for you to shorten. An untitled layout wins only if no titled one is scored.
+
+Continuations and slides with no title just get the best score. `--explain` always lists the layouts by score, so the one at the top may not be the one that was used.
+
 ## Which picture a caption goes to
 A slide's pictures and the labels that could be their captions are paired nearest first, in two trials. One allows only a label beneath the picture or over its lowest fifth, and the other only a label above it.
 - If one trial gives more pictures a caption, its pairs stand. The remaining pictures and labels are then paired nearest first, on either side.

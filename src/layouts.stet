@@ -22,6 +22,14 @@ pub type Theme { pub readonly canvas: Canvas, pub readonly layouts: List<Layout>
   where layouts.size > 0
   // A name tells a slot from the others in its layout.
   claim every layout in @layouts { layout.has_distinct_slots() }
+  // And a layout from the others.
+  claim have_distinct_names(@layouts)
+
+spec fn have_distinct_names(layouts: [Layout]) -> Bool {
+  every at, layout in layouts {
+    every earlier in 0..at { layouts[earlier].name != layout.name }
+  }
+}
 
 spec fn Layout.has_distinct_slots(self) -> Bool {
   every name: Text { @slots_named(name) <= 1 }

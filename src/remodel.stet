@@ -471,7 +471,8 @@ fn next_page(edit pending: Pending, theme: Theme, canvases: Canvases) -> Page {
 
   drafts = useful_drafts(pending, theme, canvases)
   scores = score.all(drafts, pending)
-  best = score.best(scores) else panic("what no layout can hold was set aside")
+  wants_title_slot = pending.title is not none and not pending.is_continuation
+  best = score.best(scores, wants_title_slot) else panic("what no layout can hold was set aside")
   pending.remove_placed(drafts[best])
   page_of(drafts[best], scores, proof_only(theme))
 }

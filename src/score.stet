@@ -16,7 +16,7 @@ pub table Flaw      | points: Int | label: Str {
 }
 
 pub data Penalty { flaw: Flaw, points: Int }
-pub data Score { layout: Text, penalties: List<Penalty> }
+pub data Score { layout: Text, has_title_slot: Bool, penalties: List<Penalty> }
 
 pub fn Score.total(self) -> Int { 100 - @penalties.sum(penalty => penalty.points) }
 
@@ -27,14 +27,21 @@ pub fn all(drafts: [Draft], pending: Pending) -> List<Score> {
   drafts.map(draft => one(draft, pending, most_text, most_pictures))
 }
 
-// Returns the position of the best score, or the first of them in a tie.
-pub fn best(scores: [Score]) -> Size? {
+// Returns the position of the best score, or the first of them in a tie. If a title slot is wanted,
+// a layout without one only wins if none of them has one.
+pub fn best(scores: [Score], wants_title_slot: Bool) -> Size? {
   claim (result is none) == scores.is_empty()
   claim if result is some(at) {
-    every other in scores { other.total() <= scores[at].total() }
+    if wants_title_slot and scores.any(each => each.has_title_slot) {
+      scores[at].has_title_slot and every other in scores {
+        not other.has_title_slot or other.total() <= scores[at].total()
+      }
+    } else {
+      every other in scores { other.total() <= scores[at].total() }
+    }
   }
 
-  scores.find_min_by(each => -each.total())
+  scores.find_min_by(each => (wants_title_slot and not each.has_title_slot, -each.total()))
 }
 
 fn one(draft: Draft, pending: Pending, most_text: Int, most_pictures: Int) -> Score {
@@ -61,7 +68,11 @@ fn one(draft: Draft, pending: Pending, most_text: Int, most_pictures: Int) -> Sc
     share(:moved, draft.distances.sum(), draft.distances.size * 100),
   ]
 
-  Score { layout: layout.name, penalties: penalties.filter(penalty => penalty.points > 0) }
+  Score {
+    layout: layout.name,
+    has_title_slot: layout.title is not none,
+    penalties: penalties.filter(penalty => penalty.points > 0),
+  }
 }
 
 fn once(flaw: Flaw, applies: Bool) -> Penalty {

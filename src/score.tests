@@ -24,7 +24,7 @@ fn scores_of(boxes: Str) -> List<Score> {
 
 fn winner(boxes: Str) -> Text {
   scores = scores_of(boxes)
-  scores[best(scores) else panic("there are layouts")].layout
+  scores[best(scores, wants_title_slot: true) else panic("there are layouts")].layout
 }
 
 test "each of the example's layouts wins the slide that looks like it" {
