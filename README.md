@@ -94,6 +94,8 @@ This repeats while a box qualifies, taking the highest and then the leftmost. A 
 - Every paragraph is placed once, word for word, or listed as unplaced. The only exception is a title, and a continuation's is always the first slide's.
 - Every picture, shape and empty box is placed, listed as unplaced or marked as discarded, just once. Each is known here by its line in the deck.
 - A picture is on one slide with the whole of the caption that was found for it, or they're unplaced together. Finding captions is only tested.
+- If a caption's first box could be the caption of another picture, and is no farther from that one, its slide has an entry for the report that names the box and both pictures. Which boxes could be a picture's caption, that there are no other such entries, and their order are only tested.
+- A slide with a title starts on a layout with a title slot, if any such layout was scored. Which layouts are scored, and which of the titled ones wins, are only tested.
 - A paragraph of body text is placed in a body slot, if any layout has one with room for the lines that were counted. A picture that's on the slide and isn't decoration is placed, if any layout has a slot for it, with a caption slot that holds its caption if it has one.
 - A slide uses only the slots of the layout that it names, and none of them twice. Each is used as the kind of slot that it is, except that a caption may borrow a body slot. Which one it borrows is only tested.
 - The lines counted for a slot's paragraphs never add up to more than it holds.
@@ -113,4 +115,6 @@ Also proved, of smaller parts:
 **Only tested:** reading the files, roles, reading order, scores, the report and the text that's written.
 - The written text is checked on generated decks and layouts, with list markers, indents, wide characters and forced breaks. Line counts are compared with a separate model, src/typeset.tests.
 - Roles are checked on drawn slides not to depend on the order of the boxes in the file, or on what lies off the slide.
+- Captions are checked on drawn grids of photos, and on scattered boxes their pairs and their entries in the report are compared with a separate model, in src/captions.tests.
+- On drawn layouts, a titled slide is checked to start on the best titled layout that holds some of it, and any other slide to get the best score.
 - The rules for columns in NOTES.md are checked on tidy columns, and on boxes and slots that are scattered at random: no column cuts in beneath another, columns start in order, a box comes after the one above it, and a heading's text isn't held over from the slot beneath it. For scattered boxes, the columns are the ones that the program found.

@@ -114,6 +114,12 @@ pub fn whole_deck(deck: Deck, theme: Theme) -> List<Remodeled> {
   // A picture and the whole of its caption are on one slide, or are unplaced together.
   claim every each in result { keeps_captions(each) }
 
+  // The user is told of every caption that's at least as near to another picture.
+  claim every at, each in result {
+    each.roles.tells_of_close_captions(deck.slides[at], deck.canvas, Repeats(deck))
+      and every doubt in each.roles.close_captions { each.doubts.has(doubt) }
+  }
+
   // A slide only uses the slots of the layout that it names, and none of them twice.
   claim every each in result {
     every shown in each.pages { shown.keeps_to(theme) }
@@ -171,6 +177,8 @@ fn one_slide(slide: Slide, repeats: Repeats, theme: Theme, canvases: Canvases) -
   claim every piece: Piece { piece.in_remodeled(result) == piece.in_slide(slide) }
   claim repeats_first_title(result.pages) and keeps_captions(result)
   claim places_text(result, theme.layouts) and places_figures(result, theme.layouts)
+  claim result.roles.tells_of_close_captions(slide, canvases.source, repeats)
+  claim every doubt in result.roles.close_captions { result.doubts.has(doubt) }
   claim every each in result.pages { each.keeps_to(theme) }
   claim if result.roles.title is not none { result.pages[0].prefers_title_slot(theme) }
 

@@ -61,9 +61,49 @@ fn words_of(box: TextBox) -> Text { box.paragraphs.map(each => each.text).join("
 
 fn characters_in(paragraphs: [Paragraph]) -> Int { paragraphs.sum(each => each.text.char_count()) }
 
+// Whether the box could be another picture's caption, and is no farther from that one.
+spec fn is_as_near(label: TextBox, own: Picture, other: Picture) -> Bool {
+  other.line != own.line
+    and caption_gap(label, other.rect) is not none
+    and label.rect.gap_to(other.rect) <= label.rect.gap_to(own.rect)
+}
+
+spec fn names_all(doubt: Doubt, label: TextBox, own: Picture, other: Picture) -> Bool {
+  doubt.puzzle is :caption
+    and doubt.lines.has(label.line)
+    and doubt.lines.has(own.line)
+    and doubt.lines.has(other.line)
+}
+
+spec fn can_have_caption(picture: Picture, canvas: Canvas, repeats: Repeats) -> Bool {
+  canvas.shows(picture.rect) and backdrop_kind(picture, canvas, repeats, is_bare: false) is none
+}
+
+// Each caption starts with one of the slide's boxes. If that's as near to another picture that it
+// could belong to, there's an entry that names the box and both pictures.
+pub spec fn Roles.tells_of_close_captions(
+  self,
+  slide: Slide,
+  canvas: Canvas,
+  repeats: Repeats,
+) -> Bool {
+  every figure in @figures {
+    figure.caption.is_empty() or any label in slide.texts {
+      not label.paragraphs.is_empty()
+        and label.paragraphs.is_prefix_of(figure.caption)
+        and every other in slide.pictures {
+          if can_have_caption(other, canvas, repeats) and is_as_near(label, figure.picture, other) {
+            any doubt in @close_captions { names_all(doubt, label, figure.picture, other) }
+          }
+        }
+    }
+  }
+}
+
 pub fn infer(slide: Slide, canvas: Canvas, repeats: Repeats) -> Roles {
   // Every paragraph, picture and shape gets one role.
   claim every piece: Piece { piece.in_roles(result) == piece.in_slide(slide) }
+  claim result.tells_of_close_captions(slide, canvas, repeats)
   claim terminates
 
   var roles = Roles {}
@@ -101,7 +141,8 @@ pub fn infer(slide: Slide, canvas: Canvas, repeats: Repeats) -> Roles {
 
 // Gives a role to each box whose role doesn't depend on the others, and returns the rest.
 fn Roles.sift_texts(edit self, slide: Slide, canvas: Canvas, repeats: Repeats) -> List<TextBox> {
-  claim @title == old @title
+  claim @title == old @title and @figures == old @figures
+  claim every box in result { slide.texts.has(box) and not box.paragraphs.is_empty() }
   claim every piece: Piece {
     piece.in_roles(self) + piece.in_boxes(result)
       == piece.in_roles(old self) + slide.texts.sum(box => piece.in_old_box(box))
@@ -138,6 +179,11 @@ fn Roles.sift_pictures(
   repeats: Repeats,
   is_bare: Bool,
 ) -> List<Picture> {
+  claim @figures == old @figures
+  claim every picture in all {
+    if can_have_caption(picture, canvas, repeats) { result.has(picture) }
+  }
+
   claim every piece: Piece {
     piece.in_roles(self) + piece.in_pictures(result)
       == piece.in_roles(old self) + piece.in_pictures(all)
@@ -169,6 +215,7 @@ fn Roles.sift_ornaments(
   canvas: Canvas,
   repeats: Repeats,
 ) -> List<Labeled> {
+  claim every labeled in result { all.has(labeled) }
   claim every piece: Piece {
     piece.in_roles(self) + in_labeled(piece, result)
       == piece.in_roles(old self) + in_labeled(piece, all)
@@ -303,6 +350,8 @@ data Pairing { gap: Int, picture: Size, text: Size, is_at_foot: Bool }
 // Pairs each picture with a label in small type, and removes those from `texts`. The pairs of the
 // better trial are made first, and then the rest, nearest first.
 fn take_labels(pictures: [Picture], edit texts: List<TextBox>) -> List<Labeled> {
+  claim result.size == pictures.size and every at, each in result { each.picture == pictures[at] }
+  claim every each in result { each.label is not some(box) or (old texts).has(box) }
   claim every piece: Piece {
     in_labeled(piece, result) + piece.in_boxes(texts)
       == piece.in_pictures(pictures) + piece.in_boxes(old texts)
@@ -379,16 +428,29 @@ fn trial(pairings: [Pairing]) -> List<Pairing> {
 // Finds the labels that are no farther from another picture that they could belong to. That may be
 // a logo or an icon, which is only discarded because it got no label.
 fn close_captions(pictures: [Labeled]) -> List<Doubt> {
-  var doubts = List<Doubt>()
-  for own in pictures.sorted_by(each => each.label?.line else 0) {
-    label = own.label else continue
-    rivals = pictures.filter(other => is_rival(other.picture, own.picture, label))
-    if rivals.is_empty() { continue }
-    lines = rivals.map(rival => rival.picture.line) + [own.picture.line, label.line]
-    doubts.push(Doubt { puzzle: :caption, lines: lines.sorted() })
+  claim every own in pictures {
+    every other in pictures {
+      if own.label is some(label) and is_as_near(label, own.picture, other.picture) {
+        any doubt in result { names_all(doubt, label, own.picture, other.picture) }
+      }
+    }
   }
 
-  doubts
+  pictures.sorted_by(each => each.label?.line else 0).filter_map(own => doubt_about(own, pictures))
+}
+
+fn doubt_about(own: Labeled, pictures: [Labeled]) -> Doubt? {
+  claim every other in pictures {
+    if own.label is some(label) and is_as_near(label, own.picture, other.picture) {
+      result is some(doubt) and names_all(doubt, label, own.picture, other.picture)
+    }
+  }
+
+  label = try own.label
+  rivals = pictures.filter(other => is_rival(other.picture, own.picture, label))
+  if rivals.is_empty() { return none }
+  lines = rivals.map(rival => rival.picture.line) + [own.picture.line, label.line]
+  Doubt { puzzle: :caption, lines: lines.sorted() }
 }
 
 fn is_rival(other: Picture, own: Picture, label: TextBox) -> Bool {
@@ -399,6 +461,12 @@ fn is_rival(other: Picture, own: Picture, label: TextBox) -> Bool {
 
 // Gives each picture its whole caption. They take boxes in the order that they're looked at.
 fn take_captions(pictures: [Labeled], edit texts: List<TextBox>, canvas: Canvas) -> List<Figure> {
+  claim result.size == pictures.size and every at, figure in result {
+    figure.picture == pictures[at].picture
+      and (figure.caption.is_empty()
+        or (pictures[at].label is some(label) and label.paragraphs.is_prefix_of(figure.caption)))
+  }
+
   claim every piece: Piece {
     piece.in_figures(result) + piece.in_boxes(texts)
       == in_labeled(piece, pictures) + piece.in_boxes(old texts)
@@ -437,6 +505,7 @@ fn take_caption(
   edit texts: List<TextBox>,
   canvas: Canvas,
 ) -> List<Paragraph> {
+  claim label.paragraphs.is_prefix_of(result)
   claim every piece: Piece {
     piece.in_text(result) + piece.in_boxes(texts)
       == piece.in_text(label.paragraphs) + piece.in_boxes(old texts)
