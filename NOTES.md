@@ -1,8 +1,7 @@
 # Notes
 
 ## Open questions about the spec
-- **Should a heading move on with text that has no room on its slide?** Here it only does if both were bound for one slot, or the slot beneath is blocked by another column. Otherwise it can end a slide. The alternative leaves more room empty.
-- **Should a heading's text be split over two slots, to use the room beneath the heading?** Here it isn't, since a box fills one slot on a slide. A box that has begun in its slot only moves down if more of it fits there, and if that pushes out no column beside it. Otherwise the rest continues on the next slide, even if the slot beneath is empty.
+- **Should a titled layout start a slide if it only has room for a later picture or paragraph?** Here it doesn't, since content is placed in order and so that layout isn't scored. If the first photo has a caption that only an untitled layout can hold, the slide starts on that one, and its title is listed as unplaced. The alternative changes the order of the photos.
 
 ## Rules that must always hold
 1. Every piece of my text is placed once, word for word, or listed as unplaced. Only a title is repeated, and only on its own slide's continuations.
@@ -13,7 +12,7 @@
 6. My original files are never overwritten.
 7. Text from one column never cuts into another column's, and columns start in the order that they're read. A box is placed after the one above it in its column.
 8. I'm told of every caption that's at least as near to another picture that it could belong to. A caption is measured by its first box.
-9. My titled slide starts on a layout with a title slot, whenever one holds some of it. That means some of its body text or pictures, and not the title alone.
+9. My titled slide starts on a layout with a title slot, whenever one holds some of it. That means the start of its body text or of its pictures, and not the title alone.
 
 ## Other rules that a user would notice
 Roles:
@@ -33,16 +32,16 @@ Order:
 
 Placing:
 - Each new slide gets the best score among the layouts that hold some of what's left, or the first in the file in a tie. The points are in the table in src/score.stet. README.md has the exception for a slide with a title.
-- A box fills one slot on a slide. It continues on the next slide, and not in a spare slot.
+- A box fills one slot on a slide. It continues on the next slide, and not in a spare slot. So a heading's text isn't split over two slots. A box that has begun in its slot only moves down if more of it fits there, and if that pushes out no column beside it.
 - A paragraph is never split between slides, so one that's too long for every slot is unplaced.
 - Columns are merged where a layout has too few. A column's text goes after another's, in the same slot or one beneath it, only once that other column has been placed to its end. Footers aren't columns.
 - No column starts on an earlier slide than one that's read before it. One that has no room in its slot goes to the next slot, ahead of the later columns.
-- A heading is a box of one paragraph, above smaller type in its column. Its text isn't held over to a later slide while the slot beneath the heading has room for it. If that slot is also beneath an unfinished column, the heading moves on with its text.
+- A heading is a box of one paragraph, above smaller type in its column. Its text isn't held over to a later slide while the slot beneath the heading has room for it. If that slot is also beneath an unfinished column, the heading moves on with its text. A heading may end a slide when its text was bound for another slot with no room.
 - A box with no heading takes the slot beneath its own from a later column, if more of it fits there.
 - Speaker notes go on the first slide only.
 - The text that's bound for one slot isn't broken before a sub-item, or after a heading or a colon, unless that would move more than half of the slot's paragraphs. For this, a heading may also lie above the columns that it introduces.
 - A title that isn't on the first slide is unplaced. A continuation repeats it unchanged, if its layout has room.
-- A footer is placed once, and no slide is added just to hold it. One that gets no room in its own slot goes to the nearest footer slot that has room for all of it.
+- A footer is placed once, and no slide is added just to hold it. It doesn't outrank a better score, so a layout with no room for it can win. One that gets no room in its own slot goes to the nearest footer slot that has room for all of it.
 - A caption that fits no caption slot takes the body slot nearest to its picture, but never one that's nearer to another picture slot. If that fails too, both are unplaced.
 - Lines wrap at spaces, and inside a word that's wider than the slot. A list item hangs clear of its marker. A wide character counts as 2 and a tab as 4, and a vertical tab or another line separator forces a break.
 

@@ -89,6 +89,9 @@ Once each picture is paired with a caption, a caption that isn't above its pictu
 
 This repeats while a box qualifies, taking the highest and then the leftmost. A box that two captions could take goes to the picture that's looked at first, by rows and from the left. The caption is then placed whole, or unplaced with its picture. A box outside these limits is ordinary text, and may land on another slide.
 
+## Headings
+A heading usually moves to the next slide with its text. But it may end a slide when its text was bound for another slot with no room, and that isn't reported.
+
 ## What's proved and what's tested
 **Proved,** for every deck and set of layouts. These start from the deck as it was read, and stop at the slides as they're held before being written out.
 - Every paragraph is placed once, word for word, or listed as unplaced. The only exception is a title, and a continuation's is always the first slide's.

@@ -114,6 +114,16 @@ test "so does its second box" {
   expect slides_of(boxes + text("40 160 400 20", 18, "b"), note) == "top=Ha note=b"
 }
 
+test "a heading's text isn't split over its slot and the one beneath" {
+  top = "body top 40 120 420 40 lines 3 width 20\n"
+  boxes = text("40 120 400 20", 24, "H") + text("40 140 400 20", 18, "a/b/c")
+
+  // The text begins in the lower slot if that's near, and otherwise in the heading's.
+  expect slides_of(boxes, top + "body low 40 170 420 300 lines 1 width 20\n")
+    == "top=H low=a; top=bc"
+  expect slides_of(boxes, top + "body low 40 470 420 40 lines 1 width 20\n") == "top=Hab; top=c"
+}
+
 test "a column takes the slot beneath it from a later column, if it needs the room" {
   boxes = text("40 120 280 40", 18, "a/b") + middle("m") + right("x")
   expect slides_of(boxes, headed_slots(1)) == "left=abm right=x"

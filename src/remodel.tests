@@ -105,6 +105,13 @@ test "a footer isn't repeated, and is listed if it has no slot" {
   expect outcome(text("40 510 400 20", 10, "Ours"), plain) == "Plain:; unplaced footer (Ours)"
 }
 
+test "a footer doesn't outrank a better score" {
+  footed = "layout Footed\nbody b 40 120 880 360 lines 1 width 9\n"
+    + "footer f 40 505 400 20 lines 1 width 9\n"
+  boxes = text("40 120 880 360", 18, items(2)) + text("40 510 400 20", 10, "Ours")
+  expect outcome(boxes, footed + plain) == "Plain: 1,2; unplaced footer (Ours)"
+}
+
 test "a footer that has no room doesn't hold up the next one" {
   slots = "footer l 40 505 400 20 lines 1 width 4\nfooter r 500 505 400 20 lines 1 width 4\n"
   boxes = text("40 510 150 20", 10, "a")
