@@ -1,21 +1,23 @@
 # Notes
 
 ## Open questions about the spec
-- **Should a titled layout start a slide if it only has room for a later picture or paragraph?** Here it doesn't, since content is placed in order and so that layout isn't scored. If the first photo has a caption that only an untitled layout can hold, the slide starts on that one, and its title is listed as unplaced. The alternative changes the order of the photos.
+- **On a slide that's read by rows, should text that was parted from a picture be reported?** Here it isn't, since the rows are to be in no entry under "Uncertain reading order". So a name in large type beneath a photo goes into the rows unreported, unless it's marked as a caption.
 
 ## Rules that must always hold
-1. Every piece of my text is placed once, word for word, or listed as unplaced. Only a title is repeated, and only on its own slide's continuations.
+1. Every piece of my text is placed once, word for word, or listed as unplaced. That includes the text of a row. Only a title is repeated, and only on its own slide's continuations.
 2. A picture and the whole of its caption are on the same slide, or are unplaced together.
 3. No slot gets more lines than it holds. A slide uses only its layout's slots, and none of them twice.
 4. My speaker notes stay with their slide, and my slides stay in order.
 5. No picture or shape disappears without my being told.
 6. My original files are never overwritten.
 7. Text from one column never cuts into another column's, and columns start in the order that they're read. A box is placed after the one above it in its column.
-8. I'm told of every caption that's at least as near to another picture that it could belong to. A caption is measured by its first box.
-9. My titled slide starts on a layout with a title slot, whenever one holds some of it. That means the start of its body text or of its pictures, and not the title alone.
+8. I'm told of every caption that's at least as near to another picture that it could belong to. A caption is measured by its first box, and isn't reported if I marked that box.
+9. My titled slide starts on a layout with a title slot, whenever one holds some of it. That means the start of its body text or of its pictures, and not the title alone. A `layout` mark that's obeyed comes first.
+10. Every mark is obeyed, or I'm told that it wasn't.
+11. A mark never changes how another old slide is laid out.
 
 ## Other rules that a user would notice
-Roles:
+Roles, as they're guessed before any marks:
 - A *label* is a box of at most 3 paragraphs and 200 characters, with at most one list item. Only a label can be a title, a caption or a footer.
 - A list item begins with one of `-` `*` `•` `–` `◦` `▪`, or a number such as `1.` or `1)`, as a word of its own.
 - The title is the largest label that starts in the top fifth, if it's at least 24 points or larger than the usual type, and has no equal beside it. Failing that, it's a label of at least 24 points that's larger than all other text.
@@ -25,13 +27,24 @@ Roles:
 - Text is never thrown away. An old slide number is reported as decoration, and is still listed as unplaced in the new deck.
 - Text and pictures that lie off the slide are unplaced, since the audience never saw them. That includes those that only touch its edge.
 
+Marks:
+- Comments and blank lines may come between a mark and its box or slide. A `|` line may not, even a blank one.
+- A marked box takes its role even if it lies off the slide or is the slide's number, and so does the picture that a caption's mark names.
+- A mark moves only its own box. The rest of a guessed caption stays with its picture, and an icon or a logo that was kept for its caption is still kept.
+- The nearest picture of a name is the one with the least gap to the box, across and down added together. If that one is marked as decoration, the caption is refused, even if a farther one isn't.
+- Boxes that start at the very same point go in the order of the file, in a caption and in a row.
+- `--explain` lists the boxes of a slide's rows as one column, in the order that they were read.
+- A layout that can't start its slide is named in full in the report, and not at all in the new deck.
+
 Order:
 - Text is read from the top, and by columns where boxes are side by side. Pictures go by rows. Slots are ordered in the same way, by their positions. A box that ends up unplaced still counts in finding the columns.
 - The order is reported as uncertain for a grid, and for boxes that overlap, are staggered, are side by side within a column or lie on a picture.
-- Close captions are reported after the slide's other entries, in the order of their lines, even if they're unplaced. The other picture may be a logo or an icon that's discarded, but not a rule or a background.
+- Close captions are reported after the slide's other entries, in the order of their lines, even if they're unplaced. The other picture may be a logo or an icon that's discarded, but not a rule or a background. A mark overrides that: a picture that it keeps counts, and one that it discards doesn't.
+- Text that was parted from a picture is reported once for each such picture. It could begin a caption even if the picture has one. It could only continue the caption that the picture ends up with, from that caption's last box, and not if that box is above the picture.
 
 Placing:
-- Each new slide gets the best score among the layouts that hold some of what's left, or the first in the file in a tie. The points are in the table in src/score.stet. README.md has the exception for a slide with a title.
+- Each new slide gets the best score among the layouts that hold some of what's left, or the first in the file in a tie. The points are in the table in src/score.stet. README.md has the exceptions for a slide with a title or a `layout` mark.
+- Pictures keep their order, so a layout that only has room for a later picture or paragraph isn't scored, even if it's the only one with a title slot.
 - A box fills one slot on a slide. It continues on the next slide, and not in a spare slot. So a heading's text isn't split over two slots. A box that has begun in its slot only moves down if more of it fits there, and if that pushes out no column beside it.
 - A paragraph is never split between slides, so one that's too long for every slot is unplaced.
 - Columns are merged where a layout has too few. A column's text goes after another's, in the same slot or one beneath it, only once that other column has been placed to its end. Footers aren't columns.
