@@ -21,6 +21,14 @@ const max_icon_size = 48 * point
 // A picture travels with its caption, which may be empty.
 pub data Figure { picture: Picture, caption: List<Paragraph> = [] }
 
+// Returns the box that the caption starts with, or none if there's no caption.
+fn Figure.first_box(self, slide: Slide) -> TextBox? {
+  if @caption.is_empty() { return none }
+  slide.texts.first_where(
+    box => not box.paragraphs.is_empty() and @caption.starts_with(box.paragraphs)
+  ) else panic("a caption is made of whole boxes")
+}
+
 pub data Discarded { line: Int, what: Text }
 
 pub data Roles {
@@ -75,7 +83,7 @@ spec fn names_all(doubt: Doubt, label: TextBox, own: Picture, other: Picture) ->
     and doubt.lines.has(other.line)
 }
 
-spec fn can_have_caption(picture: Picture, canvas: Canvas, repeats: Repeats) -> Bool {
+fn can_have_caption(picture: Picture, canvas: Canvas, repeats: Repeats) -> Bool {
   canvas.shows(picture.rect) and backdrop_kind(picture, canvas, repeats, is_bare: false) is none
 }
 
@@ -106,6 +114,21 @@ pub fn infer(slide: Slide, canvas: Canvas, repeats: Repeats) -> Roles {
   claim result.tells_of_close_captions(slide, canvas, repeats)
   claim terminates
 
+  var roles = guess(slide, canvas, repeats)
+  roles.close_captions = close_captions(
+    roles.figures.map(figure => Labeled {
+      picture: figure.picture,
+      label: figure.first_box(slide),
+    }),
+    slide.pictures.filter(picture => can_have_caption(picture, canvas, repeats)),
+  )
+
+  roles
+}
+
+fn guess(slide: Slide, canvas: Canvas, repeats: Repeats) -> Roles {
+  claim every piece: Piece { piece.in_roles(result) == piece.in_slide(slide) }
+
   var roles = Roles {}
   for at, shape in slide.shapes {
     invariant roles.title is none
@@ -123,7 +146,6 @@ pub fn infer(slide: Slide, canvas: Canvas, repeats: Repeats) -> Roles {
     and roles.title is none
   pictures = roles.sift_pictures(slide.pictures, canvas, repeats, is_bare)
   labeled = take_labels(pictures, edit texts)
-  roles.close_captions = close_captions(labeled)
   kept = roles.sift_ornaments(labeled, canvas, repeats)
   roles.figures.append(take_captions(kept, edit texts, canvas))
   spec before = roles
@@ -427,29 +449,29 @@ fn trial(pairings: [Pairing]) -> List<Pairing> {
 
 // Finds the labels that are no farther from another picture that they could belong to. That may be
 // a logo or an icon, which is only discarded because it got no label.
-fn close_captions(pictures: [Labeled]) -> List<Doubt> {
-  claim every own in pictures {
+fn close_captions(labeled: [Labeled], pictures: [Picture]) -> List<Doubt> {
+  claim every own in labeled {
     every other in pictures {
-      if own.label is some(label) and is_as_near(label, own.picture, other.picture) {
-        any doubt in result { names_all(doubt, label, own.picture, other.picture) }
+      if own.label is some(label) and is_as_near(label, own.picture, other) {
+        any doubt in result { names_all(doubt, label, own.picture, other) }
       }
     }
   }
 
-  pictures.sorted_by(each => each.label?.line else 0).filter_map(own => doubt_about(own, pictures))
+  labeled.sorted_by(each => each.label?.line else 0).filter_map(own => doubt_about(own, pictures))
 }
 
-fn doubt_about(own: Labeled, pictures: [Labeled]) -> Doubt? {
+fn doubt_about(own: Labeled, pictures: [Picture]) -> Doubt? {
   claim every other in pictures {
-    if own.label is some(label) and is_as_near(label, own.picture, other.picture) {
-      result is some(doubt) and names_all(doubt, label, own.picture, other.picture)
+    if own.label is some(label) and is_as_near(label, own.picture, other) {
+      result is some(doubt) and names_all(doubt, label, own.picture, other)
     }
   }
 
   label = try own.label
-  rivals = pictures.filter(other => is_rival(other.picture, own.picture, label))
+  rivals = pictures.filter(other => is_rival(other, own.picture, label))
   if rivals.is_empty() { return none }
-  lines = rivals.map(rival => rival.picture.line) + [own.picture.line, label.line]
+  lines = rivals.map(rival => rival.line) + [own.picture.line, label.line]
   Doubt { puzzle: :caption, lines: lines.sorted() }
 }
 
