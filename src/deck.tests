@@ -113,3 +113,34 @@ test "a position has to be a number in range" {
   expect refusal("slide\nshape {word} 0 1 1")
     == "2: the left edge has to be a number within 1,000,000 of 0, not `{word}`"
 }
+
+const text_line = "slide\ntext 0 0 9 9 font 9\n"
+
+test "a box's mark comes before its text" {
+  found = parse("{text_line}\n# Ours\n  as \t footer\n| Hi\n|\n").slides[0].texts
+  expect found is [only] and only.mark == :footer
+  expect found[0].paragraphs == [Paragraph { line: 6, text: "Hi" }]
+}
+
+test "a mark that's unknown or unfinished is refused" {
+  expect refusal("{text_line}as\n| Hi") == "3: expected a role after `as`"
+  expect refusal("{text_line}as body text\n| Hi") == "3: unexpected `text`"
+  expect refusal("{text_line}as Title\n| Hi").starts_with("3: text can be marked as `title`, ")
+}
+
+test "a box's mark is refused anywhere else" {
+  before = each("slide\nslide", "slide\nshape 0 0 9 9", "slide\nnotes")
+  expect refusal("{before}\nas body\n| Hi")
+    == "3: `as` has to come directly after a `text` or `picture` line"
+  expect refusal("{text_line}{each("|", "| Hi")}\nas body\n| Hi").starts_with("4: `as` has to come")
+  expect refusal("as body") == "1: expected `slide`"
+}
+
+test "a box's second mark, a mark on an empty box and a second title are refused" {
+  expect refusal("{text_line}as body\nas {each("body", "title")}\n| Hi")
+    == "4: a box can only have one mark"
+  expect refusal("{text_line}as body\n{each("", "|  ")}") == "3: an empty box can't have a mark"
+  title = "text 0 0 9 9 font 9\nas title\n| Hi\n"
+  expect refusal("slide\n{title}{title}") == "6: a slide can only have one `as title`"
+  expect refusal("slide\n{title}slide\n{title}") == "accepted"
+}

@@ -1,6 +1,7 @@
-// Infers what each box is for, from its position and its type size.
+// Infers what each box is for, from its position and its type size, and then from its mark.
 import ./deck { Deck, Picture, Slide, TextBox }
 import ./geometry { Canvas, Rect, point }
+import ./marks
 import ./measure
 import ./order { Doubt }
 import ./syntax { Paragraph }
@@ -115,6 +116,13 @@ pub fn infer(slide: Slide, canvas: Canvas, repeats: Repeats) -> Roles {
   claim terminates
 
   var roles = guess(slide, canvas, repeats)
+  if slide.has_marked_boxes() {
+    roles = marks.obey(slide, roles)
+
+    // The footers that repeat come first, as they do on a slide with no marks.
+    roles.footers.sort_by(box => not repeats.has_text(box))
+  }
+
   roles.close_captions = close_captions(
     roles.figures.map(figure => Labeled {
       picture: figure.picture,
@@ -126,6 +134,7 @@ pub fn infer(slide: Slide, canvas: Canvas, repeats: Repeats) -> Roles {
   roles
 }
 
+// Takes no notice of marks.
 fn guess(slide: Slide, canvas: Canvas, repeats: Repeats) -> Roles {
   claim every piece: Piece { piece.in_roles(result) == piece.in_slide(slide) }
 

@@ -1,5 +1,5 @@
 import ./deck
-import ./samples { heading, picture, text }
+import ./samples { heading, marked, picture, text }
 
 // Describes the roles on the first slide.
 fn roles_of(boxes: Str) -> Text {
@@ -200,6 +200,42 @@ test "rules and icons are decoration, but an icon with a caption is kept" {
   expect roles_of(icon + picture("0 100 960 3", "r.png"))
     == "discard icon (i.png), discard rule (r.png)"
   expect roles_of(icon + text("70 245 100 20", 12, "Fast")) == "i.png with Fast"
+}
+
+test "a marked title makes body text of the one that was guessed" {
+  small = marked("title", text("40 300 400 40", 9, "- a/- b/- c/- d"))
+  expect roles_of(heading("Plan") + small) == "title - a\n- b\n- c\n- d, body Plan"
+  expect roles_of(marked("footer", heading("Plan")) + small).ends_with("- d, footer Plan")
+  expect roles_of(marked("title", heading("Plan"))) == "title Plan"
+}
+
+test "no other box is guessed to have the role that a marked one gave up" {
+  expect roles_of(marked("body", heading("Plan")) + text("40 95 880 30", 28, "May"))
+    == "body Plan, body May"
+  above = text("100 95 300 20", 12, "far")
+  photo = picture("100 130 300 200", "a.png")
+  expect roles_of(above + photo + marked("body", text("100 332 300 20", 12, "near")))
+    == "body far, body near, a.png"
+}
+
+test "a mark is obeyed off the slide, and on the slide's number" {
+  expect roles_of(marked("body", text("1000 30 400 60", 40, "Draft"))) == "body Draft"
+  expect roles_of(marked("footer", text("900 510 40 20", 10, "1"))) == "footer 1"
+}
+
+test "the rest of a caption stays, and so does an icon that was kept for its caption" {
+  name = marked("body", text("100 325 300 20", 12, "a"))
+  expect roles_of(picture("100 120 300 200", "a.png") + name + text("100 350 300 20", 12, "b"))
+    == "body a, a.png with b"
+  expect roles_of(
+    picture("100 280 40 40", "i.png") + marked("body", text("70 325 100 20", 12, "a"))
+  ) == "body a, i.png"
+}
+
+test "a mark leaves the footers in their order" {
+  ours = text("500 510 400 20", 10, "Ours")
+  footers = text("40 510 400 20", 10, "Source") + ours + "slide\n" + ours
+  expect roles_of(marked("title", heading("T")) + footers) == roles_of(heading("T") + footers)
 }
 
 // Boxes are drawn on a coarse grid, so that they often touch, line up and tie.

@@ -15,3 +15,9 @@ pub fn company_layouts() -> Text { company.utf8_lossy() }
 
 // Returns "- 1/- 2/…".
 pub fn items(count: Size) -> Text { List.filled_by(count, at => "- {at + 1}").join("/") }
+
+// Puts `as ROLE` after a box's first line.
+pub fn marked(role: Str, box: Str) -> Text {
+  (first, some(rest)) = box.cut('\n') else panic("a box ends its line")
+  "{first}\nas {role}\n{rest}"
+}
