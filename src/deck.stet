@@ -3,8 +3,13 @@ import unicode
 import ./geometry { Canvas, Extent, Rect }
 import ./syntax { Entry, Mistake, Paragraph }
 
-// The role that the user gave a box, in place of the one that's guessed.
-pub type TextMark = title | body | footer
+// A name that's given in a mark, and the mark's line.
+pub data Named { line: Int, name: Text }
+
+// The role that the user gave a box, in place of the one that's guessed. A caption names its
+// picture's file.
+pub type TextMark = title | body | footer | caption(Named)
+pub type PictureMark = picture | decoration
 
 pub data TextBox {
   line: Int,
@@ -14,7 +19,7 @@ pub data TextBox {
   mark: TextMark? = none,
 }
 
-pub data Picture { line: Int, rect: Rect, file: Text }
+pub data Picture { line: Int, rect: Rect, file: Text, mark: PictureMark? = none }
 pub data Shape { line: Int, name: Text }
 
 pub data Slide {
@@ -27,7 +32,16 @@ pub data Slide {
 
 pub data Deck { canvas: Canvas, slides: List<Slide> }
 
-pub fn Slide.has_marked_boxes(self) -> Bool { @texts.any(box => box.mark is not none) }
+pub fn Slide.has_marked_boxes(self) -> Bool {
+  @texts.any(box => box.mark is not none) or @pictures.any(picture => picture.mark is not none)
+}
+
+// Returns the position of the picture of that file that's nearest to the box, or the first in a
+// tie.
+pub fn Slide.nearest_picture(self, file: Str, box: TextBox) -> Size? {
+  at = try @pictures.find_min_by(picture => (picture.file != file, box.rect.gap_to(picture.rect)))
+  if @pictures[at].file == file { at } else { none }
+}
 
 // An entry, and the marks on the lines after it.
 data Item { entry: Entry, marks: List<Entry> = [] }
@@ -62,7 +76,20 @@ pub fn parse(source: Str) -> Deck {
     }
   }
 
+  for slide in slides { slide.check_captions() }
   Deck { canvas, slides }
+}
+
+// A caption's picture may come after it in the file, so this waits for the whole slide.
+fn Slide.check_captions(self) {
+  for box in @texts {
+    some(:caption(Named { line, name })) = box.mark else continue
+    at = @nearest_picture(name, box)
+      else fail Mistake { line, message: "this slide has no picture named `{name}`" }
+    if @pictures[at].mark is some(:decoration) {
+      fail Mistake { line, message: "`{name}` is marked as decoration, so it can't have a caption" }
+    }
+  }
 }
 
 fn Slide.add(edit self, edit entry: Entry, edit marks: [Entry]) {
@@ -92,9 +119,11 @@ fn Slide.add(edit self, edit entry: Entry, edit marks: [Entry]) {
       rect = entry.rect()
       file = entry.rest()
       if file.is_empty() { fail entry.mistake("expected the picture's file") }
+      var picture = Picture { line, rect, file }
+      check_box_marks(entry, marks)
       entry.refuse_text()
-      refuse_marks(marks)
-      @pictures.push(Picture { line, rect, file })
+      if edit marks.first() is some(mark) { picture.mark = picture_mark(edit mark) }
+      @pictures.push(picture)
     }
     "shape" => {
       _ = entry.rect()
@@ -140,10 +169,31 @@ fn text_mark(edit entry: Entry) -> TextMark {
     "title" => :title
     "body" => :body
     "footer" => :footer
-    else =>
-      fail entry.mistake("text can be marked as `title`, `body` or `footer`, but not `{role}`")
+    "caption" => {
+      entry.label("of")
+      :caption(rest_as_name("the picture's file", edit entry))
+    }
+    else => fail entry.mistake(
+      "text can be marked as `title`, `body`, `footer` or `caption`, but not `{role}`"
+    )
   }
 
   entry.end()
   mark
+}
+
+fn picture_mark(edit entry: Entry) -> PictureMark {
+  role = entry.word("a role after `as`")
+  mark = PictureMark.from_name(role) else fail entry.mistake(
+    "a picture can be marked as `picture` or `decoration`, but not `{role}`"
+  )
+  entry.end()
+  entry.refuse_text()
+  mark
+}
+
+fn rest_as_name(what: Str, edit entry: Entry) -> Named {
+  name = entry.rest()
+  if name.is_empty() { fail entry.mistake("expected {what}") }
+  Named { line: entry.line, name }
 }

@@ -144,3 +144,30 @@ test "a box's second mark, a mark on an empty box and a second title are refused
   expect refusal("slide\n{title}{title}") == "6: a slide can only have one `as title`"
   expect refusal("slide\n{title}slide\n{title}") == "accepted"
 }
+
+const picture_line = "slide\npicture 0 0 9 9 my photo.png\n"
+
+test "a picture takes one mark of its own kind, and no text" {
+  expect parse("{picture_line}as decoration").slides[0].pictures[0].mark == :decoration
+  expect refusal("{picture_line}as {each("title", "caption of my photo.png", "logo")}")
+    .starts_with("3: a picture can be marked as `picture` or `decoration`, but not `")
+  expect refusal("{text_line}as {each("picture", "decoration")}\n| Hi")
+    .starts_with("3: text can be")
+  expect refusal("{picture_line}as picture\nas picture") == "4: a box can only have one mark"
+  expect refusal("{picture_line}as picture too") == "3: unexpected `too`"
+  expect refusal("{picture_line}as picture\n| Hi") == "4: `as` can't have text"
+}
+
+fn caption_of(file: Str) -> Text { "text 0 0 9 9 font 9\nas caption of {file}\n| Hi\n" }
+
+test "a caption has to name a picture on its slide that isn't marked as decoration" {
+  caption = caption_of("my photo.png")
+  expect refusal("slide\n{caption}picture 0 0 9 9 my photo.png") == "accepted"
+  expect refusal("{picture_line}slide\n{caption}")
+    == "5: this slide has no picture named `my photo.png`"
+  expect refusal(picture_line + caption_of("photo.png")).starts_with("4: this slide has no")
+  expect refusal(picture_line + caption_of("")) == "4: expected the picture's file"
+  expect refusal("{text_line}as caption a.png\n| Hi") == "3: expected `of`, but found `a.png`"
+  expect refusal("{picture_line}as decoration\n{caption}picture 50 0 9 9 my photo.png")
+    == "5: `my photo.png` is marked as decoration, so it can't have a caption"
+}

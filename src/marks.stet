@@ -1,76 +1,123 @@
 // Corrects the roles that were guessed, as the user's marks say.
-import ./deck { Slide, TextBox }
+import ./deck { Picture, Slide, TextBox }
 import ./roles { Figure, Roles }
 import ./syntax { Paragraph }
 import ./tally { Piece }
 
-// A caption's picture is known by its line.
-type Role = title | body | footer | caption(Int) | slide_number | off_slide
+// A caption holds its picture's position in the slide's list.
+type TextRole = title | body | footer | caption(Size) | slide_number | off_slide
+type PictureRole = kept | off_slide | discarded(Text)
 
 // Deals the boxes out again, each by its mark if it has one, and otherwise as it was guessed.
 pub fn obey(slide: Slide, guessed: Roles) -> Roles {
   claim every piece: Piece { piece.in_roles(result) == piece.in_slide(slide) }
 
-  standing = standing_guesses(slide, guessed)
-  var found = Roles {
-    discarded: copy guessed.discarded,
-    off_slide_pictures: copy guessed.off_slide_pictures,
-  }
+  var found = Roles.of_shapes(slide)
+  captions = deal_texts(slide, text_guesses(slide, guessed), edit found)
+  deal_pictures(slide.pictures, picture_guesses(guessed), captions, edit found)
+  found.discarded.sort_by(item => item.line)
+  found
+}
 
-  var captions = Map<Int, List<TextBox>>()
+// Returns the boxes of each picture's caption, and gives the other boxes their roles.
+fn deal_texts(slide: Slide, guesses: Map<Int, TextRole>, edit found: Roles) -> List<List<TextBox>> {
+  var captions = slide.pictures.map(_ => List<TextBox>())
   for box in slide.texts {
-    if box.paragraphs.is_empty() { continue }
-    match role_of(box, standing) {
+    if box.paragraphs.is_empty() {
+      found.discard_empty(box)
+      continue
+    }
+
+    match text_role(box, slide, guesses) {
       :title => {
         if found.title is not none { panic("a second `as title` is refused") }
         found.title = box
       }
       :body => found.bodies.push(box)
       :footer => found.footers.push(box)
-      :caption(picture) => captions.get_or_insert(picture, []).push(box)
+      :caption(picture) => captions[picture].push(box)
       :slide_number => found.slide_numbers.push(box)
       :off_slide => found.off_slide.push(box)
     }
   }
 
-  for figure in guessed.figures {
-    caption = captions.get(figure.picture.line).map(boxes => caption_of(boxes)) else []
-    found.figures.push(Figure { picture: figure.picture, caption })
-  }
-
-  found
+  captions
 }
 
-// Returns the role that each box has unless it's marked, by the line of its first paragraph.
-fn standing_guesses(slide: Slide, guessed: Roles) -> Map<Int, Role> {
-  var standing = Map<Int, Role>()
-  if guessed.title is some(box) {
-    is_replaced = slide.texts.any(other => other.mark is some(:title))
-    standing[key_of(box)] = if is_replaced { :body } else { :title }
-  }
-
-  for box in guessed.bodies { standing[key_of(box)] = :body }
-  for box in guessed.footers { standing[key_of(box)] = :footer }
-  for box in guessed.slide_numbers { standing[key_of(box)] = :slide_number }
-  for box in guessed.off_slide { standing[key_of(box)] = :off_slide }
-  for figure in guessed.figures {
-    for each in figure.caption { standing[each.line] = :caption(figure.picture.line) }
-  }
-
-  standing
-}
-
-fn key_of(box: TextBox) -> Int { box.paragraphs[0].line }
-
-fn role_of(box: TextBox, standing: Map<Int, Role>) -> Role {
-  mark = box.mark else return standing.get(key_of(box)) else panic("every box was given a role")
-  match mark {
-    :title => :title
-    :body => :body
-    :footer => :footer
+fn deal_pictures(
+  pictures: [Picture],
+  guesses: Map<Int, PictureRole>,
+  captions: [List<TextBox>],
+  edit found: Roles,
+) {
+  for at, picture in pictures {
+    caption = caption_of(captions[at])
+    match picture_role(picture, not caption.is_empty(), guesses) {
+      :kept => found.figures.push(Figure { picture, caption })
+      :off_slide => found.off_slide_pictures.push(picture)
+      :discarded(what) => found.discard(picture.line, what)
+    }
   }
 }
 
 fn caption_of(boxes: [TextBox]) -> List<Paragraph> {
   boxes.sorted_by(box => (box.rect.top, box.rect.left)).flat_map(box => box.paragraphs)
+}
+
+fn text_role(box: TextBox, slide: Slide, guesses: Map<Int, TextRole>) -> TextRole {
+  mark = box.mark else return guesses.get(key_of(box)) else panic("every box was given a role")
+  match mark {
+    :title => :title
+    :body => :body
+    :footer => :footer
+    :caption(named) =>
+      :caption(slide.nearest_picture(named.name, box) else panic("an unknown file is refused"))
+  }
+}
+
+fn picture_role(
+  picture: Picture,
+  has_caption: Bool,
+  guesses: Map<Int, PictureRole>,
+) -> PictureRole {
+  if picture.mark is some(:decoration) {
+    if has_caption { panic("a caption for decoration is refused") }
+    return :discarded("marked ({picture.file})")
+  }
+
+  if has_caption or picture.mark is some(:picture) { return :kept }
+  guesses.get(picture.line) else panic("every picture was given a role")
+}
+
+// A caption only keeps its boxes' paragraphs, so a box is known here by the line of its first.
+fn key_of(box: TextBox) -> Int { box.paragraphs[0].line }
+
+// Returns the role that each box of text has unless it's marked itself.
+fn text_guesses(slide: Slide, guessed: Roles) -> Map<Int, TextRole> {
+  var guesses = Map<Int, TextRole>()
+  if guessed.title is some(box) {
+    is_replaced = slide.texts.any(other => other.mark is some(:title))
+    guesses[key_of(box)] = if is_replaced { :body } else { :title }
+  }
+
+  for box in guessed.bodies { guesses[key_of(box)] = :body }
+  for box in guessed.footers { guesses[key_of(box)] = :footer }
+  for box in guessed.slide_numbers { guesses[key_of(box)] = :slide_number }
+  for box in guessed.off_slide { guesses[key_of(box)] = :off_slide }
+  for figure in guessed.figures {
+    at = slide.pictures.find(figure.picture) else panic("it came from this slide")
+    role: TextRole = if figure.picture.mark is some(:decoration) { :body } else { :caption(at) }
+    for each in figure.caption { guesses[each.line] = role }
+  }
+
+  guesses
+}
+
+// Returns the role that was guessed for each picture, by its line.
+fn picture_guesses(guessed: Roles) -> Map<Int, PictureRole> {
+  var guesses = Map<Int, PictureRole>()
+  for figure in guessed.figures { guesses[figure.picture.line] = :kept }
+  for picture in guessed.off_slide_pictures { guesses[picture.line] = :off_slide }
+  for item in guessed.discarded { guesses[item.line] = :discarded(item.what) }
+  guesses
 }

@@ -84,12 +84,16 @@ spec fn names_all(doubt: Doubt, label: TextBox, own: Picture, other: Picture) ->
     and doubt.lines.has(other.line)
 }
 
-fn can_have_caption(picture: Picture, canvas: Canvas, repeats: Repeats) -> Bool {
-  canvas.shows(picture.rect) and backdrop_kind(picture, canvas, repeats, is_bare: false) is none
+// A picture that's kept can, and so can one that's only discarded because it has no caption.
+fn can_have_caption(picture: Picture, kept: [Figure], canvas: Canvas, repeats: Repeats) -> Bool {
+  (picture.mark is not some(:decoration)
+      and canvas.shows(picture.rect)
+      and backdrop_kind(picture, canvas, repeats, is_bare: false) is none)
+    or kept.any(figure => figure.picture == picture)
 }
 
-// Each caption starts with one of the slide's boxes. If that's as near to another picture that it
-// could belong to, there's an entry that names the box and both pictures.
+// Each caption starts with one of the slide's boxes. If that's unmarked, and as near to another
+// picture that it could belong to, there's an entry that names the box and both pictures.
 pub spec fn Roles.tells_of_close_captions(
   self,
   slide: Slide,
@@ -101,7 +105,9 @@ pub spec fn Roles.tells_of_close_captions(
       not label.paragraphs.is_empty()
         and label.paragraphs.is_prefix_of(figure.caption)
         and every other in slide.pictures {
-          if can_have_caption(other, canvas, repeats) and is_as_near(label, figure.picture, other) {
+          if label.mark is none
+              and can_have_caption(other, @figures, canvas, repeats)
+              and is_as_near(label, figure.picture, other) {
             any doubt in @close_captions { names_all(doubt, label, figure.picture, other) }
           }
         }
@@ -124,11 +130,8 @@ pub fn infer(slide: Slide, canvas: Canvas, repeats: Repeats) -> Roles {
   }
 
   roles.close_captions = close_captions(
-    roles.figures.map(figure => Labeled {
-      picture: figure.picture,
-      label: figure.first_box(slide),
-    }),
-    slide.pictures.filter(picture => can_have_caption(picture, canvas, repeats)),
+    roles.figures.map(figure => figure.with_unmarked_label(slide)),
+    slide.pictures.filter(picture => can_have_caption(picture, roles.figures, canvas, repeats)),
   )
 
   roles
@@ -138,16 +141,7 @@ pub fn infer(slide: Slide, canvas: Canvas, repeats: Repeats) -> Roles {
 fn guess(slide: Slide, canvas: Canvas, repeats: Repeats) -> Roles {
   claim every piece: Piece { piece.in_roles(result) == piece.in_slide(slide) }
 
-  var roles = Roles {}
-  for at, shape in slide.shapes {
-    invariant roles.title is none
-    invariant every piece: Piece {
-      piece.in_roles(roles) == slide.shapes[..at].sum(each => piece.at_line(each.line))
-    }
-
-    roles.discard(shape.line, if shape.name.is_empty() { "shape" } else { "shape ({shape.name})" })
-  }
-
+  var roles = Roles.of_shapes(slide)
   var texts = roles.sift_texts(slide, canvas, repeats)
   if find_title(texts, canvas) is some(at) { roles.title = texts.remove(at) }
   is_bare = slide.pictures.count(picture => canvas.shows(picture.rect)) == 1
@@ -170,6 +164,21 @@ fn guess(slide: Slide, canvas: Canvas, repeats: Repeats) -> Roles {
   roles
 }
 
+// Starts a slide's roles by discarding its shapes.
+pub fn Roles.of_shapes(slide: Slide) -> Roles {
+  var roles = Roles {}
+  for at, shape in slide.shapes {
+    invariant roles.title is none
+    invariant every piece: Piece {
+      piece.in_roles(roles) == slide.shapes[..at].sum(each => piece.at_line(each.line))
+    }
+
+    roles.discard(shape.line, if shape.name.is_empty() { "shape" } else { "shape ({shape.name})" })
+  }
+
+  roles
+}
+
 // Gives a role to each box whose role doesn't depend on the others, and returns the rest.
 fn Roles.sift_texts(edit self, slide: Slide, canvas: Canvas, repeats: Repeats) -> List<TextBox> {
   claim @title == old @title and @figures == old @figures
@@ -187,7 +196,7 @@ fn Roles.sift_texts(edit self, slide: Slide, canvas: Canvas, repeats: Repeats) -
     }
 
     if box.paragraphs.is_empty() {
-      @discard(box.line, "empty text box")
+      @discard_empty(box)
     } else if not canvas.shows(box.rect) {
       @off_slide.push(box)
     } else if is_footer(box, canvas) and words_of(box).trim().to_int() == slide.number {
@@ -210,11 +219,6 @@ fn Roles.sift_pictures(
   repeats: Repeats,
   is_bare: Bool,
 ) -> List<Picture> {
-  claim @figures == old @figures
-  claim every picture in all {
-    if can_have_caption(picture, canvas, repeats) { result.has(picture) }
-  }
-
   claim every piece: Piece {
     piece.in_roles(self) + piece.in_pictures(result)
       == piece.in_roles(old self) + piece.in_pictures(all)
@@ -269,7 +273,9 @@ fn Roles.sift_ornaments(
   kept
 }
 
-fn Roles.discard(edit self, line: Int, what: Str) { @discarded.push(Discarded { line, what }) }
+pub fn Roles.discard(edit self, line: Int, what: Str) { @discarded.push(Discarded { line, what }) }
+
+pub fn Roles.discard_empty(edit self, box: TextBox) { @discard(box.line, "empty text box") }
 
 // A label is a few words, and not a list or a passage.
 fn is_label(paragraphs: [Paragraph]) -> Bool {
@@ -374,6 +380,12 @@ data Labeled { picture: Picture, label: TextBox? = none }
 spec fn in_labeled(piece: Piece, pictures: [Labeled]) -> Int {
   pictures.sum(each => piece.at_line(each.picture.line))
     + pictures.sum(each => piece.in_box(each.label))
+}
+
+// A caption whose first box is marked is in no doubt, so it gets no label here.
+fn Figure.with_unmarked_label(self, slide: Slide) -> Labeled {
+  label = @first_box(slide)
+  Labeled { picture: @picture, label: if label?.mark is none { label } else { none } }
 }
 
 data Pairing { gap: Int, picture: Size, text: Size, is_at_foot: Bool }

@@ -238,6 +238,64 @@ test "a mark leaves the footers in their order" {
   expect roles_of(marked("title", heading("T")) + footers) == roles_of(heading("T") + footers)
 }
 
+test "a picture is kept by its own mark or its caption's, whatever was guessed" {
+  photo = picture(each("100 200 40 40", "0 100 960 3", "0 600 99 99"), "a.png")
+  expect roles_of(marked("picture", photo)) == "a.png"
+  expect roles_of(marked("caption of a.png", heading("x")) + photo) == "a.png with x"
+  expect roles_of(marked("decoration", photo)) == "discard marked (a.png)"
+}
+
+test "each box of a discarded picture's caption becomes body text, unless it's marked" {
+  photo = marked("decoration", picture("100 270 300 200", "a.png"))
+  expect roles_of(photo + text("100 475 300 20", 12, "a")) == "body a, discard marked (a.png)"
+  expect roles_of(
+    marked("decoration", named_photo()) + marked("footer", text("100 350 300 20", 12, "b"))
+  ) == "body a, footer b, discard marked (a.png)"
+}
+
+test "a caption's boxes go from the top, and then the left" {
+  boxes = [("700 400", "d"), ("500 325", "c"), ("0 325", "b"), ("600 150", "top")].map(
+    ((corner, name)) => marked("caption of a.png", text("{corner} 90 20", 18, name))
+  )
+  expect roles_of(boxes.list().join("") + named_photo())
+    == "a.png with top with b with a with c with d"
+}
+
+test "a caption goes to the nearest picture of that name, and then the first" {
+  photos = picture("600 200 99 99", "a.png")
+    + picture("400 200 99 99", "b.png")
+    + picture("200 200 99 99", "a.png")
+  expect roles_of(photos + marked("caption of a.png", text("399 200 99 99", 18, "x")))
+    == "a.png, b.png, a.png with x"
+  expect roles_of(photos + marked("caption of a.png", text("400 200 99 99", 18, "x")))
+    == "a.png with x, b.png, a.png"
+}
+
+fn close_lines(boxes: Str) -> List<List<Int>> {
+  parsed = deck.parse("slide\n{boxes}")
+  infer(parsed.slides[0], parsed.canvas, Repeats(parsed)).close_captions.map(doubt => doubt.lines)
+}
+
+test "close captions are judged after the marks" {
+  photo = picture("100 120 300 200", "a.png")
+  name = text("100 330 100 20", 12, "a")
+  icon = picture("100 360 40 40", "i.png")
+  expect close_lines(photo + name + icon) == [[2, 3, 5]]
+  expect close_lines(photo + marked("caption of a.png", name) + icon).is_empty()
+  expect close_lines(photo + name + marked("decoration", icon)).is_empty()
+
+  rule = picture("100 352 300 3", "r.png")
+  expect close_lines(photo + name + rule).is_empty()
+  expect close_lines(photo + name + marked("picture", rule)) == [[2, 3, 5]]
+
+  // The second box becomes the first, and that one is nearer to the lower photo.
+  rest = text("100 355 300 20", 12, "b")
+    + picture("100 380 300 60", "c.png")
+    + text("100 442 300 20", 12, "c")
+  expect close_lines(photo + name + rest).is_empty()
+  expect close_lines(photo + marked("body", name) + rest) == [[2, 6, 8]]
+}
+
 // Boxes are drawn on a coarse grid, so that they often touch, line up and tie.
 type Step = Int where 0 <= it <= 2
 data Spot { column: Step, row: Step }
