@@ -58,6 +58,29 @@ Files are UTF-8. Indentation and blank lines don't matter, and a line that begin
 
 An extra slide is headed like `slide 2 from 1 continued`, and has a `repeated title`. What couldn't be placed is kept in full on the first slide, as `unplaced text` or `unplaced picture FILE`. NOTES.md has the rules for inferring and choosing.
 
+## Correcting its guesses
+Put *marks* in the old deck. They aren't copied to the new one. A box may have one, directly after its `text` or `picture` line:
+
+    picture 80 150 200 200 sales.jpg
+    text 80 355 200 28 font 18
+      as caption of sales.jpg
+      | Sales
+
+Roles are guessed as if there were no marks. Then each marked box takes its mark's role, whatever its size, length or place, and the others keep theirs. `--explain` shows the final roles.
+
+| Mark | On | What it does |
+|-|-|-|
+| `as title` | text | It's the title. A guessed title that it replaces becomes body text. |
+| `as body`, `as footer` | text | It's body text, or a footer. |
+| `as caption of FILE` | text | It joins the caption of that picture on its slide, which is kept. Of several, that's the nearest, and then the first listed. A caption's boxes go from the top, and then the left. |
+| `as picture` | a picture | It's kept. |
+| `as decoration` | a picture | It's discarded, and reported as `marked (FILE)`. Its guessed caption becomes body text. |
+
+A wrong mark gives exit code 2, with its line:
+- an unknown, misplaced or repeated mark, a box's second mark, or a slide's second `as title`;
+- a mark on an empty box, or on the wrong kind of box;
+- an unknown FILE, or a caption for a picture that's marked as decoration.
+
 ## Which layout a titled slide gets
 A layout is scored if it holds the start of the slide's remaining body text or pictures, or if the slide has neither. If an old slide has a title, its first new slide gets the best score among the scored layouts that have a title slot, or the first of those in the file in a tie. That holds even if the title is too long for the slot, and it's then listed as unplaced for you to shorten. An untitled layout wins only if no titled one is scored.
 
@@ -77,7 +100,7 @@ The close ones are reported under "Uncertain reading order", which doesn't chang
 
     slide 1 (now 1): the boxes at lines 4, 5, 7 are a caption and the pictures that it could belong to
 
-A caption that went to its nearest picture, with no tie, isn't reported even if that's the wrong one.
+This is judged after the marks, and a caption whose first box is marked isn't reported. Nor is one that went to its nearest picture, with no tie, even if that's the wrong one.
 
 ## Captions in several boxes
 Once each picture is paired with a caption, a caption that isn't above its picture takes in the next box down, if that box:

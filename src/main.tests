@@ -1,7 +1,7 @@
 // These tests run the real main on a simulated machine.
 import sim
 import server/scenarios { CommandResult, check_all_or_nothing, read_file, run_command, write_file }
-import ./samples { heading, items, picture, text }
+import ./samples { heading, items, marked, picture, text }
 
 const plain =
   "layout Plain\ntitle t 40 30 880 70 lines 1 width 9\nbody b 40 120 880 360 lines 2 width 9\n"
@@ -153,10 +153,10 @@ fn headed(left: Int, width: Int, name: Str, words: Str) -> Text {
 }
 
 // Runs the command on a.deck, which begins with a slide of these boxes.
-fn run_on(boxes: Str, layout_source: Str) -> CommandResult {
+fn run_on(boxes: Str, layout_source: Str, options: Str = "") -> CommandResult {
   write_file("new.layouts", layout_source)
   write_file("a.deck", "slide\n{boxes}")
-  run_command("new.layouts a.deck --out new")
+  run_command("new.layouts a.deck --out new {options}")
 }
 
 fn became(count: Int) -> CommandResult {
@@ -477,6 +477,131 @@ test "a title gets a slot even if it's too long, unless no titled layout is scor
 
         """,
     }
+  })
+}
+
+const small_print = "footer small-print 40 505 600 20 lines 1 width 90\n"
+
+const text_and_picture = "layout Text and picture\n{title_slot}"
+  + "body text 40 120 425 360 lines 8 width 34\n"
+  + "picture picture 495 120 425 310\ncaption caption 495 440 425 40 lines 2 width 55\n{small_print}"
+
+const team_layouts = title_and_text + small_print + text_and_picture + two_pictures + small_print
+
+// Names in large type and lists, which aren't guessed to be captions.
+fn team_slides(is_marked: Bool) -> Text {
+  var boxes = heading("Your team")
+  for at, name in ["Sales", "Support", "Training"] {
+    file = "{name.lower_ascii()}.jpg"
+    label = text("{80 + 300 * at} 355 200 28", 18, name)
+    boxes.add(picture("{80 + 300 * at} 150 200 200", file))
+    boxes.add(if is_marked { marked("caption of {file}", label) } else { label })
+  }
+
+  boxes.add("slide\n" + heading("Two products"))
+  for (left, name, words) in [
+    (40, "Stock", "- Counts/- Orders"),
+    (495, "Tills", "- Cards/- Refunds"),
+  ] {
+    file = "{name.lower_ascii()}.png"
+    list = text("{left} 355 425 60", 12, words)
+    boxes.add(picture("{left} 120 425 200", file) + text("{left} 325 425 24", 14, name))
+    boxes.add(if is_marked { marked("caption of {file}", list) } else { list })
+  }
+
+  boxes
+}
+
+test "marked names and lists stay with their photos" with scenarios {
+  with_tool(() => {
+    expect run_on(team_slides(is_marked: true), team_layouts)
+      == CommandResult { stdout: "a.deck: 2 slides became 4, in new/a.slides\n" }
+    expect written_figures() == [
+      "sales.jpg/Sales",
+      "support.jpg/Support",
+      "training.jpg/Training",
+      "stock.png/Stock/- Counts/- Orders",
+      "tills.png/Tills/- Cards/- Refunds",
+    ]
+  })
+}
+
+test "the explanation shows the roles that the marks gave" with scenarios {
+  boxes = text("40 14 880 40", 36, "ROLLOUT")
+    + marked("title", text("40 60 880 40", 20, "Live in thirty days"))
+    + text("40 140 425 300", 18, "- Week 1: import/- Week 2: pilot")
+    + marked("body", text("40 475 425 20", 10, "Dates may change"))
+    + marked("footer", text("40 505 600 24", 16, "Acme confidential"))
+    + marked("decoration", picture("495 120 425 200", "swirl.png"))
+    + marked("picture", picture("683 350 48 48", "code.png"))
+  with_tool(() => {
+    expect run_on(boxes, text_and_picture, "--explain") == CommandResult {
+      stdout: """
+        a.deck: 1 slide became 1, in new/a.slides
+          Discarded decoration
+            slide 1 (now 1), line 16: marked (swirl.png)
+          Roles and scores
+            slide 1 (now 1)
+              title at line 4
+              column at lines 2, 7, 10
+              picture at line 18
+              footer at line 13
+              layouts for new slide 1
+                 82 Text and picture (moves things -18)
+
+        """,
+    }
+  })
+}
+
+test "a close caption isn't reported once it's marked" with scenarios {
+  theme = "layout Two pictures\n{title_slot}picture left 40 120 425 310\n"
+    + "caption left-caption 40 440 425 40 lines 2 width 55\npicture right 495 120 425 310\n"
+  (upper, between, lower, last) =
+    ("300 110 360 150", "300 270 360 20", "300 295 360 150", "300 450 360 20")
+  slides = [
+    picture(upper, "leeds.jpg")
+      + marked("caption of leeds.jpg", text(between, 12, "Leeds"))
+      + picture(lower, "york.jpg"),
+    picture(upper, "hull.jpg")
+      + marked("caption of hull.jpg", text(between, 12, "Hull"))
+      + picture(lower, "bath.jpg")
+      + text(last, 12, "Bath"),
+    picture(upper, "ely.jpg")
+      + text(between, 12, "Ely")
+      + picture(lower, "rye.jpg")
+      + text(last, 12, "Rye"),
+  ]
+
+  with_tool(() => {
+    expect run_on(slides.map(boxes => heading("Our stores") + boxes).join("slide\n"), theme)
+      == CommandResult {
+        stdout: """
+          a.deck: 3 slides became 5, in new/a.slides
+            Uncertain reading order
+              slide 3 (now 4-5): the boxes at lines 22, 23, 25 are a caption and the pictures that it could belong to
+
+          """,
+      }
+
+    expect written_figures() == [
+      "leeds.jpg/Leeds", "york.jpg", "hull.jpg/Hull", "bath.jpg/Bath", "ely.jpg/Ely", "rye.jpg/Rye",
+    ]
+  })
+}
+
+test "a caption for another slide's picture is refused" with scenarios {
+  slides = [
+    heading("The shop floor") + picture("40 120 880 320", "floor.jpg"),
+    heading("The tills")
+      + picture("40 120 880 320", "tills.jpg")
+      + marked("caption of floor.jpg", text("40 450 880 30", 18, "Opening day")),
+  ]
+
+  with_tool(() => {
+    expect run_on(slides.join("slide\n"), one_picture(2) + small_print)
+      == refusal("a.deck:10: this slide has no picture named `floor.jpg`")
+    expect read_file("new/a.slides") is none
   })
 }
 
