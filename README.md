@@ -76,13 +76,19 @@ Roles are guessed as if there were no marks. Then each marked box takes its mark
 | `as picture` | a picture | It's kept. |
 | `as decoration` | a picture | It's discarded, and reported as `marked (FILE)`. Its guessed caption becomes body text. |
 
+A slide's own marks come directly after `slide`.
+
+**`layout NAME`** starts the slide on that layout, even one with no title slot. Scores and continuations are as usual. If that layout isn't scored, the slide is placed as it would be without the mark, and needs manual placement:
+
+    slide 2 (now 3), line 12: this layout can't start the slide: "Picture"
+
 A wrong mark gives exit code 2, with its line:
 - an unknown, misplaced or repeated mark, a box's second mark, or a slide's second `as title`;
 - a mark on an empty box, or on the wrong kind of box;
-- an unknown FILE, or a caption for a picture that's marked as decoration.
+- an unknown layout or FILE, or a caption for a picture that's marked as decoration.
 
 ## Which layout a titled slide gets
-A layout is scored if it holds the start of the slide's remaining body text or pictures, or if the slide has neither. If an old slide has a title, its first new slide gets the best score among the scored layouts that have a title slot, or the first of those in the file in a tie. That holds even if the title is too long for the slot, and it's then listed as unplaced for you to shorten. An untitled layout wins only if no titled one is scored.
+A layout is scored if it holds the start of the slide's remaining body text or pictures, or if the slide has neither. Unless a `layout` mark chooses one, if an old slide has a title, its first new slide gets the best score among the scored layouts that have a title slot, or the first of those in the file in a tie. That holds even if the title is too long for the slot, and it's then listed as unplaced for you to shorten. An untitled layout wins only if no titled one is scored.
 
 Continuations and slides with no title just get the best score. `--explain` always lists the layouts by score, so the one at the top may not be the one that was used.
 

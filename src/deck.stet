@@ -1,6 +1,7 @@
 // A deck of freely placed boxes, and how it's read.
 import unicode
 import ./geometry { Canvas, Extent, Rect }
+import ./layouts { Theme }
 import ./syntax { Entry, Mistake, Paragraph }
 
 // A name that's given in a mark, and the mark's line.
@@ -28,6 +29,8 @@ pub data Slide {
   pictures: List<Picture> = [],
   shapes: List<Shape> = [],
   notes: List<Paragraph> = [],
+  // The layout that it's marked to start on.
+  layout: Named? = none,
 }
 
 pub data Deck { canvas: Canvas, slides: List<Slide> }
@@ -49,7 +52,7 @@ data Item { entry: Entry, marks: List<Entry> = [] }
 fn with_their_marks(take entries: List<Entry>) -> List<Item> {
   var items = List<Item>()
   for entry in take entries {
-    if entry.keyword == "as" and edit items.last() is some(item) {
+    if entry.keyword is "as" | "layout" and edit items.last() is some(item) {
       item.marks.push(entry)
     } else {
       items.push(Item { entry })
@@ -68,8 +71,9 @@ pub fn parse(source: Str) -> Deck {
     if entry.keyword == "slide" {
       entry.end()
       entry.refuse_text()
-      refuse_marks(item.marks)
-      slides.push(Slide { number: slides.size + 1 })
+      var slide = Slide { number: slides.size + 1 }
+      for edit mark in item.marks { slide.add_mark(edit mark) }
+      slides.push(slide)
     } else {
       edit slide = slides.last() else fail entry.mistake("expected `slide`")
       slide.add(edit entry, edit item.marks)
@@ -78,6 +82,31 @@ pub fn parse(source: Str) -> Deck {
 
   for slide in slides { slide.check_captions() }
   Deck { canvas, slides }
+}
+
+// Also refuses a mark that names none of the theme's layouts.
+pub fn parse_for(source: Str, theme: Theme) -> Deck {
+  parsed = parse(source)
+  for slide in parsed.slides {
+    Named { line, name } = slide.layout else continue
+    if not theme.layouts.any(layout => layout.name == name) {
+      fail Mistake { line, message: "there's no layout named `{name}`" }
+    }
+  }
+
+  parsed
+}
+
+fn Slide.add_mark(edit self, edit mark: Entry) {
+  match mark.keyword {
+    "layout" => {
+      if @layout is not none { fail mark.mistake("a slide can only have one `layout`") }
+      @layout = rest_as_name("the layout's name", edit mark)
+    }
+    else => fail misplaced(mark)
+  }
+
+  mark.refuse_text()
 }
 
 // A caption's picture may come after it in the file, so this waits for the whole slide.
@@ -148,7 +177,8 @@ fn without_blanks(paragraphs: [Paragraph]) -> List<Paragraph> {
 }
 
 fn misplaced(mark: Entry) -> Mistake {
-  mark.mistake("`as` has to come directly after a `text` or `picture` line")
+  owner = if mark.keyword == "as" { "a `text` or `picture` line" } else { "`slide`" }
+  mark.mistake("`{mark.keyword}` has to come directly after {owner}")
 }
 
 fn refuse_marks(marks: [Entry]) {
@@ -158,7 +188,7 @@ fn refuse_marks(marks: [Entry]) {
 // A box may have one mark, before any of its text.
 fn check_box_marks(box: Entry, marks: [Entry]) {
   for at, mark in marks {
-    if not box.paragraphs.is_empty() { fail misplaced(mark) }
+    if mark.keyword != "as" or not box.paragraphs.is_empty() { fail misplaced(mark) }
     if at > 0 { fail mark.mistake("a box can only have one mark") }
   }
 }

@@ -171,3 +171,14 @@ test "a caption has to name a picture on its slide that isn't marked as decorati
   expect refusal("{picture_line}as decoration\n{caption}picture 50 0 9 9 my photo.png")
     == "5: `my photo.png` is marked as decoration, so it can't have a caption"
 }
+
+test "a slide takes one layout, directly after `slide`" {
+  expect parse("slide\n# Ours\nlayout Two  columns").slides[0].layout
+    == Named { line: 3, name: "Two  columns" }
+  expect refusal("slide\nlayout") == "2: expected the layout's name"
+  expect refusal("slide\nlayout A\nlayout A") == "3: a slide can only have one `layout`"
+  expect refusal("slide\nlayout A\n| Hi") == "3: `layout` can't have text"
+  expect refusal("slide\nlayout A\nas title").starts_with("3: `as` has to come")
+  expect refusal(each(text_line, picture_line, "slide\nnotes\n") + "layout A")
+    == "3: `layout` has to come directly after `slide`"
+}

@@ -74,14 +74,14 @@ fn refuse_to_overwrite_inputs(target: Path, name: Str, options: Options) {
   }
 }
 
-fn read_jobs(options: Options) -> List<Job> {
+fn read_jobs(options: Options, theme: Theme) -> List<Job> {
   claim if succeeds {
     every job in result { refuse_to_overwrite_inputs(target: job.target) returned _ }
   }
 
   var jobs = List<Job>(), sources = Map<Text, Text>()
   for file in options.decks {
-    parsed = parse_file(file, deck.parse)
+    parsed = parse_file(file, source => deck.parse_for(source, theme))
     name = output_name(file.text())
 
     // On some disks, names that differ only in case are one file.
@@ -111,7 +111,7 @@ fn convert(job: Job, slides: [Remodeled], explain: Bool) -> Converted {
   Converted {
     slides: output.deck_text(slides),
     summary: report.deck_text(job.source_name, job.target_name, slides, explain),
-    is_complete: not slides.any(slide => slide.unplaced.any(item => item.needs_placing())),
+    is_complete: not slides.any(slide => slide.needs_placing()),
   }
 }
 
@@ -129,7 +129,7 @@ fn run(options: Options, remodel_deck: concurrent fn(Deck, Theme) -> List<Remode
   claim after io.save(_, _, _) failed e { report_error(message: "{e.unquoted()}") called }
 
   theme = parse_file(options.layouts, layouts.parse)
-  jobs = read_jobs(options)
+  jobs = read_jobs(options, theme)
   io.make_folders(options.out.path()) catch e { fail Failure.write_failed("{e.unquoted()}") }
   var outcome = Outcome.all_placed, summary = ""
   for job in jobs {

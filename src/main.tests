@@ -605,5 +605,63 @@ test "a caption for another slide's picture is refused" with scenarios {
   })
 }
 
+const cover = "layout Cover\ntitle heading 80 170 800 110 lines 2 width 30\n"
+  + "body subtitle 80 300 800 80 lines 2 width 55\n"
+
+test "a slide starts on its marked layout, or needs placing if that isn't scored" with scenarios {
+  theme = title_and_text
+    + small_print
+    + cover
+    + one_picture(2)
+    + small_print
+    + "layout Text alone\nbody text 40 40 880 440 lines 10 width 70\n"
+  slides = [
+    "layout Cover\n"
+      + text("80 170 800 90", 44, "Acme for Retail")
+      + text("80 280 800 40", 22, "Proposal for Northwind")
+      + text("80 330 800 30", 16, "6 January 2027")
+      + text("80 360 800 30", 16, "Account team, west"),
+    "layout Picture\n" + heading("Agenda") + text("40 120 880 360", 18, "1. Today/2. Next steps"),
+    "\nlayout Text alone\n"
+      + heading("Terms")
+      + text("40 120 400 40", 18, "Notice")
+      + text("500 120 400 40", 18, "30 days"),
+  ]
+
+  with_tool(() => {
+    expect run_on(slides.join("slide\n"), theme) == CommandResult {
+      exit_code: 1,
+      stdout: """
+        a.deck: 3 slides became 4, in new/a.slides
+          Needs manual placement
+            slide 2 (now 3), line 12: this layout can't start the slide: "Picture"
+            slide 3 (now 4), line 22: the chosen layout has no room for this title: "Terms"
+
+        """,
+    }
+
+    expect written_layouts() == ["Cover", "Cover", "Title and text", "Text alone"]
+  })
+}
+
+test "a layout that isn't used only changes the report and the exit code" with scenarios {
+  boxes = heading("Plan") + text("40 120 880 360", 18, items(3))
+  with_tool(() => {
+    expect run_on(boxes, plain + one_picture(2)) == became(2)
+    unmarked = read_file("new/a.slides")
+    expect run_on("layout Picture\n{boxes}", plain + one_picture(2)).exit_code == 1
+    expect read_file("new/a.slides") == unmarked
+  })
+}
+
+test "an unknown layout is refused before any deck is written" with scenarios {
+  with_tool(() => {
+    write_file("b.deck", "slide\nlayout Plain\nslide\nlayout plain")
+    expect run_command("plain a.deck b.deck -o new")
+      == refusal("b.deck:4: there's no layout named `plain`")
+    expect read_file("new/a.slides") is none
+  })
+}
+
 expect output_name("old.d/q3.final.deck") == "q3.final.slides"
 expect output_name("old.d/q3") == "q3.slides" and output_name(".deck") == ".deck.slides"

@@ -48,6 +48,8 @@ pub data Pending {
   bodies: List<Stream>,
   figures: Deque<Figure>,
   footers: List<Stream>,
+  // The layout that the first slide is marked to be on.
+  first_layout: Text? = none,
   is_continuation: Bool = false,
 }
 

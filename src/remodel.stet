@@ -1,5 +1,5 @@
 // Turns each old slide into one or more new ones, and a list of what couldn't be placed.
-import ./deck { Deck, Picture, Slide, TextBox }
+import ./deck { Deck, Named, Picture, Slide, TextBox }
 import ./fill { Fill }
 import ./geometry { Canvases }
 import ./layouts { Layout, Theme }
@@ -69,6 +69,10 @@ spec fn Page.prefers_title_slot(self, theme: Theme) -> Bool {
   }
 }
 
+spec fn Page.has_scored(self, layout: Text?) -> Bool {
+  any scored in @scores { layout == scored.layout }
+}
+
 pub data Remodeled {
   number: Int,
   roles: Roles,
@@ -78,6 +82,21 @@ pub data Remodeled {
   notes: List<Paragraph>,
   unplaced: List<Unplaced>,
   doubts: List<Doubt>,
+  // The slide's `layout` mark, if it couldn't be obeyed.
+  unused_layout: Named?,
+}
+
+pub fn Remodeled.needs_placing(self) -> Bool {
+  @unused_layout is not none or @unplaced.any(item => item.needs_placing())
+}
+
+spec fn starts_as_marked(remodeled: Remodeled, slide: Slide) -> Bool {
+  first = remodeled.pages[0]
+  if first.has_scored(slide.layout?.name) {
+    slide.layout?.name == first.layout and remodeled.unused_layout is none
+  } else {
+    remodeled.unused_layout == slide.layout
+  }
 }
 
 pub fn whole_deck(deck: Deck, theme: Theme) -> List<Remodeled> {
@@ -103,9 +122,15 @@ pub fn whole_deck(deck: Deck, theme: Theme) -> List<Remodeled> {
   // So is a picture, if any layout has a slot for it and its caption.
   claim every each in result { places_figures(each, theme.layouts) }
 
-  // A slide with a title starts on a layout with a title slot, if any was scored.
-  claim every each in result {
-    if each.roles.title is not none { each.pages[0].prefers_title_slot(theme) }
+  // A slide starts on the layout that it's marked with if that was scored, and otherwise the user
+  // is told.
+  claim every at, each in result { starts_as_marked(each, deck.slides[at]) }
+
+  // Any other slide with a title starts on a layout with a title slot, if any was scored.
+  claim every at, each in result {
+    if each.roles.title is not none and not each.pages[0].has_scored(deck.slides[at].layout?.name) {
+      each.pages[0].prefers_title_slot(theme)
+    }
   }
 
   // The only text that's repeated is the first slide's title.
@@ -180,7 +205,10 @@ fn one_slide(slide: Slide, repeats: Repeats, theme: Theme, canvases: Canvases) -
   claim result.roles.tells_of_close_captions(slide, canvases.source, repeats)
   claim every doubt in result.roles.close_captions { result.doubts.has(doubt) }
   claim every each in result.pages { each.keeps_to(theme) }
-  claim if result.roles.title is not none { result.pages[0].prefers_title_slot(theme) }
+  claim starts_as_marked(result, slide)
+  claim if result.roles.title is not none and not result.pages[0].has_scored(slide.layout?.name) {
+    result.pages[0].prefers_title_slot(theme)
+  }
 
   found = roles.infer(slide, canvases.source, repeats)
   var unplaced = never_placed(found)
@@ -193,6 +221,7 @@ fn one_slide(slide: Slide, repeats: Repeats, theme: Theme, canvases: Canvases) -
     bodies,
     figures,
     footers: pour.streams_of(found.footers),
+    first_layout: slide.layout?.name,
   }
 
   pages = all_pages(edit pending, theme, canvases)
@@ -208,6 +237,7 @@ fn one_slide(slide: Slide, repeats: Repeats, theme: Theme, canvases: Canvases) -
   }
 
   unplaced.sort_by(item => item.line())
+  unused_layout = if slide.layout?.name == pages[0].layout { none } else { slide.layout }
   doubts = order.doubts(found.bodies, found.figures) + found.close_captions
   Remodeled {
     number: slide.number,
@@ -217,7 +247,18 @@ fn one_slide(slide: Slide, repeats: Repeats, theme: Theme, canvases: Canvases) -
     notes: slide.notes,
     unplaced,
     doubts,
+    unused_layout,
   }
+}
+
+// The marked layout comes first, and then a title slot.
+spec fn is_good_start(first: Page, pending: Pending, theme: Theme) -> Bool {
+  first.has_scored(first.layout)
+    and if first.has_scored(pending.first_layout) {
+      pending.first_layout == first.layout
+    } else {
+      pending.title is none or first.prefers_title_slot(theme)
+    }
 }
 
 // Adds slides until only the title and some footers are left.
@@ -225,7 +266,7 @@ fn all_pages(edit pending: Pending, theme: Theme, canvases: Canvases) -> List<Pa
   proved require not pending.is_continuation
   claim result.size >= 1 and repeats_first_title(result)
   claim every each in result { each.keeps_to(theme) }
-  claim if (old pending).title is not none { result[0].prefers_title_slot(theme) }
+  claim is_good_start(result[0], old pending, theme)
   claim every figure: Figure {
     times_framed(figure, result) == (old pending).figures.items().count_of(figure)
   }
@@ -463,9 +504,7 @@ fn next_page(edit pending: Pending, theme: Theme, canvases: Canvases) -> Page {
 
   claim page.figures_in(result.pictures) + pending.figures.items() == (old pending).figures.items()
   claim result.keeps_to(theme)
-  claim if (old pending).title is not none and not (old pending).is_continuation {
-    result.prefers_title_slot(theme)
-  }
+  claim if not (old pending).is_continuation { is_good_start(result, old pending, theme) }
 
   claim pending.is_continuation
   claim pending.title
@@ -479,10 +518,16 @@ fn next_page(edit pending: Pending, theme: Theme, canvases: Canvases) -> Page {
 
   drafts = useful_drafts(pending, theme, canvases)
   scores = score.all(drafts, pending)
-  wants_title_slot = pending.title is not none and not pending.is_continuation
-  best = score.best(scores, wants_title_slot) else panic("what no layout can hold was set aside")
-  pending.remove_placed(drafts[best])
-  page_of(drafts[best], scores, proof_only(theme))
+  chosen = choose_layout(scores, pending) else panic("what no layout can hold was set aside")
+  pending.remove_placed(drafts[chosen])
+  page_of(drafts[chosen], scores, proof_only(theme))
+}
+
+// Returns the position of the score whose layout is to be used.
+fn choose_layout(scores: [Score], pending: Pending) -> Size? {
+  if pending.is_continuation { return score.best(scores, wants_title_slot: false) }
+  scores.find_where(each => pending.first_layout == each.layout)
+    else score.best(scores, wants_title_slot: pending.title is not none)
 }
 
 spec fn is_drafted_on(draft: Draft, theme: Theme) -> Bool {

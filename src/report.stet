@@ -16,6 +16,10 @@ pub fn deck_text(source: Str, target: Str, slides: [Remodeled], explain: Bool) -
     now = if page_count == first { "{first}" } else { "{first}-{page_count}" }
     name = "slide {slide.number} (now {now})"
     for item in slide.roles.discarded { discarded.push("{name}, line {item.line}: {item.what}") }
+    if slide.unused_layout is some(mark) {
+      unplaced.push("{name}, line {mark.line}: this layout can't start the slide: \"{mark.name}\"")
+    }
+
     for item in slide.unplaced {
       entry = "{name}, line {item.line()}: {item.reason.message}: {excerpt(item)}"
       if item.needs_placing() { unplaced.push(entry) } else { discarded.push(entry) }
