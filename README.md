@@ -76,11 +76,16 @@ Roles are guessed as if there were no marks. Then each marked box takes its mark
 | `as picture` | a picture | It's kept. |
 | `as decoration` | a picture | It's discarded, and reported as `marked (FILE)`. Its guessed caption becomes body text. |
 
-A slide's own marks come directly after `slide`.
+A slide has two marks of its own. Either or both may come directly after `slide`.
 
 **`layout NAME`** starts the slide on that layout, even one with no title slot. Scores and continuations are as usual. If that layout isn't scored, the slide is placed as it would be without the mark, and needs manual placement:
 
     slide 2 (now 3), line 12: this layout can't start the slide: "Picture"
+
+**`read by rows`** reads a table across. The body's boxes are taken from the top, and then the left. A box joins the current row if its top is above the middle of that row's first box, and otherwise starts a row.
+- A row of several boxes becomes one paragraph. It has its boxes from the left with a tab between them, and each box's paragraphs with a space between them. If no slot holds it, it's unplaced whole, at the line of its leftmost paragraph.
+- A box that's alone in its row keeps its paragraphs.
+- The rows are placed as one box that covers them all, and are in no entry under "Uncertain reading order".
 
 A wrong mark gives exit code 2, with its line:
 - an unknown, misplaced or repeated mark, a box's second mark, or a slide's second `as title`;

@@ -31,6 +31,7 @@ pub data Slide {
   notes: List<Paragraph> = [],
   // The layout that it's marked to start on.
   layout: Named? = none,
+  is_read_by_rows: Bool = false,
 }
 
 pub data Deck { canvas: Canvas, slides: List<Slide> }
@@ -52,7 +53,7 @@ data Item { entry: Entry, marks: List<Entry> = [] }
 fn with_their_marks(take entries: List<Entry>) -> List<Item> {
   var items = List<Item>()
   for entry in take entries {
-    if entry.keyword is "as" | "layout" and edit items.last() is some(item) {
+    if entry.keyword is "as" | "layout" | "read" and edit items.last() is some(item) {
       item.marks.push(entry)
     } else {
       items.push(Item { entry })
@@ -102,6 +103,16 @@ fn Slide.add_mark(edit self, edit mark: Entry) {
     "layout" => {
       if @layout is not none { fail mark.mistake("a slide can only have one `layout`") }
       @layout = rest_as_name("the layout's name", edit mark)
+    }
+    "read" => {
+      mark.label("by")
+      mark.label("rows")
+      mark.end()
+      if @is_read_by_rows {
+        fail mark.mistake("a slide can only have one `read by rows`")
+      }
+
+      @is_read_by_rows = true
     }
     else => fail misplaced(mark)
   }

@@ -182,3 +182,13 @@ test "a slide takes one layout, directly after `slide`" {
   expect refusal(each(text_line, picture_line, "slide\nnotes\n") + "layout A")
     == "3: `layout` has to come directly after `slide`"
 }
+
+test "a slide may be read by rows, before or after its layout" {
+  slide = parse("slide\n" + each("read by rows\nlayout A", "layout A\nread  by rows")).slides[0]
+  expect slide.is_read_by_rows and slide.layout?.name == "A"
+  expect refusal("slide\nread by columns") == "2: expected `rows`, but found `columns`"
+  expect refusal("slide\nread by rows too") == "2: unexpected `too`"
+  expect refusal("slide\nread by rows\nlayout A\nread by rows")
+    == "4: a slide can only have one `read by rows`"
+  expect refusal("{text_line}read by rows\n| Hi") == "3: `read` has to come directly after `slide`"
+}

@@ -4,8 +4,10 @@ pub const point = 100
 pub const max_points = 1_000_000
 
 pub type Position = Int where -max_points * point <= it <= max_points * point
-pub type Length = Int where 0 <= it <= max_points * point
-pub type Extent = Length where it > 0
+pub type Extent = Int where 0 < it <= max_points * point
+
+// A box that covers others can reach from the least position to the far edge of the last box.
+pub type Length = Int where 0 <= it <= 3 * max_points * point
 
 // The size of a slide.
 pub data Canvas { width: Extent = 960 * point, height: Extent = 540 * point }
@@ -15,6 +17,17 @@ pub data Rect { left: Position, top: Position, width: Length, height: Length }
 
 pub fn Rect.right(self) -> Int { @left + @width }
 pub fn Rect.bottom(self) -> Int { @top + @height }
+
+pub fn Rect.covering(self, other: Rect) -> Rect {
+  left = min(@left, other.left)
+  top = min(@top, other.top)
+  Rect {
+    left,
+    top,
+    width: max(@right(), other.right()) - left,
+    height: max(@bottom(), other.bottom()) - top,
+  }
+}
 
 pub fn Rect.gap_to(self, other: Rect) -> Int {
   sideways = max(@left - other.right(), other.left - @right())

@@ -622,7 +622,7 @@ test "a slide starts on its marked layout, or needs placing if that isn't scored
       + text("80 330 800 30", 16, "6 January 2027")
       + text("80 360 800 30", 16, "Account team, west"),
     "layout Picture\n" + heading("Agenda") + text("40 120 880 360", 18, "1. Today/2. Next steps"),
-    "\nlayout Text alone\n"
+    "read by rows\nlayout Text alone\n"
       + heading("Terms")
       + text("40 120 400 40", 18, "Notice")
       + text("500 120 400 40", 18, "30 days"),
@@ -641,6 +641,7 @@ test "a slide starts on its marked layout, or needs placing if that isn't scored
     }
 
     expect written_layouts() == ["Cover", "Cover", "Title and text", "Text alone"]
+    expect written_slides()[3] == "Notice\t30 days/Terms"
   })
 }
 
@@ -660,6 +661,55 @@ test "an unknown layout is refused before any deck is written" with scenarios {
     expect run_command("plain a.deck b.deck -o new")
       == refusal("b.deck:4: there's no layout named `plain`")
     expect read_file("new/a.slides") is none
+  })
+}
+
+test "a price table is read by rows" with scenarios {
+  var boxes =
+    "read by rows\n" + heading("Pricing") + text("40 110 880 30", 18, "Prices are per month.")
+  for (left, top, cells) in [
+    (640, 168, ["Price", "$99", "$399", "$1,999"]),
+    (40, 170, ["Plan", "Starter", "Team", "Company"]),
+    (340, 173, ["Seats", "10", "50", "500"]),
+  ] {
+    for at, cell in cells { boxes.add(text("{left} {top + 60 * at} 280 40", 18, cell)) }
+  }
+
+  with_tool(() => {
+    expect run_on(boxes, title_and_text.replace("lines 8", "lines 5")) == became(1)
+    expect written_slides() == [
+      "Pricing/Prices are per month./Plan\tSeats\tPrice/Starter\t10\t$99/Team\t50\t$399/Company\t500\t$1,999",
+    ]
+  })
+}
+
+test "a row that no slot holds is unplaced whole, at its leftmost paragraph" with scenarios {
+  boxes = "read by rows\n"
+    + heading("Next steps")
+    + text("220 130 300 40", 18, "Security/review")
+    + text("40 149 160 40", 18, "15 January")
+    + text("540 150 380 40", 18, "Bring your questions/Allow an hour")
+    + text("40 250 160 40", 18, "1 March")
+    + text("220 250 300 40", 18, "First store live")
+    + text("40 310 160 40", 18, "Done")
+    + text("40 510 300 20", 10, "Acme confidential")
+  with_tool(() => {
+    expect run_on(boxes, "layout Narrow\n{title_slot}body text 40 120 880 360 lines 1 width 4")
+      == CommandResult {
+        exit_code: 1,
+        stdout: """
+          a.deck: 1 slide became 1, in new/a.slides
+            Needs manual placement
+              slide 1 (now 1), line 9: no body slot can hold this paragraph: "15 January Security review"
+              slide 1 (now 1), line 11: no body slot can hold this paragraph: "Bring your questions"
+              slide 1 (now 1), line 12: no body slot can hold this paragraph: "Allow an hour"
+              slide 1 (now 1), line 14: no body slot can hold this paragraph: "1 March First store live"
+              slide 1 (now 1), line 20: the chosen layout has no room for this footer: "Acme confidential"
+
+          """,
+      }
+
+    expect written_slides()[0].starts_with("Next steps/Done/15 January\tSecurity review/Bring")
   })
 }
 

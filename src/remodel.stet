@@ -7,6 +7,7 @@ import ./order { Doubt }
 import ./page { Draft, Framed, Pending }
 import ./pour { Stream }
 import ./roles { Figure, Repeats, Roles }
+import ./rows { Row }
 import ./score { Score }
 import ./syntax { Paragraph }
 import ./tally { Piece, times_framed, times_unplaced }
@@ -76,6 +77,8 @@ spec fn Page.has_scored(self, layout: Text?) -> Bool {
 pub data Remodeled {
   number: Int,
   roles: Roles,
+  // If the slide is read by rows, these are placed for the boxes of its body.
+  rows: List<Row>,
   // The lines of the body's boxes, a column at a time and in the order that they were read.
   columns: List<List<Int>>,
   pages: List<Page>,
@@ -109,12 +112,16 @@ pub fn whole_deck(deck: Deck, theme: Theme) -> List<Remodeled> {
   }
 
   // Every paragraph is placed once or listed as unplaced, and every picture and shape is placed,
-  // listed or discarded, just once.
+  // listed or discarded, just once. A row's paragraphs stand for those of its boxes.
   claim every at in 0..result.size {
     every piece: Piece {
-      piece.in_remodeled(result[at]) == piece.in_slide(deck.slides[at])
+      piece.in_remodeled(result[at])
+        == piece.in_slide(deck.slides[at]) + piece.by_joining(result[at].rows)
     }
   }
+
+  // The rows hold all of the body if the slide is marked so, and otherwise there are none.
+  claim every at, each in result { has_rows_as_marked(each, deck.slides[at]) }
 
   // A paragraph of the body is placed in a body slot, if any layout has one that can hold it.
   claim every each in result { places_text(each, theme.layouts) }
@@ -158,6 +165,16 @@ pub fn whole_deck(deck: Deck, theme: Theme) -> List<Remodeled> {
   deck.slides.map(slide => one_slide(slide, repeats, theme, canvases))
 }
 
+spec fn has_rows_as_marked(remodeled: Remodeled, slide: Slide) -> Bool {
+  if slide.is_read_by_rows {
+    every piece: Piece {
+      piece.in_cells(remodeled.rows) == piece.in_boxes(remodeled.roles.bodies)
+    }
+  } else {
+    remodeled.rows.is_empty()
+  }
+}
+
 spec fn has_room_for(layouts: [Layout], piece: Piece) -> Bool {
   piece is :paragraph(paragraph) and any layout in layouts {
     any slot in layout.bodies { fill.lines_in(paragraph, slot) <= slot.lines }
@@ -167,7 +184,8 @@ spec fn has_room_for(layouts: [Layout], piece: Piece) -> Bool {
 spec fn places_text(remodeled: Remodeled, layouts: [Layout]) -> Bool {
   every piece: Piece {
     if has_room_for(layouts, piece) {
-      piece.in_bodies(remodeled.pages) == piece.in_boxes(remodeled.roles.bodies)
+      piece.in_bodies(remodeled.pages)
+        == piece.in_boxes(remodeled.roles.bodies) + piece.by_joining(remodeled.rows)
     }
   }
 }
@@ -199,7 +217,11 @@ spec fn keeps_captions(remodeled: Remodeled) -> Bool {
 
 fn one_slide(slide: Slide, repeats: Repeats, theme: Theme, canvases: Canvases) -> Remodeled {
   claim result.number == slide.number and result.notes == slide.notes and result.pages.size >= 1
-  claim every piece: Piece { piece.in_remodeled(result) == piece.in_slide(slide) }
+  claim every piece: Piece {
+    piece.in_remodeled(result) == piece.in_slide(slide) + piece.by_joining(result.rows)
+  }
+
+  claim has_rows_as_marked(result, slide)
   claim repeats_first_title(result.pages) and keeps_captions(result)
   claim places_text(result, theme.layouts) and places_figures(result, theme.layouts)
   claim result.roles.tells_of_close_captions(slide, canvases.source, repeats)
@@ -212,10 +234,22 @@ fn one_slide(slide: Slide, repeats: Repeats, theme: Theme, canvases: Canvases) -
 
   found = roles.infer(slide, canvases.source, repeats)
   var unplaced = never_placed(found)
-  bodies = placeable_text(found.bodies, theme.layouts, edit unplaced)
+  body_rows = if slide.is_read_by_rows { rows.read(found.bodies) } else { [] }
+  bodies = if rows.as_one_box(body_rows) is some(box) {
+    placeable_text([box], theme.layouts, edit unplaced)
+  } else {
+    placeable_text(found.bodies, theme.layouts, edit unplaced)
+  }
+
   figures = placeable_figures(found.figures, theme.layouts, edit unplaced)
-  columns =
-    bodies.chunks_by(stream => stream.column).map(column => column.map(stream => stream.box.line))
+  columns = bodies.chunks_by(stream => stream.column).map(column => {
+    if slide.is_read_by_rows {
+      rows.box_lines(body_rows)
+    } else {
+      column.map(stream => stream.box.line)
+    }
+  })
+
   var pending = Pending {
     title: found.title,
     bodies,
@@ -238,10 +272,12 @@ fn one_slide(slide: Slide, repeats: Repeats, theme: Theme, canvases: Canvases) -
 
   unplaced.sort_by(item => item.line())
   unused_layout = if slide.layout?.name == pages[0].layout { none } else { slide.layout }
-  doubts = order.doubts(found.bodies, found.figures) + found.close_captions
+  loose_boxes: [TextBox] = if slide.is_read_by_rows { [] } else { found.bodies }
+  doubts = order.doubts(loose_boxes, found.figures) + found.close_captions
   Remodeled {
     number: slide.number,
     roles: found,
+    rows: body_rows,
     columns,
     pages,
     notes: slide.notes,

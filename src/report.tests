@@ -63,6 +63,19 @@ test "explains the roles and the scores" {
     """
 }
 
+test "rows are explained as one column, and only the pictures among them can be in doubt" {
+  boxes = text("500 150 300 40", 18, "b")
+    + text("40 150 300 40", 18, "a")
+    + text("50 175 300 40", 18, "c")
+    + picture("40 140 300 200", "a.png")
+    + picture("200 250 300 200", "b.png")
+  printed = report_on("slide\nread by rows\n{boxes}", samples.company_layouts(), explain: true)
+  expect printed.lines().filter(line => line.contains("at lines")) == [
+    "    slide 1 (now 1-2): the boxes at lines 9, 10 overlap, and were read from the top",
+    "      column at lines 5, 3, 7",
+  ]
+}
+
 test "a deck can't control the terminal" {
   expect report_on("slide\n" + picture("0 0 99 99", "\u{1b}[2J.png"), "layout Blank")
     .ends_with(": \u{fffd}[2J.png\n")

@@ -7,6 +7,7 @@ import ./page { Framed, Pending, figures_in }
 import ./pour { Stream }
 import ./remodel { Page, Remodeled, Unplaced }
 import ./roles { Figure, Roles }
+import ./rows { Row }
 import ./syntax { Paragraph }
 
 // A picture, a shape or an empty text box is known by its line in the deck's file.
@@ -27,6 +28,15 @@ pub spec fn Piece.in_box(self, box: TextBox?) -> Int {
 pub spec fn Piece.in_boxes(self, boxes: [TextBox]) -> Int {
   boxes.sum(box => @in_text(box.paragraphs))
 }
+
+// Counts it in the boxes that the rows were made from.
+pub spec fn Piece.in_cells(self, rows: [Row]) -> Int { rows.sum(row => @in_boxes(row.boxes)) }
+
+// Counts it in the paragraphs that stand for those boxes.
+pub spec fn Piece.in_rows(self, rows: [Row]) -> Int { rows.sum(row => @in_text(row.paragraphs)) }
+
+// What a count gains or loses when the rows' paragraphs take the place of their boxes.
+pub spec fn Piece.by_joining(self, rows: [Row]) -> Int { @in_rows(rows) - @in_cells(rows) }
 
 pub spec fn Piece.in_visited(self, boxes: [TextBox], visits: [Size]) -> Int {
   visits.sum(at => order.weight_at(boxes, at, box => @in_text(box.paragraphs)))

@@ -1,0 +1,37 @@
+import ./deck
+import ./geometry { Rect, point }
+import ./samples { text }
+
+fn rows_in(boxes: Str) -> List<Row> { read(deck.parse("slide\n{boxes}").slides[0].texts) }
+
+fn paragraphs_of(boxes: Str) -> Text {
+  rows_in(boxes).flat_map(row => row.paragraphs.map(each => each.text)).join("/")
+}
+
+test "a box joins a row if it starts above the middle of the row's first box" {
+  first = text("200 100 99 40", 18, "a")
+  expect paragraphs_of(first + text("0 119.99 99 40", 18, "b")) == "b\ta"
+  expect paragraphs_of(first + text("0 120 99 40", 18, "b")) == "a/b"
+
+  // A tall box that joins doesn't make the row any deeper.
+  expect paragraphs_of(text("300 100 99 400", 18, "b") + first + text("0 120 99 40", 18, "c"))
+    == "a\tb/c"
+}
+
+test "a box keeps its paragraphs only if it's alone in its row" {
+  list = text("0 100 99 40", 18, "- a/  - b")
+  expect paragraphs_of(list) == "- a/  - b"
+  expect paragraphs_of(list + text("200 100 99 40", 18, "c/d")) == "- a   - b\tc d"
+}
+
+test "one box covers the rows, however far apart they are" {
+  boxes = text("-1000000 20 5 5", 18, "a") + text("1000000 10 1000000 1000000", 18, "b")
+  expect as_one_box(rows_in(boxes))?.rect == Rect {
+    left: -1_000_000 * point,
+    top: 10 * point,
+    width: 3_000_000 * point,
+    height: 1_000_000 * point,
+  }
+
+  expect as_one_box([]) is none
+}
