@@ -123,6 +123,13 @@ Once each picture is paired with a caption, a caption that isn't above its pictu
 
 This repeats while a box qualifies, taking the highest and then the leftmost. A box that two captions could take goes to the picture that's looked at first, by rows and from the left. The caption is then placed whole, or unplaced with its picture. A box outside these limits is ordinary text, and may land on another slide.
 
+## Text that was parted from a picture
+An unmarked box of body text may be a caption that you need to mark. It's reported if it lies where it could begin or continue a picture's caption, whatever its type size and length, and if the picture is placed and some of the box is placed on another slide:
+
+    slide 1 (now 1-2): the boxes at lines 4, 5 are a picture and text that were parted
+
+These end the slide's entries under "Uncertain reading order", by the box's line and then the picture's, and don't change the exit code. A box beneath such a box may only be reported once you've marked the upper one. A slide that's read by rows has none.
+
 ## Headings
 A heading usually moves to the next slide with its text. But it may end a slide when its text was bound for another slot with no room, and that isn't reported.
 

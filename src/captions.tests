@@ -161,7 +161,10 @@ test "just the captions that are as near to another photo are reported" (items: 
   }
 
   printed = report.deck_text("old", "new", [remodeled(source_of(items))], false)
-  entries = printed.lines().filter_map(line => line.cut_text(": the boxes at lines ").1)
+  var entries = printed.lines().filter_map(line => line.cut_text(": the boxes at lines ").1)
+
+  // Only the entries on parted text come after them.
+  while entries.last() is some(entry) and entry.ends_with("were parted") { _ = entries.pop() }
   expect entries.count(entry => entry.contains("caption")) == expected.size
   expect entries.last_items(expected.size).join("\n") == expected.join("\n")
 }

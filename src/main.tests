@@ -512,6 +512,23 @@ fn team_slides(is_marked: Bool) -> Text {
   boxes
 }
 
+test "names and lists that left their photos are reported" with scenarios {
+  with_tool(() => {
+    expect run_on(team_slides(is_marked: false), team_layouts) == CommandResult {
+      stdout: """
+        a.deck: 2 slides became 5, in new/a.slides
+          Uncertain reading order
+            slide 1 (now 1-3): the boxes at lines 4, 5 are a picture and text that were parted
+            slide 1 (now 1-3): the boxes at lines 7, 8 are a picture and text that were parted
+            slide 1 (now 1-3): the boxes at lines 10, 11 are a picture and text that were parted
+            slide 2 (now 4-5): the boxes at lines 16, 19 are a picture and text that were parted
+            slide 2 (now 4-5): the boxes at lines 22, 25 are a picture and text that were parted
+
+        """,
+    }
+  })
+}
+
 test "marked names and lists stay with their photos" with scenarios {
   with_tool(() => {
     expect run_on(team_slides(is_marked: true), team_layouts)

@@ -10,6 +10,7 @@ pub table Puzzle | message: Str {
   staggered      | "are staggered, and were read from the top"
   on_picture     | "are a picture and text that lay on it, and were separated"
   caption        | "are a caption and the pictures that it could belong to"
+  parted         | "are a picture and text that were parted"
 }
 
 // `lines` are where the boxes are in the deck's file.

@@ -5,6 +5,7 @@ import ./geometry { Canvases }
 import ./layouts { Layout, Theme }
 import ./order { Doubt }
 import ./page { Draft, Framed, Pending }
+import ./parted
 import ./pour { Stream }
 import ./roles { Figure, Repeats, Roles }
 import ./rows { Row }
@@ -273,7 +274,9 @@ fn one_slide(slide: Slide, repeats: Repeats, theme: Theme, canvases: Canvases) -
   unplaced.sort_by(item => item.line())
   unused_layout = if slide.layout?.name == pages[0].layout { none } else { slide.layout }
   loose_boxes: [TextBox] = if slide.is_read_by_rows { [] } else { found.bodies }
-  doubts = order.doubts(loose_boxes, found.figures) + found.close_captions
+  doubts = order.doubts(loose_boxes, found.figures)
+    + found.close_captions
+    + parted.doubts(slide, loose_boxes, pages)
   Remodeled {
     number: slide.number,
     roles: found,

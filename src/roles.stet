@@ -30,6 +30,13 @@ fn Figure.first_box(self, slide: Slide) -> TextBox? {
   ) else panic("a caption is made of whole boxes")
 }
 
+pub fn Figure.last_box(self, slide: Slide) -> TextBox? {
+  if @caption.is_empty() { return none }
+  slide.texts.first_where(
+    box => not box.paragraphs.is_empty() and @caption.ends_with(box.paragraphs)
+  ) else panic("a caption is made of whole boxes")
+}
+
 pub data Discarded { line: Int, what: Text }
 
 pub data Roles {
@@ -366,12 +373,27 @@ fn is_at_foot(box: TextBox, picture: Rect) -> Bool {
   -picture.height / 5 <= box.rect.top - picture.bottom() <= reach_of(box)
 }
 
+// A box that's above the picture may overlap it by half of a line.
+fn is_above(box: TextBox, picture: Rect) -> Bool {
+  not is_at_foot(box, picture) and picture.top - box.rect.bottom() >= -box.font / 2
+}
+
 // Returns how far the box is from the picture, if it's where a caption would be.
 fn caption_gap(box: TextBox, picture: Rect) -> Int? {
   if not lines_up(box.rect, picture) { return none }
   if is_at_foot(box, picture) { return max(box.rect.top - picture.bottom(), 0) }
   above = picture.top - box.rect.bottom()
-  if -box.font / 2 <= above <= reach_of(box) { max(above, 0) } else { none }
+  if is_above(box, picture) and above <= reach_of(box) { max(above, 0) } else { none }
+}
+
+// Whether the box lies where it could begin the picture's caption, or continue one that ends with
+// `last`, whatever its type size and length.
+pub fn lies_as_caption(box: TextBox, picture: Rect, last: TextBox?) -> Bool {
+  if caption_gap(box, picture) is not none { return true }
+  last is some(end)
+    and not is_above(end, picture)
+    and is_close_beneath(box, end)
+    and lines_up(box.rect, picture)
 }
 
 // A picture and the first box of its caption.
@@ -566,7 +588,8 @@ fn take_caption(
     decreases texts.size
 
     candidates = positions_where(texts, box => {
-      follows(box, last)
+      is_close_beneath(box, last)
+        and box.font <= last.font
         and lines_up(box.rect, picture)
         and not is_footer(box, canvas)
         and is_label(caption[..] + box.paragraphs)
@@ -578,7 +601,6 @@ fn take_caption(
   }
 }
 
-// Whether the box is close beneath the last one, in type that's no larger.
-fn follows(box: TextBox, last: TextBox) -> Bool {
-  last.rect.top < box.rect.top <= last.rect.bottom() + reach_of(box) and box.font <= last.font
+fn is_close_beneath(box: TextBox, last: TextBox) -> Bool {
+  last.rect.top < box.rect.top <= last.rect.bottom() + reach_of(box)
 }

@@ -1,0 +1,42 @@
+// Finds the text that may have been meant as a caption, but that left its picture's slide.
+import ./deck { Slide, TextBox }
+import ./order { Doubt }
+import ./remodel { Page }
+import ./roles
+
+// `pages` are the slide's new ones. The entries go by the box's line, and then the picture's.
+pub fn doubts(slide: Slide, bodies: [TextBox], pages: [Page]) -> List<Doubt> {
+  if pages.size == 1 or pages.all(page => page.pictures.is_empty()) { return [] }
+  page_of = pages_by_line(pages)
+  var pairs = List<(Int, Int)>()
+  for at, page in pages {
+    for framed in page.pictures {
+      picture = framed.figure.picture
+      last = framed.figure.last_box(slide)
+      for box in bodies {
+        if box.mark is none
+            and roles.lies_as_caption(box, picture.rect, last)
+            and box.paragraphs.any(each => page_of.get(each.line) is some(other) and other != at) {
+          pairs.push((box.line, picture.line))
+        }
+      }
+    }
+  }
+
+  pairs.sorted().map(((box, picture)) => Doubt {
+    puzzle: :parted,
+    lines: [min(box, picture), max(box, picture)],
+  })
+}
+
+// Returns the page of each paragraph that was placed in a body slot, by the paragraph's line.
+fn pages_by_line(pages: [Page]) -> Map<Int, Size> {
+  var found = Map<Int, Size>()
+  for at, page in pages {
+    for body in page.bodies {
+      for each in body.paragraphs { found[each.line] = at }
+    }
+  }
+
+  found
+}
