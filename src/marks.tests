@@ -4,6 +4,7 @@ import ./deck
 import ./layouts
 import ./output
 import ./remodel { Remodeled }
+import ./report
 import ./samples { picture, text }
 
 // Boxes are drawn on a coarse grid, so that they often overlap, line up and tie. The last column is
@@ -257,4 +258,131 @@ test "marks don't change how the next slide is written" (
   }) else panic("there are two")
 
   expect with_marks == without
+}
+
+fn modeled_rows(drawing: [Drawn], bodies: [Size]) -> List<Text> {
+  var paragraphs = List<Text>(), rest = copy bodies
+  while rest.first() is some(first) {
+    middle = drawing[first].top() + 10
+    row = rest.filter(at => drawing[at].top() < middle).sorted_by(at => drawing[at].left())
+    rest.retain(at => not row.has(at))
+    if row is [only] {
+      paragraphs.append(paragraphs_at(drawing, only))
+    } else {
+      paragraphs.push(row.map(at => paragraphs_at(drawing, at).join(" ")).join("\t"))
+    }
+  }
+
+  paragraphs
+}
+
+// A paragraph of the new deck, with the first word of the line that it's under.
+data Written { kind: Text, text: Text }
+
+fn written(slide: Remodeled) -> List<Written> {
+  syntax.entries(output.deck_text([slide]))
+    .filter(entry => entry.keyword != "repeated")
+    .flat_map(entry => entry.paragraphs.map(each => Written {
+      kind: entry.keyword,
+      text: each.text,
+    }))
+}
+
+test "text is written once, in a slot for its role or as unplaced, and rows are whole and in order" (
+  drawn: Drawing,
+  heading: Heading,
+  offers: Offers,
+) {
+  drawing = acceptable(drawn)
+  slide = first_slide(source_of(drawing), offers, heading)
+  all = roles_found(drawing, slide.roles)
+  rows = if heading.is_by_rows {
+    modeled_rows(drawing, boxes_with(drawing, all, :body))
+  } else {
+    []
+  }
+
+  var expected = rows.map(row => Written { kind: "body", text: row })
+  for at, role in all {
+    if heading.is_by_rows and role is :body { continue }
+    kind = if role is :caption(_) { "caption" } else { "{role}" }
+    for each in paragraphs_at(drawing, at) { expected.push(Written { kind, text: each }) }
+  }
+
+  found = written(slide)
+  expect found.map(each => each.text).sorted() == expected.map(each => each.text).sorted()
+  for each in found {
+    expect expected.has(each) or (each.kind == "unplaced" and slide.needs_placing())
+  }
+
+  if heading.is_by_rows {
+    placed = found.filter(each => each.kind == "body").map(each => each.text)
+    expect placed == rows.filter(row => placed.has(row))
+    expect not slide.doubts.any(doubt => doubt.lines.any(line => all[box_at(line)] is :body))
+  }
+}
+
+test "a slide starts on its marked layout, or the report says that it doesn't" (
+  drawn: Drawing,
+  offers: Offers,
+  layout: Step,
+) {
+  boxes = source_of(acceptable(drawn))
+  name = "{layout % offers.size}"
+  unmarked = first_slide(boxes, offers)
+  slide = first_slide(boxes, offers, Heading { layout })
+  is_told = report.deck_text("old", "new", [slide], false)
+    .contains("line 3: this layout can't start the slide: \"{name}\"\n")
+  expect slide.pages[0].scores == unmarked.pages[0].scores
+  if unmarked.pages[0].scores.any(each => each.layout == name) {
+    expect slide.pages[0].layout == name and not is_told
+  } else {
+    expect is_told and slide.needs_placing()
+    expect output.deck_text([slide]) == output.deck_text([unmarked])
+  }
+}
+
+// `caption` is the boxes of the photo's caption.
+fn could_join(box: Drawn, photo: Drawn, caption: [Drawn]) -> Bool {
+  (width, height) = photo.size()
+  overlap = min(box.right(), photo.right()) - max(box.left(), photo.left())
+  if overlap * 2 < width or 200 > 2 * width + 96 { return false }
+  reach = 2 * box.font()
+  if photo.bottom() - height / 5 <= box.top() <= photo.bottom() + reach { return true }
+  if photo.top() - reach <= box.bottom() <= photo.top() + box.font() / 2 { return true }
+  last = caption.last() else return false
+  last.bottom() > photo.top() + last.font() / 2 and last.top() < box.top() <= last.bottom() + reach
+}
+
+test "just the unmarked text that lies as a caption would, and left the photo, is reported" (
+  drawn: Drawing,
+  offers: Offers,
+) {
+  drawing = acceptable(drawn)
+  slide = first_slide(source_of(drawing), offers)
+  all = roles_found(drawing, slide.roles)
+  var expected = List<Text>()
+  for at, box in drawing {
+    if all[at] is not :body or box.ask() is not none { continue }
+    for other, photo in drawing {
+      home = slide.pages.find_where(page => {
+        page.pictures.any(framed => framed.figure.picture.line == line_of(other))
+      }) else continue
+
+      is_parted = (slide.pages[..home] + slide.pages[home + 1..]).any(page => {
+        page.bodies.any(body => body.paragraphs.any(each => box_at(each.line) == at))
+      })
+
+      caption = boxes_with(drawing, all, :caption(other)).map(each => drawing[each])
+      if is_parted and could_join(box, photo, caption) {
+        lines = "{line_of(min(at, other))}, {line_of(max(at, other))}"
+        expected.push("{lines} are a picture and text that were parted")
+      }
+    }
+  }
+
+  printed = report.deck_text("old", "new", [slide], false)
+  entries = printed.lines().filter_map(line => line.cut_text(": the boxes at lines ").1)
+  expect entries.count(entry => entry.contains("parted")) == expected.size
+  expect entries.last_items(expected.size).join("\n") == expected.join("\n")
 }

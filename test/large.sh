@@ -1,5 +1,5 @@
 #!/bin/sh
-# Runs many decks, a very long list and very crowded slides through the built program, $PROGRAM.
+# Runs many decks, a very long list and table, and very crowded slides through the built program, $PROGRAM.
 set -eu
 
 cat > layouts <<'END'
@@ -42,11 +42,32 @@ awk 'BEGIN {
     print "text", at * 100, "245 90 20 font 14\n| piece", at, "name" > "old/cards.deck"
     print "text", at * 100, "268 90 20 font 12\n| piece", at, "job" > "old/cards.deck"
   }
+
+  print "slide\nread by rows\nlayout Text" > "old/table.deck"
+  for (cell = 0; cell < 100000; cell++) {
+    print "text", cell % 4 * 200, int(cell / 4) * 30, "190 25 font 18\nas body" > "old/table.deck"
+    print "| cell", cell > "old/table.deck"
+  }
+
+  print "size 100000 540\nslide" > "old/named.deck"
+  print "size 100000 540\nslide" > "old/parted.deck"
+  for (at = 0; at < 1000; at++) {
+    card = "picture " at * 100 " 150 90 90 a.png\ntext " at * 100 " 245 90 20 font 18"
+    print card "\nas caption of a.png\n| piece", at, "name" > "old/named.deck"
+    print card "\n| piece", at, "name" > "old/parted.deck"
+  }
 }'
 
 "$PROGRAM" layouts old/*.deck --out new > report
 grep -qxF 'old/list.deck: 1 slide became 12500, in new/list.slides' report
 grep -qxF 'old/cards.deck: 1 slide became 1000, in new/cards.slides' report
+grep -qxF 'old/table.deck: 1 slide became 3125, in new/table.slides' report
+grep -qxF 'old/named.deck: 1 slide became 1000, in new/named.slides' report
+test "$(grep -c '^    slide 1 (now 1-1125).*were parted$' report)" = 1000
+
+# The table has each of its cells once, four to a row and in order.
+grep '| cell' old/table.deck | cut -c 3- | paste - - - - > expected
+grep '| cell' new/table.slides | cut -c 7- | cmp expected -
 
 # The new decks have just the pieces that the old ones had.
 cat old/* | grep piece | sort > expected
