@@ -21,8 +21,20 @@ pub fn obey(slide: Slide, guessed: Roles) -> Roles {
 
 // Returns the boxes of each picture's caption, and gives the other boxes their roles.
 fn deal_texts(slide: Slide, guesses: Map<Int, TextRole>, edit found: Roles) -> List<List<TextBox>> {
+  claim result.size == slide.pictures.size
+  claim every piece: Piece {
+    piece.in_roles(found) + piece.in_groups(result)
+      == piece.in_roles(old found) + slide.texts.sum(box => piece.in_old_box(box))
+  }
+
   var captions = slide.pictures.map(_ => List<TextBox>())
-  for box in slide.texts {
+  for at, box in slide.texts {
+    invariant captions.size == slide.pictures.size
+    invariant every piece: Piece {
+      piece.in_roles(found) + piece.in_groups(captions)
+        == piece.in_roles(old found) + slide.texts[..at].sum(each => piece.in_old_box(each))
+    }
+
     if box.paragraphs.is_empty() {
       found.discard_empty(box)
       continue
@@ -50,7 +62,20 @@ fn deal_pictures(
   captions: [List<TextBox>],
   edit found: Roles,
 ) {
+  proved require captions.size == pictures.size
+  claim every piece: Piece {
+    piece.in_roles(found)
+      == piece.in_roles(old found) + piece.in_pictures(pictures) + piece.in_groups(captions)
+  }
+
   for at, picture in pictures {
+    invariant every piece: Piece {
+      piece.in_roles(found)
+        == piece.in_roles(old found)
+          + piece.in_pictures(pictures[..at])
+          + piece.in_groups(captions[..at])
+    }
+
     caption = caption_of(captions[at])
     match picture_role(picture, not caption.is_empty(), guesses) {
       :kept => found.figures.push(Figure { picture, caption })
@@ -61,7 +86,17 @@ fn deal_pictures(
 }
 
 fn caption_of(boxes: [TextBox]) -> List<Paragraph> {
-  boxes.sorted_by(box => (box.rect.top, box.rect.left)).flat_map(box => box.paragraphs)
+  claim every piece: Piece { piece.in_text(result) == piece.in_boxes(boxes) }
+
+  var caption = List<Paragraph>()
+  sorted = boxes.sorted_by(box => (box.rect.top, box.rect.left))
+  for at, box in sorted {
+    invariant every piece: Piece { piece.in_text(caption) == piece.in_boxes(sorted[..at]) }
+
+    caption.extend(box.paragraphs)
+  }
+
+  caption
 }
 
 fn text_role(box: TextBox, slide: Slide, guesses: Map<Int, TextRole>) -> TextRole {

@@ -236,12 +236,8 @@ fn one_slide(slide: Slide, repeats: Repeats, theme: Theme, canvases: Canvases) -
   found = roles.infer(slide, canvases.source, repeats)
   var unplaced = never_placed(found)
   body_rows = if slide.is_read_by_rows { rows.read(found.bodies) } else { [] }
-  bodies = if rows.as_one_box(body_rows) is some(box) {
-    placeable_text([box], theme.layouts, edit unplaced)
-  } else {
-    placeable_text(found.bodies, theme.layouts, edit unplaced)
-  }
-
+  boxes = boxes_to_place(found.bodies, body_rows)
+  bodies = placeable_text(boxes, theme.layouts, edit unplaced)
   figures = placeable_figures(found.figures, theme.layouts, edit unplaced)
   columns = bodies.chunks_by(stream => stream.column).map(column => {
     if slide.is_read_by_rows {
@@ -288,6 +284,16 @@ fn one_slide(slide: Slide, repeats: Repeats, theme: Theme, canvases: Canvases) -
     doubts,
     unused_layout,
   }
+}
+
+// The body's own boxes are placed, unless they were read as rows.
+fn boxes_to_place(bodies: [TextBox], body_rows: [Row]) -> List<TextBox> {
+  claim every piece: Piece {
+    piece.in_boxes(result)
+      == if body_rows.is_empty() { piece.in_boxes(bodies) } else { piece.in_rows(body_rows) }
+  }
+
+  if rows.as_one_box(body_rows) is some(box) { [box] } else { bodies }
 }
 
 // The marked layout comes first, and then a title slot.

@@ -173,6 +173,11 @@ fn guess(slide: Slide, canvas: Canvas, repeats: Repeats) -> Roles {
 
 // Starts a slide's roles by discarding its shapes.
 pub fn Roles.of_shapes(slide: Slide) -> Roles {
+  claim result.title is none
+  claim every piece: Piece {
+    piece.in_roles(result) == slide.shapes.sum(shape => piece.at_line(shape.line))
+  }
+
   var roles = Roles {}
   for at, shape in slide.shapes {
     invariant roles.title is none

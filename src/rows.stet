@@ -8,6 +8,8 @@ import ./tally { Piece }
 pub type Row { pub readonly boxes: List<TextBox>, pub readonly paragraphs: List<Paragraph> }
 
 fn Row.new(members: [TextBox]) -> Row {
+  claim every piece: Piece { piece.in_boxes(result.boxes) == piece.in_boxes(members) }
+
   boxes = members.sorted_by(box => box.rect.left)
   if boxes.size == 1 { return Row { boxes, paragraphs: boxes[0].paragraphs } }
   text = boxes.map(box => box.paragraphs.map(each => each.text).join(" ")).join("\t")
@@ -19,7 +21,10 @@ pub fn read(boxes: [TextBox]) -> List<Row> {
   claim every piece: Piece { piece.in_cells(result) == piece.in_boxes(boxes) }
 
   var groups = List<List<TextBox>>()
-  for box in boxes.sorted_by(each => (each.rect.top, each.rect.left)) {
+  sorted = boxes.sorted_by(each => (each.rect.top, each.rect.left))
+  for at, box in sorted {
+    invariant every piece: Piece { piece.in_groups(groups) == piece.in_boxes(sorted[..at]) }
+
     if edit groups.last() is some(group) and starts_above_middle(box, group[0]) {
       group.push(box)
     } else {
@@ -36,6 +41,7 @@ fn starts_above_middle(box: TextBox, first: TextBox) -> Bool {
 
 // Returns one box that covers the rows and has all of their text, or none if there are no rows.
 pub fn as_one_box(rows: [Row]) -> TextBox? {
+  claim (result is none) == rows.is_empty()
   claim every piece: Piece { piece.in_box(result) == piece.in_rows(rows) }
 
   first = (try rows.first()).boxes[0]

@@ -29,6 +29,10 @@ pub spec fn Piece.in_boxes(self, boxes: [TextBox]) -> Int {
   boxes.sum(box => @in_text(box.paragraphs))
 }
 
+pub spec fn Piece.in_groups(self, groups: [List<TextBox>]) -> Int {
+  groups.sum(group => @in_boxes(group))
+}
+
 // Counts it in the boxes that the rows were made from.
 pub spec fn Piece.in_cells(self, rows: [Row]) -> Int { rows.sum(row => @in_boxes(row.boxes)) }
 
