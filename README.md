@@ -93,9 +93,9 @@ A wrong mark gives exit code 2, with its line:
 - an unknown layout or FILE, or a caption for a picture that's marked as decoration.
 
 ## Which layout a titled slide gets
-A layout is scored if it holds the start of the slide's remaining body text or pictures, or if the slide has neither. Unless a `layout` mark chooses one, if an old slide has a title, its first new slide gets the best score among the scored layouts that have a title slot, or the first of those in the file in a tie. That holds even if the title is too long for the slot, and it's then listed as unplaced for you to shorten. An untitled layout wins only if no titled one is scored.
+A layout is scored if it holds the start of the slide's remaining body text or pictures, or if the slide has neither. If an old slide has a title, and no `layout` mark that can be obeyed, its first new slide gets the best score among the scored layouts that have a title slot, or the first of those in the file in a tie. That holds even if the title is too long for the slot, and it's then listed as unplaced for you to shorten. An untitled layout wins only if no titled one is scored.
 
-Continuations and slides with no title just get the best score. `--explain` always lists the layouts by score, so the one at the top may not be the one that was used.
+Continuations, and other slides with no title, just get the best score. `--explain` always lists the layouts by score, so the one at the top may not be the one that was used.
 
 ## Which picture a caption goes to
 A slide's pictures and the labels that could be their captions are paired nearest first, in two trials. One allows only a label beneath the picture or over its lowest fifth, and the other only a label above it.
@@ -121,7 +121,7 @@ Once each picture is paired with a caption, a caption that isn't above its pictu
 - isn't the title, a footer or part of another caption;
 - leaves the whole caption with at most 3 paragraphs, 200 characters and one list item.
 
-This repeats while a box qualifies, taking the highest and then the leftmost. A box that two captions could take goes to the picture that's looked at first, by rows and from the left. The caption is then placed whole, or unplaced with its picture. A box outside these limits is ordinary text, and may land on another slide.
+This repeats while a box qualifies, taking the highest and then the leftmost. A box that two captions could take goes to the picture that's looked at first, by rows and from the left. The caption is then placed whole, or unplaced with its picture. A box outside these limits is ordinary text unless you mark it, and may land on another slide.
 
 ## Text that was parted from a picture
 An unmarked box of body text may be a caption that you need to mark. It's reported if it lies where it could begin or continue a picture's caption, whatever its type size and length, and if the picture is placed and some of the box is placed on another slide:
@@ -135,30 +135,33 @@ A heading usually moves to the next slide with its text. But it may end a slide 
 
 ## What's proved and what's tested
 **Proved,** for every deck and set of layouts. These start from the deck as it was read, and stop at the slides as they're held before being written out.
-- Every paragraph is placed once, word for word, or listed as unplaced. The only exception is a title, and a continuation's is always the first slide's.
+- Every paragraph is placed once, word for word, or listed as unplaced. The only exception is a title, and a continuation's is always the first slide's. On a slide that's read by rows, each box of the body is in just one row, and it's the row's text that's placed or listed. That's the text of its boxes, word for word, with only the tabs and spaces added. Which boxes share a row, and their order, are only tested.
+- Every marked box has its mark's role. A caption's mark puts all of its box's text in the caption of a picture with that file. Which of several it is, the order of a caption's boxes, and that unmarked boxes keep their roles are only tested.
+- A slide starts on the layout that it's marked with, if that was scored. Otherwise the mark is kept for the report.
 - Every picture, shape and empty box is placed, listed as unplaced or marked as discarded, just once. Each is known here by its line in the deck.
 - A picture is on one slide with the whole of the caption that was found for it, or they're unplaced together. Finding captions is only tested.
-- If a caption's first box could be the caption of another picture, and is no farther from that one, its slide has an entry for the report that names the box and both pictures. Which boxes could be a picture's caption, that there are no other such entries, and their order are only tested.
-- A slide with a title starts on a layout with a title slot, if any such layout was scored. Which layouts are scored, and which of the titled ones wins, are only tested.
-- A paragraph of body text is placed in a body slot, if any layout has one with room for the lines that were counted. A picture that's on the slide and isn't decoration is placed, if any layout has a slot for it, with a caption slot that holds its caption if it has one.
+- If a caption's first box is unmarked, could be the caption of another picture, and is no farther from that one, its slide has an entry for the report that names the box and both pictures. Which boxes could be a picture's caption, that there are no other such entries, and their order are only tested.
+- A slide with a title starts on a layout with a title slot, if any such layout was scored and no `layout` mark was obeyed. Which layouts are scored, and which of the titled ones wins, are only tested.
+- A paragraph of body text, or a row, is placed in a body slot, if any layout has one with room for the lines that were counted. A picture that's kept is placed, if any layout has a slot for it, with a caption slot that holds its caption if it has one.
 - A slide uses only the slots of the layout that it names, and none of them twice. Each is used as the kind of slot that it is, except that a caption may borrow a body slot. Which one it borrows is only tested.
 - The lines counted for a slot's paragraphs never add up to more than it holds.
 - A paragraph counts at least a line for each part between its forced breaks, and enough lines to hold that part's characters beside its indent and marker. Finding those parts and the marker, the characters' widths and the room that's lost by wrapping at spaces are only tested. Widths go by characters, and not by a font.
 - Each old slide becomes one or more new ones, in the same order and with its own notes.
 - Remodeling always ends, including the loops that keep columns in order and add continuations. That doesn't say how soon.
 
-They'd still hold if every picture were taken for decoration, or all text for lying off the slide, since giving each box its role is only tested. So is finding room for a title, a footer or a caption that needs a body slot.
+They'd still hold if every unmarked picture were taken for decoration, or all unmarked text for lying off the slide, since guessing each box's role is only tested. So is finding room for a title, a footer or a caption that needs a body slot.
 
 Also proved, of smaller parts:
 - When a slide's room is shared out, a box gets none until the boxes before it in its column, and those before it in its slot, have been placed to their ends. Finding the columns, and writing the text in that order, are only tested.
 - A file is only written at a path that has passed the check against the inputs. To pass, it has to lead to nothing, or to a file that the system says is none of them. The check is made once, before any writing.
 - If a deck can't be saved, its error is passed to the code that prints errors.
 
-**Checked at run time:** that the text and the pictures that were chosen for a slot fit it, that some layout takes what's left of a slide, and that indexes and sums are in range. A deck that fails one of these is skipped, with exit code 101.
+**Checked at run time:** that the text and the pictures that were chosen for a slot fit it, that some layout takes what's left of a slide, that every box was given a guess and no wrong mark got past the reader, and that indexes and sums are in range. A deck that fails one of these is skipped, with exit code 101.
 
-**Only tested:** reading the files, roles, reading order, scores, the report and the text that's written.
+**Only tested:** reading the files and refusing wrong marks, guessed roles, reading order, scores, parted text, the report and the text that's written.
 - The written text is checked on generated decks and layouts, with list markers, indents, wide characters and forced breaks. Line counts are compared with a separate model, src/typeset.tests.
 - Roles are checked on drawn slides not to depend on the order of the boxes in the file, or on what lies off the slide.
 - Captions are checked on drawn grids of photos, and on scattered boxes their pairs and their entries in the report are compared with a separate model, in src/captions.tests.
+- On drawn slides with marks, the roles, the rows and the entries on parted text are compared with separate models, in src/marks.tests. Marked text is checked to be written in its kind of slot or as unplaced, a layout that isn't used to be reported, and the marks not to change how the next slide is written.
 - On drawn layouts, a titled slide is checked to start on the best titled layout that holds some of it, and any other slide to get the best score.
 - The rules for columns in NOTES.md are checked on tidy columns, and on boxes and slots that are scattered at random: no column cuts in beneath another, columns start in order, a box comes after the one above it, and a heading's text isn't held over from the slot beneath it. For scattered boxes, the columns are the ones that the program found.

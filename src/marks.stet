@@ -8,9 +8,47 @@ import ./tally { Piece }
 type TextRole = title | body | footer | caption(Size) | slide_number | off_slide
 type PictureRole = kept | off_slide | discarded(Text)
 
+// Every marked box has its mark's role. An empty one is refused when the deck is read.
+pub spec fn are_obeyed(slide: Slide, found: Roles) -> Bool {
+  (every box in slide.texts {
+    box.paragraphs.is_empty()
+      or (has_plain_role(box, found) and has_caption_role(box, found.figures))
+  }) and every picture in slide.pictures { has_picture_role(picture, found) }
+}
+
+spec fn has_plain_role(box: TextBox, found: Roles) -> Bool {
+  (box.mark is not some(:title) or found.title == box)
+    and (box.mark is not some(:body) or found.bodies.has(box))
+    and (box.mark is not some(:footer) or found.footers.has(box))
+}
+
+spec fn has_caption_role(box: TextBox, figures: [Figure]) -> Bool {
+  box.mark is not some(:caption(file)) or any figure in figures {
+    figure.picture.file == file.name and is_within(box, figure.caption)
+  }
+}
+
+spec fn is_within(box: TextBox, caption: [Paragraph]) -> Bool {
+  every each in box.paragraphs { caption.has(each) }
+}
+
+spec fn has_picture_role(picture: Picture, found: Roles) -> Bool {
+  (picture.mark is not some(:picture) or any figure in found.figures { figure.picture == picture })
+    and (picture.mark is not some(:decoration)
+      or any item in found.discarded { item.line == picture.line })
+}
+
+// The box is among those for a picture of the file that its mark names.
+spec fn is_dealt_as_caption(box: TextBox, pictures: [Picture], captions: [List<TextBox>]) -> Bool {
+  box.mark is not some(:caption(file)) or any at, picture in pictures {
+    picture.file == file.name and at < captions.size and captions[at].has(box)
+  }
+}
+
 // Deals the boxes out again, each by its mark if it has one, and otherwise as it was guessed.
 pub fn obey(slide: Slide, guessed: Roles) -> Roles {
   claim every piece: Piece { piece.in_roles(result) == piece.in_slide(slide) }
+  claim are_obeyed(slide, result)
 
   var found = Roles.of_shapes(slide)
   captions = deal_texts(slide, text_guesses(slide, guessed), edit found)
@@ -22,6 +60,11 @@ pub fn obey(slide: Slide, guessed: Roles) -> Roles {
 // Returns the boxes of each picture's caption, and gives the other boxes their roles.
 fn deal_texts(slide: Slide, guesses: Map<Int, TextRole>, edit found: Roles) -> List<List<TextBox>> {
   claim result.size == slide.pictures.size
+  claim every box in slide.texts {
+    box.paragraphs.is_empty()
+      or (has_plain_role(box, found) and is_dealt_as_caption(box, slide.pictures, result))
+  }
+
   claim every piece: Piece {
     piece.in_roles(found) + piece.in_groups(result)
       == piece.in_roles(old found) + slide.texts.sum(box => piece.in_old_box(box))
@@ -30,6 +73,14 @@ fn deal_texts(slide: Slide, guesses: Map<Int, TextRole>, edit found: Roles) -> L
   var captions = slide.pictures.map(_ => List<TextBox>())
   for at, box in slide.texts {
     invariant captions.size == slide.pictures.size
+    invariant every done in slide.texts[..at] {
+      done.paragraphs.is_empty() or has_plain_role(done, found)
+    }
+
+    invariant every done in slide.texts[..at] {
+      done.paragraphs.is_empty() or is_dealt_as_caption(done, slide.pictures, captions)
+    }
+
     invariant every piece: Piece {
       piece.in_roles(found) + piece.in_groups(captions)
         == piece.in_roles(old found) + slide.texts[..at].sum(each => piece.in_old_box(each))
@@ -56,6 +107,13 @@ fn deal_texts(slide: Slide, guesses: Map<Int, TextRole>, edit found: Roles) -> L
   captions
 }
 
+spec fn has_figure(picture: Picture, boxes: [TextBox], figures: [Figure]) -> Bool {
+  every box in boxes {
+    box.paragraphs.is_empty()
+      or any figure in figures { figure.picture == picture and is_within(box, figure.caption) }
+  }
+}
+
 fn deal_pictures(
   pictures: [Picture],
   guesses: Map<Int, PictureRole>,
@@ -63,12 +121,19 @@ fn deal_pictures(
   edit found: Roles,
 ) {
   proved require captions.size == pictures.size
+  claim found.title == (old found).title
+    and found.bodies == (old found).bodies
+    and found.footers == (old found).footers
+  claim every picture in pictures { has_picture_role(picture, found) }
+  claim every at, picture in pictures { has_figure(picture, captions[at], found.figures) }
   claim every piece: Piece {
     piece.in_roles(found)
       == piece.in_roles(old found) + piece.in_pictures(pictures) + piece.in_groups(captions)
   }
 
   for at, picture in pictures {
+    invariant every done in pictures[..at] { has_picture_role(done, found) }
+    invariant every done in 0..at { has_figure(pictures[done], captions[done], found.figures) }
     invariant every piece: Piece {
       piece.in_roles(found)
         == piece.in_roles(old found)
@@ -87,11 +152,13 @@ fn deal_pictures(
 
 fn caption_of(boxes: [TextBox]) -> List<Paragraph> {
   claim every piece: Piece { piece.in_text(result) == piece.in_boxes(boxes) }
+  claim every box in boxes { is_within(box, result) }
 
   var caption = List<Paragraph>()
   sorted = boxes.sorted_by(box => (box.rect.top, box.rect.left))
   for at, box in sorted {
     invariant every piece: Piece { piece.in_text(caption) == piece.in_boxes(sorted[..at]) }
+    invariant every done in sorted[..at] { is_within(done, caption) }
 
     caption.extend(box.paragraphs)
   }

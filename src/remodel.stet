@@ -3,6 +3,7 @@ import ./deck { Deck, Named, Picture, Slide, TextBox }
 import ./fill { Fill }
 import ./geometry { Canvases }
 import ./layouts { Layout, Theme }
+import ./marks
 import ./order { Doubt }
 import ./page { Draft, Framed, Pending }
 import ./parted
@@ -121,6 +122,9 @@ pub fn whole_deck(deck: Deck, theme: Theme) -> List<Remodeled> {
     }
   }
 
+  // Every marked box has its mark's role.
+  claim every at, each in result { marks.are_obeyed(deck.slides[at], each.roles) }
+
   // The rows hold all of the body if the slide is marked so, and otherwise there are none.
   claim every at, each in result { has_rows_as_marked(each, deck.slides[at]) }
 
@@ -222,7 +226,7 @@ fn one_slide(slide: Slide, repeats: Repeats, theme: Theme, canvases: Canvases) -
     piece.in_remodeled(result) == piece.in_slide(slide) + piece.by_joining(result.rows)
   }
 
-  claim has_rows_as_marked(result, slide)
+  claim marks.are_obeyed(slide, result.roles) and has_rows_as_marked(result, slide)
   claim repeats_first_title(result.pages) and keeps_captions(result)
   claim places_text(result, theme.layouts) and places_figures(result, theme.layouts)
   claim result.roles.tells_of_close_captions(slide, canvases.source, repeats)

@@ -125,6 +125,7 @@ pub spec fn Roles.tells_of_close_captions(
 pub fn infer(slide: Slide, canvas: Canvas, repeats: Repeats) -> Roles {
   // Every paragraph, picture and shape gets one role.
   claim every piece: Piece { piece.in_roles(result) == piece.in_slide(slide) }
+  claim marks.are_obeyed(slide, result)
   claim result.tells_of_close_captions(slide, canvas, repeats)
   claim terminates
 

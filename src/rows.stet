@@ -6,6 +6,16 @@ import ./tally { Piece }
 
 // The boxes go from the left, and the paragraphs are what's placed for them.
 pub type Row { pub readonly boxes: List<TextBox>, pub readonly paragraphs: List<Paragraph> }
+  // A row has all of its boxes' text, word for word, and nothing else but what separates it.
+  claim if @boxes.size == 1 {
+    @paragraphs == @boxes[0].paragraphs
+  } else {
+    @paragraphs.size == 1 and is_joined_from(@paragraphs[0].text, @boxes)
+  }
+
+spec fn is_joined_from(text: Str, boxes: [TextBox]) -> Bool {
+  text == boxes.map(box => box.paragraphs.map(each => each.text).join(" ")).join("\t")
+}
 
 fn Row.new(members: [TextBox]) -> Row {
   claim every piece: Piece { piece.in_boxes(result.boxes) == piece.in_boxes(members) }
