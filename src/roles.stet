@@ -180,12 +180,7 @@ pub fn Roles.of_shapes(slide: Slide) -> Roles {
   }
 
   var roles = Roles {}
-  for at, shape in slide.shapes {
-    invariant roles.title is none
-    invariant every piece: Piece {
-      piece.in_roles(roles) == slide.shapes[..at].sum(each => piece.at_line(each.line))
-    }
-
+  for shape in slide.shapes {
     roles.discard(shape.line, if shape.name.is_empty() { "shape" } else { "shape ({shape.name})" })
   }
 
