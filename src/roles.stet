@@ -92,7 +92,12 @@ spec fn names_all(doubt: Doubt, label: TextBox, own: Picture, other: Picture) ->
 }
 
 // A picture that's kept can, and so can one that's only discarded because it has no caption.
-fn can_have_caption(picture: Picture, kept: [Figure], canvas: Canvas, repeats: Repeats) -> Bool {
+spec fn can_have_caption(
+  picture: Picture,
+  kept: [Figure],
+  canvas: Canvas,
+  repeats: Repeats,
+) -> Bool {
   (picture.mark is not some(:decoration)
       and canvas.shows(picture.rect)
       and backdrop_kind(picture, canvas, repeats, is_bare: false) is none)
@@ -139,7 +144,7 @@ pub fn infer(slide: Slide, canvas: Canvas, repeats: Repeats) -> Roles {
 
   roles.close_captions = close_captions(
     roles.figures.map(figure => figure.with_unmarked_label(slide)),
-    slide.pictures.filter(picture => can_have_caption(picture, roles.figures, canvas, repeats)),
+    possible_owners(slide.pictures, roles.figures, canvas, repeats),
   )
 
   roles
@@ -489,6 +494,25 @@ fn trial(pairings: [Pairing]) -> List<Pairing> {
   }
 
   pairs
+}
+
+// Leaves out the pictures that no caption would have saved.
+fn possible_owners(
+  all: [Picture],
+  kept: [Figure],
+  canvas: Canvas,
+  repeats: Repeats,
+) -> List<Picture> {
+  claim every picture in all {
+    if can_have_caption(picture, kept, canvas, repeats) { result.has(picture) }
+  }
+
+  all.filter(picture => {
+    is_ruled_out = picture.mark is some(:decoration)
+      or not canvas.shows(picture.rect)
+      or backdrop_kind(picture, canvas, repeats, is_bare: false) is not none
+    not is_ruled_out or kept.any(figure => figure.picture == picture)
+  })
 }
 
 // Finds the labels that are no farther from another picture that they could belong to. That may be
