@@ -1,7 +1,7 @@
 # Notes
 
 ## Open questions about the spec
-- **On a slide that's read by rows, should text that was parted from a picture be reported?** Here it isn't, since the rows are to be in no entry under "Uncertain reading order". So a name in large type beneath a photo goes into the rows unreported, unless it's marked as a caption.
+- **What should happen to a repeated title that fits its slot, but wouldn't with the `--continued` text?** Here it's repeated without the text, since no slot may get more lines than it holds. That isn't reported, just as a continuation with no room for its title isn't. Would you rather have it listed under "Needs manual placement", with exit code 1?
 
 ## Rules that must always hold
 1. Every piece of my text is placed once, word for word, or listed as unplaced. That includes the text of a row. Only a title is repeated, and only on its own slide's continuations.
@@ -15,6 +15,8 @@
 9. My titled slide starts on a layout with a title slot, whenever one holds some of it. That means the start of its body text or of its pictures, and not the title alone. A `layout` mark that's obeyed comes first.
 10. Every mark is obeyed, or I'm told that it wasn't.
 11. A mark never changes how another old slide is laid out.
+12. My title's own words are never changed, and only a repeated title is added to.
+13. Without `--continued`, nothing is added to any title.
 
 ## Other rules that a user would notice
 Roles, as they're guessed before any marks:
@@ -40,7 +42,7 @@ Order:
 - Text is read from the top, and by columns where boxes are side by side. Pictures go by rows. Slots are ordered in the same way, by their positions. A box that ends up unplaced still counts in finding the columns.
 - The order is reported as uncertain for a grid, and for boxes that overlap, are staggered, are side by side within a column or lie on a picture.
 - Close captions are reported after the slide's other entries, in the order of their lines, even if they're unplaced. The other picture may be a logo or an icon that's discarded, but not a rule or a background. A mark overrides that: a picture that it keeps counts, and one that it discards doesn't.
-- Text that was parted from a picture is reported once for each such picture. It could begin a caption even if the picture has one. It could only continue the caption that the picture ends up with, from that caption's last box, and not if that box is above the picture.
+- Text that was parted from a picture is reported once for each such picture. It could begin a caption even if the picture has one. It could only continue the caption that the picture ends up with, from that caption's last box, and not if that box is above the picture. A slide that's read by rows has no such entries.
 
 Placing:
 - Each new slide gets the best score among the layouts that hold some of what's left, or the first in the file in a tie. The points are in the table in src/score.stet. README.md has the exceptions for a slide with a title or a `layout` mark.
@@ -53,7 +55,8 @@ Placing:
 - A box with no heading takes the slot beneath its own from a later column, if more of it fits there.
 - Speaker notes go on the first slide only.
 - The text that's bound for one slot isn't broken before a sub-item, or after a heading or a colon, unless that would move more than half of the slot's paragraphs. For this, a heading may also lie above the columns that it introduces.
-- A title that isn't on the first slide is unplaced. A continuation repeats it unchanged, if its layout has room.
+- A title that isn't on the first slide is unplaced. A continuation repeats it, if its layout has room.
+- With `--continued TEXT`, a repeated title's last paragraph ends with a space and TEXT, unless it already does or its slot has no room for that. Each `{n}` is the slide's place among its old slide's new ones, counting those with no title. The layouts, their scores and the report don't depend on the option.
 - A footer is placed once, and no slide is added just to hold it. It doesn't outrank a better score, so a layout with no room for it can win. One that gets no room in its own slot goes to the nearest footer slot that has room for all of it.
 - A caption that fits no caption slot takes the body slot nearest to its picture, but never one that's nearer to another picture slot. If that fails too, both are unplaced.
 - Lines wrap at spaces, and inside a word that's wider than the slot. A list item hangs clear of its marker. A wide character counts as 2 and a tab as 4, and a vertical tab or another line separator forces a break.
@@ -65,3 +68,8 @@ Files:
 - Positions and sizes are rounded to a hundredth of a point, and have to be within 1,000,000 points of 0.
 - A deck that's skipped for a fault is named on standard error, and any earlier NAME.slides is left as it was.
 - Two decks whose new names differ only in case are refused.
+
+The text for `--continued`:
+- It's refused if it's empty or only spaces, has a control character or a line break, or isn't UTF-8. A tab or a line break is refused even at one of its ends.
+- Any kind of space is dropped from its ends, such as a no-break space.
+- It's the next argument, even if that begins with a dash, as `-{n}-` does.
