@@ -26,7 +26,7 @@ pub fn is_list_item(text: Str) -> Bool { marker(text) is not none }
 pub fn is_indented(text: Str) -> Bool { split_indent(text).0 > 0 }
 
 // Presentation tools export a line break inside a paragraph as one of these.
-fn is_line_break(character: Char) -> Bool {
+pub fn is_line_break(character: Char) -> Bool {
   character is '\r' | '\u{b}' | '\u{c}' | '\u{85}' | '\u{2028}' | '\u{2029}'
 }
 
