@@ -12,6 +12,7 @@ import ./layouts { Theme }
 import ./output
 import ./remodel { Remodeled }
 import ./report
+import ./suffix { Suffix }
 import ./syntax { Mistake }
 
 // Nothing is written except by io.save, and only to a path that passed the check against the
@@ -21,16 +22,17 @@ claim before io.save(path, _, _) { refuse_to_overwrite_inputs(target: path) retu
 
 // Moves decks of freely placed boxes onto a fixed set of layouts.
 data Options {
-  layouts: cli.File,  // the layouts to use
-  decks: Decks,       // the decks to remodel
-  out: cli.File,      // where to write each deck, as NAME.slides
-  explain: Bool,      // also report each box's role and each layout's score
+  layouts: cli.File,        // the layouts to use
+  decks: Decks,             // the decks to remodel
+  out: cli.File,            // where to write each deck, as NAME.slides
+  explain: Bool,            // also report each box's role and each layout's score
+  continued: cli.AnyText?,  // end each repeated title with TEXT, where {n} is 2, 3 and so on
 }
 
 type Decks = List<cli.File> where it.size > 0
 
 Options is cli.Cli {
-  layouts as "LAYOUTS", decks as "DECK", out as "-o --out FOLDER"
+  layouts as "LAYOUTS", decks as "DECK", out as "-o --out FOLDER", continued as "--continued TEXT"
 }
 
 // Each case holds the message for the user.
@@ -42,6 +44,13 @@ fn parse_file<T: Owned>(file: cli.File, parse: fn(Str) -> T fails Mistake) -> T 
   source = io.read_text(file.path()) catch e { fail Failure.bad_input("{e.unquoted()}") }
   parse(source) catch e {
     fail Failure.bad_input("{file.text()}:{e.line}: {e.message}")
+  }
+}
+
+fn read_suffix(options: Options) -> Suffix? {
+  typed = try options.continued
+  suffix.parse(system.raw_name_bytes(typed.text())) catch problem {
+    fail Failure.bad_input(problem.message)
   }
 }
 
@@ -124,10 +133,14 @@ table Outcome   | exit_code: u8 {
 }
 
 // Tests pass a `remodel_deck` that panics.
-fn run(options: Options, remodel_deck: concurrent fn(Deck, Theme) -> List<Remodeled>) -> Outcome {
+fn run(
+  options: Options,
+  remodel_deck: concurrent fn(Deck, Theme, Suffix?) -> List<Remodeled>,
+) -> Outcome {
   // Whatever else goes wrong, the user is told of a deck that couldn't be written.
   claim after io.save(_, _, _) failed e { report_error(message: "{e.unquoted()}") called }
 
+  continued = read_suffix(options)
   theme = parse_file(options.layouts, layouts.parse)
   jobs = read_jobs(options, theme)
   io.make_folders(options.out.path()) catch e { fail Failure.write_failed("{e.unquoted()}") }
@@ -135,7 +148,7 @@ fn run(options: Options, remodel_deck: concurrent fn(Deck, Theme) -> List<Remode
   for job in jobs {
     // A bug that one deck brings out mustn't cost the user the others.
     converted = tasks.isolated(
-      () => convert(job, remodel_deck(job.deck, theme), options.explain)
+      () => convert(job, remodel_deck(job.deck, theme, continued), options.explain)
     ) catch _ {
       report_fault(job)
       outcome = :fault
@@ -173,7 +186,7 @@ fn report_error(exit_code: u8, message: Str) -> u8 {
   io.report(exit_code, "reslide: {system.unquoted_line(message)}")
 }
 
-fn command(remodel_deck: concurrent fn(Deck, Theme) -> List<Remodeled>) -> u8 {
+fn command(remodel_deck: concurrent fn(Deck, Theme, Suffix?) -> List<Remodeled>) -> u8 {
   options = cli.read<Options>("reslide") catch e { return cli.report(e) }
   outcome = run(options, remodel_deck) catch failure {
     return match failure {

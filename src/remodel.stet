@@ -11,6 +11,7 @@ import ./pour { Stream }
 import ./roles { Figure, Repeats, Roles }
 import ./rows { Row }
 import ./score { Score }
+import ./suffix { Suffix }
 import ./syntax { Paragraph }
 import ./tally { Piece, times_framed, times_unplaced }
 
@@ -104,7 +105,8 @@ spec fn starts_as_marked(remodeled: Remodeled, slide: Slide) -> Bool {
   }
 }
 
-pub fn whole_deck(deck: Deck, theme: Theme) -> List<Remodeled> {
+// `continued` is added to each repeated title.
+pub fn whole_deck(deck: Deck, theme: Theme, continued: Suffix? = none) -> List<Remodeled> {
   // Each old slide becomes at least one new one, in the same order and with its own notes.
   claim result.size == deck.slides.size
   claim every at in 0..result.size {
@@ -167,7 +169,7 @@ pub fn whole_deck(deck: Deck, theme: Theme) -> List<Remodeled> {
 
   repeats = Repeats(deck)
   canvases = Canvases { source: deck.canvas, target: theme.canvas }
-  deck.slides.map(slide => one_slide(slide, repeats, theme, canvases))
+  deck.slides.map(slide => one_slide(slide, repeats, theme, canvases, continued))
 }
 
 spec fn has_rows_as_marked(remodeled: Remodeled, slide: Slide) -> Bool {
@@ -220,7 +222,13 @@ spec fn keeps_captions(remodeled: Remodeled) -> Bool {
   }
 }
 
-fn one_slide(slide: Slide, repeats: Repeats, theme: Theme, canvases: Canvases) -> Remodeled {
+fn one_slide(
+  slide: Slide,
+  repeats: Repeats,
+  theme: Theme,
+  canvases: Canvases,
+  continued: Suffix?,
+) -> Remodeled {
   claim result.number == slide.number and result.notes == slide.notes and result.pages.size >= 1
   claim every piece: Piece {
     piece.in_remodeled(result) == piece.in_slide(slide) + piece.by_joining(result.rows)
@@ -259,7 +267,7 @@ fn one_slide(slide: Slide, repeats: Repeats, theme: Theme, canvases: Canvases) -
     first_layout: slide.layout?.name,
   }
 
-  pages = all_pages(edit pending, theme, canvases)
+  pages = all_pages(edit pending, theme, canvases, continued)
   if pages[0].title is none and found.title is some(box) { unplaced.push(whole_box(:title, box)) }
   spec before = unplaced
   for at, stream in pending.footers {
@@ -311,7 +319,12 @@ spec fn is_good_start(first: Page, pending: Pending, theme: Theme) -> Bool {
 }
 
 // Adds slides until only the title and some footers are left.
-fn all_pages(edit pending: Pending, theme: Theme, canvases: Canvases) -> List<Page> {
+fn all_pages(
+  edit pending: Pending,
+  theme: Theme,
+  canvases: Canvases,
+  continued: Suffix?,
+) -> List<Page> {
   proved require not pending.is_continuation
   claim result.size >= 1 and repeats_first_title(result)
   claim every each in result { each.keeps_to(theme) }
@@ -355,7 +368,12 @@ fn all_pages(edit pending: Pending, theme: Theme, canvases: Canvases) -> List<Pa
 
     decreases pending.amount()
 
-    pages.push(next_page(edit pending, theme, canvases))
+    var next = next_page(edit pending, theme, canvases)
+    if continued is some(added) and next.title is some(title) {
+      next.title = suffix.with_ending(title, added.ending(pages.size + 1))
+    }
+
+    pages.push(next)
   }
 
   pages

@@ -5,7 +5,7 @@ import ./measure
 
 pub type Suffix { pub readonly pattern: Text }
 
-pub table Problem | message: LogLine {
+pub table Problem | message: Str {
   not_utf8        | "--continued has to be UTF-8"
   has_control     | "--continued can't have a tab, a line break or another control character"
   blank           | "--continued can't be empty or only spaces"

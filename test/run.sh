@@ -35,5 +35,11 @@ cp a.deck b.deck
 expect_exit 3 without_stdout "$PROGRAM" plain b.deck a.deck --out blocked
 grep -qF blocked/a.slides err
 
+# Bytes that aren't UTF-8 can't go in a title.
+expect_exit 2 "$PROGRAM" plain a.deck --out unmade --continued "$(printf 'a\377')"
+grep -qF -- --continued err
+test ! -e unmade
+
 expect_exit 0 "$PROGRAM" --help
 grep -q usage out
+grep -qF -- '--continued TEXT' out
