@@ -827,6 +827,21 @@ test "every deck is continued, on each slide whose title has room" with scenario
   })
 }
 
+test "a continuation with no title still counts toward the next one's number" with scenarios {
+  theme = "layout Photo\n{title_slot}picture p 40 120 880 320\n"
+    + "layout Pair\npicture l 40 120 425 310\npicture r 495 120 425 310\n"
+  var boxes = heading("Logos")
+  for at in 0..4 {
+    boxes.add(picture("{40 + at * 220} 140 200 120", "{at}.png"))
+  }
+
+  with_tool(() => {
+    expect run_on(boxes, theme, `--continued {n}`) == became(3)
+    expect written_layouts() == ["Photo", "Pair", "Photo"]
+    expect written_titles() == ["Logos", "Logos 3"]
+  })
+}
+
 test "text that can't end a title is refused, and nothing is written" with scenarios {
   blank = refusal("--continued can't be empty or only spaces")
   control = refusal("--continued can't have a tab, a line break or another control character")

@@ -5,7 +5,9 @@ import unicode/wrapping
 import ./audit
 import ./deck
 import ./layouts
+import ./report
 import ./samples { picture, text }
+import ./suffix
 import ./typeset
 
 type Cell = Int where 0 <= it <= 5
@@ -361,6 +363,75 @@ test "a titled slide starts on the best titled layout that holds some of it" (
     best = rivals.first_where(each => rivals.all(other => other.total() <= each.total()))
     expect best?.layout == page.layout
   }
+}
+
+// What's typed after --continued, and what that should add to the given new slide of an old one.
+table Wording | typed: Str {
+  word        | "word"
+  numbered    | ` {n} `
+  twice       | `日本 {n}/{n} {x}`
+}
+
+fn Wording.ending(self, place: Int) -> Text {
+  match self {
+    :word => " word"
+    :numbered => " {place}"
+    :twice => " 日本 {place}/{place} \{x}"
+  }
+}
+
+// A model of --continued, which edits the blocks of a deck that was written without it.
+fn continued_by_hand(written: Str, wording: Wording) -> Text {
+  var lines = written.lines().map(line => copy line), place = 0
+  for entry in syntax.entries(written) {
+    header = lines[entry.line - 1].words().map(word => copy word)
+    if entry.keyword == "slide" {
+      place = if header.has("continued") { place + 1 } else { 1 }
+    }
+
+    if entry.keyword != "repeated" { continue }
+
+    var held = entry.paragraphs.map(each => each.text)
+    last = held.size - 1
+    if held[last].ends_with(wording.ending(place)) { continue }
+    held[last].add(wording.ending(place))
+    room = header[2].split(':').map(number_in)
+    used = held.sum(each => typeset.lines_of(each, room[2])?.size else room[1] + 1)
+    if used > room[1] { continue }
+    lines[entry.line - 1] = "  repeated title {header[2]} lines {used} of {room[1]}"
+    lines[entry.paragraphs[last].line - 1] = "    | {held[last]}"
+  }
+
+  lines.map(line => "{line}\n").join("")
+}
+
+data Talk { title: Style, has_subtitle: Bool, title_length: Cell, items: Many, photos: Cell }
+type Talks = List<Talk> where 1 <= it.size <= 3
+
+fn Talk.source(self) -> Text {
+  title = @title.around("T" + " word".repeat(@title_length))
+  box = samples.heading(if @has_subtitle { "Above/{title}" } else { title })
+  var source = "slide\n" + samples.marked("title", box)
+  if @items > 0 {
+    source.add(text("40 120 880 150", 18, samples.items(@items)))
+  }
+
+  for at in 0..@photos { source.add(picture("{at * 150} 300 140 100", "{at}.png")) }
+  source
+}
+
+test "--continued changes nothing but the ends of repeated titles, and their lines" (
+  talks: Talks,
+  offers: Offers,
+  wording: Wording,
+) {
+  source = deck.parse(talks.map(talk => talk.source()).join(""))
+  theme = layouts.parse(offered_layouts(offers))
+  plain = remodel.whole_deck(source, theme)
+  continued = remodel.whole_deck(source, theme, suffix.parse(wording.typed))
+  expect deck_text(continued) == continued_by_hand(deck_text(plain), wording)
+  expect report.deck_text("a", "b", continued, explain: true)
+    == report.deck_text("a", "b", plain, explain: true)
 }
 
 const example: [u8] = embed "../examples/sales.deck"

@@ -73,3 +73,10 @@ grep '| cell' new/table.slides | cut -c 7- | cmp expected -
 cat old/* | grep piece | sort > expected
 cat new/* | grep piece | sed 's/^ *//' | sort > found
 cmp expected found
+
+# Under a title, each of the long list's continuations gets its number, and nothing else changes.
+{ cat old/list.deck; printf 'text 40 30 880 60 font 32\n| Title\n'; } > titled.deck
+"$PROGRAM" layouts titled.deck --out plain > report
+"$PROGRAM" layouts titled.deck --out numbered --continued '({n})' > report
+grep -qxF '    | Title (12500)' numbered/titled.slides
+awk '/[|] Title$/ && ++n > 1 { $0 = $0 " (" n ")" } 1' plain/titled.slides | cmp - numbered/titled.slides
