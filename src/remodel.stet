@@ -147,8 +147,11 @@ pub fn whole_deck(deck: Deck, theme: Theme, continued: Suffix? = none) -> List<R
     }
   }
 
-  // The only text that's repeated is the first slide's title.
-  claim every each in result { repeats_first_title(each.pages) }
+  // The only text that's repeated is the first slide's title, and only `continued` is added to it.
+  claim every each in result { repeats_first_title(each.pages, continued) }
+
+  // No slide's title has lost or changed any of the user's words.
+  claim every each in result { keeps_title_words(each.pages, each.roles.title) }
 
   // A picture and the whole of its caption are on one slide, or are unplaced together.
   claim every each in result { keeps_captions(each) }
@@ -207,10 +210,23 @@ spec fn places_figures(remodeled: Remodeled, layouts: [Layout]) -> Bool {
   }
 }
 
-spec fn repeats_first_title(pages: [Page]) -> Bool {
+spec fn repeats_first_title(pages: [Page], continued: Suffix?) -> Bool {
+  every at, each in pages {
+    if each.title is some(shown) {
+      pages[0].title is some(first)
+        and if at > 0 and continued is some(added) {
+          suffix.is_continued(shown, first.paragraphs, added.ending(at + 1))
+        } else {
+          shown.paragraphs == first.paragraphs
+        }
+    }
+  }
+}
+
+spec fn keeps_title_words(pages: [Page], title: TextBox?) -> Bool {
   every each in pages {
     if each.title is some(shown) {
-      pages[0].title is some(first) and shown.paragraphs == first.paragraphs
+      title is some(box) and suffix.keeps_words(shown.paragraphs, box.paragraphs)
     }
   }
 }
@@ -235,7 +251,8 @@ fn one_slide(
   }
 
   claim marks.are_obeyed(slide, result.roles) and has_rows_as_marked(result, slide)
-  claim repeats_first_title(result.pages) and keeps_captions(result)
+  claim repeats_first_title(result.pages, continued) and keeps_captions(result)
+  claim keeps_title_words(result.pages, result.roles.title)
   claim places_text(result, theme.layouts) and places_figures(result, theme.layouts)
   claim result.roles.tells_of_close_captions(slide, canvases.source, repeats)
   claim every doubt in result.roles.close_captions { result.doubts.has(doubt) }
@@ -326,7 +343,8 @@ fn all_pages(
   continued: Suffix?,
 ) -> List<Page> {
   proved require not pending.is_continuation
-  claim result.size >= 1 and repeats_first_title(result)
+  claim result.size >= 1 and repeats_first_title(result, continued)
+  claim keeps_title_words(result, (old pending).title)
   claim every each in result { each.keeps_to(theme) }
   claim is_good_start(result[0], old pending, theme)
   claim every figure: Figure {
