@@ -5,7 +5,7 @@ Moves decks of freely placed text and picture boxes onto a fixed set of layouts.
     stet build -o tmp/reslide
     tmp/reslide examples/company.layouts examples/sales.deck --out tmp/new
 
-Give it any number of decks. Each is written to the folder as NAME.slides, replacing an earlier one. A report on standard output lists what needs manual placement, uncertain reading orders and discarded decoration, with line numbers in the old deck. `--explain` adds each box's role and each layout's score.
+Give it any number of decks. Each is written to the folder as NAME.slides, replacing an earlier one. A report on standard output lists what needs manual placement, uncertain reading orders and discarded decoration, with line numbers in the old deck. `--explain` adds each box's role and each layout's score. `--continued TEXT` adds TEXT to each repeated title.
 
 | Exit code | Meaning |
 |-|-|
@@ -57,6 +57,21 @@ Files are UTF-8. Indentation and blank lines don't matter, and a line that begin
         | Dwell on setup.
 
 An extra slide is headed like `slide 2 from 1 continued`, and has a `repeated title`. What couldn't be placed is kept in full on the first slide, as `unplaced text` or `unplaced picture FILE`. NOTES.md has the rules for inferring and choosing.
+
+## Showing that a slide is a continuation
+With `--continued TEXT`, each repeated title in every deck ends with a space and TEXT. So `--continued '(part {n})'` gives:
+
+    slide 2 from 1 continued
+      layout Title and text
+      repeated title heading lines 1 of 2
+        | Agenda (part 2)
+
+- Each `{n}` becomes the slide's place among its old slide's new ones, so the first continuation is 2. The rest is copied as it is, less any spaces at its ends.
+- In a title of several paragraphs, it goes on the last.
+- A title that already ends with just what would be added, space and all, is repeated as it is.
+- So is a title whose slot has no room for the addition, and that isn't reported. The layouts and the report are the same with the option as without it.
+- An old slide's first new slide gets nothing, and nor does a continuation with no title.
+- TEXT gives exit code 2 if it's empty or only spaces, has a tab, a line break or another control character, or isn't UTF-8.
 
 ## Correcting its guesses
 Put *marks* in the old deck. They aren't copied to the new one. A box may have one, directly after its `text` or `picture` line:
@@ -135,7 +150,8 @@ A heading usually moves to the next slide with its text. But it may end a slide 
 
 ## What's proved and what's tested
 **Proved,** for every deck and set of layouts. These start from the deck as it was read, and stop at the slides as they're held before being written out.
-- Every paragraph is placed once, word for word, or listed as unplaced. The only exception is a title, and a continuation's is always the first slide's. On a slide that's read by rows, each box of the body is in just one row, and it's the row's text that's placed or listed. That's the text of its boxes, word for word, with only the tabs and spaces added. Which boxes share a row, and their order, are only tested.
+- Every paragraph is placed once, word for word, or listed as unplaced. The only exception is a title, and a continuation's is always the first slide's, apart from what `--continued` adds. On a slide that's read by rows, each box of the body is in just one row, and it's the row's text that's placed or listed. That's the text of its boxes, word for word, with only the tabs and spaces added. Which boxes share a row, and their order, are only tested.
+- A title's own words are never changed. Only a repeated title is added to, and only with `--continued`. Its last paragraph then gets the ending for that slide, unless it already has it or the slot has no room for it. Making that ending from TEXT, with its space and its numbers, is only tested.
 - Every marked box has its mark's role. A caption's mark puts all of its box's text in the caption of a picture with that file. Which of several it is, the order of a caption's boxes, and that unmarked boxes keep their roles are only tested.
 - A slide starts on the layout that it's marked with, if that was scored. Otherwise the mark is kept for the report.
 - Every picture, shape and empty box is placed, listed as unplaced or marked as discarded, just once. Each is known here by its line in the deck.
@@ -158,8 +174,9 @@ Also proved, of smaller parts:
 
 **Checked at run time:** that the text and the pictures that were chosen for a slot fit it, that some layout takes what's left of a slide, that every box was given a guess and no wrong mark got past the reader, and that indexes and sums are in range. A deck that fails one of these is skipped, with exit code 101.
 
-**Only tested:** reading the files and refusing wrong marks, guessed roles, reading order, scores, parted text, the report and the text that's written.
+**Only tested:** reading the files and refusing wrong marks or a wrong TEXT, guessed roles, reading order, scores, parted text, the report and the text that's written.
 - The written text is checked on generated decks and layouts, with list markers, indents, wide characters and forced breaks. Line counts are compared with a separate model, src/typeset.tests.
+- On drawn decks, `--continued` is checked not to change the report, and the deck that it gives is compared with a separate model's edit of the one that's written without it.
 - Roles are checked on drawn slides not to depend on the order of the boxes in the file, or on what lies off the slide.
 - Captions are checked on drawn grids of photos, and on scattered boxes their pairs and their entries in the report are compared with a separate model, in src/captions.tests.
 - On drawn slides with marks, the roles, the rows and the entries on parted text are compared with separate models, in src/marks.tests. Marked text is checked to be written in its kind of slot or as unplaced, a layout that isn't used to be reported, and the marks not to change how the next slide is written.
