@@ -149,28 +149,34 @@ These end the slide's entries under "Uncertain reading order", by the box's line
 A heading usually moves to the next slide with its text. But it may end a slide when its text was bound for another slot with no room, and that isn't reported.
 
 ## What's proved and what's tested
-**Proved,** for every deck and set of layouts. These start from the deck as it was read, and stop at the slides as they're held before being written out.
-- Every paragraph is placed once, word for word, or listed as unplaced. The only exception is a title, and a continuation's is always the first slide's, apart from what `--continued` adds. On a slide that's read by rows, each box of the body is in just one row, and it's the row's text that's placed or listed. That's the text of its boxes, word for word, with only the tabs and spaces added. Which boxes share a row, and their order, are only tested.
+**Proved,** for every deck and set of layouts, unless the deck is skipped with exit code 101. The proofs start after the files are read, and stop before the new deck and the report are written.
+- Every paragraph is placed once, word for word, or listed as unplaced. Only a title is repeated, and a continuation's is the first slide's, apart from what `--continued` adds.
+- On a slide that's read by rows, each box of the body is in just one row, and each row is placed once or listed. A row has its boxes' text, word for word, with only tabs and spaces added. Which boxes share a row, and their order, are only tested.
 - A title's own words are never changed. Only a repeated title is added to, and only with `--continued`. Its last paragraph then gets the ending for that slide, unless it already has it or the slot has no room for it. Making that ending from TEXT, with its space and its numbers, is only tested.
-- Every marked box has its mark's role. A caption's mark puts all of its box's text in the caption of a picture with that file. Which of several it is, the order of a caption's boxes, and that unmarked boxes keep their roles are only tested.
-- A slide starts on the layout that it's marked with, if that was scored. Otherwise the mark is kept for the report.
-- Every picture, shape and empty box is placed, listed as unplaced or marked as discarded, just once. Each is known here by its line in the deck.
-- A picture is on one slide with the whole of the caption that was found for it, or they're unplaced together. Finding captions is only tested.
-- If a caption's first box is unmarked, could be the caption of another picture, and is no farther from that one, its slide has an entry for the report that names the box and both pictures. Which boxes could be a picture's caption, that there are no other such entries, and their order are only tested.
-- A slide with a title starts on a layout with a title slot, if any such layout was scored and no `layout` mark was obeyed. Which layouts are scored, and which of the titled ones wins, are only tested.
-- A paragraph of body text, or a row, is placed in a body slot, if any layout has one with room for the lines that were counted. A picture that's kept is placed, if any layout has a slot for it, with a caption slot that holds its caption if it has one.
-- A slide uses only the slots of the layout that it names, and none of them twice. Each is used as the kind of slot that it is, except that a caption may borrow a body slot. Which one it borrows is only tested.
+- Every marked box has its mark's role. A box that's marked as a caption goes whole into the caption of a picture with that file. It's only tested that this is the nearest such picture, that a caption's boxes are in order, and that unmarked boxes keep their roles.
+- A slide starts on the layout that it's marked with, if that layout was scored. If it wasn't, the mark is passed on to the report.
+- Any other slide with a title starts on a layout with a title slot, if such a layout was scored.
+- Every picture, shape and empty box is placed, listed as unplaced or discarded, just once.
+- A picture is on one slide with the whole of the caption that was found for it, or they're unplaced together.
+- If a caption's first box is unmarked and is at least as near to another picture that it could belong to, an entry that names the box and both pictures is passed on to the report. It's only tested that there are no other such entries, and that they're in order.
+- A paragraph of body text, or a row, is placed in a body slot, if any layout has one with room for it. A picture that's kept is placed, if any layout has a slot for it, with a caption slot that holds its caption if it has one.
+- A slide uses only the slots of the layout that it names, and none of them twice. Each is used as the kind of slot that it is, except that a caption may borrow a body slot.
 - The lines counted for a slot's paragraphs never add up to more than it holds.
 - A paragraph counts at least a line for each part between its forced breaks, and enough lines to hold that part's characters beside its indent and marker. Finding those parts and the marker, the characters' widths and the room that's lost by wrapping at spaces are only tested. Widths go by characters, and not by a font.
 - Each old slide becomes one or more new ones, in the same order and with its own notes.
-- Remodeling always ends, including the loops that keep columns in order and add continuations. That doesn't say how soon.
+- Remodeling always ends, though the proof doesn't say how soon.
 
-They'd still hold if every unmarked picture were taken for decoration, or all unmarked text for lying off the slide, since guessing each box's role is only tested. So is finding room for a title, a footer or a caption that needs a body slot.
+Those rules rest on these jobs, which are only tested:
+- **Guessing roles,** including which text could be a picture's caption. The rules would still hold if every unmarked picture were taken for decoration, or all unmarked text for lying off the slide.
+- **Not counting too many lines.** "Room" goes by the program's own count. The rules would still hold if every paragraph were counted as too long, and listed as unplaced.
+- **Choosing layouts:** which ones are scored, and which of those wins where the rules leave a choice.
+- **Finding a slot** for a title, a repeated title, a footer or a caption that needs a body slot.
+- **The order** of text and pictures, and warning that it's uncertain, apart from the rule on captions above.
 
 Also proved, of smaller parts:
-- When a slide's room is shared out, a box gets none until the boxes before it in its column, and those before it in its slot, have been placed to their ends. Finding the columns, and writing the text in that order, are only tested.
-- A file is only written at a path that has passed the check against the inputs. To pass, it has to lead to nothing, or to a file that the system says is none of them. The check is made once, before any writing.
-- If a deck can't be saved, its error is passed to the code that prints errors.
+- A box of body text gets no room on a slide until the boxes before it in its column, and those before it in its slot, have been placed to their ends. Finding the columns, and writing the text in that order, are only tested.
+- A new deck is only written where there was no file, or where the system said that the file isn't one of your inputs. That's checked once, before any writing.
+- If a deck can't be saved, the error is passed on to be printed.
 
 **Checked at run time:** that the text and the pictures that were chosen for a slot fit it, that some layout takes what's left of a slide, that every box was given a guess and no wrong mark got past the reader, and that indexes and sums are in range. A deck that fails one of these is skipped, with exit code 101.
 
