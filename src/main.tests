@@ -854,5 +854,61 @@ test "text that can't end a title is refused, and nothing is written" with scena
   })
 }
 
+fn two_lists(left: Str, right: Str) -> Text {
+  text("40 180 420 250", 18, left) + text("500 180 420 250", 18, right)
+}
+
+test "a word between two headings is reported, with the lists beneath" with scenarios {
+  boxes = heading("Us and them")
+    + text("40 120 360 40", 22, "Us")
+    + text("440 120 80 40", 22, "vs")
+    + text("560 120 360 40", 22, "Them")
+    + two_lists("- Live in a day", "- Six months to roll out")
+  with_tool(() => {
+    expect run_on(boxes, title_and_text + comparison) == CommandResult {
+      stdout: """
+        a.deck: 1 slide became 1, in new/a.slides
+          Uncertain reading order
+            slide 1 (now 1): the boxes at lines 4, 6, 8, 10, 12 are in rows that don't line up, and were read from the top
+
+        """,
+    }
+  })
+}
+
+test "prices beside headings and a wide heading are reported, but tidy columns aren't"
+    with scenarios {
+  rivals = two_lists("- Live in a day", "- Six months to roll out")
+  slides = [
+    heading("Plans")
+      + text("40 120 300 40", 22, "Basic")
+      + text("360 120 100 40", 22, "$10")
+      + text("500 120 300 40", 22, "Team")
+      + text("820 120 100 40", 22, "$25")
+      + two_lists("- One seat", "- Ten seats"),
+    heading("A wide heading")
+      + text("40 120 480 40", 22, "Us")
+      + text("540 120 380 40", 22, "Them")
+      + rivals,
+    heading("Tidy")
+      + text("40 120 420 40", 22, "Us")
+      + text("500 120 420 40", 22, "Them")
+      + rivals
+      + text("40 440 880 30", 18, "Ask for a trial"),
+  ]
+
+  with_tool(() => {
+    expect run_on(slides.join("slide\n"), title_and_text + comparison) == CommandResult {
+      stdout: """
+        a.deck: 3 slides became 3, in new/a.slides
+          Uncertain reading order
+            slide 1 (now 1): the boxes at lines 4, 6, 8, 10, 12, 14 are in rows that don't line up, and were read from the top
+            slide 2 (now 2): the boxes at lines 19, 21, 23, 25 are in rows that don't line up, and were read from the top
+
+        """,
+    }
+  })
+}
+
 expect output_name("old.d/q3.final.deck") == "q3.final.slides"
 expect output_name("old.d/q3") == "q3.slides" and output_name(".deck") == ".deck.slides"
