@@ -1,0 +1,127 @@
+// Checks on drawn slides that text which is read out of its order is reported. The right order is
+// known from how a slide was drawn, and not from what the program made of it.
+import ./deck
+import ./layouts
+import ./remodel
+import ./samples { heading, text }
+
+data Box { left: Int, top: Int, width: Int, height: Int, font: Int = 18 }
+
+// Boxes are named by their positions in the drawing.
+data Entry { kind: Text, boxes: List<Size> }
+data Reading { order: List<Size>, entries: List<Entry> }
+
+// The boxes start on line 4, after the title, and each takes two lines.
+fn box_at(line: Int) -> Size { (line - 4) / 2 }
+
+fn reading_of(boxes: [Box]) -> Reading {
+  var source = "slide\n" + heading("Title")
+  for box in boxes {
+    source.add(text("{box.left} {box.top} {box.width} {box.height}", box.font, "words"))
+  }
+
+  theme = layouts.parse(
+    "layout Text\ntitle t 40 30 880 70 lines 1 width 9\nbody b 40 120 880 360 lines 99 width 9"
+  )
+  slide = remodel.whole_deck(deck.parse(source), theme)[0]
+  expect not slide.needs_placing()
+  Reading {
+    order: slide.pages[0].bodies.flat_map(body => body.paragraphs.map(each => box_at(each.line))),
+    entries: slide.doubts.map(doubt => Entry {
+      kind: doubt.puzzle.name,
+      boxes: doubt.lines.map(box_at),
+    }),
+  }
+}
+
+fn Reading.turn_of(self, box: Size) -> Size { @order.find(box) else panic("it wasn't placed") }
+
+fn Reading.names(self, box: Size) -> Bool { @entries.any(entry => entry.boxes.has(box)) }
+
+// Shares the slide's width among the columns, with 40 points between them.
+fn column_box(at: Int, count: Int, top: Int, height: Int, font: Int = 18) -> Box {
+  pitch = 920 / count
+  Box { left: 40 + at * pitch, top, width: pitch - 40, height, font }
+}
+
+fn wide_line(top: Int) -> Box { Box { left: 40, top, width: 880, height: 25 } }
+
+type Heading = full | narrow | too_wide | with_price | with_word_after
+data Column { heading: Heading, has_two_lists: Bool }
+type Columns = List<Column> where 2 <= it.size <= 4
+
+test "a list is read under its own heading, or one of the two is reported" (
+  columns: Columns,
+  has_opening: Bool,
+) {
+  var headings = List<Box>(), lists = List<(Size, Box)>(), others = List<Box>()
+  if has_opening { others.push(wide_line(110)) }
+  for at, column in columns {
+    cell = column_box(at, columns.size, 140, 40, 22)
+    half = cell.width / 2
+    indent = if at > 0 and columns[at - 1].heading is :too_wide | :with_word_after { 40 } else { 0 }
+    width = match column.heading {
+      :full => cell.width
+      :too_wide => cell.width + 60
+      :narrow | :with_price | :with_word_after => half
+    }
+
+    headings.push(Box { ..cell, left: cell.left + indent, width: width - indent })
+    if column.heading is :with_price {
+      others.push(Box { ..cell, left: cell.left + half + 10, width: half - 10 })
+    } else if column.heading is :with_word_after {
+      others.push(Box { ..cell, left: cell.left + cell.width - 20, width: 80 })
+    }
+
+    list = column_box(at, columns.size, 190, 200)
+    if column.has_two_lists {
+      lists.push((at, Box { ..list, width: half - 20 }))
+      lists.push((at, Box { ..list, left: list.left + half - 15, width: half + 15 }))
+    } else {
+      lists.push((at, list))
+    }
+  }
+
+  reading = reading_of(headings + lists.map(each => each.1) + others)
+  for at, (own, _) in lists {
+    list = Size(headings.size + at)
+    read_under = reading.order[..reading.turn_of(list)].last_where(box => box < headings.size)
+    expect read_under == own or reading.names(list) or reading.names(own)
+  }
+}
+
+type Nudge = Int where -3 <= it <= 3
+type Height = Int where 40 <= it <= 200
+data TidyColumn { heading_inset: Height?, nudge: Nudge, height: Height }
+type TidyColumns = List<TidyColumn> where 2 <= it.size <= 5
+
+// Returns each column's heading and then its text.
+fn tidy_boxes(columns: [TidyColumn]) -> List<Box> {
+  var boxes = List<Box>()
+  for at, column in columns {
+    cell = column_box(at, columns.size, 140 + column.nudge, 40, 22)
+    inset = (column.heading_inset else 0) / 5
+    boxes.push(Box { ..cell, left: cell.left + inset, width: cell.width - 2 * inset })
+    boxes.push(Box {
+      ..cell,
+      left: cell.left + column.nudge,
+      top: 180,
+      height: column.height,
+      font: 18,
+    })
+  }
+
+  boxes
+}
+
+test "tidy columns under their own headings are read in order, with no warning" (
+  columns: TidyColumns,
+  has_opening: Bool,
+  has_closing: Bool,
+) {
+  var boxes = tidy_boxes(columns)
+  if has_opening { boxes.insert(0, wide_line(110)) }
+  if has_closing { boxes.push(wide_line(440)) }
+  expect reading_of(boxes)
+    == Reading { order: List.filled_by(boxes.size, at => Size(at)), entries: [] }
+}
