@@ -145,6 +145,17 @@ An unmarked box of body text may be a caption that you need to mark. It's report
 
 These end the slide's entries under "Uncertain reading order", by the box's line and then the picture's, and don't change the exit code. A box beneath such a box may only be reported once you've marked the upper one. A slide that's read by rows has none.
 
+## Warnings about the order of text
+Body text is read from the top, and by columns where boxes are side by side. Where that may be wrong, there's an entry under "Uncertain reading order". It never changes the new deck or the exit code. Boxes that overlap slightly count as apart, since each edge is drawn in by 6 points, or by a quarter of a smaller box. A slide that's read by rows has no such entries.
+
+**Rows that don't line up.** A row is a run of boxes whose heights overlap. If two neighboring rows each have boxes side by side, and aren't read down the same columns, all of both rows' boxes are named, unless another entry names them all. That happens with "vs" between two headings, a price beside each, or a heading that's too wide:
+
+    slide 1 (now 1): the boxes at lines 4, 6, 8, 10, 12 are in rows that don't line up, and were read from the top
+
+These rules are guesses, and have limits:
+- Rows that are meant to differ, such as three cards above two, are reported though their order is right.
+- A box that's alone in its row, between headings and their lists, can part them with no entry.
+
 ## Headings
 A heading usually moves to the next slide with its text. But it may end a slide when its text was bound for another slot with no room, and that isn't reported.
 

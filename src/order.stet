@@ -8,6 +8,7 @@ pub table Puzzle | message: Str {
   grid           | "line up in both rows and columns, and were read by columns"
   tangle         | "are side by side within a column, and were read from the top"
   staggered      | "are staggered, and were read from the top"
+  misaligned     | "are in rows that don't line up, and were read from the top"
   on_picture     | "are a picture and text that lay on it, and were separated"
   caption        | "are a caption and the pictures that it could belong to"
   parted         | "are a picture and text that were parted"
@@ -177,6 +178,22 @@ fn overlaps(a: Rect, b: Rect) -> Bool { a.across().meets(b.across()) and a.down(
 pub fn doubts(texts: [TextBox], figures: [Figure]) -> List<Doubt> {
   rects = texts.map(box => box.rect)
   sections = sections_of(rects)
+  var found = section_doubts(sections, texts, rects)
+  about_pictures = picture_doubts(texts, figures)
+  for extra in misaligned_rows(sections, texts, rects) {
+    if not extra.is_covered_by(found) and not extra.is_covered_by(about_pictures) {
+      found.push(extra)
+    }
+  }
+
+  found + about_pictures
+}
+
+fn Doubt.is_covered_by(self, others: [Doubt]) -> Bool {
+  others.any(other => @lines.all(line => other.lines.has(line)))
+}
+
+fn section_doubts(sections: [Group], texts: [TextBox], rects: [Rect]) -> List<Doubt> {
   var found = List<Doubt>()
   for at, section in sections {
     if at > 0 and is_staggered(sections[at - 1], section, rects) {
@@ -191,14 +208,30 @@ pub fn doubts(texts: [TextBox], figures: [Figure]) -> List<Doubt> {
     for column in columns {
       for row in rows_of(column, rects) {
         if row.size == 1 { continue }
-        is_piled = columns_of(row, rects).size == 1
-        found.push(doubt(if is_piled { :overlap } else { :tangle }, row, texts))
+        found.push(doubt(if is_side_by_side(row, rects) { :tangle } else { :overlap }, row, texts))
       }
     }
   }
 
-  found + picture_doubts(texts, figures)
+  found
 }
+
+// Where one section ends with boxes side by side and the next begins so, each of the upper boxes
+// may have been meant to go with one beneath it.
+fn misaligned_rows(sections: [Group], texts: [TextBox], rects: [Rect]) -> List<Doubt> {
+  var found = List<Doubt>()
+  for at in 1..sections.size {
+    upper = rows_of(sections[at - 1], rects).last() else panic("no section is empty")
+    lower = rows_of(sections[at], rects)[0]
+    if is_side_by_side(upper, rects) and is_side_by_side(lower, rects) {
+      found.push(doubt(:misaligned, upper + lower, texts))
+    }
+  }
+
+  found
+}
+
+fn is_side_by_side(row: [Size], rects: [Rect]) -> Bool { columns_of(row, rects).size > 1 }
 
 fn doubt(puzzle: Puzzle, boxes: [Size], texts: [TextBox]) -> Doubt {
   Doubt { puzzle, lines: boxes.map(box => texts[box].line).sorted() }
@@ -212,7 +245,7 @@ fn is_staggered(upper: [Size], lower: [Size], rects: [Rect]) -> Bool {
 
 // Two full rows could be read across. But one row under larger headings is plainly columns.
 fn is_grid(section: [Size], texts: [TextBox], rects: [Rect]) -> Bool {
-  rows = rows_of(section, rects).filter(row => columns_of(row, rects).size > 1)
+  rows = rows_of(section, rects).filter(row => is_side_by_side(row, rects))
   [headings, cells] = rows else return rows.size > 2
   not headings.all(heading => cells.all(cell => texts[heading].font > texts[cell].font))
 }

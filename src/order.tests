@@ -44,6 +44,27 @@ test "boxes that overlap, are staggered or are tangled are doubted" {
   expect reading(left + box("d", "500 100 400 300")) == "abc d; tangle [4, 6]"
 }
 
+fn three_over_two() -> Text {
+  box("a", "40 100 280 40")
+    + box("b", "340 100 280 40")
+    + box("c", "640 100 280 40")
+    + box("d", "40 200 420 40")
+    + box("e", "500 200 420 40")
+}
+
+test "only the two rows that don't line up are named, and not the rest of their columns" {
+  expect reading(three_over_two() + box("f", "40 300 420 40"))
+    == "a b c df e; misaligned [2, 4, 6, 8, 10]"
+  expect reading(three_over_two() + box("f", "40 150 880 40")) == "a b c f d e"
+}
+
+test "rows that don't line up come before the pictures, unless one of those names them all" {
+  expect reading(three_over_two() + picture("40 90 200 60", "a.png"))
+    == "a b c d e; misaligned [2, 4, 6, 8, 10]; on_picture [2, 12]"
+  expect reading(three_over_two() + picture("40 90 880 200", "a.png"))
+    == "a b c d e; on_picture [2, 4, 6, 8, 10, 12]"
+}
+
 test "what lies on a picture is doubted" {
   photo = picture("100 100 400 300", "a.png")
   expect reading(photo + box("a", "200 200 99 30")) == "a; on_picture [2, 3]"
