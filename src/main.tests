@@ -910,5 +910,57 @@ test "prices beside headings and a wide heading are reported, but tidy columns a
   })
 }
 
+// Returns a row of a table with three columns. A cell that's "" has no box.
+fn table_row(top: Int, cells: [Str]) -> Text {
+  var boxes = ""
+  for at, cell in cells {
+    if not cell.is_empty() { boxes.add(text("{40 + at * 290} {top} 280 40", 18, cell)) }
+  }
+
+  boxes
+}
+
+test "a cell that's empty or has no box keeps its place in the row" with scenarios {
+  fees = "read by rows\n"
+    + heading("Fees")
+    + table_row(130, ["Plan", "Setup fee", "Monthly"])
+    + table_row(180, ["Basic"])
+    + "text 330 180 280 40 font 18\n"
+    + table_row(180, ["", "", "$10"])
+    + table_row(230, ["Team", "$500"])
+  features = "read by rows\n"
+    + heading("Features")
+    + table_row(130, ["", "Basic", "Team"])
+    + table_row(180, ["Seats", "1", "10"])
+    + table_row(230, ["SSO", "", "Yes"])
+  with_tool(() => {
+    expect run_on("{fees}slide\n{features}", title_and_text) == CommandResult {
+      stdout: """
+        a.deck: 2 slides became 2, in new/a.slides
+          Discarded decoration
+            slide 1 (now 1), line 13: empty text box
+
+        """,
+    }
+
+    expect written_slides() == [
+      "Fees/Plan\tSetup fee\tMonthly/Basic\t\t$10/Team\t$500",
+      "Features/\tBasic\tTeam/Seats\t1\t10/SSO\t\tYes",
+    ]
+  })
+}
+
+test "an empty cell's tab takes up room in the slot" with scenarios {
+  boxes = "read by rows\n"
+    + heading("Fees")
+    + table_row(130, ["Plan", "Fee", "Rent"])
+    + table_row(180, ["Enterprise", "", "$100"])
+  with_tool(() => {
+    expect run_on(boxes, "layout Narrow\n{title_slot}body text 40 120 880 360 lines 2 width 20")
+      == became(2)
+    expect written_slides() == ["Fees/Plan\tFee\tRent", "Fees/Enterprise\t\t$100"]
+  })
+}
+
 expect output_name("old.d/q3.final.deck") == "q3.final.slides"
 expect output_name("old.d/q3") == "q3.slides" and output_name(".deck") == ".deck.slides"
