@@ -35,3 +35,27 @@ test "one box covers the rows, however far apart they are" {
 
   expect as_one_box([]) is none
 }
+
+// A cell's box may be narrower than its column, and at its left, its middle or its right.
+type Third = Int where 0 <= it <= 2
+data DrawnCell { is_narrow: Bool, side: Third }
+type DrawnRows = List<[DrawnCell?; 5]> where it.size <= 5
+
+test "each cell of a table is written in its own column" (drawn: DrawnRows, full_at: Third) {
+  var cells = copy drawn[..], source = ""
+  cells.insert(min(full_at, cells.size), [some(DrawnCell { is_narrow: false, side: 0 }); 5])
+  cells.retain(row => row.count(cell => cell is not none) >= 2)
+  for at, row in cells {
+    for column, cell in row {
+      DrawnCell { is_narrow, side } = cell else continue
+      (shift, width) = if is_narrow { (side * 10, 130) } else { (0, 150) }
+      source.add(text("{column * 150 + shift} {at * 50} {width} 40", 18, "{column}"))
+    }
+  }
+
+  expect paragraphs_of(source).split('/').map(row => row.split('\t').map(cell => copy cell))
+    == cells.map(row => {
+      last = row.find_last_where(cell => cell is not none) else panic("it has two boxes")
+      List.filled_by(last + 1, column => if row[column] is none { "" } else { "{column}" })
+    })
+}
