@@ -4,7 +4,7 @@
 - **What should happen to a repeated title that fits its slot, but wouldn't with the `--continued` text?** Here it's repeated without the text, since no slot may get more lines than it holds. That isn't reported, just as a continuation with no room for its title isn't. Would you rather have it listed under "Needs manual placement", with exit code 1?
 
 ## Rules that must always hold
-1. Every piece of my text is placed once, word for word, or listed as unplaced. That includes the text of a row. Only a title is repeated, and only on its own slide's continuations.
+1. Every piece of my text is placed once, word for word, or listed as unplaced. That includes the text of a row, which has only tabs and spaces added. Only a title is repeated, and only on its own slide's continuations.
 2. A picture and the whole of its caption are on the same slide, or are unplaced together.
 3. No slot gets more lines than it holds. A slide uses only its layout's slots, and none of them twice.
 4. My speaker notes stay with their slide, and my slides stay in order.
@@ -37,6 +37,7 @@ Marks:
 - A mark moves only its own box. The rest of a guessed caption stays with its picture, and an icon or a logo that was kept for its caption is still kept.
 - The nearest picture of a name is the one with the least gap to the box, across and down added together. If that one is marked as decoration, the caption is refused, even if a farther one isn't.
 - Boxes that start at the very same point go in the order of the file, in a caption and in a row.
+- A row that begins with an empty cell begins with a tab, so it's measured and kept with the row above as a sub-item is.
 - `--explain` lists the boxes of a slide's rows as one column, in the order that they were read.
 - A layout that can't start its slide is named in full in the report, and not at all in the new deck.
 

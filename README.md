@@ -100,6 +100,8 @@ A slide has two marks of its own. Either or both may come directly after `slide`
 **`read by rows`** reads a table across. The body's boxes are taken from the top, and then the left. A box joins the current row if its top is above the middle of that row's first box, and otherwise starts a row.
 - A row of several boxes becomes one paragraph. It has its boxes from the left with a tab between them, and each box's paragraphs with a space between them. If no slot holds it, it's unplaced whole, at the line of its leftmost paragraph.
 - A box that's alone in its row keeps its paragraphs.
+- The table's columns are the boxes of its fullest row, or the highest of those in a tie. In a row with fewer boxes, but at least two, a column is an *empty cell* if none of the row's boxes overlaps it across by at least half of the narrower one's width. Each adds a tab in its place, by left edges, even at the row's start, but not after its last box. An empty box counts as no box, and is reported as decoration.
+- Empty cells are a guess. None is found in a row with one box, in a row that's as full as any, or for a column that the fullest row lacks. A merged cell still counts as one, so the cells after it move left. A side note in the fullest row counts as a column. None of that is reported.
 - The rows are placed as one box that covers them all, and are in no entry under "Uncertain reading order".
 
 A wrong mark gives exit code 2, with its line:

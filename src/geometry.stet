@@ -35,6 +35,12 @@ pub fn Rect.gap_to(self, other: Rect) -> Int {
   max(sideways, 0) + max(vertical, 0)
 }
 
+// Whether the two overlap from side to side by at least half of the narrower one's width.
+pub fn Rect.shares_half_width(self, other: Rect) -> Bool {
+  shared_width = min(@right(), other.right()) - max(@left, other.left)
+  shared_width * 2 >= min(@width, other.width)
+}
+
 // A stretch of one axis.
 pub data Span { start: Int, end: Int }
 

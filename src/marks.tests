@@ -261,19 +261,29 @@ test "marks don't change how the next slide is written" (
 }
 
 fn modeled_rows(drawing: [Drawn], bodies: [Size]) -> List<Text> {
-  var paragraphs = List<Text>(), rest = copy bodies
+  var rows = List<List<Size>>(), rest = copy bodies
   while rest.first() is some(first) {
     middle = drawing[first].top() + 10
     row = rest.filter(at => drawing[at].top() < middle).sorted_by(at => drawing[at].left())
     rest.retain(at => not row.has(at))
-    if row is [only] {
-      paragraphs.append(paragraphs_at(drawing, only))
-    } else {
-      paragraphs.push(row.map(at => paragraphs_at(drawing, at).join(" ")).join("\t"))
+    rows.push(row)
+  }
+
+  columns = rows.first_where(row => rows.all(other => other.size <= row.size)) else return []
+  rows.flat_map(row => modeled_row(drawing, row, columns))
+}
+
+// Every box is 200 wide, so two overlap by half if they start within 100 of each other.
+fn modeled_row(drawing: [Drawn], row: [Size], columns: [Size]) -> List<Text> {
+  if row is [only] { return paragraphs_at(drawing, only) }
+  var cells = row.map(at => (drawing[at].left(), paragraphs_at(drawing, at).join(" ")))
+  for left in columns.map(at => drawing[at].left()) {
+    if row.size < columns.size and row.all(at => (drawing[at].left() - left).abs() > 100) {
+      cells.push((left, ""))
     }
   }
 
-  paragraphs
+  [cells.sorted_by(cell => cell.0).map(cell => cell.1).join("\t").trim_end()]
 }
 
 // A paragraph of the new deck, with the first word of the line that it's under.

@@ -366,9 +366,7 @@ fn ornament_kind(labeled: Labeled, canvas: Canvas, repeats: Repeats) -> Str? {
 
 // Whether the box lines up with the picture from side to side, as a caption has to.
 fn lines_up(rect: Rect, picture: Rect) -> Bool {
-  shared_width = min(rect.right(), picture.right()) - max(rect.left, picture.left)
-  shared_width * 2 >= min(rect.width, picture.width)
-    and rect.width <= picture.width * 2 + 2 * max_icon_size
+  rect.shares_half_width(picture) and rect.width <= picture.width * 2 + 2 * max_icon_size
 }
 
 // How far a caption's box may be from its picture, or from the box before it: two of its own lines.

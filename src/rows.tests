@@ -24,6 +24,27 @@ test "a box keeps its paragraphs only if it's alone in its row" {
   expect paragraphs_of(list + text("200 100 99 40", 18, "c/d")) == "- a   - b\tc d"
 }
 
+fn row_at(top: Int, lefts: [Int], width: Int = 100) -> Text {
+  lefts.map(left => text("{left} {top} {width} 40", 18, "x")).join("")
+}
+
+test "a column is an empty cell unless a box overlaps half of it, or it overlaps half of a box" {
+  columns = row_at(0, [0, 200, 400]) + row_at(50, [400])
+  expect paragraphs_of(columns + row_at(50, [50])) == "x\tx\tx/x\t\tx"
+  expect paragraphs_of(columns + row_at(50, [51])) == "x\tx\tx/\tx\t\tx"
+  expect paragraphs_of(columns + row_at(50, [90], 20)) == "x\tx\tx/x\t\tx"
+
+  // A merged cell leaves neither of its columns empty.
+  expect paragraphs_of(columns + row_at(50, [0], 300)) == "x\tx\tx/x\tx"
+}
+
+test "the columns are the highest of the fullest rows, and only a shorter row has empty cells" {
+  expect paragraphs_of(
+    row_at(100, [200, 400, 600]) + row_at(0, [0, 200, 400]) + row_at(50, [200, 600])
+  ) == "x\tx\tx/\tx\t\tx/x\tx\tx"
+  expect paragraphs_of(row_at(0, [0, 200, 400]) + row_at(50, [400])) == "x\tx\tx/x"
+}
+
 test "one box covers the rows, however far apart they are" {
   boxes = text("-1000000 20 5 5", 18, "a") + text("1000000 10 1000000 1000000", 18, "b")
   expect as_one_box(rows_in(boxes))?.rect == Rect {
