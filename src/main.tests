@@ -962,5 +962,31 @@ test "an empty cell's tab takes up room in the slot" with scenarios {
   })
 }
 
+fn price_grid(left: Int) -> Text {
+  text("{left} 130 190 40", 18, "Basic")
+    + text("{left + 200} 130 190 40", 18, "$10")
+    + text("{left} 180 190 40", 18, "Team")
+    + text("{left + 200} 180 190 40", 18, "$25")
+}
+
+test "a grid is reported though it has a side note or a merged cell" with scenarios {
+  noted = heading("Prices") + price_grid(40) + text("600 130 320 90", 18, "Prices are per seat")
+  merged = heading("Prices") + text("40 130 190 90", 18, "Monthly") + price_grid(240)
+  with_tool(() => {
+    expect run_on("{noted}slide\n{merged}", title_and_text) == CommandResult {
+      stdout: """
+        a.deck: 2 slides became 2, in new/a.slides
+          Uncertain reading order
+            slide 1 (now 1): the boxes at lines 4, 6, 8, 10 line up in both rows and columns, and were read by columns
+            slide 2 (now 2): the boxes at lines 19, 21, 23, 25 line up in both rows and columns, and were read by columns
+
+        """,
+    }
+
+    expect written_slides()
+      == ["Prices/Basic/Team/$10/$25/Prices are per seat", "Prices/Monthly/Basic/Team/$10/$25"]
+  })
+}
+
 expect output_name("old.d/q3.final.deck") == "q3.final.slides"
 expect output_name("old.d/q3") == "q3.slides" and output_name(".deck") == ".deck.slides"
