@@ -114,6 +114,10 @@ fn tidy_boxes(columns: [TidyColumn]) -> List<Box> {
   boxes
 }
 
+fn in_order(boxes: [Box]) -> Reading {
+  Reading { order: List.filled_by(boxes.size, at => Size(at)), entries: [] }
+}
+
 test "tidy columns under their own headings are read in order, with no warning" (
   columns: TidyColumns,
   has_opening: Bool,
@@ -122,6 +126,57 @@ test "tidy columns under their own headings are read in order, with no warning" 
   var boxes = tidy_boxes(columns)
   if has_opening { boxes.insert(0, wide_line(110)) }
   if has_closing { boxes.push(wide_line(440)) }
-  expect reading_of(boxes)
-    == Reading { order: List.filled_by(boxes.size, at => Size(at)), entries: [] }
+  expect reading_of(boxes) == in_order(boxes)
+}
+
+type Count = Int where 2 <= it <= 4
+type Place = Int where 0 <= it <= 4
+
+// A box in a column of its own, which reaches down two or more of a table's rows.
+data Aside { column: Place, first_row: Place, rows: Count }
+type Asides = List<Aside> where it.size <= 2
+
+test "a table that's read down its columns is reported once, whatever stands beside its rows" (
+  rows: Count,
+  columns: Count,
+  asides: Asides,
+  has_opening: Bool,
+) {
+  var boxes = List<Box>()
+  for row in 0..rows {
+    for column in 0..columns {
+      boxes.push(Box { left: 110 + column * 180, top: 140 + row * 50, width: 90, height: 40 })
+    }
+  }
+
+  cells = List.filled_by(boxes.size, at => Size(at))
+  for at, aside in asides {
+    first = min(aside.first_row, rows - 2)
+    height = min(aside.rows, rows - first) * 50 - 10
+    left = 25 + aside.column * 180 + at * 40
+    boxes.push(Box { left, top: 140 + first * 50, width: 35, height })
+  }
+
+  if has_opening { boxes.push(wide_line(110)) }
+  grids = reading_of(boxes).entries.filter(entry => entry.kind == "grid")
+  expect cells.all(cell => grids.count(grid => grid.boxes.has(cell)) == 1)
+}
+
+test "tidy columns get no warning if one's text is in two boxes, or there's a note beside them" (
+  columns: TidyColumns,
+  split: Place?,
+  has_note: Bool,
+) {
+  var boxes = tidy_boxes(columns.map(column => TidyColumn { ..column, height: 200 }))
+  if split is some(at) and at < columns.size {
+    whole = boxes[2 * at + 1]
+    boxes[2 * at + 1].height = 90
+    boxes.insert(2 * at + 2, Box { ..whole, top: 290, height: 90 })
+  }
+
+  if has_note {
+    boxes.push(Box { left: 930, top: 140, width: 25, height: 240 })
+  }
+
+  expect reading_of(boxes) == in_order(boxes)
 }
