@@ -18,7 +18,7 @@
 12. My title's own words are never changed, and only a repeated title is added to.
 13. Without `--continued`, nothing is added to any title.
 14. A warning never changes a new deck or the exit code.
-15. Tidy columns, each under its own heading, aren't reported as rows that don't line up.
+15. Tidy columns, each under its own heading, aren't reported as rows that don't line up, or as a grid beside a tall box.
 
 ## Other rules that a user would notice
 Roles, as they're guessed before any marks:
@@ -44,6 +44,7 @@ Marks:
 Order:
 - Text is read from the top, and by columns where boxes are side by side. Pictures go by rows. Slots are ordered in the same way, by their positions. A box that ends up unplaced still counts in finding the columns.
 - The order is reported as uncertain for a grid, and for boxes that overlap, are staggered, are side by side within a column, are in rows that don't line up or lie on a picture.
+- A box is beside another if their heights overlap and their widths don't. A grid counts as reported already if entries for grids name every box in its rows of two or more.
 - Close captions are reported after the slide's other entries, in the order of their lines, even if they're unplaced. The other picture may be a logo or an icon that's discarded, but not a rule or a background. A mark overrides that: a picture that it keeps counts, and one that it discards doesn't.
 - Text that was parted from a picture is reported once for each such picture. It could begin a caption even if the picture has one. It could only continue the caption that the picture ends up with, from that caption's last box, and not if that box is above the picture. A slide that's read by rows has no such entries.
 

@@ -154,9 +154,13 @@ Body text is read from the top, and by columns where boxes are side by side. Whe
 
     slide 1 (now 1): the boxes at lines 4, 6, 8, 10, 12 are in rows that don't line up, and were read from the top
 
+**A grid beside a tall box.** A box is *tall* if it's beside two boxes of which one is wholly higher than the other, as a side note or a merged cell is. A grid that would go unreported only because of tall boxes gets the entry that it would have without them. That's the sign that a slide may need `read by rows`.
+
 These rules are guesses, and have limits:
 - Rows that are meant to differ, such as three cards above two, are reported though their order is right.
 - A box that's alone in its row, between headings and their lists, can part them with no entry.
+- All tall boxes are left out together. So a grid is missed if that leaves it with fewer than two rows of two, as when its own cells are beside smaller boxes.
+- Headed columns count as a grid if two of them have their text in several boxes that line up in rows, even beside a column that's one tall box.
 
 ## Headings
 A heading usually moves to the next slide with its text. But it may end a slide when its text was bound for another slot with no room, and that isn't reported.

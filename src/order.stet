@@ -76,12 +76,26 @@ fn columns_of(boxes: [Size], rects: [Rect]) -> List<Group> {
   columns
 }
 
+// A box is tall if it's beside two of its row, of which one is wholly higher than the other.
+fn is_tall(box: Size, row: [Size], rects: [Rect]) -> Bool {
+  var first_end = Int.max_value(), last_start = Int.min_value()
+  for other in row {
+    down = rects[other].down()
+    if down.meets(rects[box].down()) and not rects[other].across().meets(rects[box].across()) {
+      first_end = min(first_end, down.end)
+      last_start = max(last_start, down.start)
+    }
+  }
+
+  first_end <= last_start
+}
+
 // A section is a run of rows that share the same columns. So a box that spans the slide ends one.
-fn sections_of(rects: [Rect]) -> List<Group> {
-  claim every box: Size { mentions(result, box) == Int(box < rects.size) }
+fn sections_of(boxes: [Size], rects: [Rect]) -> List<Group> {
+  claim every box: Size { mentions(result, box) == boxes.count_of(box) }
 
   var sections = List<Group>(), column_count = 0
-  rows = rows_of(every_box(rects), rects)
+  rows = rows_of(boxes, rects)
   for at, row in rows {
     invariant every box: Size { mentions(sections, box) == mentions(rows[..at], box) }
 
@@ -104,7 +118,7 @@ pub fn by_columns(rects: [Rect]) -> List<List<Size>> {
   // Every box is read once.
   claim every box: Size { mentions(result, box) == Int(box < rects.size) }
 
-  columns_within(sections_of(rects), rects)
+  columns_within(sections_of(every_box(rects), rects), rects)
 }
 
 // Returns the boxes in the order that pictures are looked at: by rows, from left to right.
@@ -177,8 +191,9 @@ fn overlaps(a: Rect, b: Rect) -> Bool { a.across().meets(b.across()) and a.down(
 
 pub fn doubts(texts: [TextBox], figures: [Figure]) -> List<Doubt> {
   rects = texts.map(box => box.rect)
-  sections = sections_of(rects)
+  sections = sections_of(every_box(rects), rects)
   var found = section_doubts(sections, texts, rects)
+  found.append(hidden_grids(found, texts, rects))
   about_pictures = picture_doubts(texts, figures)
   for extra in misaligned_rows(sections, texts, rects) {
     if not extra.is_covered_by(found) and not extra.is_covered_by(about_pictures) {
@@ -216,6 +231,20 @@ fn section_doubts(sections: [Group], texts: [TextBox], rects: [Rect]) -> List<Do
   found
 }
 
+// A tall box makes the rows beside it count as one, so grids are looked for again without those.
+fn hidden_grids(found: [Doubt], texts: [TextBox], rects: [Rect]) -> List<Doubt> {
+  short = rows_of(every_box(rects), rects)
+    .flat_map(row => row.filter(box => not is_tall(box, row, rects)))
+  if short.size == rects.size { return [] }
+  reported = Set.of(found.filter(each => each.puzzle is :grid).flat_map(each => each.lines))
+  sections_of(short, rects)
+    .filter(section => {
+      is_grid(section, texts, rects)
+        and not joined(full_rows(section, rects)).all(cell => reported.has(texts[cell].line))
+    })
+    .map(section => doubt(:grid, section, texts))
+}
+
 // Where one section ends with boxes side by side and the next begins so, each of the upper boxes
 // may have been meant to go with one beneath it.
 fn misaligned_rows(sections: [Group], texts: [TextBox], rects: [Rect]) -> List<Doubt> {
@@ -243,9 +272,13 @@ fn is_staggered(upper: [Size], lower: [Size], rects: [Rect]) -> Bool {
   lower.all(box => rects[box].across().end <= left_edge)
 }
 
+fn full_rows(section: [Size], rects: [Rect]) -> List<Group> {
+  rows_of(section, rects).filter(row => is_side_by_side(row, rects))
+}
+
 // Two full rows could be read across. But one row under larger headings is plainly columns.
 fn is_grid(section: [Size], texts: [TextBox], rects: [Rect]) -> Bool {
-  rows = rows_of(section, rects).filter(row => is_side_by_side(row, rects))
+  rows = full_rows(section, rects)
   [headings, cells] = rows else return rows.size > 2
   not headings.all(heading => cells.all(cell => texts[heading].font > texts[cell].font))
 }

@@ -36,6 +36,24 @@ test "a grid is read by columns, and doubted" {
   expect reading(upper + lower) == "ab cd; grid [2, 4, 6, 8]"
 }
 
+fn two_by_two() -> Text {
+  box("a", "40 100 200 40")
+    + box("b", "40 140 200 40")
+    + box("c", "260 100 200 40")
+    + box("d", "260 140 200 40")
+}
+
+test "a tall box is left out of a grid's entry, unless that was reported with it" {
+  noted = two_by_two() + box("n", "600 100 200 80")
+  expect reading(noted) == "ab cd n; grid [2, 4, 6, 8]"
+  expect reading(noted + box("e", "40 180 200 40") + box("f", "260 180 200 40"))
+    == "abe cdf n; grid [2, 4, 6, 8, 10, 12, 14]"
+}
+
+test "a box that lies over a grid isn't beside it" {
+  expect reading(two_by_two() + box("n", "30 90 500 100")) == "nacbd; overlap [2, 4, 6, 8, 10]"
+}
+
 test "boxes that overlap, are staggered or are tangled are doubted" {
   expect reading(box("b", "90 150 400 100") + box("a", "40 100 400 100")) == "ab; overlap [2, 4]"
   expect reading(box("b", "40 300 400 100") + box("a", "500 100 400 100"))
