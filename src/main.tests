@@ -988,5 +988,28 @@ test "a grid is reported though it has a side note or a merged cell" with scenar
   })
 }
 
+test "a timeline whose steps alternate above and below its line is reported" with scenarios {
+  four = heading("Rollout")
+    + text("40 150 200 90", 18, "Q1: pilot")
+    + text("260 320 200 90", 18, "Q2: launch")
+    + text("480 150 200 90", 18, "Q3: Europe")
+    + text("700 320 200 90", 18, "Q4: Asia")
+  three = heading("Rollout")
+    + text("40 150 260 90", 18, "Q1: pilot")
+    + text("350 320 260 90", 18, "Q2: launch")
+    + text("660 150 260 90", 18, "Q3: Europe")
+  with_tool(() => {
+    expect run_on("{four}slide\n{three}", title_and_text + comparison) == CommandResult {
+      stdout: """
+        a.deck: 2 slides became 2, in new/a.slides
+          Uncertain reading order
+            slide 1 (now 1): the boxes at lines 4, 6, 8, 10 are in rows that don't line up, and were read from the top
+            slide 2 (now 2): the boxes at lines 17, 19 are staggered, and were read from the top
+
+        """,
+    }
+  })
+}
+
 expect output_name("old.d/q3.final.deck") == "q3.final.slides"
 expect output_name("old.d/q3") == "q3.slides" and output_name(".deck") == ".deck.slides"

@@ -62,6 +62,11 @@ test "boxes that overlap, are staggered or are tangled are doubted" {
   expect reading(left + box("d", "500 100 400 300")) == "abc d; tangle [4, 6]"
 }
 
+test "staggered boxes are doubted beneath a wide line too" {
+  boxes = box("a", "40 115 880 40") + box("b", "505 170 400 120") + box("c", "50 310 400 120")
+  expect reading(boxes) == "abc; staggered [4, 6]"
+}
+
 fn three_over_two() -> Text {
   box("a", "40 100 280 40")
     + box("b", "340 100 280 40")
