@@ -118,19 +118,29 @@ fn in_order(boxes: [Box]) -> Reading {
   Reading { order: List.filled_by(boxes.size, at => Size(at)), entries: [] }
 }
 
+type Place = Int where 0 <= it <= 4
+
+// A line that spans two or more of the columns, or all of them.
+data Line { first: Place, fewer: Place }
+
+fn Line.box(self, count: Int, top: Int) -> Box {
+  first = column_box(min(@first, count - 2), count, top, 25)
+  last = column_box(max(count - 1 - @fewer, min(@first, count - 2) + 1), count, top, 25)
+  Box { ..first, width: last.left + last.width - first.left }
+}
+
 test "tidy columns under their own headings are read in order, with no warning" (
   columns: TidyColumns,
-  has_opening: Bool,
-  has_closing: Bool,
+  opening: Line?,
+  closing: Line?,
 ) {
   var boxes = tidy_boxes(columns)
-  if has_opening { boxes.insert(0, wide_line(110)) }
-  if has_closing { boxes.push(wide_line(440)) }
+  if opening is some(line) { boxes.insert(0, line.box(columns.size, 110)) }
+  if closing is some(line) { boxes.push(line.box(columns.size, 440)) }
   expect reading_of(boxes) == in_order(boxes)
 }
 
 type Count = Int where 2 <= it <= 4
-type Place = Int where 0 <= it <= 4
 
 // A box in a column of its own, which reaches down two or more of a table's rows.
 data Aside { column: Place, first_row: Place, rows: Count }
@@ -179,4 +189,30 @@ test "tidy columns get no warning if one's text is in two boxes, or there's a no
   }
 
   expect reading_of(boxes) == in_order(boxes)
+}
+
+type Level = Int where 0 <= it <= 2
+type Timeline = List<Level> where 2 <= it.size <= 6
+
+test "wherever a timeline is read backward, both of those boxes are reported" (
+  levels: Timeline,
+  has_headings: Bool,
+  has_opening: Bool,
+) {
+  var boxes = List<Box>()
+  for at, level in levels {
+    top = 140 + level * 100
+    if has_headings { boxes.push(column_box(at, levels.size, top, 30, 22)) }
+    boxes.push(column_box(at, levels.size, top + 30, 50))
+  }
+
+  steps = boxes.size
+  if has_opening { boxes.push(wide_line(110)) }
+  reading = reading_of(boxes)
+  order = reading.order.filter(box => box < steps)
+  for turn in 1..steps {
+    (first, next) = (order[turn - 1], order[turn])
+    expect first < next
+      or reading.entries.any(entry => entry.boxes.has(first) and entry.boxes.has(next))
+  }
 }
