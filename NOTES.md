@@ -1,7 +1,9 @@
 # Notes
 
 ## Open questions about the spec
-- **What should happen to a repeated title that fits its slot, but wouldn't with the `--continued` text?** Here it's repeated without the text, since no slot may get more lines than it holds. That isn't reported, just as a continuation with no room for its title isn't. Would you rather have it listed under "Needs manual placement", with exit code 1?
+- **Which slides count as tidy columns, and so get no warning?** The rules for staggered boxes and for grids would each report some columns that are under their own headings.
+  - A subtitle or a closing line that spans only some of those columns, but at least two, isn't reported as staggered. A line that only lies over the gap between two is, since it can't be told from a timeline's step.
+  - If two of the columns each have their text in boxes that line up in rows, and a third is one tall box, they're reported as a grid. They can't be told from a table with a merged cell.
 
 ## Rules that must always hold
 1. Every piece of my text is placed once, word for word, or listed as unplaced. That includes the text of a row, which has only tabs and spaces added. Only a title is repeated, and only on its own slide's continuations.
@@ -18,7 +20,7 @@
 12. My title's own words are never changed, and only a repeated title is added to.
 13. Without `--continued`, nothing is added to any title.
 14. A warning never changes a new deck or the exit code.
-15. Tidy columns, each under its own heading, aren't reported as rows that don't line up, or as a grid beside a tall box.
+15. Tidy columns, each under its own heading, aren't reported as staggered, as rows that don't line up, or as a grid beside a tall box. The open question says which count as tidy.
 
 ## Other rules that a user would notice
 Roles, as they're guessed before any marks:
@@ -44,6 +46,7 @@ Marks:
 Order:
 - Text is read from the top, and by columns where boxes are side by side. Pictures go by rows. Slots are ordered in the same way, by their positions. A box that ends up unplaced still counts in finding the columns.
 - The order is reported as uncertain for a grid, and for boxes that overlap, are staggered, are side by side within a column, are in rows that don't line up or lie on a picture.
+- A slide's entries on body text come before those on pictures. They end with grids beside tall boxes, then rows that don't line up, and then boxes that are read straight after one that's higher and to their right. An entry for text on a picture can be the one that already names all of the boxes.
 - A box is beside another if their heights overlap and their widths don't. A grid counts as reported already if entries for grids name every box in its rows of two or more.
 - Close captions are reported after the slide's other entries, in the order of their lines, even if they're unplaced. The other picture may be a logo or an icon that's discarded, but not a rule or a background. A mark overrides that: a picture that it keeps counts, and one that it discards doesn't.
 - Text that was parted from a picture is reported once for each such picture. It could begin a caption even if the picture has one. It could only continue the caption that the picture ends up with, from that caption's last box, and not if that box is above the picture. A slide that's read by rows has no such entries.

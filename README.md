@@ -156,11 +156,15 @@ Body text is read from the top, and by columns where boxes are side by side. Whe
 
 **A grid beside a tall box.** A box is *tall* if it's beside two boxes of which one is wholly higher than the other, as a side note or a merged cell is. A grid that would go unreported only because of tall boxes gets the entry that it would have without them. That's the sign that a slide may need `read by rows`.
 
+**Staggered boxes.** If a box is read straight after one that's wholly higher and wholly to its right, the two are named, unless another entry names them both. That happens when a timeline's steps alternate above and below its line. They aren't named if one is a line that spans two or more of the columns that the other is in, and all of those columns begin with a heading.
+
 These rules are guesses, and have limits:
 - Rows that are meant to differ, such as three cards above two, are reported though their order is right.
 - A box that's alone in its row, between headings and their lists, can part them with no entry.
 - All tall boxes are left out together. So a grid is missed if that leaves it with fewer than two rows of two, as when its own cells are beside smaller boxes.
 - Headed columns count as a grid if two of them have their text in several boxes that line up in rows, even beside a column that's one tall box.
+- A timeline that runs down the slide, on alternate sides, can pass for two columns. It's then read 1, 3, 2, 4 with no entry.
+- A short line above or beneath the gap between two columns is reported as staggered, since it lies just as a timeline's step would. So can a line that spans only some columns, if they don't all have headings.
 
 ## Headings
 A heading usually moves to the next slide with its text. But it may end a slide when its text was bound for another slot with no room, and that isn't reported.

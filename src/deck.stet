@@ -20,6 +20,11 @@ pub data TextBox {
   mark: TextMark? = none,
 }
 
+// A heading is one paragraph, in larger type than its text.
+pub fn TextBox.could_head(self, text: TextBox) -> Bool {
+  @paragraphs.size == 1 and text.font < @font
+}
+
 pub data Picture { line: Int, rect: Rect, file: Text, mark: PictureMark? = none }
 pub data Shape { line: Int, name: Text }
 

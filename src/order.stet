@@ -195,7 +195,7 @@ pub fn doubts(texts: [TextBox], figures: [Figure]) -> List<Doubt> {
   var found = section_doubts(sections, texts, rects)
   found.append(hidden_grids(found, texts, rects))
   about_pictures = picture_doubts(texts, figures)
-  for extra in misaligned_rows(sections, texts, rects) {
+  for extra in misaligned_rows(sections, texts, rects) + backward_steps(sections, texts, rects) {
     if not extra.is_covered_by(found) and not extra.is_covered_by(about_pictures) {
       found.push(extra)
     }
@@ -258,6 +258,35 @@ fn misaligned_rows(sections: [Group], texts: [TextBox], rects: [Rect]) -> List<D
   }
 
   found
+}
+
+// Finds each box that's read straight after one that's wholly higher and wholly to its right.
+fn backward_steps(sections: [Group], texts: [TextBox], rects: [Rect]) -> List<Doubt> {
+  var found = List<Doubt>(), previous: (Size, Size)? = none
+  columns = sections.map(section => columns_of(section, rects))
+  for section in 0..sections.size {
+    for box in joined(columns[section]) {
+      if previous is some((upper, upper_section))
+          and rects[upper].down().end <= rects[box].down().start
+          and is_staggered([upper], [box], rects)
+          and not spans_headed_columns(upper, columns[section], texts)
+          and not spans_headed_columns(box, columns[upper_section], texts) {
+        found.push(doubt(:staggered, [upper, box], texts))
+      }
+
+      previous = (box, section)
+    }
+  }
+
+  found
+}
+
+// A line above or beneath tidy columns is read in its turn, even if it only spans some of them. One
+// that lies between two could be a step in a timeline.
+fn spans_headed_columns(line: Size, columns: [Group], texts: [TextBox]) -> Bool {
+  across = texts[line].rect.across()
+  columns.all(column => column is [first, next, ..] and texts[first].could_head(texts[next]))
+    and columns.count(column => column.any(box => texts[box].rect.across().meets(across))) > 1
 }
 
 fn is_side_by_side(row: [Size], rects: [Rect]) -> Bool { columns_of(row, rects).size > 1 }

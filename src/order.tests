@@ -27,7 +27,7 @@ test "headings go with their columns, between the boxes that span them" {
 test "a short line above the gutter isn't a third column" {
   expect reading(
     box("b", "40 200 300 200") + box("a", "400 100 160 40") + box("c", "600 200 300 200")
-  ) == "a b c"
+  ) == "a b c; staggered [2, 4]"
 }
 
 test "a grid is read by columns, and doubted" {
@@ -65,6 +65,21 @@ test "boxes that overlap, are staggered or are tangled are doubted" {
 test "staggered boxes are doubted beneath a wide line too" {
   boxes = box("a", "40 115 880 40") + box("b", "505 170 400 120") + box("c", "50 310 400 120")
   expect reading(boxes) == "abc; staggered [4, 6]"
+}
+
+test "staggered boxes may overlap by as much as their edges are drawn in" {
+  upper = box("a", "40 100 880 40") + box("b", "500 150 400 100")
+  expect reading(upper + box("c", "112 238 400 100")) == "abc; staggered [4, 6]"
+  expect reading(upper + box("c", "113 238 400 100")) == "abc"
+  expect reading(upper + box("c", "112 237 400 100")) == "a c b"
+}
+
+test "a line beneath two of three columns is only staggered if they have no headings" {
+  headings = box("a", "40 100 280 40", 24) + box("c", "340 100 280 40", 24)
+  lists = box("b", "40 150 280 200") + box("d", "340 150 280 200") + box("f", "640 150 280 200")
+  line = box("g", "40 400 500 40")
+  expect reading(lists + line) == "b d f g; staggered [6, 8]"
+  expect reading(lists + line + headings + box("e", "640 100 280 40", 24)) == "ab cd ef g"
 }
 
 fn three_over_two() -> Text {

@@ -24,10 +24,7 @@ pub fn Stream.waiting(self) -> [Paragraph] { @box.paragraphs[@done..] }
 
 pub fn Stream.starts_column(self) -> Bool { @is_top and @done == 0 }
 
-// A heading is one paragraph, in larger type than its text.
-pub fn Stream.could_head(self, text: Stream) -> Bool {
-  @box.paragraphs.size == 1 and text.box.font < @box.font
-}
+pub fn Stream.could_head(self, text: Stream) -> Bool { @box.could_head(text.box) }
 
 // Puts the boxes in reading order. None of them may be empty.
 pub fn streams_of(boxes: [TextBox]) -> List<Stream> {
