@@ -1,3 +1,4 @@
+import random
 import ./deck
 import ./samples { picture, text }
 
@@ -121,4 +122,39 @@ test "every box is read once" (rects: List<Rect>) {
   all = List.filled_by(rects.size, at => Size(at))
   expect by_columns(rects).flat_map(column => copy column).sorted() == all
   expect by_rows(rects).sorted() == all
+}
+
+// Each row has this many pictures, and may be indented by half of one.
+type Few = Int where 1 <= it <= 4
+data Strip { pictures: Few, is_indented: Bool }
+type Strips = List<Strip> where 2 <= it.size <= 4
+type Side = left | right
+type Sides = List<Side> where it.size <= 3
+
+fn rect(left: Int, top: Int, width: Int, height: Int) -> Rect {
+  Rect { left: left * 100, top: top * 100, width: width * 100, height: height * 100 }
+}
+
+test "rows of pictures are looked at in order, between the tall ones on their two sides" (
+  strips: Strips,
+  sides: Sides,
+  seed: u64,
+) {
+  var in_order = List<Rect>()
+  for row, strip in strips {
+    indent = if strip.is_indented { 50 } else { 0 }
+    for at in 0..strip.pictures { in_order.push(rect(indent + at * 100, row * 100, 100, 100)) }
+  }
+
+  for at, side in sides {
+    height = strips.size * 100
+    match side {
+      :left => in_order.insert(0, rect(-100 - at * 100, 0, 100, height))
+      :right => in_order.push(rect(450 + at * 100, 0, 100, height))
+    }
+  }
+
+  var listed = copy in_order, rng = random.new(seed)
+  rng.shuffle(edit listed)
+  expect by_rows(listed).map(at => listed[at]) == in_order
 }
