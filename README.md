@@ -166,6 +166,13 @@ These rules are guesses, and have limits:
 - A timeline that runs down the slide, on alternate sides, can pass for two columns. It's then read 1, 3, 2, 4 with no entry.
 - A short line above or beneath the gap between two columns is reported as staggered, since it lies just as a timeline's step would. So can a line that spans only some columns, if they don't all have headings.
 
+## The order of pictures
+Pictures go by rows, from the left. Rows that are all on one side of a tall picture keep the order that they'd have without it. It comes first if it's on their left, and last if it's on their right. A layout's picture slots are ordered in the same way.
+
+That's a guess too, and isn't reported:
+- A tall picture only goes before or after the rows that it's beside, and not those that are wholly above or beneath it.
+- If those rows have pictures on both sides of it, or one above or beneath it, they go by columns. So steps can still come out 1, 3, 2, 4.
+
 ## Headings
 A heading usually moves to the next slide with its text. But it may end a slide when its text was bound for another slot with no room, and that isn't reported.
 

@@ -36,6 +36,7 @@ fn every_box(rects: [Rect]) -> Group {
 // Splits the boxes wherever there's a gap between their spans.
 fn split_at_gaps(boxes: [Size], span_of: fn(Size) -> Span) -> List<Group> {
   claim every box: Size { mentions(result, box) == boxes.count_of(box) }
+  claim result.sum(group => group.size) == boxes.size
 
   var groups = List<Group>(), end = 0
   sorted = boxes.sorted_by(each => span_of(each).start)
@@ -57,6 +58,7 @@ fn split_at_gaps(boxes: [Size], span_of: fn(Size) -> Span) -> List<Group> {
 
 fn rows_of(boxes: [Size], rects: [Rect]) -> List<Group> {
   claim every box: Size { mentions(result, box) == boxes.count_of(box) }
+  claim result.sum(group => group.size) == boxes.size
 
   split_at_gaps(boxes, box => rects[box].down())
 }
@@ -64,6 +66,7 @@ fn rows_of(boxes: [Size], rects: [Rect]) -> List<Group> {
 // Returns the columns from left to right, each from top to bottom.
 fn columns_of(boxes: [Size], rects: [Rect]) -> List<Group> {
   claim every box: Size { mentions(result, box) == boxes.count_of(box) }
+  claim result.sum(group => group.size) == boxes.size
 
   var columns = List<Group>()
   groups = split_at_gaps(boxes, box => rects[box].across())
@@ -126,11 +129,38 @@ pub fn by_rows(rects: [Rect]) -> List<Size> {
   // Every box is looked at once.
   claim every box: Size { result.count_of(box) == Int(box < rects.size) }
 
-  joined(columns_within(rows_of(every_box(rects), rects), rects))
+  row_by_row(every_box(rects), rects)
+}
+
+// A tall picture makes the rows beside it count as one. So if it stands alone at either end of
+// those, it keeps its place, and they're ordered again without it.
+fn row_by_row(boxes: [Size], rects: [Rect]) -> List<Size> {
+  claim every box: Size { result.count_of(box) == boxes.count_of(box) }
+  decreases boxes.size
+
+  var turns = List<Size>()
+  rows = rows_of(boxes, rects)
+  for at, row in rows {
+    invariant every box: Size { turns.count_of(box) == mentions(rows[..at], box) }
+
+    columns = columns_of(row, rects)
+    across = joined(columns)
+    last = across.size - 1
+    if columns is [[only], ..] and is_tall(only, row, rects) {
+      turns.append(across[..1] + row_by_row(across[1..], rects))
+    } else if columns is [.., [only]] and is_tall(only, row, rects) {
+      turns.append(row_by_row(across[..last], rects) + across[last..])
+    } else {
+      turns.extend(across)
+    }
+  }
+
+  turns
 }
 
 pub fn joined(groups: [List<Size>]) -> List<Size> {
   claim every box: Size { result.count_of(box) == mentions(groups, box) }
+  claim result.size == groups.sum(group => group.size)
 
   var boxes = List<Size>()
   for group in groups { boxes.extend(group) }

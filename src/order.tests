@@ -118,6 +118,18 @@ test "pictures go by rows" {
   expect by_rows(rects) == [3, 2, 1, 0]
 }
 
+test "pictures on both sides of a tall one go by columns" {
+  steps = [rect(200, 0, 90, 90), rect(300, 0, 90, 90), rect(200, 100, 90, 90)]
+  expect by_rows(steps + [rect(100, 0, 90, 190)]) == [3, 0, 1, 2]
+  expect by_rows(steps + [rect(100, 0, 90, 190), rect(0, 0, 90, 90)]) == [4, 3, 0, 2, 1]
+}
+
+test "a tall picture only goes before or after the rows that it's beside" {
+  steps = List.filled_by(8, at => rect(100 + at % 2 * 100, at / 2 * 100, 90, 90))
+  expect by_rows(steps + [rect(0, 100, 90, 190)]) == [0, 1, 8, 2, 3, 4, 5, 6, 7]
+  expect by_rows(steps + [rect(300, 100, 90, 190)]) == [0, 1, 2, 3, 4, 5, 8, 6, 7]
+}
+
 test "every box is read once" (rects: List<Rect>) {
   all = List.filled_by(rects.size, at => Size(at))
   expect by_columns(rects).flat_map(column => copy column).sorted() == all
