@@ -1,5 +1,5 @@
 // Checks on drawn slides that text which is read out of its order is reported. The right order is
-// known from how a slide was drawn, and not from what the program made of it.
+// known from how a slide was drawn, or from a model, and not from what the program made of it.
 import ./deck
 import ./layouts
 import ./remodel
@@ -215,4 +215,168 @@ test "wherever a timeline is read backward, both of those boxes are reported" (
     expect first < next
       or reading.entries.any(entry => entry.boxes.has(first) and entry.boxes.has(next))
   }
+}
+
+// What follows is a slow model of the entries, which shares no code with the program. Its
+// boxes are at least 24 points each way.
+fn Box.is_higher(self, other: Box) -> Bool { @top + @height - 12 <= other.top }
+fn Box.is_left_of(self, other: Box) -> Bool { @left + @width - 12 <= other.left }
+
+fn Box.shares_height(self, other: Box) -> Bool {
+  not @is_higher(other) and not other.is_higher(self)
+}
+
+fn Box.shares_width(self, other: Box) -> Bool {
+  not @is_left_of(other) and not other.is_left_of(self)
+}
+
+fn Box.is_beside(self, other: Box) -> Bool { @shares_height(other) and not @shares_width(other) }
+
+type Group = List<Size>
+data Model { boxes: List<Box> }
+
+// Each run begins with the first box that's left, and takes every box that's linked to one of its.
+fn runs(boxes: [Size], are_linked: fn(Size, Size) -> Bool) -> List<Group> {
+  var found = List<Group>(), rest = copy boxes
+  while not rest.is_empty() {
+    var run: Group = [rest.remove(0)]
+    while rest.find_where(box => run.any(other => are_linked(box, other))) is some(at) {
+      run.push(rest.remove(at))
+    }
+
+    found.push(run)
+  }
+
+  found
+}
+
+fn Model.rows(self, group: [Size]) -> List<Group> {
+  runs(group.sorted_by(at => @boxes[at].top), (a, b) => @boxes[a].shares_height(@boxes[b]))
+}
+
+fn Model.columns(self, group: [Size]) -> List<Group> {
+  runs(group.sorted_by(at => @boxes[at].left), (a, b) => @boxes[a].shares_width(@boxes[b]))
+    .map(column => column.sorted_by(at => (@boxes[at].top, @boxes[at].left, at)))
+}
+
+// A row is read down the same columns as the ones above, if together they have as many columns as
+// the one with more.
+fn Model.sections(self, group: [Size]) -> List<Group> {
+  var found = List<Group>()
+  for row in @rows(group) {
+    above = found.last() else []
+    most = max(@columns(above).size, @columns(row).size)
+    if not above.is_empty() and @columns(above + row).size == most {
+      found[found.size - 1].extend(row)
+    } else {
+      found.push(row)
+    }
+  }
+
+  found
+}
+
+fn Model.is_tall(self, at: Size) -> Bool {
+  beside = @boxes.filter(other => other.is_beside(@boxes[at]))
+  beside.any(upper => beside.any(lower => upper.is_higher(lower)))
+}
+
+fn Model.cells(self, section: [Size]) -> List<Group> {
+  @rows(section).filter(row => @columns(row).size > 1)
+}
+
+fn Model.grids(self, group: [Size]) -> List<Group> {
+  @sections(group).filter(section => {
+    fonts = @cells(section).map(row => row.map(at => @boxes[at].font))
+    fonts.size > 2 or (fonts is [upper, lower] and upper.any(a => lower.any(b => a <= b)))
+  })
+}
+
+// Whether the line spans two or more columns of the box's section, which all have headings.
+fn Model.is_line_for(self, line: Size, box: Size, sections: [Group]) -> Bool {
+  columns = sections.filter(section => section.has(box)).flat_map(section => @columns(section))
+  columns.count(column => column.any(at => @boxes[at].shares_width(@boxes[line]))) >= 2
+    and columns.all(column => column.size > 1 and @boxes[column[0]].font > @boxes[column[1]].font)
+}
+
+fn entry(kind: Str, boxes: [Size]) -> Entry { Entry { kind, boxes: boxes.sorted() } }
+
+fn add_unless_named(edit entries: List<Entry>, kind: Str, boxes: [Size]) {
+  if not entries.any(other => boxes.all(box => other.boxes.has(box))) {
+    entries.push(entry(kind, boxes))
+  }
+}
+
+fn Model.reading(self) -> Reading {
+  all = List.filled_by(@boxes.size, at => Size(at))
+  sections = @sections(all)
+  var entries = List<Entry>()
+  for at, section in sections {
+    if at > 0 and section.all(a => sections[at - 1].all(b => @boxes[a].is_left_of(@boxes[b]))) {
+      entries.push(entry("staggered", sections[at - 1] + section))
+    }
+
+    if @grids(all).has(section) { entries.push(entry("grid", section)) }
+    for row in @columns(section).flat_map(column => @rows(column)).filter(each => each.size > 1) {
+      entries.push(entry(if @columns(row).size > 1 { "tangle" } else { "overlap" }, row))
+    }
+  }
+
+  reported = @grids(all).join([])
+  for grid in @grids(all.filter(at => not @is_tall(at))) {
+    if @cells(grid).join([]).any(cell => not reported.has(cell)) {
+      entries.push(entry("grid", grid))
+    }
+  }
+
+  rows = @rows(all)
+  for at in 1..rows.size {
+    (upper, lower) = (rows[at - 1], rows[at])
+    if @columns(upper).size > 1
+        and @columns(lower).size > 1
+        and not sections.any(section => section.has(upper[0]) and section.has(lower[0])) {
+      add_unless_named(edit entries, "misaligned", upper + lower)
+    }
+  }
+
+  order = sections.flat_map(section => @columns(section).join([]))
+  for turn in 1..order.size {
+    (first, next) = (order[turn - 1], order[turn])
+    if @boxes[first].is_higher(@boxes[next])
+        and @boxes[next].is_left_of(@boxes[first])
+        and not @is_line_for(first, next, sections)
+        and not @is_line_for(next, first, sections) {
+      add_unless_named(edit entries, "staggered", [first, next])
+    }
+  }
+
+  Reading { order, entries }
+}
+
+// Boxes fall on a coarse grid, and overlap their neighbors by nothing, by all that's allowed, or by
+// a point more.
+table Fit | extra: Int {
+  apart   | -10
+  snug    | 12
+  tight   | 13
+}
+
+data Loose { column: Place, row: Place, is_wide: Bool, is_tall: Bool, is_large: Bool, fit: Fit }
+type Scatter = List<Loose> where it.size <= 12
+
+fn Loose.box(self) -> Box {
+  Box {
+    left: 40 + @column * 150,
+    top: 140 + @row * 60,
+    width: (if @is_wide { 300 } else { 150 }) + @fit.extra,
+    height: (if @is_tall { 120 } else { 60 }) + @fit.extra,
+    font: if @is_large { 22 } else { 18 },
+  }
+}
+
+test "scattered boxes get a model's entries, and are placed in its order whatever those are" (
+  scatter: Scatter,
+) {
+  boxes = scatter.map(each => each.box())
+  expect reading_of(boxes) == Model { boxes }.reading()
 }
