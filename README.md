@@ -179,7 +179,7 @@ A heading usually moves to the next slide with its text. But it may end a slide 
 ## What's proved and what's tested
 **Proved,** for every deck and set of layouts, unless the deck is skipped with exit code 101. The proofs start after the files are read, and stop before the new deck and the report are written.
 - Every paragraph is placed once, word for word, or listed as unplaced. Only a title is repeated, and a continuation's is the first slide's, apart from what `--continued` adds.
-- On a slide that's read by rows, each box of the body is in just one row, and each row is placed once or listed. A row has its boxes' text, word for word, with only tabs and spaces added. Which boxes share a row, and their order, are only tested.
+- On a slide that's read by rows, each box of the body is in just one row, and each row is placed once or listed. A row has its boxes' text, word for word, with only tabs and spaces added. Which boxes share a row, their order, and where its empty cells are, are only tested.
 - A title's own words are never changed. Only a repeated title is added to, and only with `--continued`. Its last paragraph then gets the ending for that slide, unless it already has it or the slot has no room for it. Making that ending from TEXT, with its space and its numbers, is only tested.
 - Every marked box has its mark's role. A box that's marked as a caption goes whole into the caption of a picture with that file. It's only tested that this is the nearest such picture, that a caption's boxes are in order, and that unmarked boxes keep their roles.
 - A slide starts on the layout that it's marked with, if that layout was scored. If it wasn't, the mark is passed on to the report.
@@ -214,5 +214,8 @@ Also proved, of smaller parts:
 - Roles are checked on drawn slides not to depend on the order of the boxes in the file, or on what lies off the slide.
 - Captions are checked on drawn grids of photos, and on scattered boxes their pairs and their entries in the report are compared with a separate model, in src/captions.tests.
 - On drawn slides with marks, the roles, the rows and the entries on parted text are compared with separate models, in src/marks.tests. Marked text is checked to be written in its kind of slot or as unplaced, a layout that isn't used to be reported, and the marks not to change how the next slide is written.
+- On drawn tables with missing cells, each cell is checked to be written in its own column.
+- On drawn slides, a list is checked to be read under its own heading or reported, a table beside tall boxes and a timeline that's read backward to be reported, and tidy columns not to be. On scattered boxes, the entries and the order of the placed text are compared with a separate model, in src/doubts.tests.
+- Drawn rows of pictures are checked to keep their order, with tall ones on either side.
 - On drawn layouts, a titled slide is checked to start on the best titled layout that holds some of it, and any other slide to get the best score.
 - The rules for columns in NOTES.md are checked on tidy columns, and on boxes and slots that are scattered at random: no column cuts in beneath another, columns start in order, a box comes after the one above it, and a heading's text isn't held over from the slot beneath it. For scattered boxes, the columns are the ones that the program found.

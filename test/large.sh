@@ -49,6 +49,23 @@ awk 'BEGIN {
     print "| cell", cell > "old/table.deck"
   }
 
+  print "size 960 1000000\nslide\nread by rows" > "old/gaps.deck"
+  for (row = 0; row < 25000; row++) {
+    for (column = 0; column < 4; column++) {
+      if (row > 0 && column == row % 3) continue
+      print "text", column * 200, row * 30, "190 25 font 18\n| column", column > "old/gaps.deck"
+    }
+  }
+
+  print "size 960 100000\nslide\ntext 800 0 90 15000 font 18\n| piece note" > "old/noted.deck"
+  print "size 100000 540\nslide" > "old/timeline.deck"
+  print "size 960 100000\nslide\npicture 0 0 90 50000 step0.png" > "old/steps.deck"
+  for (at = 0; at < 1000; at++) {
+    print "text", at % 2 * 200, int(at / 2) * 30, "190 25 font 18\n| piece", at > "old/noted.deck"
+    print "text", at * 100, 150 + at % 2 * 200, "90 90 font 18\n| piece", at > "old/timeline.deck"
+    print "picture", 100 + at % 2 * 100, int(at / 2) * 100, "90 90 step" at + 1 ".png" > "old/steps.deck"
+  }
+
   print "size 100000 540\nslide" > "old/named.deck"
   print "size 100000 540\nslide" > "old/parted.deck"
   for (at = 0; at < 1000; at++) {
@@ -68,6 +85,19 @@ test "$(grep -c '^    slide 1 (now 1-1125).*were parted$' report)" = 1000
 # The table has each of its cells once, four to a row and in order.
 grep '| cell' old/table.deck | cut -c 3- | paste - - - - > expected
 grep '| cell' new/table.slides | cut -c 7- | cmp expected -
+
+# So has the one with gaps, and each of its cells is in its own column.
+grep '| .*column' new/gaps.slides | cut -c 7- | awk -F '\t' '
+  { for (at = 1; at <= NF; at++) if ($at == "column " at - 1) cells++ }
+  END { exit cells != 75001 }'
+
+# One entry names all of the cells beside the note, and one all of the timeline's steps.
+grep -qF "lines $(seq -s ', ' 5 2 2003) line up in both rows and columns" report
+grep -qF "lines $(seq -s ', ' 3 2 2001) are in rows that don't line up" report
+
+# The tall picture comes first, and then the steps in order.
+seq -f 'step%g.png' 0 1000 > expected
+grep -o 'step.*' new/steps.slides | cmp expected -
 
 # The new decks have just the pieces that the old ones had.
 cat old/* | grep piece | sort > expected
