@@ -36,7 +36,7 @@ fn every_box(rects: [Rect]) -> Group {
 // Splits the boxes wherever there's a gap between their spans.
 fn split_at_gaps(boxes: [Size], span_of: fn(Size) -> Span) -> List<Group> {
   claim every box: Size { mentions(result, box) == boxes.count_of(box) }
-  claim result.sum(group => group.size) == boxes.size
+  claim result.sum(group => group.size) == boxes.size and every group in result { group.size > 0 }
 
   var groups = List<Group>(), end = 0
   sorted = boxes.sorted_by(each => span_of(each).start)
@@ -58,7 +58,7 @@ fn split_at_gaps(boxes: [Size], span_of: fn(Size) -> Span) -> List<Group> {
 
 fn rows_of(boxes: [Size], rects: [Rect]) -> List<Group> {
   claim every box: Size { mentions(result, box) == boxes.count_of(box) }
-  claim result.sum(group => group.size) == boxes.size
+  claim result.sum(group => group.size) == boxes.size and every group in result { group.size > 0 }
 
   split_at_gaps(boxes, box => rects[box].down())
 }
@@ -66,7 +66,7 @@ fn rows_of(boxes: [Size], rects: [Rect]) -> List<Group> {
 // Returns the columns from left to right, each from top to bottom.
 fn columns_of(boxes: [Size], rects: [Rect]) -> List<Group> {
   claim every box: Size { mentions(result, box) == boxes.count_of(box) }
-  claim result.sum(group => group.size) == boxes.size
+  claim result.sum(group => group.size) == boxes.size and every group in result { group.size > 0 }
 
   var columns = List<Group>()
   groups = split_at_gaps(boxes, box => rects[box].across())
@@ -129,29 +129,30 @@ pub fn by_rows(rects: [Rect]) -> List<Size> {
   // Every box is looked at once.
   claim every box: Size { result.count_of(box) == Int(box < rects.size) }
 
-  row_by_row(every_box(rects), rects)
-}
+  // The next row is at the end.
+  var turns = List<Size>(), waiting = rows_of(every_box(rects), rects).reversed()
+  while waiting.pop() is some(row) {
+    invariant every box: Size {
+      turns.count_of(box) + mentions(waiting, box) == Int(box < rects.size)
+    }
 
-// A tall picture makes the rows beside it count as one. So if it stands alone at either end of
-// those, it keeps its place, and they're ordered again without it.
-fn row_by_row(boxes: [Size], rects: [Rect]) -> List<Size> {
-  claim every box: Size { result.count_of(box) == boxes.count_of(box) }
-  decreases boxes.size
+    invariant every each in waiting { each.size > 0 }
+    invariant waiting.sum(each => each.size) >= waiting.size
 
-  var turns = List<Size>()
-  rows = rows_of(boxes, rects)
-  for at, row in rows {
-    invariant every box: Size { turns.count_of(box) == mentions(rows[..at], box) }
+    // Each row is either used up or split.
+    decreases 2 * waiting.sum(each => each.size) - waiting.size
 
+    // A tall picture makes the rows beside it count as one. So if it stands alone at either end of
+    // those, it keeps its place, and they're found again without it.
     columns = columns_of(row, rects)
-    across = joined(columns)
-    last = across.size - 1
-    if columns is [[only], ..] and is_tall(only, row, rects) {
-      turns.append(across[..1] + row_by_row(across[1..], rects))
-    } else if columns is [.., [only]] and is_tall(only, row, rects) {
-      turns.append(row_by_row(across[..last], rects) + across[last..])
+    if columns is [[only], _, ..] and is_tall(only, row, rects) {
+      turns.push(only)
+      waiting.append(rows_of(joined(columns[1..]), rects).reversed())
+    } else if columns is [.., _, [only]] and is_tall(only, row, rects) {
+      waiting.push([only])
+      waiting.append(rows_of(joined(columns[..columns.size - 1]), rects).reversed())
     } else {
-      turns.extend(across)
+      turns.append(joined(columns))
     }
   }
 
