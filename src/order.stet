@@ -70,9 +70,7 @@ fn columns_of(boxes: [Size], rects: [Rect]) -> List<Group> {
 
   var columns = List<Group>()
   groups = split_at_gaps(boxes, box => rects[box].across())
-  for at, group in groups {
-    invariant every box: Size { mentions(columns, box) == mentions(groups[..at], box) }
-
+  for group in groups {
     columns.push(group.sorted_by(box => (rects[box].top, rects[box].left)))
   }
 

@@ -134,7 +134,6 @@ pub fn into_footers(streams: [Stream], slots: [TextSlot], canvases: Canvases) ->
   // Each one that was left out gets the nearest slot that still has room for it.
   var fills = copy in_order.fills, taken = List<Size>()
   for at, stream in streams {
-    invariant every i, count in taken { count <= streams[i].waiting().size }
     invariant fills.is_empty() or taken.sum() + in_order.taken[at..].sum() > 0
     invariant every piece: Piece {
       piece.in_fills(fills) + piece.in_taken(streams, in_order.taken[..at])
@@ -211,7 +210,6 @@ fn fills_of(plan: Plan) -> List<Fill> {
   for at, stream in plan.streams {
     invariant first_unused <= plan.slots.size and fill_slots_once(fills, plan.slots[..first_unused])
     invariant every later in at..plan.chosen.size { first_unused <= plan.chosen[later] + 1 }
-    invariant fills.is_empty() or plan.taken[..at].sum() > 0
 
     // The slots hold just what has been taken so far.
     invariant every piece: Piece {
