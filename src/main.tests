@@ -1,6 +1,7 @@
 // These tests run the real main on a simulated machine.
 import sim
 import server/scenarios { CommandResult, check_all_or_nothing, read_file, run_command, write_file }
+import ./new_deck { NewDeck }
 import ./samples { heading, items, marked, picture, text }
 
 const plain =
@@ -163,11 +164,8 @@ fn became(count: Int) -> CommandResult {
   CommandResult { stdout: "a.deck: 1 slide became {count}, in new/a.slides\n" }
 }
 
-// Returns the paragraphs of each slide that was written, with slashes between them.
-fn written_slides() -> List<Text> {
-  written = read_file("new/a.slides") else panic("nothing was written")
-  written.split_text("\n\n")
-    .map(slide => slide.lines().filter_map(line => line.strip_prefix("    | ")).join("/"))
+fn written(name: Str = "a") -> NewDeck {
+  NewDeck(read_file("new/{name}.slides") else panic("nothing was written"))
 }
 
 test "three figures stay on one slide, each with its own line" with scenarios {
@@ -183,7 +181,7 @@ test "three figures stay on one slide, each with its own line" with scenarios {
 
   with_tool(() => {
     expect run_on(boxes, title_and_text + two_columns(8) + comparison) == became(1)
-    expect written_slides()
+    expect written().slides()
       == ["Results/40%/less time on stock counts/3x/faster reorders/$2M/saved in the first year"]
   })
 }
@@ -196,7 +194,7 @@ test "four headed columns come whole and in order" with scenarios {
     + headed(715, 205, "Q4", "- Expand/- Renew")
   with_tool(() => {
     expect run_on(boxes, comparison) == became(1)
-    expect written_slides()
+    expect written().slides()
       == ["Roadmap/Q1/- Import/- Pilot/Q2/- Train/- Launch/Q3/- Review/- Tune/Q4/- Expand/- Renew"]
   })
 }
@@ -208,7 +206,7 @@ test "the third column doesn't start before the second" with scenarios {
     + headed(640, 280, "Phase 3", "- Launch")
   with_tool(() => {
     expect run_on(boxes, two_columns(4)) == became(2)
-    slides = written_slides()
+    slides = written().slides()
     expect slides.find_where(slide => slide.contains("Phase 2")) is some(second)
       and slides.find_where(slide => slide.contains("Phase 3")) is some(third)
       and second <= third
@@ -225,7 +223,7 @@ test "two long columns continue side by side" with scenarios {
     + headed(490, 430, "Them", points("Their", 1, 6))
   with_tool(() => {
     expect run_on(boxes, two_columns(4)) == became(2)
-    expect written_slides() == [
+    expect written().slides() == [
       "Us and them/Us/{points("Our", 1, 3)}/Them/{points("Their", 1, 3)}",
       "Us and them/{points("Our", 4, 6)}/{points("Their", 4, 6)}",
     ]
@@ -256,7 +254,7 @@ test "a name and a job both stay with their photo" with scenarios {
     + card(680, "support.jpg", "Support", "Open all hours")
   with_tool(() => {
     expect run_on(boxes, title_and_text + comparison + one_picture(2) + two_pictures) == became(2)
-    expect written_slides() == [
+    expect written().slides() == [
       "Your team/Sales/Your first call/Engineering/Sets you up",
       "Your team/Support/Open all hours",
     ]
@@ -276,8 +274,8 @@ test "a photo is unplaced with both, if they don't fit" with scenarios {
         """,
     }
 
-    expect read_file("new/a.slides") is some(written)
-      and written.ends_with("unplaced picture sales.jpg\n    | Sales\n    | Your first call\n")
+    expect read_file("new/a.slides") is some(slides)
+      and slides.ends_with("unplaced picture sales.jpg\n    | Sales\n    | Your first call\n")
   })
 }
 
@@ -309,31 +307,13 @@ test "a caption doesn't take a box that's too far, too large or one too many" wi
         """,
     }
 
-    expect written_slides() == [
+    expect written().slides() == [
       "Near enough/Sales/Joins",
       "Too far/Sales/Too far down",
       "Too large/Sales/Larger type",
       "Too many/Sales/Second/Third/Fourth",
     ]
   })
-}
-
-// Returns each picture that was placed, with the paragraphs of its caption.
-fn written_figures() -> List<Text> {
-  written = read_file("new/a.slides") else panic("nothing was written")
-  var figures = List<Text>(), is_in_figure = false
-  for line in written.lines() {
-    if line.starts_with("  picture ") {
-      figures.push(line.words().list()[2])
-      is_in_figure = true
-    } else if line.strip_prefix("    | ") is some(words) {
-      if is_in_figure { figures[figures.size - 1].add("/{words}") }
-    } else if not line.starts_with("  caption ") {
-      is_in_figure = false
-    }
-  }
-
-  figures
 }
 
 test "stacked photos keep the names beneath them" with scenarios {
@@ -344,7 +324,7 @@ test "stacked photos keep the names beneath them" with scenarios {
     + text("280 434 400 24", 12, "York")
   with_tool(() => {
     result = run_on(boxes, title_and_text + two_pictures)
-    expect written_figures() == ["leeds.jpg/Leeds", "york.jpg/York"]
+    expect written().figures() == ["leeds.jpg/Leeds", "york.jpg/York"]
     expect result == CommandResult {
       stdout: """
         a.deck: 1 slide became 1, in new/a.slides
@@ -366,7 +346,7 @@ test "stacked photos keep the names above them" with scenarios {
     + picture("280 375 400 86", "west.png")
   with_tool(() => {
     result = run_on(boxes, two_pictures)
-    expect written_figures() == ["north.png/North", "south.png/South", "west.png/West"]
+    expect written().figures() == ["north.png/North", "south.png/South", "west.png/West"]
     expect result == CommandResult {
       stdout: """
         a.deck: 1 slide became 2, in new/a.slides
@@ -389,7 +369,7 @@ test "stacked photos keep both of the lines beneath them" with scenarios {
     + text("380 437 200 24", 12, "Open all hours")
   with_tool(() => {
     result = run_on(boxes, title_and_text + two_pictures)
-    expect written_figures()
+    expect written().figures()
       == ["sales.jpg/Sales/Your first call", "support.jpg/Support/Open all hours"]
     expect result == became(1)
   })
@@ -431,11 +411,6 @@ test "a caption midway between two photos is reported, even if it's unplaced" wi
   })
 }
 
-fn written_layouts() -> List<Text> {
-  written = read_file("new/a.slides") else panic("nothing was written")
-  written.lines().filter_map(line => line.strip_prefix("  layout ")).map(name => copy name)
-}
-
 test "photos under a title start on a titled layout, though a gallery holds more" with scenarios {
   gallery = "layout Gallery\npicture left 40 120 280 320\n"
     + "picture middle 340 120 280 320\npicture right 640 120 280 320\n"
@@ -445,7 +420,7 @@ test "photos under a title start on a titled layout, though a gallery holds more
     + picture("640 120 280 320", "c.jpg")
   with_tool(() => {
     result = run_on(boxes, uncaptioned_picture + gallery)
-    expect written_layouts() == ["Picture", "Gallery"]
+    expect written().layouts() == ["Picture", "Gallery"]
     expect result == became(2)
   })
 }
@@ -466,7 +441,7 @@ test "a title gets a slot even if it's too long, unless no titled layout is scor
 
   with_tool(() => {
     result = run_on(slides.join("slide\n"), theme)
-    expect written_layouts() == ["Title and text", "Text alone", "Full picture", "Text alone"]
+    expect written().layouts() == ["Title and text", "Text alone", "Full picture", "Text alone"]
     expect result == CommandResult {
       exit_code: 1,
       stdout: """
@@ -533,7 +508,7 @@ test "marked names and lists stay with their photos" with scenarios {
   with_tool(() => {
     expect run_on(team_slides(is_marked: true), team_layouts)
       == CommandResult { stdout: "a.deck: 2 slides became 4, in new/a.slides\n" }
-    expect written_figures() == [
+    expect written().figures() == [
       "sales.jpg/Sales",
       "support.jpg/Support",
       "training.jpg/Training",
@@ -601,7 +576,7 @@ test "a close caption isn't reported once it's marked" with scenarios {
           """,
       }
 
-    expect written_figures() == [
+    expect written().figures() == [
       "leeds.jpg/Leeds", "york.jpg", "hull.jpg/Hull", "bath.jpg/Bath", "ely.jpg/Ely", "rye.jpg/Rye",
     ]
   })
@@ -657,8 +632,8 @@ test "a slide starts on its marked layout, or needs placing if that isn't scored
         """,
     }
 
-    expect written_layouts() == ["Cover", "Cover", "Title and text", "Text alone"]
-    expect written_slides()[3] == "Notice\t30 days/Terms"
+    expect written().layouts() == ["Cover", "Cover", "Title and text", "Text alone"]
+    expect written().slides()[3] == "Notice\t30 days/Terms"
   })
 }
 
@@ -694,7 +669,7 @@ test "a price table is read by rows" with scenarios {
 
   with_tool(() => {
     expect run_on(boxes, title_and_text.replace("lines 8", "lines 5")) == became(1)
-    expect written_slides() == [
+    expect written().slides() == [
       "Pricing/Prices are per month./Plan\tSeats\tPrice/Starter\t10\t$99/Team\t50\t$399/Company\t500\t$1,999",
     ]
   })
@@ -726,16 +701,8 @@ test "a row that no slot holds is unplaced whole, at its leftmost paragraph" wit
           """,
       }
 
-    expect written_slides()[0].starts_with("Next steps/Done/15 January\tSecurity review/Bring")
+    expect written().slides()[0].starts_with("Next steps/Done/15 January\tSecurity review/Bring")
   })
-}
-
-// Returns each title that was written, with slashes between its paragraphs.
-fn written_titles(file: Str = "a") -> List<Text> {
-  written = read_file("new/{file}.slides") else panic("nothing was written")
-  syntax.entries(written)
-    .filter(entry => entry.keyword is "title" | "repeated")
-    .map(entry => entry.paragraphs.map(each => each.text).join("/"))
 }
 
 fn agenda() -> Text {
@@ -751,8 +718,8 @@ fn ten_terms(first: Int) -> Text {
 test "a repeated title says that it's continued" with scenarios {
   with_tool(() => {
     expect run_on(agenda(), title_and_text, "--continued '(continued)'") == became(2)
-    expect written_titles() == ["Agenda", "Agenda (continued)"]
-    expect read_file("new/a.slides") is some(written) and written.ends_with("""
+    expect written().titles() == ["Agenda", "Agenda (continued)"]
+    expect read_file("new/a.slides") is some(slides) and slides.ends_with("""
       slide 2 from 1 continued
         layout Title and text
         repeated title heading lines 1 of 2
@@ -775,7 +742,7 @@ test "each old slide's continuations are numbered from 2" with scenarios {
   with_tool(() => {
     expect run_on("{logos}slide\n{agenda()}", theme, `--continued ' (part {n}) '`)
       == CommandResult { stdout: "a.deck: 2 slides became 5, in new/a.slides\n" }
-    expect written_titles() == [
+    expect written().titles() == [
       "Who uses Acme",
       "Who uses Acme (part 2)",
       "Who uses Acme (part 3)",
@@ -803,7 +770,7 @@ test "a title's last paragraph is the one that's continued" with scenarios {
         """,
     }
 
-    expect written_titles() == ["Terms/For Northwind", `Terms/For Northwind 2/2 {x}`]
+    expect written().titles() == ["Terms/For Northwind", `Terms/For Northwind 2/2 {x}`]
   })
 }
 
@@ -812,7 +779,7 @@ test "nothing is added to a title that has it already, or if there's no title" w
   with_tool(() => {
     expect run_on(boxes, title_and_text, "--continued '(continued)'")
       == CommandResult { stdout: "a.deck: 2 slides became 4, in new/a.slides\n" }
-    expect written_titles() == ["Terms (continued)", "Terms (continued)"]
+    expect written().titles() == ["Terms (continued)", "Terms (continued)"]
   })
 }
 
@@ -820,10 +787,10 @@ test "every deck is continued, on each slide whose title has room" with scenario
   with_tool(() => {
     write_file("b.deck", "slide\n" + heading("Goals") + text("40 120 880 360", 18, items(19)))
     expect run_command(`plain a.deck b.deck -o new --continued -{n}-`).exit_code == 0
-    expect written_titles("a") == ["Plan", "Plan -2-"]
+    expect written("a").titles() == ["Plan", "Plan -2-"]
 
     // The slot holds 9 characters, and "Goals -10-" would need 10.
-    expect written_titles("b").last_items(3) == ["Goals -8-", "Goals -9-", "Goals"]
+    expect written("b").titles().last_items(3) == ["Goals -8-", "Goals -9-", "Goals"]
   })
 }
 
@@ -837,8 +804,8 @@ test "a continuation with no title still counts toward the next one's number" wi
 
   with_tool(() => {
     expect run_on(boxes, theme, `--continued {n}`) == became(3)
-    expect written_layouts() == ["Photo", "Pair", "Photo"]
-    expect written_titles() == ["Logos", "Logos 3"]
+    expect written().layouts() == ["Photo", "Pair", "Photo"]
+    expect written().titles() == ["Logos", "Logos 3"]
   })
 }
 
@@ -943,7 +910,7 @@ test "a cell that's empty or has no box keeps its place in the row" with scenari
         """,
     }
 
-    expect written_slides() == [
+    expect written().slides() == [
       "Fees/Plan\tSetup fee\tMonthly/Basic\t\t$10/Team\t$500",
       "Features/\tBasic\tTeam/Seats\t1\t10/SSO\t\tYes",
     ]
@@ -958,7 +925,7 @@ test "an empty cell's tab takes up room in the slot" with scenarios {
   with_tool(() => {
     expect run_on(boxes, "layout Narrow\n{title_slot}body text 40 120 880 360 lines 2 width 20")
       == became(2)
-    expect written_slides() == ["Fees/Plan\tFee\tRent", "Fees/Enterprise\t\t$100"]
+    expect written().slides() == ["Fees/Plan\tFee\tRent", "Fees/Enterprise\t\t$100"]
   })
 }
 
@@ -983,7 +950,7 @@ test "a grid is reported though it has a side note or a merged cell" with scenar
         """,
     }
 
-    expect written_slides()
+    expect written().slides()
       == ["Prices/Basic/Team/$10/$25/Prices are per seat", "Prices/Monthly/Basic/Team/$10/$25"]
   })
 }
@@ -1025,7 +992,7 @@ test "rows of steps keep their order beside a tall picture" with scenarios {
   steps = "step1.png step2.png step3.png step4.png"
   with_tool(() => {
     result = run_on("{first}slide\n{second}", uncaptioned_picture, "--explain")
-    expect written_figures().join(" ") == "hero.png {steps} {steps} result.png"
+    expect written().figures().join(" ") == "hero.png {steps} {steps} result.png"
     expect result.exit_code == 0 and not result.stdout.contains("Uncertain")
     expect result.stdout.lines()
         .filter(line => line.contains(" Picture ("))

@@ -2,6 +2,7 @@
 // share no code with the program.
 import ./deck
 import ./layouts
+import ./new_deck { NewDeck }
 import ./output
 import ./remodel { Remodeled }
 import ./report
@@ -289,15 +290,6 @@ fn modeled_row(drawing: [Drawn], row: [Size], columns: [Size]) -> List<Text> {
 // A paragraph of the new deck, with the first word of the line that it's under.
 data Written { kind: Text, text: Text }
 
-fn written(slide: Remodeled) -> List<Written> {
-  syntax.entries(output.deck_text([slide]))
-    .filter(entry => entry.keyword != "repeated")
-    .flat_map(entry => entry.paragraphs.map(each => Written {
-      kind: entry.keyword,
-      text: each.text,
-    }))
-}
-
 test "text is written once, in a slot for its role or as unplaced, and rows are whole and in order" (
   drawn: Drawing,
   heading: Heading,
@@ -319,7 +311,9 @@ test "text is written once, in a slot for its role or as unplaced, and rows are 
     for each in paragraphs_at(drawing, at) { expected.push(Written { kind, text: each }) }
   }
 
-  found = written(slide)
+  found = NewDeck(output.deck_text([slide])).blocks
+    .filter(block => block.kind != "repeated")
+    .flat_map(block => block.paragraphs.map(each => Written { kind: block.kind, text: each }))
   expect found.map(each => each.text).sorted() == expected.map(each => each.text).sorted()
   for each in found {
     expect expected.has(each) or (each.kind == "unplaced" and slide.needs_placing())

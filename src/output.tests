@@ -5,6 +5,7 @@ import unicode/wrapping
 import ./audit
 import ./deck
 import ./layouts
+import ./new_deck { NewDeck }
 import ./report
 import ./samples { picture, text }
 import ./suffix
@@ -124,7 +125,7 @@ fn slot_line(kind: Str, at: Int, room: Room) -> Text {
 fn number_in(word: Str) -> Int { word.to_int() else panic("not a number") }
 
 // The text fits its slot, and the header, which ends as in "lines 2 of 8", tells the truth.
-fn check_lines(held: [Text], lines: Int, width: Int, header: [Str]) {
+fn check_lines(held: [Text], lines: Int, width: Int, header: [Text]) {
   expect wrapping.at_spaces(
     held.join("\n"),
     F64(width),
@@ -143,16 +144,14 @@ fn check_rules(items: [Item], parts: [Part]) {
     expect audit.keeps_text(slide, slides[at]) and audit.accounts_for_the_rest(slide, slides[at])
   }
 
-  written = deck_text(slides)
+  written = NewDeck(deck_text(slides))
   var texts = List<Text>(), notes = List<Text>(), title = List<Text>(), used_slots = Set<Text>()
   var origin = 0, is_continuation = false, last_placed = Map<Text, Int>()
-  for entry in syntax.entries(written) {
-    var header = copy entry
-    rest = header.rest()
-    words = rest.words().list()
-    held = entry.paragraphs.map(each => each.text)
+  for block in written.blocks {
+    held = block.paragraphs
+    words = block.words
     for each in held { expect name_in(each).starts_with("s{origin}n") }
-    match entry.keyword {
+    match block.kind {
       "slide" => {
         is_continuation = words.has("continued")
         if not is_continuation {
@@ -172,7 +171,7 @@ fn check_rules(items: [Item], parts: [Part]) {
       else => {}
     }
 
-    if entry.keyword is not "notes" | "repeated" { texts.extend(held) }
+    if block.kind is not "notes" | "repeated" { texts.extend(held) }
     if words.first_where(word => word.has(':')) is some(slot) {
       expect not used_slots.has(slot)
       used_slots.add(slot)
@@ -182,7 +181,7 @@ fn check_rules(items: [Item], parts: [Part]) {
       // A box's paragraphs are placed in their own order.
       for each in held {
         (box, some(number)) = name_in(each).cut('p') else panic("it has no name")
-        if entry.keyword == "repeated" { continue }
+        if block.kind == "repeated" { continue }
         expect last_placed.get(box) is not some(before) or before < number_in(number)
         last_placed[box] = number_in(number)
       }
@@ -195,11 +194,7 @@ fn check_rules(items: [Item], parts: [Part]) {
 
   // A caption comes straight after its picture, whether they're placed or not.
   for figure in slides.flat_map(slide => slide.roles.figures) {
-    (_, some(after)) =
-      written.cut_text(" {figure.picture.file}\n") else panic("a picture is missing")
-    if figure.caption.first() is some(caption) {
-      expect after.lines().first_items(2).any(line => line == "    | {caption.text}")
-    }
+    expect written.caption_of(figure.picture.file) == figure.caption.map(each => each.text)
   }
 }
 
@@ -248,18 +243,6 @@ type Cards = List<Card> where it.size <= 8
 
 fn Card.lines(self) -> List<CardLine> { [some(@first), @second, @third].filter_map(line => line) }
 
-// Returns the text that's written under the picture, whether that's placed or not.
-fn written_caption(written: Str, file: Str) -> List<Text> {
-  (_, some(after)) = written.cut_text(" {file}\n") else panic("a picture is missing")
-  var found = List<Text>()
-  for at, line in after.lines() {
-    if at == 0 and line.starts_with("  caption ") { continue }
-    found.push(line.strip_prefix("    | ") else break)
-  }
-
-  found
-}
-
 test "each photo keeps all of the lines beneath it" (cards: Cards, parts: List<Part>?) {
   var source = "slide\n", captions = List<List<Text>>()
   for at, card in cards {
@@ -279,8 +262,8 @@ test "each photo keeps all of the lines beneath it" (cards: Cards, parts: List<P
   }
 
   theme = layouts.parse(parts.map(each => layouts_of(each)) else samples.company_layouts())
-  written = deck_text(remodel.whole_deck(deck.parse(source), theme))
-  for at, caption in captions { expect written_caption(written, "{at}.png") == caption }
+  written = NewDeck(deck_text(remodel.whole_deck(deck.parse(source), theme)))
+  for at, caption in captions { expect written.caption_of("{at}.png") == caption }
 }
 
 type Frames = List<(Place, Room?)> where 1 <= it.size <= 4
@@ -383,23 +366,22 @@ fn Wording.ending(self, place: Int) -> Text {
 // A model of --continued, which edits the blocks of a deck that was written without it.
 fn continued_by_hand(written: Str, wording: Wording) -> Text {
   var lines = written.lines().map(line => copy line), place = 0
-  for entry in syntax.entries(written) {
-    header = lines[entry.line - 1].words().map(word => copy word)
-    if entry.keyword == "slide" {
-      place = if header.has("continued") { place + 1 } else { 1 }
+  for block in NewDeck(written).blocks {
+    if block.kind == "slide" {
+      place = if block.words.has("continued") { place + 1 } else { 1 }
     }
 
-    if entry.keyword != "repeated" { continue }
-
-    var held = entry.paragraphs.map(each => each.text)
+    if block.kind != "repeated" { continue }
+    slot = block.words[1]
+    var held = copy block.paragraphs
     last = held.size - 1
     if held[last].ends_with(wording.ending(place)) { continue }
     held[last].add(wording.ending(place))
-    room = header[2].split(':').map(number_in)
+    room = slot.split(':').map(number_in)
     used = held.sum(each => typeset.lines_of(each, room[2])?.size else room[1] + 1)
     if used > room[1] { continue }
-    lines[entry.line - 1] = "  repeated title {header[2]} lines {used} of {room[1]}"
-    lines[entry.paragraphs[last].line - 1] = "    | {held[last]}"
+    lines[block.line - 1] = "  repeated title {slot} lines {used} of {room[1]}"
+    lines[block.line + last] = "    | {held[last]}"
   }
 
   lines.map(line => "{line}\n").join("")
