@@ -1,10 +1,10 @@
 // Checks a remodeled slide against the original, without relying on how it was made. It shares
 // nothing with tally.stet, so it's a check on how the claims count too.
 import ./deck { Slide }
-import ./layouts
 import ./remodel { Remodeled }
 import ./samples { heading, items, picture, text }
 import ./syntax { Paragraph }
+import ./themes { company_layouts }
 
 // Every paragraph is placed once or is unplaced, and a continuation's title is the first slide's.
 pub fn keeps_text(slide: Slide, remodeled: Remodeled) -> Bool {
@@ -38,9 +38,12 @@ pub fn accounts_for_the_rest(slide: Slide, remodeled: Remodeled) -> Bool {
 type Slip = lose_page | repeat_page | lose_title | swap_title | lose_unplaced | reword
 
 fn sample(title: Str) -> (Slide, Remodeled) {
-  boxes = heading(title) + text("40 120 400 360", 18, items(12)) + text("0 900 99 20", 18, "Draft")
-  source = deck.parse("slide\n{boxes}{picture("500 120 400 300", "a.png")}shape 0 0 9 9")
-  (source.slides[0], remodel.whole_deck(source, layouts.parse(samples.company_layouts()))[0])
+  boxes = heading(title)
+    + text("40 120 400 360", 18, items(12))
+    + text("0 900 99 20", 18, "Draft")
+    + picture("500 120 400 300", "a.png")
+    + "shape 0 0 9 9"
+  (samples.slide_of(boxes), samples.remodeled(boxes, company_layouts()))
 }
 
 test "notices text that's lost, repeated or changed" {

@@ -1,14 +1,12 @@
 // Checks on drawn slides which picture each caption goes to.
-import ./deck
-import ./layouts
 import ./remodel { Remodeled }
 import ./report
 import ./samples { picture, text }
+import ./themes { company_layouts }
 
 // The boxes all lie between 400 and 1,750 points down, where there are no titles and no footers.
-fn remodeled(boxes: Str) -> Remodeled {
-  source = deck.parse("size 960 2000\nslide\n{boxes}")
-  remodel.whole_deck(source, layouts.parse(samples.company_layouts()))[0]
+fn on_tall_slide(boxes: Str) -> Remodeled {
+  samples.remodeled(boxes, company_layouts(), size: "960 2000")
 }
 
 // Up to two lines of 12-point type, which is as far as a caption can be from its picture.
@@ -52,7 +50,7 @@ test "each photo in a grid keeps its caption, if they're all on one side" (
     }
   }
 
-  found = remodeled(boxes).pages.flat_map(page => page.pictures).map(framed => {
+  found = on_tall_slide(boxes).pages.flat_map(page => page.pictures).map(framed => {
     caption = framed.figure.caption.map(each => each.text).join(", ")
     "{framed.figure.picture.file}: {caption}"
   })
@@ -138,7 +136,7 @@ fn modeled_pairs(items: [Item]) -> List<Pair> {
 }
 
 test "scattered photos and labels are paired as the model pairs them" (items: Scatter) {
-  found = remodeled(source_of(items)).roles.figures.filter_map(figure => {
+  found = on_tall_slide(source_of(items)).roles.figures.filter_map(figure => {
     figure.caption.first().map(first => "{figure.picture.file} with {first.text}")
   })
 
@@ -160,7 +158,7 @@ test "just the captions that are as near to another photo are reported" (items: 
     expected.push("{lines} are a caption and the pictures that it could belong to")
   }
 
-  printed = report.deck_text("old", "new", [remodeled(source_of(items))], false)
+  printed = report.deck_text("old", "new", [on_tall_slide(source_of(items))], false)
   var entries = printed.lines().filter_map(line => line.cut_text(": the boxes at lines ").1)
 
   // Only the entries on parted text come after them.

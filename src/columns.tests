@@ -7,6 +7,7 @@ import ./layouts { Layout }
 import ./remodel { Remodeled }
 import ./samples { heading, text }
 import ./syntax
+import ./themes { company_layouts }
 
 type Few = Int where 1 <= it <= 3
 type Several = Int where 1 <= it <= 9
@@ -36,7 +37,7 @@ fn box_source(place: Str, name: Str, box: Box) -> Text {
 }
 
 fn Drawing.source(self) -> Text {
-  var source = "slide\n" + heading("Title")
+  var source = heading("Title")
   if @opening is some(box) { source.add(box_source("40 95 880 20", "0 opening", box)) }
   count = 2 + @extra_columns
   width = 900 / count - 20
@@ -60,7 +61,7 @@ fn Drawing.source(self) -> Text {
 
 // A drawn layout's last slot holds any paragraph that's meant to fit.
 fn Choice.source(self) -> Text {
-  company = samples.company_layouts()
+  company = company_layouts()
   match self {
     :company => company
     :comparison => {
@@ -126,17 +127,16 @@ data Landing { column: Int, box: TextBox, paragraph: syntax.Paragraph, slide: In
 data Outcome { remodeled: Remodeled, landings: List<Landing> = [], layouts: List<Layout> = [] }
 
 // A box's column is taken to be the one that --explain reports for it.
-fn reported_outcome(source: Str, layout_source: Str) -> Outcome {
-  parsed = deck.parse(source)
+fn reported_outcome(boxes: Str, layout_source: Str) -> Outcome {
+  texts = samples.slide_of(boxes).texts
   theme = layouts.parse(layout_source)
-  remodeled = remodel.whole_deck(parsed, theme)[0]
+  remodeled = samples.remodeled(boxes, layout_source)
   var outcome = Outcome { remodeled }
   for slide, page in remodeled.pages {
     outcome.layouts.extend(theme.layouts.filter(layout => layout.name == page.layout))
     for filled in page.bodies {
       for paragraph in filled.paragraphs {
-        box = parsed.slides[0].texts.first_where(each => each.paragraphs.has(paragraph))
-          else panic("it has no box")
+        box = texts.first_where(each => each.paragraphs.has(paragraph)) else panic("it has no box")
         column =
           remodeled.columns.find_where(lines => lines.has(box.line)) else panic("it has no column")
         outcome.landings.push(Landing { column, box, paragraph, slide, filled })
@@ -161,7 +161,7 @@ fn outcome_of(drawing: Drawing, choice: Choice) -> Outcome {
 
 // Nobody drew these boxes as columns, so there's only the program's word for which they're in.
 fn scattered_outcome(boxes: Scatter, target: Target) -> Outcome {
-  source = "slide\n" + heading("Title") + boxes.map(box => box.source()).join("")
+  source = heading("Title") + boxes.map(box => box.source()).join("")
   reported_outcome(source, target.source())
 }
 

@@ -1,3 +1,4 @@
+import ./samples { refusal }
 import ./syntax { Mistake }
 
 test "reads each kind of box, and the notes" {
@@ -55,27 +56,22 @@ test "a file from Windows reads the same" {
   expect parse("\u{feff}slide\r\nnotes\r\n| Hi\r\n") == parse("slide\nnotes\n| Hi\n")
 }
 
-fn refusal(source: Str) -> Text {
-  _ = parse(source) catch e { return "{e.line}: {e.message}" }
-  "accepted"
-}
-
-expect refusal("") == "accepted"
-expect refusal("| Hi") == "1: this text belongs to nothing"
-expect refusal("notes") == "1: expected `slide`"
-expect refusal("size 0 540") == "1: the width has to be more than 0"
-expect refusal("slide 2") == "1: unexpected `2`"
-expect refusal("slide\ntext 0 0 10") == "2: expected the height"
-expect refusal("slide\ntext 0 0 -1 10 font 9") == "2: the width can't be negative"
-expect refusal("slide\ntext 0 0 10 10 9") == "2: expected `font`, but found `9`"
-expect refusal("slide\npicture 0 0 10 10") == "2: expected the picture's file"
-expect refusal("slide\ntable").ends_with("or `notes`, but found `table`")
+expect refusal(parse, "") == "accepted"
+expect refusal(parse, "| Hi") == "1: this text belongs to nothing"
+expect refusal(parse, "notes") == "1: expected `slide`"
+expect refusal(parse, "size 0 540") == "1: the width has to be more than 0"
+expect refusal(parse, "slide 2") == "1: unexpected `2`"
+expect refusal(parse, "slide\ntext 0 0 10") == "2: expected the height"
+expect refusal(parse, "slide\ntext 0 0 -1 10 font 9") == "2: the width can't be negative"
+expect refusal(parse, "slide\ntext 0 0 10 10 9") == "2: expected `font`, but found `9`"
+expect refusal(parse, "slide\npicture 0 0 10 10") == "2: expected the picture's file"
+expect refusal(parse, "slide\ntable").ends_with("or `notes`, but found `table`")
 
 test "text that would be lost is refused" {
   owner = each("slide", "picture 0 0 1 1 a.png", "shape 0 0 1 1")
   expect parse("slide\n{owner}\n| Hi") fails Mistake { line: 3, .. }
-  expect refusal("size 1 1\n| Hi") == "2: `size` can't have text"
-  expect refusal("slide\nnotes Hi") == "2: unexpected `Hi`"
+  expect refusal(parse, "size 1 1\n| Hi") == "2: `size` can't have text"
+  expect refusal(parse, "slide\nnotes Hi") == "2: unexpected `Hi`"
 }
 
 test "a comment can't hide the slides after a lone carriage return" {
@@ -110,7 +106,7 @@ test "however its lines end, a deck is refused or keeps all of its text" {
 
 test "a position has to be a number in range" {
   word = each("x", "nan", "inf", "1e300", "-1000000.01")
-  expect refusal("slide\nshape {word} 0 1 1")
+  expect refusal(parse, "slide\nshape {word} 0 1 1")
     == "2: the left edge has to be a number within 1,000,000 of 0, not `{word}`"
 }
 
@@ -123,72 +119,77 @@ test "a box's mark comes before its text" {
 }
 
 test "a mark that's unknown or unfinished is refused" {
-  expect refusal("{text_line}as\n| Hi") == "3: expected a role after `as`"
-  expect refusal("{text_line}as body text\n| Hi") == "3: unexpected `text`"
-  expect refusal("{text_line}as Title\n| Hi").starts_with("3: text can be marked as `title`, ")
+  expect refusal(parse, "{text_line}as\n| Hi") == "3: expected a role after `as`"
+  expect refusal(parse, "{text_line}as body text\n| Hi") == "3: unexpected `text`"
+  expect refusal(parse, "{text_line}as Title\n| Hi")
+    .starts_with("3: text can be marked as `title`, ")
 }
 
 test "a box's mark is refused anywhere else" {
   before = each("slide\nslide", "slide\nshape 0 0 9 9", "slide\nnotes")
-  expect refusal("{before}\nas body\n| Hi")
+  expect refusal(parse, "{before}\nas body\n| Hi")
     == "3: `as` has to come directly after a `text` or `picture` line"
-  expect refusal("{text_line}{each("|", "| Hi")}\nas body\n| Hi").starts_with("4: `as` has to come")
-  expect refusal("as body") == "1: expected `slide`"
+  expect refusal(parse, "{text_line}{each("|", "| Hi")}\nas body\n| Hi")
+    .starts_with("4: `as` has to come")
+  expect refusal(parse, "as body") == "1: expected `slide`"
 }
 
 test "a box's second mark, a mark on an empty box and a second title are refused" {
-  expect refusal("{text_line}as body\nas {each("body", "title")}\n| Hi")
+  expect refusal(parse, "{text_line}as body\nas {each("body", "title")}\n| Hi")
     == "4: a box can only have one mark"
-  expect refusal("{text_line}as body\n{each("", "|  ")}") == "3: an empty box can't have a mark"
+  expect refusal(parse, "{text_line}as body\n{each("", "|  ")}")
+    == "3: an empty box can't have a mark"
   title = "text 0 0 9 9 font 9\nas title\n| Hi\n"
-  expect refusal("slide\n{title}{title}") == "6: a slide can only have one `as title`"
-  expect refusal("slide\n{title}slide\n{title}") == "accepted"
+  expect refusal(parse, "slide\n{title}{title}") == "6: a slide can only have one `as title`"
+  expect refusal(parse, "slide\n{title}slide\n{title}") == "accepted"
 }
 
 const picture_line = "slide\npicture 0 0 9 9 my photo.png\n"
 
 test "a picture takes one mark of its own kind, and no text" {
   expect parse("{picture_line}as decoration").slides[0].pictures[0].mark == :decoration
-  expect refusal("{picture_line}as {each("title", "caption of my photo.png", "logo")}")
+  expect refusal(parse, "{picture_line}as {each("title", "caption of my photo.png", "logo")}")
     .starts_with("3: a picture can be marked as `picture` or `decoration`, but not `")
-  expect refusal("{text_line}as {each("picture", "decoration")}\n| Hi")
+  expect refusal(parse, "{text_line}as {each("picture", "decoration")}\n| Hi")
     .starts_with("3: text can be")
-  expect refusal("{picture_line}as picture\nas picture") == "4: a box can only have one mark"
-  expect refusal("{picture_line}as picture too") == "3: unexpected `too`"
-  expect refusal("{picture_line}as picture\n| Hi") == "4: `as` can't have text"
+  expect refusal(parse, "{picture_line}as picture\nas picture") == "4: a box can only have one mark"
+  expect refusal(parse, "{picture_line}as picture too") == "3: unexpected `too`"
+  expect refusal(parse, "{picture_line}as picture\n| Hi") == "4: `as` can't have text"
 }
 
 fn caption_of(file: Str) -> Text { "text 0 0 9 9 font 9\nas caption of {file}\n| Hi\n" }
 
 test "a caption has to name a picture on its slide that isn't marked as decoration" {
   caption = caption_of("my photo.png")
-  expect refusal("slide\n{caption}picture 0 0 9 9 my photo.png") == "accepted"
-  expect refusal("{picture_line}slide\n{caption}")
+  expect refusal(parse, "slide\n{caption}picture 0 0 9 9 my photo.png") == "accepted"
+  expect refusal(parse, "{picture_line}slide\n{caption}")
     == "5: this slide has no picture named `my photo.png`"
-  expect refusal(picture_line + caption_of("photo.png")).starts_with("4: this slide has no")
-  expect refusal(picture_line + caption_of("")) == "4: expected the picture's file"
-  expect refusal("{text_line}as caption a.png\n| Hi") == "3: expected `of`, but found `a.png`"
-  expect refusal("{picture_line}as decoration\n{caption}picture 50 0 9 9 my photo.png")
+  expect refusal(parse, picture_line + caption_of("photo.png")).starts_with("4: this slide has no")
+  expect refusal(parse, picture_line + caption_of("")) == "4: expected the picture's file"
+  expect refusal(parse, "{text_line}as caption a.png\n| Hi")
+    == "3: expected `of`, but found `a.png`"
+  expect refusal(parse, "{picture_line}as decoration\n{caption}picture 50 0 9 9 my photo.png")
     == "5: `my photo.png` is marked as decoration, so it can't have a caption"
 }
 
 test "a slide takes one layout, directly after `slide`" {
   expect parse("slide\n# Ours\nlayout Two  columns").slides[0].layout
     == Named { line: 3, name: "Two  columns" }
-  expect refusal("slide\nlayout") == "2: expected the layout's name"
-  expect refusal("slide\nlayout A\nlayout A") == "3: a slide can only have one `layout`"
-  expect refusal("slide\nlayout A\n| Hi") == "3: `layout` can't have text"
-  expect refusal("slide\nlayout A\nas title").starts_with("3: `as` has to come")
-  expect refusal(each(text_line, picture_line, "slide\nnotes\n") + "layout A")
+  expect refusal(parse, "slide\nlayout") == "2: expected the layout's name"
+  expect refusal(parse, "slide\nlayout A\nlayout A") == "3: a slide can only have one `layout`"
+  expect refusal(parse, "slide\nlayout A\n| Hi") == "3: `layout` can't have text"
+  expect refusal(parse, "slide\nlayout A\nas title").starts_with("3: `as` has to come")
+  expect refusal(parse, each(text_line, picture_line, "slide\nnotes\n") + "layout A")
     == "3: `layout` has to come directly after `slide`"
 }
 
 test "a slide may be read by rows, before or after its layout" {
   slide = parse("slide\n" + each("read by rows\nlayout A", "layout A\nread  by rows")).slides[0]
   expect slide.is_read_by_rows and slide.layout?.name == "A"
-  expect refusal("slide\nread by columns") == "2: expected `rows`, but found `columns`"
-  expect refusal("slide\nread by rows too") == "2: unexpected `too`"
-  expect refusal("slide\nread by rows\nlayout A\nread by rows")
+  expect refusal(parse, "slide\nread by columns") == "2: expected `rows`, but found `columns`"
+  expect refusal(parse, "slide\nread by rows too") == "2: unexpected `too`"
+  expect refusal(parse, "slide\nread by rows\nlayout A\nread by rows")
     == "4: a slide can only have one `read by rows`"
-  expect refusal("{text_line}read by rows\n| Hi") == "3: `read` has to come directly after `slide`"
+  expect refusal(parse, "{text_line}read by rows\n| Hi")
+    == "3: `read` has to come directly after `slide`"
 }

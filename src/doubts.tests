@@ -1,9 +1,7 @@
 // Checks on drawn slides that text which is read out of its order is reported. The right order is
 // known from how a slide was drawn, or from a model, and not from what the program made of it.
-import ./deck
-import ./layouts
-import ./remodel
 import ./samples { heading, text }
+import ./themes
 
 data Box { left: Int, top: Int, width: Int, height: Int, font: Int = 18 }
 
@@ -15,15 +13,12 @@ data Reading { order: List<Size>, entries: List<Entry> }
 fn box_at(line: Int) -> Size { (line - 4) / 2 }
 
 fn reading_of(boxes: [Box]) -> Reading {
-  var source = "slide\n" + heading("Title")
+  var source = heading("Title")
   for box in boxes {
     source.add(text("{box.left} {box.top} {box.width} {box.height}", box.font, "words"))
   }
 
-  theme = layouts.parse(
-    "layout Text\ntitle t 40 30 880 70 lines 1 width 9\nbody b 40 120 880 360 lines 99 width 9"
-  )
-  slide = remodel.whole_deck(deck.parse(source), theme)[0]
+  slide = samples.remodeled(source, themes.plain.replace("lines 2", "lines 99"))
   expect not slide.needs_placing()
   Reading {
     order: slide.pages[0].bodies.flat_map(body => body.paragraphs.map(each => box_at(each.line))),

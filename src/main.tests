@@ -3,9 +3,7 @@ import sim
 import server/scenarios { CommandResult, check_all_or_nothing, read_file, run_command, write_file }
 import ./new_deck { NewDeck }
 import ./samples { heading, items, marked, picture, text }
-
-const plain =
-  "layout Plain\ntitle t 40 30 880 70 lines 1 width 9\nbody b 40 120 880 360 lines 2 width 9\n"
+import ./themes { plain }
 
 fn long_list() -> Text {
   "slide\n" + heading("Plan") + text("40 120 880 360", 18, items(3)) + "notes\n| Smile.\n|\n| Go.\n"

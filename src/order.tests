@@ -1,10 +1,9 @@
 import random
-import ./deck
 import ./samples { picture, text }
 
 // Shows the columns in order, and then the doubts. Each box's text is its name.
 fn reading(boxes: Str) -> Text {
-  slide = deck.parse("slide\n{boxes}").slides[0]
+  slide = samples.slide_of(boxes)
   columns = by_columns(slide.texts.map(box => box.rect))
     .map(column => column.map(at => slide.texts[at].paragraphs[0].text).join(""))
   found = doubts(slide.texts, slide.pictures.map(each => Figure { picture: each }))

@@ -7,8 +7,9 @@ import ./deck
 import ./layouts
 import ./new_deck { NewDeck }
 import ./report
-import ./samples { picture, text }
+import ./samples { picture, remodeled, text }
 import ./suffix
+import ./themes { company_layouts }
 import ./typeset
 
 type Cell = Int where 0 <= it <= 5
@@ -204,7 +205,7 @@ test "the rules hold for any deck on any layouts" (items: List<Item>, parts: Lis
 
 test "the example's layouts leave no paragraph or picture unplaced" (items: List<Item>) {
   source = deck.parse(sample_of(items).source)
-  for slide in remodel.whole_deck(source, layouts.parse(samples.company_layouts())) {
+  for slide in remodel.whole_deck(source, layouts.parse(company_layouts())) {
     expect not slide.unplaced.any(item => item.reason is :body | :picture | :caption)
   }
 }
@@ -220,15 +221,15 @@ test "a footer is only unplaced if no footer slot has room left" (
   footers: List<Footer>,
   rooms: List<Room>,
 ) {
-  var source = "slide\n"
+  var source = ""
   for footer in footers {
     place = "{footer.column * 150} {if footer.is_lower { 520 } else { 500 }} 140 15"
     source.add(text(place, 9, footer.style.around("x" + " word".repeat(footer.length))))
   }
 
-  theme = layouts.parse(layouts_of(rooms.map(room => Part.small_print(room))))
-  slide = remodel.whole_deck(deck.parse(source), theme)[0]
-  for slot in theme.layouts[0].footers {
+  theme = layouts_of(rooms.map(room => Part.small_print(room)))
+  slide = remodeled(source, theme)
+  for slot in layouts.parse(theme).layouts[0].footers {
     used = slide.pages[0].footers.first_where(filled => filled.slot == slot)?.used else 0
     for item in slide.unplaced {
       expect used + lines_needed(item.paragraphs, slot) > slot.lines
@@ -244,7 +245,7 @@ type Cards = List<Card> where it.size <= 8
 fn Card.lines(self) -> List<CardLine> { [some(@first), @second, @third].filter_map(line => line) }
 
 test "each photo keeps all of the lines beneath it" (cards: Cards, parts: List<Part>?) {
-  var source = "slide\n", captions = List<List<Text>>()
+  var source = "", captions = List<List<Text>>()
   for at, card in cards {
     left = 20 + at % 4 * 230
     var top = 20 + at / 4 * 230, font = 14, caption = List<Text>()
@@ -261,8 +262,8 @@ test "each photo keeps all of the lines beneath it" (cards: Cards, parts: List<P
     captions.push(caption)
   }
 
-  theme = layouts.parse(parts.map(each => layouts_of(each)) else samples.company_layouts())
-  written = NewDeck(deck_text(remodel.whole_deck(deck.parse(source), theme)))
+  theme = parts.map(each => layouts_of(each)) else company_layouts()
+  written = NewDeck(deck_text([remodeled(source, theme)]))
   for at, caption in captions { expect written.caption_of("{at}.png") == caption }
 }
 
@@ -275,7 +276,7 @@ test "a caption only borrows a body slot that it needs, and that's by its own pi
   frames: Frames,
   bodies: Rooms,
 ) {
-  var source = "slide\n"
+  var source = ""
   for at, length in lengths {
     source.add(picture("{at * 230} 150 200 100", "{at}.png"))
     source.add(text("{at * 230} 255 200 20", 12, "word ".repeat(length)))
@@ -283,10 +284,9 @@ test "a caption only borrows a body slot that it needs, and that's by its own pi
 
   parts =
     frames.map(((place, room)) => Part.frame(place, room)) + bodies.map(room => Part.body(room))
-  theme = layouts.parse(layouts_of(parts))
-  slots = theme.layouts[0].pictures
-  for framed in remodel.whole_deck(deck.parse(source), theme)[0].pages
-      .flat_map(page => page.pictures) {
+  theme = layouts_of(parts)
+  slots = layouts.parse(theme).layouts[0].pictures
+  for framed in remodeled(source, theme).pages.flat_map(page => page.pictures) {
     caption = framed.caption else continue
     own = slots.first_where(slot => slot.name == framed.slot) else panic("it has no slot")
     if own.caption == caption.slot { continue }
@@ -319,13 +319,13 @@ test "a titled slide starts on the best titled layout that holds some of it" (
   item_count: Cell,
   photo_count: Cell,
 ) {
-  var source = "slide\n" + samples.heading("word ".repeat(title_length))
+  var source = samples.heading("word ".repeat(title_length))
   if item_count > 0 {
     source.add(text("40 120 880 150", 18, samples.items(item_count)))
   }
 
   for at in 0..photo_count { source.add(picture("{at * 150} 300 140 100", "{at}.png")) }
-  pages = remodel.whole_deck(deck.parse(source), layouts.parse(offered_layouts(offers)))[0].pages
+  pages = remodeled(source, offered_layouts(offers)).pages
 
   could_start = title_length > 0 and offers.any(offer => {
     offer.title is not none
@@ -427,7 +427,7 @@ fn damaged(source: [u8], position: u16, new_byte: u8?) -> Text {
 }
 
 test "damaged input is refused or remodeled" (in_deck: Bool, position: u16, new_byte: u8?) {
-  intact = samples.company_layouts()
+  intact = company_layouts()
   source = deck.parse(
     if in_deck { damaged(example, position, new_byte) } else { example.utf8_lossy() }
   ) catch _ {

@@ -1,6 +1,3 @@
-import ./deck
-import ./layouts
-import ./remodel
 import ./samples { items, marked, picture, text }
 
 // Pictures and text never share a slide here.
@@ -11,7 +8,7 @@ const together = "layout Both\nbody b 0 0 400 400 lines 2 width 9\npicture p 500
 
 // Returns the lines of each entry.
 fn entries(boxes: Str, layout_source: Str = apart) -> Text {
-  slide = remodel.whole_deck(deck.parse("slide\n{boxes}"), layouts.parse(layout_source))[0]
+  slide = samples.remodeled(boxes, layout_source)
   slide.doubts.filter(doubt => doubt.puzzle is :parted).map(doubt => "{doubt.lines}").join(" ")
 }
 

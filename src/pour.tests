@@ -1,4 +1,3 @@
-import ./deck
 import ./samples { text }
 
 const one_slot = "body all 40 120 880 360 lines 4 width 20\n"
@@ -8,7 +7,7 @@ const two_slots =
 
 // Shows each slide's slots, until all of the text is placed.
 fn slides_of(boxes: Str, slots: Str) -> Text {
-  source = deck.parse("slide\n{boxes}")
+  source = samples.deck_of(boxes)
   theme = layouts.parse("layout A\n{slots}")
   var streams = streams_of(source.slides[0].texts), slides = List<Text>()
   while not streams.is_empty() {

@@ -1,4 +1,5 @@
-import ./samples { company_layouts, heading, items, picture, text }
+import ./samples { heading, items, picture, text }
+import ./themes { company_layouts, plain }
 
 fn words(paragraphs: [Paragraph]) -> Text {
   paragraphs.map(each => each.text.trim_prefix("- ").first_bytes(5)).join(",")
@@ -6,7 +7,7 @@ fn words(paragraphs: [Paragraph]) -> Text {
 
 // Shows the new slides, and then what's unplaced.
 fn outcome(boxes: Str, layout_source: Str) -> Text {
-  slide = whole_deck(deck.parse("slide\n{boxes}"), layouts.parse(layout_source))[0]
+  slide = samples.remodeled(boxes, layout_source)
   var shown = List<Text>()
   for each in slide.pages {
     var parts: List<Text> = [each.layout + ":"]
@@ -29,9 +30,6 @@ fn outcome(boxes: Str, layout_source: Str) -> Text {
 fn captioned(left: Int, name: Str, caption: Str) -> Text {
   picture("{left} 150 250 200", name) + text("{left} 355 250 20", 12, caption)
 }
-
-const plain =
-  "layout Plain\ntitle t 40 30 880 70 lines 1 width 9\nbody b 40 120 880 360 lines 2 width 9\n"
 
 test "a long list continues under its title, on the layout that suits what's left" {
   boxes = heading("T") + text("40 120 400 360", 12, items(10)) + captioned(600, "a", "c")

@@ -1,6 +1,7 @@
 import ./deck
 import ./layouts
 import ./samples { heading, picture, text }
+import ./themes { company_layouts }
 
 const example: [u8] = embed "../examples/sales.deck"
 
@@ -14,7 +15,7 @@ fn report_on(source: Str, layout_source: Str, explain: Bool = false) -> Text {
 }
 
 test "reports on the example" {
-  expect report_on(example.utf8_lossy(), samples.company_layouts()) == """
+  expect report_on(example.utf8_lossy(), company_layouts()) == """
     old: 4 slides became 5, in new
       Needs manual placement
         slide 4 (now 5), line 65: this lay off the slide: "Check these with Dana before presenting"
@@ -35,7 +36,7 @@ test "a close caption comes after the slide's other doubts, and may be close to 
     + picture("130 280 40 40", "icon.png")
     + text("500 150 300 100", 18, "b")
     + text("520 170 300 100", 18, "c")
-  expect report_on("slide\n{boxes}", samples.company_layouts()) == """
+  expect report_on("slide\n{boxes}", company_layouts()) == """
     old: 1 slide became 1, in new
       Uncertain reading order
         slide 1 (now 1): the boxes at lines 6, 8 overlap, and were read from the top
@@ -69,7 +70,7 @@ test "rows are explained as one column, and only the pictures among them can be 
     + text("50 175 300 40", 18, "c")
     + picture("40 140 300 200", "a.png")
     + picture("200 250 300 200", "b.png")
-  printed = report_on("slide\nread by rows\n{boxes}", samples.company_layouts(), explain: true)
+  printed = report_on("slide\nread by rows\n{boxes}", company_layouts(), explain: true)
   expect printed.lines().filter(line => line.contains("at lines")) == [
     "    slide 1 (now 1-2): the boxes at lines 9, 10 overlap, and were read from the top",
     "      column at lines 5, 3, 7",

@@ -1,10 +1,8 @@
-import ./deck
 import ./samples { heading, marked, picture, text }
 
 // Describes the roles on the first slide.
 fn roles_of(boxes: Str) -> Text {
-  parsed = deck.parse("slide\n{boxes}")
-  roles = infer(parsed.slides[0], parsed.canvas, Repeats(parsed))
+  roles = samples.inferred(boxes)
   var found = List<Text>()
   if roles.title is some(box) { found.push("title {words_of(box)}") }
   for box in roles.bodies { found.push("body {box.paragraphs[0].text}") }
@@ -272,8 +270,7 @@ test "a caption goes to the nearest picture of that name, and then the first" {
 }
 
 fn close_lines(boxes: Str) -> List<List<Int>> {
-  parsed = deck.parse("slide\n{boxes}")
-  infer(parsed.slides[0], parsed.canvas, Repeats(parsed)).close_captions.map(doubt => doubt.lines)
+  samples.inferred(boxes).close_captions.map(doubt => doubt.lines)
 }
 
 test "close captions are judged after the marks" {

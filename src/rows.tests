@@ -1,8 +1,7 @@
-import ./deck
 import ./geometry { Rect, point }
 import ./samples { text }
 
-fn rows_in(boxes: Str) -> List<Row> { read(deck.parse("slide\n{boxes}").slides[0].texts) }
+fn rows_in(boxes: Str) -> List<Row> { read(samples.slide_of(boxes).texts) }
 
 fn paragraphs_of(boxes: Str) -> Text {
   rows_in(boxes).flat_map(row => row.paragraphs.map(each => each.text)).join("/")

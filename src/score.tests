@@ -1,14 +1,13 @@
-import ./deck
-import ./geometry { Canvases }
+import ./geometry { Canvas, Canvases }
 import ./layouts
 import ./pour
 import ./roles
 import ./samples { heading, items, picture, text }
+import ./themes { company_layouts }
 
 fn scores_of(boxes: Str) -> List<Score> {
-  source = deck.parse("slide\n{boxes}")
-  theme = layouts.parse(samples.company_layouts())
-  found = roles.infer(source.slides[0], source.canvas, roles.Repeats(source))
+  theme = layouts.parse(company_layouts())
+  found = samples.inferred(boxes)
   var figures = Deque<roles.Figure>()
   for figure in found.figures { figures.push_back(figure) }
   pending = Pending {
@@ -18,7 +17,7 @@ fn scores_of(boxes: Str) -> List<Score> {
     footers: [],
   }
 
-  canvases = Canvases { source: source.canvas, target: theme.canvas }
+  canvases = Canvases { source: Canvas {}, target: theme.canvas }
   all(theme.layouts.map(layout => page.draft(pending, layout, canvases)), pending)
 }
 
