@@ -1,17 +1,40 @@
-// These tests run the real main on a simulated machine.
+// These tests run the real main on a simulated machine, to check its files, errors and exit codes.
+// Those in cases/ use the helpers here to check what it makes of particular slides.
 import sim
 import server/scenarios { CommandResult, check_all_or_nothing, read_file, run_command, write_file }
 import ./new_deck { NewDeck }
 import ./samples { heading, items, marked, picture, text }
-import ./themes { plain }
+import ./themes {
+  comparison, cover, one_picture, plain, small_print, text_and_picture, title_and_text, title_slot,
+  two_columns, two_pictures, uncaptioned_picture,
+}
 
 fn long_list() -> Text {
   "slide\n" + heading("Plan") + text("40 120 880 360", 18, items(3)) + "notes\n| Smile.\n|\n| Go.\n"
 }
 
-fn with_tool(scene: fn()) {
+pub fn with_tool(scene: fn()) {
   deck_source = long_list()
   scenarios.run(main, autostart: false, files: [("plain", plain), ("a.deck", deck_source)], scene)
+}
+
+// Runs the command on a.deck, which begins with a slide of these boxes.
+pub fn run_on(boxes: Str, layout_source: Str, options: Str = "") -> CommandResult {
+  write_file("new.layouts", layout_source)
+  write_file("a.deck", "slide\n{boxes}")
+  run_command("new.layouts a.deck --out new {options}")
+}
+
+pub fn became(count: Int) -> CommandResult {
+  CommandResult { stdout: "a.deck: 1 slide became {count}, in new/a.slides\n" }
+}
+
+pub fn refused(message: Str) -> CommandResult {
+  CommandResult { exit_code: 2, stderr: "reslide: {message}\n" }
+}
+
+pub fn written(name: Str = "a") -> NewDeck {
+  NewDeck(read_file("new/{name}.slides") else panic("nothing was written"))
 }
 
 test "writes a deck, with its notes on the first of its slides" with scenarios {
@@ -61,19 +84,15 @@ test "exits with 1 if something needs placing, and still writes every deck" with
   })
 }
 
-fn refusal(message: Str) -> CommandResult {
-  CommandResult { exit_code: 2, stderr: "reslide: {message}\n" }
-}
-
 test "writes nothing if any input is wrong" with scenarios {
   with_tool(() => {
     write_file("bad", "slide\ntext 1 2 3")
     write_file("A.txt", "slide")
-    expect run_command("plain a.deck bad -o new") == refusal("bad:2: expected the height")
-    expect run_command("plain a.deck x -o new") == refusal("x: no such file or folder")
-    expect run_command("a.deck plain -o new") == refusal("a.deck:1: expected `layout`")
+    expect run_command("plain a.deck bad -o new") == refused("bad:2: expected the height")
+    expect run_command("plain a.deck x -o new") == refused("x: no such file or folder")
+    expect run_command("a.deck plain -o new") == refused("a.deck:1: expected `layout`")
     expect run_command("plain a.deck A.txt -o new")
-      == refusal("a.deck and A.txt would both be written to A.slides")
+      == refused("a.deck and A.txt would both be written to A.slides")
     expect run_command("plain -o new").exit_code == 2
     expect read_file("new/a.slides") is none
   })
@@ -84,9 +103,9 @@ test "never overwrites an input" with scenarios {
     write_file("b.slides", "slide")
     write_file("a.slides", plain)
     expect run_command("plain b.slides -o .")
-      == refusal("writing b.slides would overwrite an input")
+      == refused("writing b.slides would overwrite an input")
     expect run_command("a.slides a.deck -o .")
-      == refusal("writing a.slides would overwrite an input")
+      == refused("writing a.slides would overwrite an input")
     expect read_file("b.slides") == "slide" and read_file("a.slides") == plain
   })
 }
@@ -130,40 +149,8 @@ test "whatever fails, a new deck is whole or absent" with scenarios {
   with_tool(() => check_all_or_nothing("plain a.deck -o ."))
 }
 
-const title_slot = "title heading 40 30 880 70 lines 2 width 45\n"
-
-const title_and_text =
-  "layout Title and text\n{title_slot}body text 40 120 880 360 lines 8 width 70\n"
-
-const comparison = "layout Comparison\n{title_slot}"
-  + "body left-heading 40 120 425 40 lines 1 width 28\n"
-  + "body left 40 170 425 310 lines 7 width 34\n"
-  + "body right-heading 495 120 425 40 lines 1 width 28\n"
-  + "body right 495 170 425 310 lines 7 width 34\n"
-
-fn two_columns(lines: Int) -> Text {
-  "layout Two columns\n{title_slot}"
-    + "body left 40 120 425 360 lines {lines} width 34\n"
-    + "body right 495 120 425 360 lines {lines} width 34\n"
-}
-
 fn headed(left: Int, width: Int, name: Str, words: Str) -> Text {
   text("{left} 120 {width} 40", 22, name) + text("{left} 170 {width} 200", 16, words)
-}
-
-// Runs the command on a.deck, which begins with a slide of these boxes.
-fn run_on(boxes: Str, layout_source: Str, options: Str = "") -> CommandResult {
-  write_file("new.layouts", layout_source)
-  write_file("a.deck", "slide\n{boxes}")
-  run_command("new.layouts a.deck --out new {options}")
-}
-
-fn became(count: Int) -> CommandResult {
-  CommandResult { stdout: "a.deck: 1 slide became {count}, in new/a.slides\n" }
-}
-
-fn written(name: Str = "a") -> NewDeck {
-  NewDeck(read_file("new/{name}.slides") else panic("nothing was written"))
 }
 
 test "three figures stay on one slide, each with its own line" with scenarios {
@@ -227,15 +214,6 @@ test "two long columns continue side by side" with scenarios {
     ]
   })
 }
-
-fn one_picture(caption_lines: Int) -> Text {
-  "layout Picture\n{title_slot}picture picture 40 120 880 320\n"
-    + "caption caption 40 450 880 40 lines {caption_lines} width 110\n"
-}
-
-const two_pictures = "layout Two pictures\n{title_slot}"
-  + "picture left 40 120 425 310\ncaption left-caption 40 440 425 40 lines 2 width 55\n"
-  + "picture right 495 120 425 310\ncaption right-caption 495 440 425 40 lines 2 width 55\n"
 
 fn portrait(left: Int, file: Str, name: Str) -> Text {
   picture("{left} 150 200 200", file) + text("{left} 355 200 24", 14, name)
@@ -373,8 +351,6 @@ test "stacked photos keep both of the lines beneath them" with scenarios {
   })
 }
 
-const uncaptioned_picture = "layout Picture\n{title_slot}picture picture 40 120 880 320\n"
-
 test "a caption midway between two photos is reported, even if it's unplaced" with scenarios {
   slides = [
     heading("Nearer the lower")
@@ -452,12 +428,6 @@ test "a title gets a slot even if it's too long, unless no titled layout is scor
     }
   })
 }
-
-const small_print = "footer small-print 40 505 600 20 lines 1 width 90\n"
-
-const text_and_picture = "layout Text and picture\n{title_slot}"
-  + "body text 40 120 425 360 lines 8 width 34\n"
-  + "picture picture 495 120 425 310\ncaption caption 495 440 425 40 lines 2 width 55\n{small_print}"
 
 const team_layouts = title_and_text + small_print + text_and_picture + two_pictures + small_print
 
@@ -590,13 +560,10 @@ test "a caption for another slide's picture is refused" with scenarios {
 
   with_tool(() => {
     expect run_on(slides.join("slide\n"), one_picture(2) + small_print)
-      == refusal("a.deck:10: this slide has no picture named `floor.jpg`")
+      == refused("a.deck:10: this slide has no picture named `floor.jpg`")
     expect read_file("new/a.slides") is none
   })
 }
-
-const cover = "layout Cover\ntitle heading 80 170 800 110 lines 2 width 30\n"
-  + "body subtitle 80 300 800 80 lines 2 width 55\n"
 
 test "a slide starts on its marked layout, or needs placing if that isn't scored" with scenarios {
   theme = title_and_text
@@ -649,7 +616,7 @@ test "an unknown layout is refused before any deck is written" with scenarios {
   with_tool(() => {
     write_file("b.deck", "slide\nlayout Plain\nslide\nlayout plain")
     expect run_command("plain a.deck b.deck -o new")
-      == refusal("b.deck:4: there's no layout named `plain`")
+      == refused("b.deck:4: there's no layout named `plain`")
     expect read_file("new/a.slides") is none
   })
 }
@@ -808,8 +775,8 @@ test "a continuation with no title still counts toward the next one's number" wi
 }
 
 test "text that can't end a title is refused, and nothing is written" with scenarios {
-  blank = refusal("--continued can't be empty or only spaces")
-  control = refusal("--continued can't have a tab, a line break or another control character")
+  blank = refused("--continued can't be empty or only spaces")
+  control = refused("--continued can't have a tab, a line break or another control character")
   with_tool(() => {
     expect run_on(agenda(), title_and_text, "--continued '  '") == blank
     expect run_on(agenda(), title_and_text, "--continued ''") == blank
