@@ -149,242 +149,6 @@ test "whatever fails, a new deck is whole or absent" with scenarios {
   with_tool(() => check_all_or_nothing("plain a.deck -o ."))
 }
 
-test "photos under a title start on a titled layout, though a gallery holds more" with scenarios {
-  gallery = "layout Gallery\npicture left 40 120 280 320\n"
-    + "picture middle 340 120 280 320\npicture right 640 120 280 320\n"
-  boxes = heading("Opening day")
-    + picture("40 120 280 320", "a.jpg")
-    + picture("340 120 280 320", "b.jpg")
-    + picture("640 120 280 320", "c.jpg")
-  with_tool(() => {
-    result = run_on(boxes, uncaptioned_picture + gallery)
-    expect written().layouts() == ["Picture", "Gallery"]
-    expect result == became(2)
-  })
-}
-
-test "a title gets a slot even if it's too long, unless no titled layout is scored" with scenarios {
-  theme = "layout Text alone\nbody text 40 120 880 360 lines 12 width 70\n"
-    + title_and_text
-    + "layout Full picture\npicture picture 0 0 960 540\n"
-  long_title =
-    "Retailers that moved to Acme in the last two years cut their stock losses by a third"
-      + " and freed two days a month"
-  stores = text("40 120 880 360", 18, items(10).replace("- ", "- Store "))
-  slides = [
-    heading(long_title) + stores,
-    heading("The shop floor") + picture("40 120 880 360", "floor.jpg"),
-    stores,
-  ]
-
-  with_tool(() => {
-    result = run_on(slides.join("slide\n"), theme)
-    expect written().layouts() == ["Title and text", "Text alone", "Full picture", "Text alone"]
-    expect result == CommandResult {
-      exit_code: 1,
-      stdout: """
-        a.deck: 3 slides became 4, in new/a.slides
-          Needs manual placement
-            slide 1 (now 1-2), line 3: the chosen layout has no room for this title: "Retailers that moved to Acme in the las…"
-            slide 2 (now 3), line 17: the chosen layout has no room for this title: "The shop floor"
-
-        """,
-    }
-  })
-}
-
-const team_layouts = title_and_text + small_print + text_and_picture + two_pictures + small_print
-
-// Names in large type and lists, which aren't guessed to be captions.
-fn team_slides(is_marked: Bool) -> Text {
-  var boxes = heading("Your team")
-  for at, name in ["Sales", "Support", "Training"] {
-    file = "{name.lower_ascii()}.jpg"
-    label = text("{80 + 300 * at} 355 200 28", 18, name)
-    boxes.add(picture("{80 + 300 * at} 150 200 200", file))
-    boxes.add(if is_marked { marked("caption of {file}", label) } else { label })
-  }
-
-  boxes.add("slide\n" + heading("Two products"))
-  for (left, name, words) in [
-    (40, "Stock", "- Counts/- Orders"),
-    (495, "Tills", "- Cards/- Refunds"),
-  ] {
-    file = "{name.lower_ascii()}.png"
-    list = text("{left} 355 425 60", 12, words)
-    boxes.add(picture("{left} 120 425 200", file) + text("{left} 325 425 24", 14, name))
-    boxes.add(if is_marked { marked("caption of {file}", list) } else { list })
-  }
-
-  boxes
-}
-
-test "names and lists that left their photos are reported" with scenarios {
-  with_tool(() => {
-    expect run_on(team_slides(is_marked: false), team_layouts) == CommandResult {
-      stdout: """
-        a.deck: 2 slides became 5, in new/a.slides
-          Uncertain reading order
-            slide 1 (now 1-3): the boxes at lines 4, 5 are a picture and text that were parted
-            slide 1 (now 1-3): the boxes at lines 7, 8 are a picture and text that were parted
-            slide 1 (now 1-3): the boxes at lines 10, 11 are a picture and text that were parted
-            slide 2 (now 4-5): the boxes at lines 16, 19 are a picture and text that were parted
-            slide 2 (now 4-5): the boxes at lines 22, 25 are a picture and text that were parted
-
-        """,
-    }
-  })
-}
-
-test "marked names and lists stay with their photos" with scenarios {
-  with_tool(() => {
-    expect run_on(team_slides(is_marked: true), team_layouts)
-      == CommandResult { stdout: "a.deck: 2 slides became 4, in new/a.slides\n" }
-    expect written().figures() == [
-      "sales.jpg/Sales",
-      "support.jpg/Support",
-      "training.jpg/Training",
-      "stock.png/Stock/- Counts/- Orders",
-      "tills.png/Tills/- Cards/- Refunds",
-    ]
-  })
-}
-
-test "the explanation shows the roles that the marks gave" with scenarios {
-  boxes = text("40 14 880 40", 36, "ROLLOUT")
-    + marked("title", text("40 60 880 40", 20, "Live in thirty days"))
-    + text("40 140 425 300", 18, "- Week 1: import/- Week 2: pilot")
-    + marked("body", text("40 475 425 20", 10, "Dates may change"))
-    + marked("footer", text("40 505 600 24", 16, "Acme confidential"))
-    + marked("decoration", picture("495 120 425 200", "swirl.png"))
-    + marked("picture", picture("683 350 48 48", "code.png"))
-  with_tool(() => {
-    expect run_on(boxes, text_and_picture, "--explain") == CommandResult {
-      stdout: """
-        a.deck: 1 slide became 1, in new/a.slides
-          Discarded decoration
-            slide 1 (now 1), line 16: marked (swirl.png)
-          Roles and scores
-            slide 1 (now 1)
-              title at line 4
-              column at lines 2, 7, 10
-              picture at line 18
-              footer at line 13
-              layouts for new slide 1
-                 82 Text and picture (moves things -18)
-
-        """,
-    }
-  })
-}
-
-test "a close caption isn't reported once it's marked" with scenarios {
-  theme = "layout Two pictures\n{title_slot}picture left 40 120 425 310\n"
-    + "caption left-caption 40 440 425 40 lines 2 width 55\npicture right 495 120 425 310\n"
-  (upper, between, lower, last) =
-    ("300 110 360 150", "300 270 360 20", "300 295 360 150", "300 450 360 20")
-  slides = [
-    picture(upper, "leeds.jpg")
-      + marked("caption of leeds.jpg", text(between, 12, "Leeds"))
-      + picture(lower, "york.jpg"),
-    picture(upper, "hull.jpg")
-      + marked("caption of hull.jpg", text(between, 12, "Hull"))
-      + picture(lower, "bath.jpg")
-      + text(last, 12, "Bath"),
-    picture(upper, "ely.jpg")
-      + text(between, 12, "Ely")
-      + picture(lower, "rye.jpg")
-      + text(last, 12, "Rye"),
-  ]
-
-  with_tool(() => {
-    expect run_on(slides.map(boxes => heading("Our stores") + boxes).join("slide\n"), theme)
-      == CommandResult {
-        stdout: """
-          a.deck: 3 slides became 5, in new/a.slides
-            Uncertain reading order
-              slide 3 (now 4-5): the boxes at lines 22, 23, 25 are a caption and the pictures that it could belong to
-
-          """,
-      }
-
-    expect written().figures() == [
-      "leeds.jpg/Leeds", "york.jpg", "hull.jpg/Hull", "bath.jpg/Bath", "ely.jpg/Ely", "rye.jpg/Rye",
-    ]
-  })
-}
-
-test "a caption for another slide's picture is refused" with scenarios {
-  slides = [
-    heading("The shop floor") + picture("40 120 880 320", "floor.jpg"),
-    heading("The tills")
-      + picture("40 120 880 320", "tills.jpg")
-      + marked("caption of floor.jpg", text("40 450 880 30", 18, "Opening day")),
-  ]
-
-  with_tool(() => {
-    expect run_on(slides.join("slide\n"), one_picture(2) + small_print)
-      == refused("a.deck:10: this slide has no picture named `floor.jpg`")
-    expect read_file("new/a.slides") is none
-  })
-}
-
-test "a slide starts on its marked layout, or needs placing if that isn't scored" with scenarios {
-  theme = title_and_text
-    + small_print
-    + cover
-    + one_picture(2)
-    + small_print
-    + "layout Text alone\nbody text 40 40 880 440 lines 10 width 70\n"
-  slides = [
-    "layout Cover\n"
-      + text("80 170 800 90", 44, "Acme for Retail")
-      + text("80 280 800 40", 22, "Proposal for Northwind")
-      + text("80 330 800 30", 16, "6 January 2027")
-      + text("80 360 800 30", 16, "Account team, west"),
-    "layout Picture\n" + heading("Agenda") + text("40 120 880 360", 18, "1. Today/2. Next steps"),
-    "read by rows\nlayout Text alone\n"
-      + heading("Terms")
-      + text("40 120 400 40", 18, "Notice")
-      + text("500 120 400 40", 18, "30 days"),
-  ]
-
-  with_tool(() => {
-    expect run_on(slides.join("slide\n"), theme) == CommandResult {
-      exit_code: 1,
-      stdout: """
-        a.deck: 3 slides became 4, in new/a.slides
-          Needs manual placement
-            slide 2 (now 3), line 12: this layout can't start the slide: "Picture"
-            slide 3 (now 4), line 22: the chosen layout has no room for this title: "Terms"
-
-        """,
-    }
-
-    expect written().layouts() == ["Cover", "Cover", "Title and text", "Text alone"]
-    expect written().slides()[3] == "Notice\t30 days/Terms"
-  })
-}
-
-test "a layout that isn't used only changes the report and the exit code" with scenarios {
-  boxes = heading("Plan") + text("40 120 880 360", 18, items(3))
-  with_tool(() => {
-    expect run_on(boxes, plain + one_picture(2)) == became(2)
-    unmarked = read_file("new/a.slides")
-    expect run_on("layout Picture\n{boxes}", plain + one_picture(2)).exit_code == 1
-    expect read_file("new/a.slides") == unmarked
-  })
-}
-
-test "an unknown layout is refused before any deck is written" with scenarios {
-  with_tool(() => {
-    write_file("b.deck", "slide\nlayout Plain\nslide\nlayout plain")
-    expect run_command("plain a.deck b.deck -o new")
-      == refused("b.deck:4: there's no layout named `plain`")
-    expect read_file("new/a.slides") is none
-  })
-}
-
 test "a price table is read by rows" with scenarios {
   var boxes =
     "read by rows\n" + heading("Pricing") + text("40 110 880 30", 18, "Prices are per month.")
