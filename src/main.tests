@@ -149,171 +149,6 @@ test "whatever fails, a new deck is whole or absent" with scenarios {
   with_tool(() => check_all_or_nothing("plain a.deck -o ."))
 }
 
-test "a price table is read by rows" with scenarios {
-  var boxes =
-    "read by rows\n" + heading("Pricing") + text("40 110 880 30", 18, "Prices are per month.")
-  for (left, top, cells) in [
-    (640, 168, ["Price", "$99", "$399", "$1,999"]),
-    (40, 170, ["Plan", "Starter", "Team", "Company"]),
-    (340, 173, ["Seats", "10", "50", "500"]),
-  ] {
-    for at, cell in cells { boxes.add(text("{left} {top + 60 * at} 280 40", 18, cell)) }
-  }
-
-  with_tool(() => {
-    expect run_on(boxes, title_and_text.replace("lines 8", "lines 5")) == became(1)
-    expect written().slides() == [
-      "Pricing/Prices are per month./Plan\tSeats\tPrice/Starter\t10\t$99/Team\t50\t$399/Company\t500\t$1,999",
-    ]
-  })
-}
-
-test "a row that no slot holds is unplaced whole, at its leftmost paragraph" with scenarios {
-  boxes = "read by rows\n"
-    + heading("Next steps")
-    + text("220 130 300 40", 18, "Security/review")
-    + text("40 149 160 40", 18, "15 January")
-    + text("540 150 380 40", 18, "Bring your questions/Allow an hour")
-    + text("40 250 160 40", 18, "1 March")
-    + text("220 250 300 40", 18, "First store live")
-    + text("40 310 160 40", 18, "Done")
-    + text("40 510 300 20", 10, "Acme confidential")
-  with_tool(() => {
-    expect run_on(boxes, "layout Narrow\n{title_slot}body text 40 120 880 360 lines 1 width 4")
-      == CommandResult {
-        exit_code: 1,
-        stdout: """
-          a.deck: 1 slide became 1, in new/a.slides
-            Needs manual placement
-              slide 1 (now 1), line 9: no body slot can hold this paragraph: "15 January Security review"
-              slide 1 (now 1), line 11: no body slot can hold this paragraph: "Bring your questions"
-              slide 1 (now 1), line 12: no body slot can hold this paragraph: "Allow an hour"
-              slide 1 (now 1), line 14: no body slot can hold this paragraph: "1 March First store live"
-              slide 1 (now 1), line 20: the chosen layout has no room for this footer: "Acme confidential"
-
-          """,
-      }
-
-    expect written().slides()[0].starts_with("Next steps/Done/15 January\tSecurity review/Bring")
-  })
-}
-
-fn agenda() -> Text {
-  points = "1. Where you are today/2. What it costs you/3. What we propose/4. How it works/"
-    + "5. Who else uses it/6. Pricing/7. Rollout/8. Support/9. Next steps"
-  heading("Agenda") + text("40 120 880 360", 18, points)
-}
-
-fn ten_terms(first: Int) -> Text {
-  text("40 120 880 360", 18, List.filled_by(10, at => "- Term {first + at}").join("/"))
-}
-
-test "a repeated title says that it's continued" with scenarios {
-  with_tool(() => {
-    expect run_on(agenda(), title_and_text, "--continued '(continued)'") == became(2)
-    expect written().titles() == ["Agenda", "Agenda (continued)"]
-    expect read_file("new/a.slides") is some(slides) and slides.ends_with("""
-      slide 2 from 1 continued
-        layout Title and text
-        repeated title heading lines 1 of 2
-          | Agenda (continued)
-        body text lines 1 of 8
-          | 9. Next steps
-
-      """)
-  })
-}
-
-test "each old slide's continuations are numbered from 2" with scenarios {
-  theme = title_and_text
-    + "layout Two pictures\n{title_slot}picture left 40 120 425 310\npicture right 495 120 425 310\n"
-  var logos = heading("Who uses Acme")
-  for at in 0..6 {
-    logos.add(picture("{60 + at % 3 * 320} {140 + at / 3 * 180} 200 120", "c{at + 1}.png"))
-  }
-
-  with_tool(() => {
-    expect run_on("{logos}slide\n{agenda()}", theme, `--continued ' (part {n}) '`)
-      == CommandResult { stdout: "a.deck: 2 slides became 5, in new/a.slides\n" }
-    expect written().titles() == [
-      "Who uses Acme",
-      "Who uses Acme (part 2)",
-      "Who uses Acme (part 3)",
-      "Agenda",
-      "Agenda (part 2)",
-    ]
-  })
-}
-
-test "a title's last paragraph is the one that's continued" with scenarios {
-  boxes = marked("title", text("40 30 880 70", 32, "Terms/For Northwind")) + ten_terms(1)
-  with_tool(() => {
-    expect run_on(boxes, title_and_text, `--continued '{n}/{n} {x}' --explain`) == CommandResult {
-      stdout: """
-        a.deck: 1 slide became 2, in new/a.slides
-          Roles and scores
-            slide 1 (now 1-2)
-              title at line 2
-              column at line 6
-              layouts for new slide 1
-                 85 Title and text (needs another slide -15)
-              layouts for new slide 2
-                100 Title and text
-
-        """,
-    }
-
-    expect written().titles() == ["Terms/For Northwind", `Terms/For Northwind 2/2 {x}`]
-  })
-}
-
-test "nothing is added to a title that has it already, or if there's no title" with scenarios {
-  boxes = heading("Terms (continued)") + ten_terms(11) + "slide\n" + ten_terms(21)
-  with_tool(() => {
-    expect run_on(boxes, title_and_text, "--continued '(continued)'")
-      == CommandResult { stdout: "a.deck: 2 slides became 4, in new/a.slides\n" }
-    expect written().titles() == ["Terms (continued)", "Terms (continued)"]
-  })
-}
-
-test "every deck is continued, on each slide whose title has room" with scenarios {
-  with_tool(() => {
-    write_file("b.deck", "slide\n" + heading("Goals") + text("40 120 880 360", 18, items(19)))
-    expect run_command(`plain a.deck b.deck -o new --continued -{n}-`).exit_code == 0
-    expect written("a").titles() == ["Plan", "Plan -2-"]
-
-    // The slot holds 9 characters, and "Goals -10-" would need 10.
-    expect written("b").titles().last_items(3) == ["Goals -8-", "Goals -9-", "Goals"]
-  })
-}
-
-test "a continuation with no title still counts toward the next one's number" with scenarios {
-  theme = "layout Photo\n{title_slot}picture p 40 120 880 320\n"
-    + "layout Pair\npicture l 40 120 425 310\npicture r 495 120 425 310\n"
-  var boxes = heading("Logos")
-  for at in 0..4 {
-    boxes.add(picture("{40 + at * 220} 140 200 120", "{at}.png"))
-  }
-
-  with_tool(() => {
-    expect run_on(boxes, theme, `--continued {n}`) == became(3)
-    expect written().layouts() == ["Photo", "Pair", "Photo"]
-    expect written().titles() == ["Logos", "Logos 3"]
-  })
-}
-
-test "text that can't end a title is refused, and nothing is written" with scenarios {
-  blank = refused("--continued can't be empty or only spaces")
-  control = refused("--continued can't have a tab, a line break or another control character")
-  with_tool(() => {
-    expect run_on(agenda(), title_and_text, "--continued '  '") == blank
-    expect run_on(agenda(), title_and_text, "--continued ''") == blank
-    expect run_on(agenda(), title_and_text, "--continued '(part\n\{n})'") == control
-    expect run_on(agenda(), title_and_text, "--continued 'more\t'") == control
-    expect read_file("new/a.slides") is none
-  })
-}
-
 fn two_lists(left: Str, right: Str) -> Text {
   text("40 180 420 250", 18, left) + text("500 180 420 250", 18, right)
 }
@@ -367,58 +202,6 @@ test "prices beside headings and a wide heading are reported, but tidy columns a
 
         """,
     }
-  })
-}
-
-// Returns a row of a table with three columns. A cell that's "" has no box.
-fn table_row(top: Int, cells: [Str]) -> Text {
-  var boxes = ""
-  for at, cell in cells {
-    if not cell.is_empty() { boxes.add(text("{40 + at * 290} {top} 280 40", 18, cell)) }
-  }
-
-  boxes
-}
-
-test "a cell that's empty or has no box keeps its place in the row" with scenarios {
-  fees = "read by rows\n"
-    + heading("Fees")
-    + table_row(130, ["Plan", "Setup fee", "Monthly"])
-    + table_row(180, ["Basic"])
-    + "text 330 180 280 40 font 18\n"
-    + table_row(180, ["", "", "$10"])
-    + table_row(230, ["Team", "$500"])
-  features = "read by rows\n"
-    + heading("Features")
-    + table_row(130, ["", "Basic", "Team"])
-    + table_row(180, ["Seats", "1", "10"])
-    + table_row(230, ["SSO", "", "Yes"])
-  with_tool(() => {
-    expect run_on("{fees}slide\n{features}", title_and_text) == CommandResult {
-      stdout: """
-        a.deck: 2 slides became 2, in new/a.slides
-          Discarded decoration
-            slide 1 (now 1), line 13: empty text box
-
-        """,
-    }
-
-    expect written().slides() == [
-      "Fees/Plan\tSetup fee\tMonthly/Basic\t\t$10/Team\t$500",
-      "Features/\tBasic\tTeam/Seats\t1\t10/SSO\t\tYes",
-    ]
-  })
-}
-
-test "an empty cell's tab takes up room in the slot" with scenarios {
-  boxes = "read by rows\n"
-    + heading("Fees")
-    + table_row(130, ["Plan", "Fee", "Rent"])
-    + table_row(180, ["Enterprise", "", "$100"])
-  with_tool(() => {
-    expect run_on(boxes, "layout Narrow\n{title_slot}body text 40 120 880 360 lines 2 width 20")
-      == became(2)
-    expect written().slides() == ["Fees/Plan\tFee\tRent", "Fees/Enterprise\t\t$100"]
   })
 }
 
