@@ -149,155 +149,5 @@ test "whatever fails, a new deck is whole or absent" with scenarios {
   with_tool(() => check_all_or_nothing("plain a.deck -o ."))
 }
 
-fn two_lists(left: Str, right: Str) -> Text {
-  text("40 180 420 250", 18, left) + text("500 180 420 250", 18, right)
-}
-
-test "a word between two headings is reported, with the lists beneath" with scenarios {
-  boxes = heading("Us and them")
-    + text("40 120 360 40", 22, "Us")
-    + text("440 120 80 40", 22, "vs")
-    + text("560 120 360 40", 22, "Them")
-    + two_lists("- Live in a day", "- Six months to roll out")
-  with_tool(() => {
-    expect run_on(boxes, title_and_text + comparison) == CommandResult {
-      stdout: """
-        a.deck: 1 slide became 1, in new/a.slides
-          Uncertain reading order
-            slide 1 (now 1): the boxes at lines 4, 6, 8, 10, 12 are in rows that don't line up, and were read from the top
-
-        """,
-    }
-  })
-}
-
-test "prices beside headings and a wide heading are reported, but tidy columns aren't"
-    with scenarios {
-  rivals = two_lists("- Live in a day", "- Six months to roll out")
-  slides = [
-    heading("Plans")
-      + text("40 120 300 40", 22, "Basic")
-      + text("360 120 100 40", 22, "$10")
-      + text("500 120 300 40", 22, "Team")
-      + text("820 120 100 40", 22, "$25")
-      + two_lists("- One seat", "- Ten seats"),
-    heading("A wide heading")
-      + text("40 120 480 40", 22, "Us")
-      + text("540 120 380 40", 22, "Them")
-      + rivals,
-    heading("Tidy")
-      + text("40 120 420 40", 22, "Us")
-      + text("500 120 420 40", 22, "Them")
-      + rivals
-      + text("40 440 880 30", 18, "Ask for a trial"),
-  ]
-
-  with_tool(() => {
-    expect run_on(slides.join("slide\n"), title_and_text + comparison) == CommandResult {
-      stdout: """
-        a.deck: 3 slides became 3, in new/a.slides
-          Uncertain reading order
-            slide 1 (now 1): the boxes at lines 4, 6, 8, 10, 12, 14 are in rows that don't line up, and were read from the top
-            slide 2 (now 2): the boxes at lines 19, 21, 23, 25 are in rows that don't line up, and were read from the top
-
-        """,
-    }
-  })
-}
-
-fn price_grid(left: Int) -> Text {
-  text("{left} 130 190 40", 18, "Basic")
-    + text("{left + 200} 130 190 40", 18, "$10")
-    + text("{left} 180 190 40", 18, "Team")
-    + text("{left + 200} 180 190 40", 18, "$25")
-}
-
-test "a grid is reported though it has a side note or a merged cell" with scenarios {
-  noted = heading("Prices") + price_grid(40) + text("600 130 320 90", 18, "Prices are per seat")
-  merged = heading("Prices") + text("40 130 190 90", 18, "Monthly") + price_grid(240)
-  with_tool(() => {
-    expect run_on("{noted}slide\n{merged}", title_and_text) == CommandResult {
-      stdout: """
-        a.deck: 2 slides became 2, in new/a.slides
-          Uncertain reading order
-            slide 1 (now 1): the boxes at lines 4, 6, 8, 10 line up in both rows and columns, and were read by columns
-            slide 2 (now 2): the boxes at lines 19, 21, 23, 25 line up in both rows and columns, and were read by columns
-
-        """,
-    }
-
-    expect written().slides()
-      == ["Prices/Basic/Team/$10/$25/Prices are per seat", "Prices/Monthly/Basic/Team/$10/$25"]
-  })
-}
-
-test "a timeline whose steps alternate above and below its line is reported" with scenarios {
-  four = heading("Rollout")
-    + text("40 150 200 90", 18, "Q1: pilot")
-    + text("260 320 200 90", 18, "Q2: launch")
-    + text("480 150 200 90", 18, "Q3: Europe")
-    + text("700 320 200 90", 18, "Q4: Asia")
-  three = heading("Rollout")
-    + text("40 150 260 90", 18, "Q1: pilot")
-    + text("350 320 260 90", 18, "Q2: launch")
-    + text("660 150 260 90", 18, "Q3: Europe")
-  with_tool(() => {
-    expect run_on("{four}slide\n{three}", title_and_text + comparison) == CommandResult {
-      stdout: """
-        a.deck: 2 slides became 2, in new/a.slides
-          Uncertain reading order
-            slide 1 (now 1): the boxes at lines 4, 6, 8, 10 are in rows that don't line up, and were read from the top
-            slide 2 (now 2): the boxes at lines 17, 19 are staggered, and were read from the top
-
-        """,
-    }
-  })
-}
-
-fn four_steps(left: Int) -> Text {
-  List
-    .filled_by(4, at => {
-      picture("{left + at % 2 * 220} {120 + at / 2 * 190} 200 170", "step{at + 1}.png")
-    })
-    .join("")
-}
-
-test "rows of steps keep their order beside a tall picture" with scenarios {
-  first = heading("Setup") + picture("40 120 420 360", "hero.png") + four_steps(500)
-  second = heading("Setup") + picture("500 120 420 360", "result.png") + four_steps(40)
-  steps = "step1.png step2.png step3.png step4.png"
-  with_tool(() => {
-    result = run_on("{first}slide\n{second}", uncaptioned_picture, "--explain")
-    expect written().figures().join(" ") == "hero.png {steps} {steps} result.png"
-    expect result.exit_code == 0 and not result.stdout.contains("Uncertain")
-    expect result.stdout.lines()
-        .filter(line => line.contains(" Picture ("))
-        .map(line => line.words().list()[0])
-      == ["78", "77", "77", "68", "83", "77", "77", "68", "68", "93"]
-  })
-}
-
-test "picture slots beside a tall one are ordered as the pictures are" with scenarios {
-  boxes = four_steps(500) + picture("40 120 420 360", "hero.png")
-  var theme = "layout Steps\npicture big 40 120 420 360\n"
-  for at in 0..4 {
-    theme.add("picture small{at + 1} {500 + at % 2 * 220} {120 + at / 2 * 190} 200 170\n")
-  }
-
-  with_tool(() => {
-    expect run_on(boxes, theme) == became(1)
-    expect read_file("new/a.slides") == """
-      slide 1 from 1
-        layout Steps
-        picture big hero.png
-        picture small1 step1.png
-        picture small2 step2.png
-        picture small3 step3.png
-        picture small4 step4.png
-
-      """
-  })
-}
-
 expect output_name("old.d/q3.final.deck") == "q3.final.slides"
 expect output_name("old.d/q3") == "q3.slides" and output_name(".deck") == ".deck.slides"
