@@ -3,11 +3,8 @@
 import sim
 import server/scenarios { CommandResult, check_all_or_nothing, read_file, run_command, write_file }
 import ./new_deck { NewDeck }
-import ./samples { heading, items, marked, picture, text }
-import ./themes {
-  comparison, cover, one_picture, plain, small_print, text_and_picture, title_and_text, title_slot,
-  two_columns, two_pictures, uncaptioned_picture,
-}
+import ./samples { heading, items, picture, text }
+import ./themes { plain }
 
 fn long_list() -> Text {
   "slide\n" + heading("Plan") + text("40 120 880 360", 18, items(3)) + "notes\n| Smile.\n|\n| Go.\n"
