@@ -95,6 +95,16 @@ test "writes nothing if any input is wrong" with scenarios {
   })
 }
 
+test "decks in two folders can't have names that differ only in case" with scenarios {
+  with_tool(() => {
+    write_file("q3.deck", "slide\n" + heading("This year"))
+    write_file("old/Q3.deck", "slide\n" + heading("Last year"))
+    expect run_command("plain q3.deck old/Q3.deck --out new")
+      == refused("q3.deck and old/Q3.deck would both be written to Q3.slides")
+    expect read_file("new/q3.slides") is none and read_file("new/Q3.slides") is none
+  })
+}
+
 test "never overwrites an input" with scenarios {
   with_tool(() => {
     write_file("b.slides", "slide")

@@ -43,3 +43,6 @@ pub const uncaptioned_picture = "layout Picture\n{title_slot}picture picture 40 
 pub const two_pictures = "layout Two pictures\n{title_slot}"
   + "picture left 40 120 425 310\ncaption left-caption 40 440 425 40 lines 2 width 55\n"
   + "picture right 495 120 425 310\ncaption right-caption 495 440 425 40 lines 2 width 55\n"
+
+pub const piled_pictures = "layout Both\n{title_slot}body text 40 120 420 360 lines 8 width 34\n"
+  + "picture upper 500 120 300 200\npicture lower 600 250 300 200\n"

@@ -173,3 +173,66 @@ test "a caption midway between two photos is reported, even if it's unplaced" wi
     }
   })
 }
+
+test "a list is only reported as parted if it's within two lines of the caption's last box"
+    with scenarios {
+  boxes = text("40 30 880 70", 32, "Your team")
+    + picture("380 120 200 200", "sales.jpg")
+    + text("380 325 200 20", 14, "Sales")
+    + text("380 350 200 20", 12, "Your first call")
+    + text("380 406 200 50", 18, "- Quotes/- Renewals")
+    + "slide\n"
+    + text("40 30 880 70", 32, "Your team")
+    + picture("380 120 200 200", "support.jpg")
+    + text("380 325 200 20", 14, "Support")
+    + text("380 350 200 20", 12, "Open all hours")
+    + text("380 407 200 50", 18, "- Phone/- Chat")
+  with_tool(() => {
+    expect run_on(boxes, title_and_text + one_picture(2)) == CommandResult {
+      stdout: """
+        a.deck: 2 slides became 4, in new/a.slides
+          Uncertain reading order
+            slide 1 (now 1-2): the boxes at lines 4, 9 are a picture and text that were parted
+
+        """,
+    }
+  })
+}
+
+test "a caption that borrows the only body slot sends the list to the next slide" with scenarios {
+  theme = """
+    layout Text and picture
+    title heading 40 30 880 70 lines 2 width 45
+    body text 40 120 425 360 lines 8 width 34
+    picture picture 495 120 425 310
+    caption caption 495 440 425 40 lines 1 width 10
+    """
+  boxes = text("40 30 880 70", 32, "The shop floor")
+    + text("40 120 425 360", 18, "- Forty tills")
+    + picture("495 120 425 310", "floor.jpg")
+    + text("495 435 425 20", 12, "Leeds, on opening day")
+  with_tool(() => {
+    expect run_on(boxes, theme, "--explain") == CommandResult {
+      stdout: """
+        a.deck: 1 slide became 2, in new/a.slides
+          Roles and scores
+            slide 1 (now 1-2)
+              title at line 2
+              column at line 4
+              picture at line 6, with the caption at line 8
+              layouts for new slide 1
+                 85 Text and picture (needs another slide -15)
+              layouts for new slide 2
+                 90 Text and picture (empty slots -10)
+
+        """,
+    }
+
+    expect written().slides()
+      == ["The shop floor/Leeds, on opening day", "The shop floor/- Forty tills"]
+    expect written().blocks
+        .filter(block => block.kind is "caption" | "body")
+        .map(block => "{block.kind} {block.words[0]}")
+      == ["caption text", "body text"]
+  })
+}

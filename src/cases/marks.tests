@@ -198,3 +198,55 @@ test "an unknown layout is refused before any deck is written" with scenarios {
     expect read_file("new/a.slides") is none
   })
 }
+
+test "a mark moves only its own box, and a footer that repeats is still explained first"
+    with scenarios {
+  theme = """
+    layout Stores
+    title heading 40 30 880 70 lines 2 width 45
+    picture upper 100 120 300 200
+    caption upper-name 420 120 300 20 lines 1 width 30
+    body note 100 330 300 20 lines 1 width 30
+    picture lower 100 380 300 60
+    caption lower-name 420 380 300 20 lines 1 width 30
+    footer small-print 40 505 880 20 lines 2 width 90
+    """
+  boxes = text("40 30 880 70", 32, "Stores")
+    + picture("100 120 300 200", "leeds.jpg")
+    + marked("body", text("100 330 300 20", 12, "Open late"))
+    + text("100 355 300 20", 12, "Leeds")
+    + picture("100 380 300 60", "york.jpg")
+    + text("100 442 300 20", 12, "York")
+    + text("40 510 400 20", 10, "Source: our survey")
+    + text("500 510 400 20", 10, "Acme confidential")
+    + "slide\n"
+    + text("500 510 400 20", 10, "Acme confidential")
+  with_tool(() => {
+    expect run_on(boxes, theme, "--explain") == CommandResult {
+      stdout: """
+        a.deck: 2 slides became 2, in new/a.slides
+          Uncertain reading order
+            slide 1 (now 1): the boxes at lines 4, 8, 10 are a caption and the pictures that it could belong to
+          Roles and scores
+            slide 1 (now 1)
+              title at line 2
+              column at line 5
+              picture at line 4, with the caption at line 9
+              picture at line 10, with the caption at line 12
+              footer at line 15
+              footer at line 13
+              layouts for new slide 1
+                100 Stores
+            slide 2 (now 2)
+              footer at line 18
+              layouts for new slide 2
+                 65 Stores (empty slots -30, empty title -5)
+
+        """,
+    }
+
+    expect written().figures() == ["leeds.jpg/Leeds", "york.jpg/York"]
+    expect written().slides()
+      == ["Stores/Open late/Leeds/York/Source: our survey/Acme confidential", "Acme confidential"]
+  })
+}

@@ -1,8 +1,8 @@
 // Slides that are marked `read by rows`, through the whole command.
 import server/scenarios { CommandResult }
 import ../main { became, run_on, with_tool, written }
-import ../samples { heading, text }
-import ../themes { title_and_text, title_slot }
+import ../samples { heading, picture, text }
+import ../themes { piled_pictures, title_and_text, title_slot }
 
 test "a price table is read by rows" with scenarios {
   var boxes =
@@ -102,5 +102,37 @@ test "an empty cell's tab takes up room in the slot" with scenarios {
     expect run_on(boxes, "layout Narrow\n{title_slot}body text 40 120 880 360 lines 2 width 20")
       == became(2)
     expect written().slides() == ["Fees/Plan\tFee\tRent", "Fees/Enterprise\t\t$100"]
+  })
+}
+
+test "rows are explained as one column, and piled pictures beside them are still reported"
+    with scenarios {
+  boxes = "read by rows\n"
+    + text("40 30 880 70", 32, "Prices")
+    + text("260 170 200 40", 18, "$25")
+    + text("260 120 200 40", 18, "$10")
+    + text("40 170 200 40", 18, "Team")
+    + text("40 120 200 40", 18, "Basic")
+    + picture("500 120 300 200", "shop.jpg")
+    + picture("600 250 300 200", "till.jpg")
+  with_tool(() => {
+    expect run_on(boxes, piled_pictures, "--explain") == CommandResult {
+      stdout: """
+        a.deck: 1 slide became 1, in new/a.slides
+          Uncertain reading order
+            slide 1 (now 1): the boxes at lines 13, 14 overlap, and were read from the top
+          Roles and scores
+            slide 1 (now 1)
+              title at line 3
+              column at lines 11, 7, 9, 5
+              picture at line 13
+              picture at line 14
+              layouts for new slide 1
+                100 Both
+
+        """,
+    }
+
+    expect written().slides() == ["Prices/Basic\t$10/Team\t$25"]
   })
 }
