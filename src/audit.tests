@@ -1,10 +1,22 @@
 // Checks a remodeled slide against the original, without relying on how it was made. It shares
 // nothing with tally.stet, so it's a check on how the claims count too.
-import ./deck { Slide }
-import ./remodel { Remodeled }
+import ./deck { Picture, Slide }
+import ./remodel { Remodeled, Unplaced }
 import ./samples { heading, items, picture, text }
 import ./syntax { Paragraph }
 import ./themes { company_layouts }
+
+// Returns the text that's unplaced, or the caption of the picture that is.
+pub fn paragraphs_in(item: Unplaced) -> List<Paragraph> {
+  match item.content {
+    :text(paragraphs) => paragraphs
+    :figure(figure) => figure.caption.flat_map(box => box.paragraphs)
+  }
+}
+
+pub fn picture_in(item: Unplaced) -> Picture? {
+  if item.content is :figure(figure) { figure.picture } else { none }
+}
 
 // Every paragraph is placed once or is unplaced, and a continuation's title is the first slide's.
 pub fn keeps_text(slide: Slide, remodeled: Remodeled) -> Bool {
@@ -19,7 +31,7 @@ pub fn keeps_text(slide: Slide, remodeled: Remodeled) -> Bool {
     }
   }
 
-  for item in remodeled.unplaced { found.extend(item.paragraphs) }
+  for item in remodeled.unplaced { found.append(paragraphs_in(item)) }
   original = slide.texts.flat_map(box => box.paragraphs)
   found.sorted_by(each => each.line) == original.sorted_by(each => each.line)
 }
@@ -27,7 +39,7 @@ pub fn keeps_text(slide: Slide, remodeled: Remodeled) -> Bool {
 // Every picture, shape and empty box is placed, unplaced or reported as discarded, and just once.
 pub fn accounts_for_the_rest(slide: Slide, remodeled: Remodeled) -> Bool {
   placed = remodeled.pages.flat_map(page => page.pictures.map(framed => framed.figure.picture.line))
-  unplaced = remodeled.unplaced.filter_map(item => item.picture?.line)
+  unplaced = remodeled.unplaced.filter_map(item => picture_in(item)?.line)
   discarded = remodeled.roles.discarded.map(item => item.line)
   original = slide.pictures.map(picture => picture.line)
     + slide.shapes.map(shape => shape.line)
@@ -56,7 +68,10 @@ test "notices text that's lost, repeated or changed" {
     :lose_title => bad.pages[0].title = none
     :swap_title => bad.pages[1].title = sample("U").1.pages[0].title
     :lose_unplaced => bad.unplaced.clear()
-    :reword => bad.unplaced[0].paragraphs[0].text = "Final"
+    :reword => {
+      draft = paragraphs_in(good.unplaced[0])[0]
+      bad.unplaced[0].content = :text([Paragraph { ..draft, text: "Final" }])
+    }
   }
 
   expect not keeps_text(slide, bad)

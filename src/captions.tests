@@ -51,7 +51,7 @@ test "each photo in a grid keeps its caption, if they're all on one side" (
   }
 
   found = on_tall_slide(boxes).pages.flat_map(page => page.pictures).map(framed => {
-    caption = framed.figure.caption.map(each => each.text).join(", ")
+    caption = framed.figure.paragraphs().map(each => each.text).join(", ")
     "{framed.figure.picture.file}: {caption}"
   })
 
@@ -137,7 +137,7 @@ fn modeled_pairs(items: [Item]) -> List<Pair> {
 
 test "scattered photos and labels are paired as the model pairs them" (items: Scatter) {
   found = on_tall_slide(source_of(items)).roles.figures.filter_map(figure => {
-    figure.caption.first().map(first => "{figure.picture.file} with {first.text}")
+    figure.paragraphs().first().map(first => "{figure.picture.file} with {first.text}")
   })
 
   expect found.sorted()

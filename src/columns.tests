@@ -1,5 +1,6 @@
 // Draws slides, and checks where their text lands. On a tidy slide, a paragraph's column is known
 // from how it was drawn, and not from what the program made of it.
+import ./audit
 import ./deck { TextBox }
 import ./fill { Fill }
 import ./geometry { Rect }
@@ -154,7 +155,7 @@ fn outcome_of(drawing: Drawing, choice: Choice) -> Outcome {
   }
 
   expect outcome.remodeled.unplaced.all(
-    item => item.reason is :title or item.paragraphs[0].text.size > 1000
+    item => item.reason is :title or audit.paragraphs_in(item)[0].text.size > 1000
   )
   outcome
 }

@@ -1,7 +1,6 @@
 // Corrects the roles that were guessed, as the user's marks say.
 import ./deck { Picture, Slide, TextBox }
 import ./roles { Figure, Roles }
-import ./syntax { Paragraph }
 import ./tally { Piece }
 
 // A caption holds its picture's position in the slide's list.
@@ -23,13 +22,8 @@ spec fn has_plain_role(box: TextBox, found: Roles) -> Bool {
 }
 
 spec fn has_caption_role(box: TextBox, figures: [Figure]) -> Bool {
-  box.mark is not some(:caption(file)) or any figure in figures {
-    figure.picture.file == file.name and is_within(box, figure.caption)
-  }
-}
-
-spec fn is_within(box: TextBox, caption: [Paragraph]) -> Bool {
-  every each in box.paragraphs { caption.has(each) }
+  box.mark is not some(:caption(file))
+    or any figure in figures { figure.picture.file == file.name and figure.caption.has(box) }
 }
 
 spec fn has_picture_role(picture: Picture, found: Roles) -> Bool {
@@ -110,7 +104,7 @@ fn deal_texts(slide: Slide, guesses: Map<Int, TextRole>, edit found: Roles) -> L
 spec fn has_figure(picture: Picture, boxes: [TextBox], figures: [Figure]) -> Bool {
   every box in boxes {
     box.paragraphs.is_empty()
-      or any figure in figures { figure.picture == picture and is_within(box, figure.caption) }
+      or any figure in figures { figure.picture == picture and figure.caption.has(box) }
   }
 }
 
@@ -141,7 +135,7 @@ fn deal_pictures(
           + piece.in_groups(captions[..at])
     }
 
-    caption = caption_of(captions[at])
+    caption = captions[at].sorted_by(box => (box.rect.top, box.rect.left))
     match picture_role(picture, not caption.is_empty(), guesses) {
       :kept => found.figures.push(Figure { picture, caption })
       :off_slide => found.off_slide_pictures.push(picture)
@@ -150,24 +144,8 @@ fn deal_pictures(
   }
 }
 
-fn caption_of(boxes: [TextBox]) -> List<Paragraph> {
-  claim every piece: Piece { piece.in_text(result) == piece.in_boxes(boxes) }
-  claim every box in boxes { is_within(box, result) }
-
-  var caption = List<Paragraph>()
-  sorted = boxes.sorted_by(box => (box.rect.top, box.rect.left))
-  for at, box in sorted {
-    invariant every piece: Piece { piece.in_text(caption) == piece.in_boxes(sorted[..at]) }
-    invariant every done in sorted[..at] { is_within(done, caption) }
-
-    caption.extend(box.paragraphs)
-  }
-
-  caption
-}
-
 fn text_role(box: TextBox, slide: Slide, guesses: Map<Int, TextRole>) -> TextRole {
-  mark = box.mark else return guesses.get(key_of(box)) else panic("every box was given a role")
+  mark = box.mark else return guesses.get(box.line) else panic("every box was given a role")
   match mark {
     :title => :title
     :body => :body
@@ -191,25 +169,22 @@ fn picture_role(
   guesses.get(picture.line) else panic("every picture was given a role")
 }
 
-// A caption only keeps its boxes' paragraphs, so a box is known here by the line of its first.
-fn key_of(box: TextBox) -> Int { box.paragraphs[0].line }
-
 // Returns the role that each box of text has unless it's marked itself.
 fn text_guesses(slide: Slide, guessed: Roles) -> Map<Int, TextRole> {
   var guesses = Map<Int, TextRole>()
   if guessed.title is some(box) {
     is_replaced = slide.texts.any(other => other.mark is some(:title))
-    guesses[key_of(box)] = if is_replaced { :body } else { :title }
+    guesses[box.line] = if is_replaced { :body } else { :title }
   }
 
-  for box in guessed.bodies { guesses[key_of(box)] = :body }
-  for box in guessed.footers { guesses[key_of(box)] = :footer }
-  for box in guessed.slide_numbers { guesses[key_of(box)] = :slide_number }
-  for box in guessed.off_slide { guesses[key_of(box)] = :off_slide }
+  for box in guessed.bodies { guesses[box.line] = :body }
+  for box in guessed.footers { guesses[box.line] = :footer }
+  for box in guessed.slide_numbers { guesses[box.line] = :slide_number }
+  for box in guessed.off_slide { guesses[box.line] = :off_slide }
   for figure in guessed.figures {
     at = slide.pictures.find(figure.picture) else panic("it came from this slide")
     role: TextRole = if figure.picture.mark is some(:decoration) { :body } else { :caption(at) }
-    for each in figure.caption { guesses[each.line] = role }
+    for box in figure.caption { guesses[box.line] = role }
   }
 
   guesses

@@ -181,9 +181,7 @@ fn roles_found(drawing: [Drawn], found: Roles) -> List<Found> {
   for figure in found.figures {
     owner = box_at(figure.picture.line)
     all.push((owner, :picture))
-    for each in figure.caption {
-      if each.text.ends_with("p0") { all.push((box_at(each.line), :caption(owner))) }
-    }
+    for box in figure.caption { all.push((box_at(box.line), :caption(owner))) }
   }
 
   all.sort_by(each => each.0)
@@ -228,7 +226,8 @@ test "marked boxes take their marks' roles, and the others keep theirs" (
   expect roles_found(drawing, found) == expected
   for figure in found.figures {
     boxes = boxes_with(drawing, expected, :caption(box_at(figure.picture.line)))
-    expect figure.caption.map(each => each.text) == boxes.flat_map(at => paragraphs_at(drawing, at))
+    expect figure.paragraphs().map(each => each.text)
+      == boxes.flat_map(at => paragraphs_at(drawing, at))
   }
 }
 

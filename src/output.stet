@@ -41,13 +41,16 @@ fn add_notes_and_unplaced(edit out: Text, slide: Remodeled) {
 
   for item in slide.unplaced {
     out.add("  # {item.reason.message}\n")
-    if item.picture is some(picture) {
-      out.add("  unplaced picture {picture.file}\n")
-    } else {
-      out.add("  unplaced text\n")
+    match item.content {
+      :text(paragraphs) => {
+        out.add("  unplaced text\n")
+        add_paragraphs(edit out, paragraphs)
+      }
+      :figure(figure) => {
+        out.add("  unplaced picture {figure.picture.file}\n")
+        for box in figure.caption { add_paragraphs(edit out, box.paragraphs) }
+      }
     }
-
-    add_paragraphs(edit out, item.paragraphs)
   }
 }
 

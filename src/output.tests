@@ -195,7 +195,7 @@ fn check_rules(items: [Item], parts: [Part]) {
 
   // A caption comes straight after its picture, whether they're placed or not.
   for figure in slides.flat_map(slide => slide.roles.figures) {
-    expect written.caption_of(figure.picture.file) == figure.caption.map(each => each.text)
+    expect written.caption_of(figure.picture.file) == figure.paragraphs().map(each => each.text)
   }
 }
 
@@ -232,7 +232,7 @@ test "a footer is only unplaced if no footer slot has room left" (
   for slot in layouts.parse(theme).layouts[0].footers {
     used = slide.pages[0].footers.first_where(filled => filled.slot == slot)?.used else 0
     for item in slide.unplaced {
-      expect used + lines_needed(item.paragraphs, slot) > slot.lines
+      expect used + lines_needed(audit.paragraphs_in(item), slot) > slot.lines
     }
   }
 }

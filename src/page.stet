@@ -15,7 +15,7 @@ pub type Framed {
 }
   // A picture is never placed without the whole of its caption.
   claim if @caption is some(filled) {
-    filled.paragraphs == @figure.caption
+    filled.paragraphs == @figure.whole_caption()
   } else {
     @figure.caption.is_empty()
   }
@@ -35,10 +35,11 @@ pub fn frame(figure: Figure, slot: PictureSlot) -> Framed? {
   claim if result is some(framed) { framed.figure == figure and framed.is_in(slot) }
   claim (result is not none)
     == (figure.caption.is_empty()
-      or (slot.caption is some(room) and fill.total_lines(figure.caption, room) <= room.lines))
+      or (slot.caption is some(room)
+        and fill.total_lines(figure.whole_caption(), room) <= room.lines))
 
   if figure.caption.is_empty() { return Framed { slot: slot.name, figure, caption: none } }
-  caption = try fill.whole(try slot.caption, figure.caption)
+  caption = try fill.whole(try slot.caption, figure.paragraphs())
   Framed { slot: slot.name, figure, caption }
 }
 

@@ -1,18 +1,18 @@
 // Finds the text that may have been meant as a caption, but that left its picture's slide.
-import ./deck { Slide, TextBox }
+import ./deck { TextBox }
 import ./order { Doubt }
 import ./remodel { Page }
 import ./roles
 
 // `pages` are the slide's new ones. The entries go by the box's line, and then the picture's.
-pub fn doubts(slide: Slide, bodies: [TextBox], pages: [Page]) -> List<Doubt> {
+pub fn doubts(bodies: [TextBox], pages: [Page]) -> List<Doubt> {
   if pages.size == 1 or pages.all(page => page.pictures.is_empty()) { return [] }
   page_of = pages_by_line(pages)
   var pairs = List<(Int, Int)>()
   for at, page in pages {
     for framed in page.pictures {
       picture = framed.figure.picture
-      last = framed.figure.last_box(slide)
+      last = framed.figure.caption.last()
       for box in bodies {
         if box.mark is none
             and roles.lies_as_caption(box, picture.rect, last)

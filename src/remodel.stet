@@ -25,12 +25,17 @@ pub table Reason | message: Str {
   slide_number   | "an old slide number"
 }
 
-// If there's a picture, the paragraphs are its caption.
-pub data Unplaced { reason: Reason, picture: Picture? = none, paragraphs: List<Paragraph> }
+pub type Content = text(List<Paragraph>) | figure(Figure)
+pub data Unplaced { reason: Reason, content: Content }
 
 pub fn Unplaced.needs_placing(self) -> Bool { @reason is not :slide_number }
 
-pub fn Unplaced.line(self) -> Int { @picture?.line else @paragraphs[0].line }
+pub fn Unplaced.line(self) -> Int {
+  match @content {
+    :text(paragraphs) => paragraphs[0].line
+    :figure(figure) => figure.picture.line
+  }
+}
 
 // A new slide, with the scores that its layout won against.
 pub data Page {
@@ -293,7 +298,7 @@ fn one_slide(
         == piece.in_unplaced(before) + piece.in_streams(pending.footers[..at])
     }
 
-    unplaced.push(Unplaced { reason: :footer, paragraphs: stream.waiting() })
+    unplaced.push(Unplaced { reason: :footer, content: :text(stream.waiting()) })
   }
 
   unplaced.sort_by(item => item.line())
@@ -301,7 +306,7 @@ fn one_slide(
   loose_boxes: [TextBox] = if slide.is_read_by_rows { [] } else { found.bodies }
   doubts = order.doubts(loose_boxes, found.figures)
     + found.close_captions
-    + parted.doubts(slide, loose_boxes, pages)
+    + parted.doubts(loose_boxes, pages)
   Remodeled {
     number: slide.number,
     roles: found,
@@ -410,14 +415,13 @@ fn never_placed(found: Roles) -> List<Unplaced> {
   found.off_slide.map(box => whole_box(:off_slide, box))
     + found.off_slide_pictures.map(picture => Unplaced {
       reason: :off_slide,
-      picture,
-      paragraphs: [],
+      content: :figure(Figure { picture }),
     })
     + found.slide_numbers.map(box => whole_box(:slide_number, box))
 }
 
 fn whole_box(reason: Reason, box: TextBox) -> Unplaced {
-  Unplaced { reason, paragraphs: box.paragraphs }
+  Unplaced { reason, content: :text(box.paragraphs) }
 }
 
 // Sets aside the paragraphs that no layout could hold, so that the rest of their boxes can go on.
@@ -484,7 +488,7 @@ fn placeable_paragraphs(
     if layouts.any(layout => layout.bodies.any(slot => fill.holds(slot, paragraph))) {
       kept.push(paragraph)
     } else {
-      unplaced.push(Unplaced { reason: :body, paragraphs: [paragraph] })
+      unplaced.push(Unplaced { reason: :body, content: :text([paragraph]) })
     }
   }
 
@@ -547,7 +551,7 @@ fn placeable_figures(
         :caption
       }
 
-      unplaced.push(Unplaced { reason, picture: figure.picture, paragraphs: figure.caption })
+      unplaced.push(Unplaced { reason, content: :figure(figure) })
     }
   }
 

@@ -1,3 +1,4 @@
+import ./audit
 import ./samples { heading, items, picture, text }
 import ./themes { company_layouts, plain }
 
@@ -21,7 +22,8 @@ fn outcome(boxes: Str, layout_source: Str) -> Text {
   }
 
   for item in slide.unplaced {
-    shown.push("unplaced {item.reason.name} {item.picture?.file else ""}({words(item.paragraphs)})")
+    file = audit.picture_in(item)?.file else ""
+    shown.push("unplaced {item.reason.name} {file}({words(audit.paragraphs_in(item))})")
   }
 
   shown.join("; ")

@@ -53,9 +53,13 @@ fn add_section(edit out: Text, heading: Str, entries: [Text]) {
 }
 
 fn excerpt(item: Unplaced) -> Text {
-  if item.picture is some(picture) { return picture.file }
-  words = item.paragraphs.flat_map(each => each.text.words().list()).join(" ")
-  "\"{unicode.truncate(words, excerpt_width)}\""
+  match item.content {
+    :text(paragraphs) => {
+      words = paragraphs.flat_map(each => each.text.words().list()).join(" ")
+      "\"{unicode.truncate(words, excerpt_width)}\""
+    }
+    :figure(figure) => figure.picture.file
+  }
 }
 
 fn line_list(lines: [Int]) -> Text {
@@ -68,7 +72,9 @@ fn explanation(name: Str, slide: Remodeled, first: Int) -> List<Text> {
   if found.title is some(box) { entries.push("  title at line {box.line}") }
   for column in slide.columns { entries.push("  column at {line_list(column)}") }
   for figure in found.figures {
-    caption = figure.caption.first().map(each => ", with the caption at line {each.line}") else ""
+    caption = figure.caption.first()
+        .map(box => ", with the caption at line {box.paragraphs[0].line}")
+      else ""
     entries.push("  picture at line {figure.picture.line}{caption}")
   }
 

@@ -19,22 +19,15 @@ const max_label_characters = 200
 const max_rule_thickness = 8 * point
 const max_icon_size = 48 * point
 
-// A picture travels with its caption, which may be empty.
-pub data Figure { picture: Picture, caption: List<Paragraph> = [] }
+// A picture travels with the boxes of its caption, if it has one. They go from the top.
+pub data Figure { picture: Picture, caption: List<TextBox> = [] }
 
-// Returns the box that the caption starts with, or none if there's no caption.
-fn Figure.first_box(self, slide: Slide) -> TextBox? {
-  if @caption.is_empty() { return none }
-  slide.texts.first_where(
-    box => not box.paragraphs.is_empty() and @caption.starts_with(box.paragraphs)
-  ) else panic("a caption is made of whole boxes")
-}
+pub spec fn Figure.whole_caption(self) -> [Paragraph] { @caption.flat_map(box => box.paragraphs) }
 
-pub fn Figure.last_box(self, slide: Slide) -> TextBox? {
-  if @caption.is_empty() { return none }
-  slide.texts.first_where(
-    box => not box.paragraphs.is_empty() and @caption.ends_with(box.paragraphs)
-  ) else panic("a caption is made of whole boxes")
+pub fn Figure.paragraphs(self) -> List<Paragraph> {
+  claim result == @whole_caption()
+
+  @caption.flat_map(box => box.paragraphs)
 }
 
 pub data Discarded { line: Int, what: Text }
@@ -113,16 +106,14 @@ pub spec fn Roles.tells_of_close_captions(
   repeats: Repeats,
 ) -> Bool {
   every figure in @figures {
-    figure.caption.is_empty() or any label in slide.texts {
-      not label.paragraphs.is_empty()
-        and label.paragraphs.is_prefix_of(figure.caption)
-        and every other in slide.pictures {
-          if label.mark is none
-              and can_have_caption(other, @figures, canvas, repeats)
-              and is_as_near(label, figure.picture, other) {
-            any doubt in @close_captions { names_all(doubt, label, figure.picture, other) }
-          }
+    if figure.caption.first() is some(label) {
+      slide.texts.has(label) and not label.paragraphs.is_empty() and every other in slide.pictures {
+        if label.mark is none
+            and can_have_caption(other, @figures, canvas, repeats)
+            and is_as_near(label, figure.picture, other) {
+          any doubt in @close_captions { names_all(doubt, label, figure.picture, other) }
         }
+      }
     }
   }
 }
@@ -142,10 +133,8 @@ pub fn infer(slide: Slide, canvas: Canvas, repeats: Repeats) -> Roles {
     roles.footers.sort_by(box => not repeats.has_text(box))
   }
 
-  roles.close_captions = close_captions(
-    roles.figures.map(figure => figure.with_unmarked_label(slide)),
-    possible_owners(slide.pictures, roles.figures, canvas, repeats),
-  )
+  roles.close_captions =
+    close_captions(roles.figures, possible_owners(slide.pictures, roles.figures, canvas, repeats))
 
   roles
 }
@@ -408,12 +397,6 @@ spec fn in_labeled(piece: Piece, pictures: [Labeled]) -> Int {
     + pictures.sum(each => piece.in_box(each.label))
 }
 
-// A caption whose first box is marked is in no doubt, so it gets no label here.
-fn Figure.with_unmarked_label(self, slide: Slide) -> Labeled {
-  label = @first_box(slide)
-  Labeled { picture: @picture, label: if label?.mark is none { label } else { none } }
-}
-
 data Pairing { gap: Int, picture: Size, text: Size, is_at_foot: Bool }
 
 // Pairs each picture with a label in small type, and removes those from `texts`. The pairs of the
@@ -513,28 +496,36 @@ fn possible_owners(
   })
 }
 
-// Finds the labels that are no farther from another picture that they could belong to. That may be
-// a logo or an icon, which is only discarded because it got no label.
-fn close_captions(labeled: [Labeled], pictures: [Picture]) -> List<Doubt> {
-  claim every own in labeled {
+// Finds the captions that start no farther from another picture that they could belong to. That may
+// be a logo or an icon, which is only discarded because it got no caption.
+fn close_captions(figures: [Figure], pictures: [Picture]) -> List<Doubt> {
+  claim every own in figures {
     every other in pictures {
-      if own.label is some(label) and is_as_near(label, own.picture, other) {
+      if own.caption.first() is some(label)
+          and label.mark is none
+          and is_as_near(label, own.picture, other) {
         any doubt in result { names_all(doubt, label, own.picture, other) }
       }
     }
   }
 
-  labeled.sorted_by(each => each.label?.line else 0).filter_map(own => doubt_about(own, pictures))
+  figures
+    .sorted_by(each => each.caption.first()?.line else 0)
+    .filter_map(own => doubt_about(own, pictures))
 }
 
-fn doubt_about(own: Labeled, pictures: [Picture]) -> Doubt? {
+// A caption whose first box is marked is in no doubt.
+fn doubt_about(own: Figure, pictures: [Picture]) -> Doubt? {
   claim every other in pictures {
-    if own.label is some(label) and is_as_near(label, own.picture, other) {
+    if own.caption.first() is some(label)
+        and label.mark is none
+        and is_as_near(label, own.picture, other) {
       result is some(doubt) and names_all(doubt, label, own.picture, other)
     }
   }
 
-  label = try own.label
+  label = try own.caption.first()
+  if label.mark is not none { return none }
   rivals = pictures.filter(other => is_rival(other, own.picture, label))
   if rivals.is_empty() { return none }
   lines = rivals.map(rival => rival.line) + [own.picture.line, label.line]
@@ -550,9 +541,7 @@ fn is_rival(other: Picture, own: Picture, label: TextBox) -> Bool {
 // Gives each picture its whole caption. They take boxes in the order that they're looked at.
 fn take_captions(pictures: [Labeled], edit texts: List<TextBox>, canvas: Canvas) -> List<Figure> {
   claim result.size == pictures.size and every at, figure in result {
-    figure.picture == pictures[at].picture
-      and (figure.caption.is_empty()
-        or (pictures[at].label is some(label) and label.paragraphs.is_prefix_of(figure.caption)))
+    figure.picture == pictures[at].picture and figure.caption.first() == pictures[at].label
   }
 
   claim every piece: Piece {
@@ -586,41 +575,42 @@ fn take_captions(pictures: [Labeled], edit texts: List<TextBox>, canvas: Canvas)
   figures
 }
 
-// Returns the label's paragraphs and those of the boxes that continue it, which leave `texts`.
+// Returns the label and the boxes that continue it, which leave `texts`.
 fn take_caption(
   label: TextBox,
   picture: Rect,
   edit texts: List<TextBox>,
   canvas: Canvas,
-) -> List<Paragraph> {
-  claim label.paragraphs.is_prefix_of(result)
+) -> List<TextBox> {
+  claim result.first() == label
   claim every piece: Piece {
-    piece.in_text(result) + piece.in_boxes(texts)
+    piece.in_boxes(result) + piece.in_boxes(texts)
       == piece.in_text(label.paragraphs) + piece.in_boxes(old texts)
   }
 
-  if not is_at_foot(label, picture) { return label.paragraphs }
-  var caption = copy label.paragraphs, last = copy label
+  if not is_at_foot(label, picture) { return [label] }
+  var caption: List<TextBox> = [label], paragraphs = copy label.paragraphs
   loop {
     // Each box that the caption gains is one that `texts` loses.
     invariant every piece: Piece {
-      piece.in_text(caption) + piece.in_boxes(texts)
+      piece.in_boxes(caption) + piece.in_boxes(texts)
         == piece.in_text(label.paragraphs) + piece.in_boxes(old texts)
     }
 
     decreases texts.size
 
+    last = caption[caption.size - 1]
     candidates = positions_where(texts, box => {
       is_close_beneath(box, last)
         and box.font <= last.font
         and lines_up(box.rect, picture)
         and not is_footer(box, canvas)
-        and is_label(caption[..] + box.paragraphs)
+        and is_label(paragraphs[..] + box.paragraphs)
     })
 
     next = candidates.min_by(at => (texts[at].rect.top, texts[at].rect.left)) else return caption
-    last = texts.remove(next)
-    caption.extend(last.paragraphs)
+    paragraphs.extend(texts[next].paragraphs)
+    caption.push(texts.remove(next))
   }
 }
 

@@ -51,7 +51,7 @@ pub spec fn Piece.in_pictures(self, pictures: [Picture]) -> Int {
 }
 
 pub spec fn Piece.in_figure(self, figure: Figure) -> Int {
-  @at_line(figure.picture.line) + @in_text(figure.caption)
+  @at_line(figure.picture.line) + @in_boxes(figure.caption)
 }
 
 pub spec fn Piece.in_figures(self, figures: [Figure]) -> Int {
@@ -121,7 +121,10 @@ pub spec fn Piece.in_pending(self, pending: Pending) -> Int {
 }
 
 pub spec fn Piece.in_item(self, item: Unplaced) -> Int {
-  @in_text(item.paragraphs) + (if item.picture is some(found) { @at_line(found.line) } else { 0 })
+  match item.content {
+    :text(paragraphs) => @in_text(paragraphs)
+    :figure(figure) => @in_figure(figure)
+  }
 }
 
 pub spec fn Piece.in_unplaced(self, unplaced: [Unplaced]) -> Int {
@@ -144,8 +147,6 @@ pub spec fn times_framed(figure: Figure, pages: [Page]) -> Int {
 // A picture that lay off the slide was never given a caption.
 pub spec fn times_unplaced(figure: Figure, unplaced: [Unplaced]) -> Int {
   unplaced.count(item => {
-    item.reason is not :off_slide
-      and item.picture == figure.picture
-      and item.paragraphs == figure.caption
+    item.reason is not :off_slide and item.content is :figure(listed) and listed == figure
   })
 }
