@@ -41,10 +41,6 @@ pub data Slide {
 
 pub data Deck { canvas: Canvas, slides: List<Slide> }
 
-pub fn Slide.has_marked_boxes(self) -> Bool {
-  @texts.any(box => box.mark is not none) or @pictures.any(picture => picture.mark is not none)
-}
-
 // Returns the position of the picture of that file that's nearest to the box, or the first in a
 // tie.
 pub fn Slide.nearest_picture(self, file: Str, box: TextBox) -> Size? {

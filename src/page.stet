@@ -19,6 +19,7 @@ pub type Framed {
   } else {
     @figure.caption.is_empty()
   }
+  claim every piece: Piece { piece.in_fill(@caption) == piece.in_boxes(@figure.caption) }
 
 spec fn Framed.is_in(self, slot: PictureSlot) -> Bool {
   @slot == slot.name and (@caption is not some(filled) or slot.caption == filled.slot)

@@ -26,16 +26,23 @@ pub spec fn Figure.whole_caption(self) -> [Paragraph] { @caption.flat_map(box =>
 
 pub fn Figure.paragraphs(self) -> List<Paragraph> {
   claim result == @whole_caption()
+  claim every piece: Piece { piece.in_text(result) == piece.in_boxes(@caption) }
 
   @caption.flat_map(box => box.paragraphs)
 }
 
+// What one box is for. A caption holds its picture's position in the slide's list.
+pub type TextRole = title | body | footer | caption(Size) | slide_number | off_slide
+pub type PictureRole = kept | off_slide | discarded(Text)
+
 pub data Discarded { line: Int, what: Text }
 
+// A slide's boxes, gathered by their roles.
 pub data Roles {
   title: TextBox? = none,
   bodies: List<TextBox> = [],
   figures: List<Figure> = [],
+  // The ones that repeat come first.
   footers: List<TextBox> = [],
   slide_numbers: List<TextBox> = [],
   off_slide: List<TextBox> = [],
@@ -125,50 +132,19 @@ pub fn infer(slide: Slide, canvas: Canvas, repeats: Repeats) -> Roles {
   claim result.tells_of_close_captions(slide, canvas, repeats)
   claim terminates
 
-  var roles = guess(slide, canvas, repeats)
-  if slide.has_marked_boxes() {
-    roles = marks.obey(slide, roles)
-
-    // The footers that repeat come first, as they do on a slide with no marks.
-    roles.footers.sort_by(box => not repeats.has_text(box))
-  }
-
-  roles.close_captions =
-    close_captions(roles.figures, possible_owners(slide.pictures, roles.figures, canvas, repeats))
-
-  roles
-}
-
-// Takes no notice of marks.
-fn guess(slide: Slide, canvas: Canvas, repeats: Repeats) -> Roles {
-  claim every piece: Piece { piece.in_roles(result) == piece.in_slide(slide) }
-
-  var roles = Roles.of_shapes(slide)
-  var texts = roles.sift_texts(slide, canvas, repeats)
-  if find_title(texts, canvas) is some(at) { roles.title = texts.remove(at) }
-  is_bare = slide.pictures.count(picture => canvas.shows(picture.rect)) == 1
-    and texts.is_empty()
-    and roles.title is none
-  pictures = roles.sift_pictures(slide.pictures, canvas, repeats, is_bare)
-  labeled = take_labels(pictures, edit texts)
-  kept = roles.sift_ornaments(labeled, canvas, repeats)
-  roles.figures.append(take_captions(kept, edit texts, canvas))
-  spec before = roles
-  for at, box in texts {
-    invariant every piece: Piece {
-      piece.in_roles(roles) == piece.in_roles(before) + piece.in_boxes(texts[..at])
-    }
-
-    if is_footer(box, canvas) { roles.footers.push(box) } else { roles.bodies.push(box) }
-  }
-
-  roles.discarded.sort_by(item => item.line)
-  roles
+  guesses = guess(slide, canvas, repeats)
+  var found = Roles.of_shapes(slide)
+  captions = deal_texts(slide, guesses.texts, repeats, edit found)
+  deal_pictures(slide, guesses.pictures, captions, edit found)
+  found.discarded.sort_by(item => item.line)
+  owners = possible_owners(slide.pictures, found.figures, canvas, repeats)
+  found.close_captions = close_captions(found.figures, owners)
+  found
 }
 
 // Starts a slide's roles by discarding its shapes.
-pub fn Roles.of_shapes(slide: Slide) -> Roles {
-  claim result.title is none
+fn Roles.of_shapes(slide: Slide) -> Roles {
+  claim result.title is none and result.figures.is_empty()
   claim every piece: Piece {
     piece.in_roles(result) == slide.shapes.sum(shape => piece.at_line(shape.line))
   }
@@ -181,103 +157,208 @@ pub fn Roles.of_shapes(slide: Slide) -> Roles {
   roles
 }
 
-// Gives a role to each box whose role doesn't depend on the others, and returns the rest.
-fn Roles.sift_texts(edit self, slide: Slide, canvas: Canvas, repeats: Repeats) -> List<TextBox> {
-  claim @title == old @title and @figures == old @figures
-  claim every box in result { slide.texts.has(box) and not box.paragraphs.is_empty() }
-  claim every piece: Piece {
-    piece.in_roles(self) + piece.in_boxes(result)
-      == piece.in_roles(old self) + slide.texts.sum(box => piece.in_old_box(box))
+fn Roles.discard(edit self, line: Int, what: Str) { @discarded.push(Discarded { line, what }) }
+
+spec fn are_from(slide: Slide, boxes: [TextBox]) -> Bool {
+  every box in boxes { slide.texts.has(box) and not box.paragraphs.is_empty() }
+}
+
+// The box is among those for a picture of the file that its mark names.
+spec fn is_dealt_as_caption(box: TextBox, pictures: [Picture], captions: [List<TextBox>]) -> Bool {
+  box.mark is not some(:caption(file)) or any at, picture in pictures {
+    picture.file == file.name and at < captions.size and captions[at].has(box)
+  }
+}
+
+// Returns the boxes of each picture's caption, and gives the other boxes their roles.
+fn deal_texts(
+  slide: Slide,
+  guesses: [TextRole],
+  repeats: Repeats,
+  edit found: Roles,
+) -> List<List<TextBox>> {
+  claim result.size == slide.pictures.size
+  claim every box in slide.texts {
+    box.paragraphs.is_empty()
+      or (marks.has_plain_role(box, found) and is_dealt_as_caption(box, slide.pictures, result))
   }
 
-  var texts = List<TextBox>()
+  claim found.figures == (old found).figures
+  claim every boxes in result { are_from(slide, boxes) }
+  claim every piece: Piece {
+    piece.in_roles(found) + piece.in_groups(result)
+      == piece.in_roles(old found) + slide.texts.sum(box => piece.in_old_box(box))
+  }
+
+  var captions = slide.pictures.map(_ => List<TextBox>()), own_footers = List<TextBox>()
   for at, box in slide.texts {
+    invariant captions.size == slide.pictures.size
+    invariant every boxes in captions { are_from(slide, boxes) }
+    invariant every done in slide.texts[..at] {
+      done.paragraphs.is_empty()
+        or marks.has_plain_role(done, found)
+        or (done.mark is some(:footer) and own_footers.has(done))
+    }
+
+    invariant every done in slide.texts[..at] {
+      done.paragraphs.is_empty() or is_dealt_as_caption(done, slide.pictures, captions)
+    }
+
     invariant every piece: Piece {
-      piece.in_roles(self) + piece.in_boxes(texts)
-        == piece.in_roles(old self) + slide.texts[..at].sum(each => piece.in_old_box(each))
+      piece.in_roles(found) + piece.in_groups(captions) + piece.in_boxes(own_footers)
+        == piece.in_roles(old found) + slide.texts[..at].sum(each => piece.in_old_box(each))
     }
 
     if box.paragraphs.is_empty() {
-      @discard_empty(box)
-    } else if not canvas.shows(box.rect) {
-      @off_slide.push(box)
-    } else if is_footer(box, canvas) and words_of(box).trim().to_int() == slide.number {
-      @slide_numbers.push(box)
-    } else if is_footer(box, canvas) and repeats.has_text(box) {
-      @footers.push(box)
-    } else {
-      texts.push(box)
+      found.discard(box.line, "empty text box")
+      continue
+    }
+
+    match marks.text_role(box, guesses[at], slide) {
+      :title => {
+        if found.title is not none { panic("a second `as title` is refused") }
+        found.title = box
+      }
+      :body => found.bodies.push(box)
+      :footer if repeats.has_text(box) => found.footers.push(box)
+      :footer => own_footers.push(box)
+      :caption(picture) => captions[picture].push(box)
+      :slide_number => found.slide_numbers.push(box)
+      :off_slide => found.off_slide.push(box)
     }
   }
 
-  texts
+  found.footers.append(own_footers)
+  captions
 }
 
-// Returns the pictures that could have a caption, and gives the others their roles.
-fn Roles.sift_pictures(
-  edit self,
-  all: [Picture],
+spec fn has_figure(picture: Picture, boxes: [TextBox], figures: [Figure]) -> Bool {
+  every box in boxes {
+    box.paragraphs.is_empty()
+      or any figure in figures { figure.picture == picture and figure.caption.has(box) }
+  }
+}
+
+fn deal_pictures(
+  slide: Slide,
+  guesses: [PictureRole],
+  captions: [List<TextBox>],
+  edit found: Roles,
+) {
+  proved require captions.size == slide.pictures.size
+  proved require every boxes in captions { are_from(slide, boxes) }
+  proved require found.figures.is_empty()
+  claim found.title == (old found).title
+    and found.bodies == (old found).bodies
+    and found.footers == (old found).footers
+  claim every picture in slide.pictures { marks.has_picture_role(picture, found) }
+  claim every at, picture in slide.pictures { has_figure(picture, captions[at], found.figures) }
+  claim every figure in found.figures { are_from(slide, figure.caption) }
+  claim every piece: Piece {
+    piece.in_roles(found)
+      == piece.in_roles(old found) + piece.in_pictures(slide.pictures) + piece.in_groups(captions)
+  }
+
+  for at, picture in slide.pictures {
+    invariant every done in slide.pictures[..at] { marks.has_picture_role(done, found) }
+    invariant every done in 0..at {
+      has_figure(slide.pictures[done], captions[done], found.figures)
+    }
+
+    invariant every figure in found.figures { are_from(slide, figure.caption) }
+    invariant every piece: Piece {
+      piece.in_roles(found)
+        == piece.in_roles(old found)
+          + piece.in_pictures(slide.pictures[..at])
+          + piece.in_groups(captions[..at])
+    }
+
+    caption = captions[at].sorted_by(box => (box.rect.top, box.rect.left))
+    match marks.picture_role(picture, guesses[at], has_caption: not caption.is_empty()) {
+      :kept => found.figures.push(Figure { picture, caption })
+      :off_slide => found.off_slide_pictures.push(picture)
+      :discarded(what) => found.discard(picture.line, what)
+    }
+  }
+}
+
+// A role for each box, in the order of the slide's lists. An empty box is discarded whatever it
+// has.
+data Guesses { texts: List<TextRole>, pictures: List<PictureRole> }
+
+// A box that could still be the title or part of a caption, and its position in the slide's list.
+data Candidate { at: Size, box: read TextBox }
+
+// Takes no notice of marks.
+fn guess(slide: Slide, canvas: Canvas, repeats: Repeats) -> Guesses {
+  var texts = List<TextRole>(), candidates = List<Candidate>()
+  for at, box in slide.texts {
+    fixed = fixed_role(box, slide.number, canvas, repeats)
+    texts.push(fixed else if is_footer(box, canvas) { :footer } else { :body })
+    if fixed is none and not box.paragraphs.is_empty() { candidates.push(Candidate { at, box }) }
+  }
+
+  is_bare =
+    candidates.is_empty() and slide.pictures.count(picture => canvas.shows(picture.rect)) == 1
+  if find_title(candidates, canvas) is some(title) { texts[candidates.remove(title).at] = :title }
+
+  pictures = slide.pictures.map(picture => role_of_picture(picture, canvas, repeats, is_bare))
+  var guesses = Guesses { texts, pictures }
+  guesses.add_captions(slide.pictures, candidates, canvas, repeats)
+  guesses
+}
+
+// Returns the box's role, if that doesn't depend on the slide's other boxes.
+fn fixed_role(box: TextBox, slide_number: Int, canvas: Canvas, repeats: Repeats) -> TextRole? {
+  if not canvas.shows(box.rect) { return :off_slide }
+  if not is_footer(box, canvas) { return none }
+  if words_of(box).trim().to_int() == slide_number { return :slide_number }
+  if repeats.has_text(box) { :footer } else { none }
+}
+
+// A logo or an icon is kept for now, since it may have a caption.
+fn role_of_picture(
+  picture: Picture,
   canvas: Canvas,
   repeats: Repeats,
   is_bare: Bool,
-) -> List<Picture> {
-  claim every piece: Piece {
-    piece.in_roles(self) + piece.in_pictures(result)
-      == piece.in_roles(old self) + piece.in_pictures(all)
-  }
-
-  var pictures = List<Picture>()
-  for at, picture in all {
-    invariant every piece: Piece {
-      piece.in_roles(self) + piece.in_pictures(pictures)
-        == piece.in_roles(old self) + piece.in_pictures(all[..at])
-    }
-
-    if not canvas.shows(picture.rect) {
-      @off_slide_pictures.push(picture)
-    } else if backdrop_kind(picture, canvas, repeats, is_bare) is some(kind) {
-      @discard(picture.line, "{kind} ({picture.file})")
-    } else {
-      pictures.push(picture)
-    }
-  }
-
-  pictures
+) -> PictureRole {
+  if not canvas.shows(picture.rect) { return :off_slide }
+  kind = backdrop_kind(picture, canvas, repeats, is_bare) else return :kept
+  discarded_as(kind, picture)
 }
 
-// Discards the logos and icons, and returns the other pictures.
-fn Roles.sift_ornaments(
+fn discarded_as(kind: Str, picture: Picture) -> PictureRole {
+  :discarded("{kind} ({picture.file})")
+}
+
+// Finds the captions of the pictures that are kept, and discards the logos and icons that get none.
+fn Guesses.add_captions(
   edit self,
-  all: [Labeled],
+  pictures: [Picture],
+  take candidates: List<Candidate>,
   canvas: Canvas,
   repeats: Repeats,
-) -> List<Labeled> {
-  claim every labeled in result { all.has(labeled) }
-  claim every piece: Piece {
-    piece.in_roles(self) + in_labeled(piece, result)
-      == piece.in_roles(old self) + in_labeled(piece, all)
-  }
-
-  var kept = List<Labeled>()
-  for at, labeled in all {
-    invariant every piece: Piece {
-      piece.in_roles(self) + in_labeled(piece, kept)
-        == piece.in_roles(old self) + in_labeled(piece, all[..at])
-    }
-
-    if ornament_kind(labeled, canvas, repeats) is some(kind) {
-      @discard(labeled.picture.line, "{kind} ({labeled.picture.file})")
+) {
+  owners = positions_where(@pictures, role => role is :kept)
+  labels = take_labels(owners.map(at => pictures[at].rect), edit candidates)
+  var kept = List<(Size, Candidate?)>()
+  for owner, at in owners {
+    if labels[owner] is none and ornament_kind(pictures[at], canvas, repeats) is some(kind) {
+      @pictures[at] = discarded_as(kind, pictures[at])
     } else {
-      kept.push(labeled)
+      kept.push((at, labels[owner]))
     }
   }
 
-  kept
+  // The captions take in more boxes in the order that their pictures are looked at.
+  for turn in order.by_rows(kept.map(((at, _)) => pictures[at].rect)) {
+    (at, some(label)) = kept[turn] else continue
+    for each in take_caption(label, pictures[at].rect, edit candidates, canvas) {
+      @texts[each.at] = :caption(at)
+    }
+  }
 }
-
-pub fn Roles.discard(edit self, line: Int, what: Str) { @discarded.push(Discarded { line, what }) }
-
-pub fn Roles.discard_empty(edit self, box: TextBox) { @discard(box.line, "empty text box") }
 
 // A label is a few words, and not a list or a passage.
 fn is_label(paragraphs: [Paragraph]) -> Bool {
@@ -292,10 +373,10 @@ fn is_footer(box: TextBox, canvas: Canvas) -> Bool {
 }
 
 // Returns the type size that most of the characters have, or the smaller in a tie.
-fn usual_font(texts: [TextBox]) -> Int? {
+fn usual_font(texts: [Candidate]) -> Int? {
   var characters = Map<Int, Int>()
-  for box in texts {
-    characters.get_or_insert(box.font, 0) += characters_in(box.paragraphs)
+  for each in texts {
+    characters.get_or_insert(each.box.font, 0) += characters_in(each.box.paragraphs)
   }
 
   characters.entry_list().max_by(entry => (entry.value, -entry.key))?.key
@@ -303,36 +384,40 @@ fn usual_font(texts: [TextBox]) -> Int? {
 
 // Looks in the top fifth of the slide first, so that a huge number further down doesn't take the
 // title's place. A cover's title can be anywhere, if it's larger than all the other text.
-fn find_title(texts: [TextBox], canvas: Canvas) -> Size? {
+fn find_title(texts: [Candidate], canvas: Canvas) -> Size? {
   if largest_label(texts, box => box.rect.top * 5 < canvas.height) is some(at) {
-    box = texts[at]
-    others = texts.filter(other => other.line != box.line)
+    box = texts[at].box
+    others = texts.filter(other => other.box.line != box.line)
     stands_out = box.font >= large_type or (usual_font(others) is some(usual) and box.font > usual)
 
     // Two headings side by side belong to columns.
-    has_twin =
-      others.any(other => other.font == box.font and other.rect.down().meets(box.rect.down()))
+    has_twin = others.any(
+      other => other.box.font == box.font and other.box.rect.down().meets(box.rect.down())
+    )
     if stands_out and not has_twin { return at }
   }
 
   at = try largest_label(texts, _ => true)
-  box = texts[at]
-  is_largest = texts.all(other => other.line == box.line or other.font < box.font)
+  box = texts[at].box
+  is_largest = texts.all(other => other.box.line == box.line or other.box.font < box.font)
   if is_largest and box.font >= large_type { at } else { none }
 }
 
-fn positions_where(texts: [TextBox], is_wanted: fn(TextBox) -> Bool) -> List<Size> {
+fn positions_where<T: Any>(items: [T], is_wanted: fn(T) -> Bool) -> List<Size> {
   var positions = List<Size>()
-  for at, box in texts {
-    if is_wanted(box) { positions.push(at) }
+  for at, item in items {
+    if is_wanted(item) { positions.push(at) }
   }
 
   positions
 }
 
-fn largest_label(texts: [TextBox], is_wanted: fn(TextBox) -> Bool) -> Size? {
-  positions_where(texts, box => is_wanted(box) and is_label(box.paragraphs))
-    .min_by(at => (-texts[at].font, texts[at].rect.top, texts[at].rect.left))
+fn largest_label(texts: [Candidate], is_wanted: fn(TextBox) -> Bool) -> Size? {
+  positions_where(texts, each => is_wanted(each.box) and is_label(each.box.paragraphs))
+    .min_by(at => {
+      box = texts[at].box
+      (-box.font, box.rect.top, box.rect.left)
+    })
 }
 
 // Names the pictures that are decoration whatever text is near them. A picture that fills the slide
@@ -345,11 +430,10 @@ fn backdrop_kind(picture: Picture, canvas: Canvas, repeats: Repeats, is_bare: Bo
 }
 
 // Names the pictures that are decoration unless they have a caption.
-fn ornament_kind(labeled: Labeled, canvas: Canvas, repeats: Repeats) -> Str? {
-  if labeled.label is not none { return none }
-  rect = labeled.picture.rect
+fn ornament_kind(picture: Picture, canvas: Canvas, repeats: Repeats) -> Str? {
+  rect = picture.rect
   is_small = rect.width * rect.height * 30 <= canvas.width * canvas.height
-  if is_small and repeats.has_picture(labeled.picture) { return "logo" }
+  if is_small and repeats.has_picture(picture) { return "logo" }
   if max(rect.width, rect.height) <= max_icon_size { "icon" } else { none }
 }
 
@@ -389,67 +473,41 @@ pub fn lies_as_caption(box: TextBox, picture: Rect, last: TextBox?) -> Bool {
     and lines_up(box.rect, picture)
 }
 
-// A picture and the first box of its caption.
-data Labeled { picture: Picture, label: TextBox? = none }
-
-spec fn in_labeled(piece: Piece, pictures: [Labeled]) -> Int {
-  pictures.sum(each => piece.at_line(each.picture.line))
-    + pictures.sum(each => piece.in_box(each.label))
-}
-
 data Pairing { gap: Int, picture: Size, text: Size, is_at_foot: Bool }
 
-// Pairs each picture with a label in small type, and removes those from `texts`. The pairs of the
-// better trial are made first, and then the rest, nearest first.
-fn take_labels(pictures: [Picture], edit texts: List<TextBox>) -> List<Labeled> {
-  claim result.size == pictures.size and every at, each in result { each.picture == pictures[at] }
-  claim every each in result { each.label is not some(box) or (old texts).has(box) }
-  claim every piece: Piece {
-    in_labeled(piece, result) + piece.in_boxes(texts)
-      == piece.in_pictures(pictures) + piece.in_boxes(old texts)
-  }
-
-  var labeled = pictures.map(picture => Labeled { picture }), unpaired = texts.map(box => some(box))
+// Returns the label in small type that each picture is paired with, and removes those from `texts`.
+// The pairs of the better trial are made first, and then the rest, nearest first.
+fn take_labels(pictures: [Rect], edit texts: List<Candidate>) -> List<Candidate?> {
+  var labels = List<Candidate?>.filled(pictures.size, none)
+  var unpaired = texts.map(each => some(each))
   pairings = nearest_pairings(pictures, texts)
   for pairing in better_trial(pairings) + pairings {
-    invariant every piece: Piece {
-      in_labeled(piece, labeled) + unpaired.sum(box => piece.in_box(box))
-        == piece.in_pictures(pictures) + piece.in_boxes(texts)
-    }
-
-    edit owner = labeled[pairing.picture]
-    if owner.label is none { owner.label = unpaired[pairing.text].take() }
+    edit label = labels[pairing.picture]
+    if label is none { label = unpaired[pairing.text].take() }
   }
 
-  texts.clear()
-  for at, box in unpaired {
-    invariant every piece: Piece {
-      piece.in_boxes(texts) == unpaired[..at].sum(each => piece.in_box(each))
-    }
-
-    if box is some(left) { texts.push(left) }
-  }
-
-  labeled
+  texts = unpaired.filter_map(each => each)
+  labels
 }
 
-fn nearest_pairings(pictures: [Picture], texts: [TextBox]) -> List<Pairing> {
+fn nearest_pairings(pictures: [Rect], texts: [Candidate]) -> List<Pairing> {
   usual = usual_font(texts)
   var pairings = List<Pairing>()
-  for text, box in texts {
+  for text, candidate in texts {
+    box = candidate.box
     is_small = box.font <= small_type or (usual is some(font) and box.font < font)
     if not is_small or not is_label(box.paragraphs) { continue }
-    for picture, each in pictures {
-      gap = caption_gap(box, each.rect) else continue
-      pairings.push(Pairing { gap, picture, text, is_at_foot: is_at_foot(box, each.rect) })
+    for picture, rect in pictures {
+      gap = caption_gap(box, rect) else continue
+      pairings.push(Pairing { gap, picture, text, is_at_foot: is_at_foot(box, rect) })
     }
   }
 
   // A label that's midway between two pictures belongs to the upper one. Of two labels, the upper
   // is taken, since a caption only grows downward.
   pairings.sort_by(each => {
-    picture = pictures[each.picture].rect
-    label = texts[each.text].rect
+    picture = pictures[each.picture]
+    label = texts[each.text].box.rect
     (each.gap, picture.top, picture.left, label.top, label.left)
   })
 
@@ -538,78 +596,31 @@ fn is_rival(other: Picture, own: Picture, label: TextBox) -> Bool {
     and gap <= label.rect.gap_to(own.rect)
 }
 
-// Gives each picture its whole caption. They take boxes in the order that they're looked at.
-fn take_captions(pictures: [Labeled], edit texts: List<TextBox>, canvas: Canvas) -> List<Figure> {
-  claim result.size == pictures.size and every at, figure in result {
-    figure.picture == pictures[at].picture and figure.caption.first() == pictures[at].label
-  }
-
-  claim every piece: Piece {
-    piece.in_figures(result) + piece.in_boxes(texts)
-      == in_labeled(piece, pictures) + piece.in_boxes(old texts)
-  }
-
-  var figures = pictures.map(each => Figure { picture: each.picture })
-  turns = order.by_rows(pictures.map(each => each.picture.rect))
-  for turn, at in turns {
-    invariant every piece: Piece {
-      piece.in_figures(figures) + piece.in_boxes(texts)
-        == pictures.sum(each => piece.at_line(each.picture.line))
-          + turns[..turn].sum(
-            done => order.weight_at(pictures, done, each => piece.in_box(each.label))
-          )
-          + piece.in_boxes(old texts)
-    }
-
-    label = pictures[at].label else continue
-    figures[at].caption.append(take_caption(label, pictures[at].picture.rect, edit texts, canvas))
-  }
-
-  prove every piece: Piece {
-    turns.sum(done => order.weight_at(pictures, done, each => piece.in_box(each.label)))
-      == pictures.sum(each => piece.in_box(each.label))
-  } by {
-    order.visits_each_once(turns, pictures, each => piece.in_box(each.label))
-  }
-
-  figures
-}
-
 // Returns the label and the boxes that continue it, which leave `texts`.
 fn take_caption(
-  label: TextBox,
+  label: Candidate,
   picture: Rect,
-  edit texts: List<TextBox>,
+  edit texts: List<Candidate>,
   canvas: Canvas,
-) -> List<TextBox> {
-  claim result.first() == label
-  claim every piece: Piece {
-    piece.in_boxes(result) + piece.in_boxes(texts)
-      == piece.in_text(label.paragraphs) + piece.in_boxes(old texts)
-  }
-
-  if not is_at_foot(label, picture) { return [label] }
-  var caption: List<TextBox> = [label], paragraphs = copy label.paragraphs
+) -> List<Candidate> {
+  var caption: List<Candidate> = [label]
+  if not is_at_foot(label.box, picture) { return caption }
+  var paragraphs = copy label.box.paragraphs
   loop {
-    // Each box that the caption gains is one that `texts` loses.
-    invariant every piece: Piece {
-      piece.in_boxes(caption) + piece.in_boxes(texts)
-        == piece.in_text(label.paragraphs) + piece.in_boxes(old texts)
-    }
-
     decreases texts.size
 
-    last = caption[caption.size - 1]
-    candidates = positions_where(texts, box => {
-      is_close_beneath(box, last)
-        and box.font <= last.font
-        and lines_up(box.rect, picture)
-        and not is_footer(box, canvas)
-        and is_label(paragraphs[..] + box.paragraphs)
+    last = caption[caption.size - 1].box
+    qualified = positions_where(texts, each => {
+      is_close_beneath(each.box, last)
+        and each.box.font <= last.font
+        and lines_up(each.box.rect, picture)
+        and not is_footer(each.box, canvas)
+        and is_label(paragraphs[..] + each.box.paragraphs)
     })
 
-    next = candidates.min_by(at => (texts[at].rect.top, texts[at].rect.left)) else return caption
-    paragraphs.extend(texts[next].paragraphs)
+    next =
+      qualified.min_by(at => (texts[at].box.rect.top, texts[at].box.rect.left)) else return caption
+    paragraphs.extend(texts[next].box.paragraphs)
     caption.push(texts.remove(next))
   }
 }
