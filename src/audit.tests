@@ -2,15 +2,20 @@
 // nothing with tally.stet, so it's a check on how the claims count too.
 import ./deck { Picture, Slide }
 import ./remodel { Remodeled, Unplaced }
+import ./roles { Figure }
 import ./samples { heading, items, picture, text }
 import ./syntax { Paragraph }
 import ./themes { company_layouts }
+
+pub fn caption_of(figure: Figure) -> List<Paragraph> {
+  figure.caption.flat_map(box => box.paragraphs)
+}
 
 // Returns the text that's unplaced, or the caption of the picture that is.
 pub fn paragraphs_in(item: Unplaced) -> List<Paragraph> {
   match item.content {
     :text(paragraphs) => paragraphs
-    :figure(figure) => figure.caption.flat_map(box => box.paragraphs)
+    :figure(figure) => caption_of(figure)
   }
 }
 

@@ -1,4 +1,5 @@
 // Checks on drawn slides which picture each caption goes to.
+import ./audit
 import ./remodel { Remodeled }
 import ./report
 import ./samples { picture, text }
@@ -51,7 +52,7 @@ test "each photo in a grid keeps its caption, if they're all on one side" (
   }
 
   found = on_tall_slide(boxes).pages.flat_map(page => page.pictures).map(framed => {
-    caption = framed.figure.paragraphs().map(each => each.text).join(", ")
+    caption = audit.caption_of(framed.figure).map(each => each.text).join(", ")
     "{framed.figure.picture.file}: {caption}"
   })
 
@@ -137,7 +138,7 @@ fn modeled_pairs(items: [Item]) -> List<Pair> {
 
 test "scattered photos and labels are paired as the model pairs them" (items: Scatter) {
   found = on_tall_slide(source_of(items)).roles.figures.filter_map(figure => {
-    figure.paragraphs().first().map(first => "{figure.picture.file} with {first.text}")
+    audit.caption_of(figure).first().map(first => "{figure.picture.file} with {first.text}")
   })
 
   expect found.sorted()

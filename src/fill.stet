@@ -1,7 +1,9 @@
 // Text in a slot. All placed text goes through Fill, whose claim keeps it within the slot.
+import ./deck { TextBox }
 import ./layouts { TextSlot }
 import ./measure
 import ./syntax { Paragraph }
+import ./tally { Piece }
 
 pub spec fn lines_in(paragraph: Paragraph, slot: TextSlot) -> Int {
   measure.line_count(paragraph.text, slot.width) else slot.lines + 1
@@ -55,6 +57,30 @@ pub fn whole(slot: TextSlot, paragraphs: [Paragraph]) -> Fill? {
 
   var filled = Fill.empty(slot)
   if filled.add_all(paragraphs) { filled } else { none }
+}
+
+pub spec fn text_of(boxes: [TextBox]) -> [Paragraph] { boxes.flat_map(box => box.paragraphs) }
+
+// Does the same for the text of several boxes, without first copying it into one list.
+pub fn from_boxes(slot: TextSlot, boxes: [TextBox]) -> Fill? {
+  claim (result is not none) == (total_lines(text_of(boxes), slot) <= slot.lines)
+  claim if result is some(filled) { filled.paragraphs == text_of(boxes) and filled.slot == slot }
+  claim every piece: Piece {
+    result is none or piece.in_fill(result) == piece.in_boxes(boxes)
+  }
+
+  var filled = Fill.empty(slot)
+  for at, box in boxes {
+    invariant filled.slot == slot and filled.paragraphs == text_of(boxes[..at])
+    invariant every piece: Piece {
+      piece.in_text(filled.paragraphs) == piece.in_boxes(boxes[..at])
+    }
+
+    prove text_of(boxes) == text_of(boxes[..at]) + box.paragraphs + text_of(boxes[at + 1..])
+    if not filled.add_all(box.paragraphs) { return none }
+  }
+
+  filled
 }
 
 pub fn holds(slot: TextSlot, paragraph: Paragraph) -> Bool {

@@ -1,5 +1,6 @@
 // Checks the rules for marks on drawn slides. The models here are taken from README.md's words, and
 // share no code with the program.
+import ./audit
 import ./deck
 import ./layouts
 import ./new_deck { NewDeck }
@@ -226,7 +227,7 @@ test "marked boxes take their marks' roles, and the others keep theirs" (
   expect roles_found(drawing, found) == expected
   for figure in found.figures {
     boxes = boxes_with(drawing, expected, :caption(box_at(figure.picture.line)))
-    expect figure.paragraphs().map(each => each.text)
+    expect audit.caption_of(figure).map(each => each.text)
       == boxes.flat_map(at => paragraphs_at(drawing, at))
   }
 }

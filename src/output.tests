@@ -195,7 +195,8 @@ fn check_rules(items: [Item], parts: [Part]) {
 
   // A caption comes straight after its picture, whether they're placed or not.
   for figure in slides.flat_map(slide => slide.roles.figures) {
-    expect written.caption_of(figure.picture.file) == figure.paragraphs().map(each => each.text)
+    expect written.caption_of(figure.picture.file)
+      == audit.caption_of(figure).map(each => each.text)
   }
 }
 

@@ -1,7 +1,7 @@
 // Drafts one new slide on a given layout, from what's left of an old one.
 import ./assign
 import ./deck { TextBox }
-import ./fill { Fill }
+import ./fill { Fill, text_of }
 import ./geometry { Canvases }
 import ./layouts { Layout, PictureSlot }
 import ./pour { Poured, Stream }
@@ -15,7 +15,7 @@ pub type Framed {
 }
   // A picture is never placed without the whole of its caption.
   claim if @caption is some(filled) {
-    filled.paragraphs == @figure.whole_caption()
+    filled.paragraphs == text_of(@figure.caption)
   } else {
     @figure.caption.is_empty()
   }
@@ -37,10 +37,10 @@ pub fn frame(figure: Figure, slot: PictureSlot) -> Framed? {
   claim (result is not none)
     == (figure.caption.is_empty()
       or (slot.caption is some(room)
-        and fill.total_lines(figure.whole_caption(), room) <= room.lines))
+        and fill.total_lines(text_of(figure.caption), room) <= room.lines))
 
   if figure.caption.is_empty() { return Framed { slot: slot.name, figure, caption: none } }
-  caption = try fill.whole(try slot.caption, figure.paragraphs())
+  caption = try fill.from_boxes(try slot.caption, figure.caption)
   Framed { slot: slot.name, figure, caption }
 }
 

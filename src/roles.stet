@@ -22,15 +22,6 @@ const max_icon_size = 48 * point
 // A picture travels with the boxes of its caption, if it has one. They go from the top.
 pub data Figure { picture: Picture, caption: List<TextBox> = [] }
 
-pub spec fn Figure.whole_caption(self) -> [Paragraph] { @caption.flat_map(box => box.paragraphs) }
-
-pub fn Figure.paragraphs(self) -> List<Paragraph> {
-  claim result == @whole_caption()
-  claim every piece: Piece { piece.in_text(result) == piece.in_boxes(@caption) }
-
-  @caption.flat_map(box => box.paragraphs)
-}
-
 // What one box is for. A caption holds its picture's position in the slide's list.
 pub type TextRole = title | body | footer | caption(Size) | slide_number | off_slide
 pub type PictureRole = kept | off_slide | discarded(Text)

@@ -1,3 +1,4 @@
+import ./audit
 import ./samples { heading, marked, picture, text }
 
 // Describes the roles on the first slide.
@@ -7,7 +8,9 @@ fn roles_of(boxes: Str) -> Text {
   if roles.title is some(box) { found.push("title {words_of(box)}") }
   for box in roles.bodies { found.push("body {box.paragraphs[0].text}") }
   for figure in roles.figures {
-    found.push(figure.picture.file + figure.paragraphs().map(each => " with {each.text}").join(""))
+    found.push(
+      figure.picture.file + audit.caption_of(figure).map(each => " with {each.text}").join("")
+    )
   }
 
   for box in roles.footers { found.push("footer {words_of(box)}") }
