@@ -605,11 +605,11 @@ fn next_page(edit pending: Pending, theme: Theme, canvases: Canvases) -> Page {
 
   claim if (old pending).has_content() { 0 <= pending.amount() < (old pending).amount() }
 
-  drafts = useful_drafts(pending, theme, canvases)
+  var drafts = useful_drafts(pending, theme, canvases)
   scores = score.all(drafts, pending)
   chosen = choose_layout(scores, pending) else panic("what no layout can hold was set aside")
   pending.remove_placed(drafts[chosen])
-  page_of(drafts[chosen], scores, proof_only(theme))
+  page_of(drafts.swap_remove(chosen), scores, proof_only(theme))
 }
 
 // Returns the position of the score whose layout is to be used.
@@ -673,11 +673,11 @@ fn lend_bodies(
   layout.with_bodies_as_captions(slot => borrowers.any(at => chosen.get(at) == slot))
 }
 
-fn page_of(draft: Draft, take scores: List<Score>, theme: ProofOnly<Theme>) -> Page {
+fn page_of(take draft: Draft, take scores: List<Score>, theme: ProofOnly<Theme>) -> Page {
   proved require is_drafted_on(draft, theme)
   claim result.keeps_to(theme)
-  claim result.title == draft.title and result.pictures == draft.pictures
-  claim result.bodies == draft.bodies.fills and result.footers == draft.footers.fills
+  claim result.title == (old draft).title and result.pictures == (old draft).pictures
+  claim result.bodies == (old draft).bodies.fills and result.footers == (old draft).footers.fills
 
   Page {
     layout: draft.layout.name,
