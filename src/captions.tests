@@ -59,7 +59,7 @@ test "each photo in a grid keeps its caption, if they're all on one side" (
   expect found.sorted() == expected
 }
 
-// The rest is a slow model of the rule in README.md, which shares no code with roles.stet. Boxes
+// The rest is a slow model of the rule in README.md, which shares no code with the program. Boxes
 // are drawn on a coarse grid, so that they often overlap and tie.
 type Column = Int where 0 <= it <= 2
 type Row = Int where 0 <= it <= 15

@@ -1,6 +1,7 @@
 // Corrects the roles that were guessed, as the user's marks say.
+import ./captions { Figure }
 import ./deck { Picture, Slide, TextBox }
-import ./roles { Figure, PictureRole, Roles, TextRole }
+import ./roles { PictureRole, Roles, TextRole }
 import ./tally { Piece }
 
 // Every marked box has its mark's role. An empty one is refused when the deck is read.

@@ -1,7 +1,7 @@
 // Works out the order in which boxes are read, and says where that's only a guess.
+import ./captions { Figure }
 import ./deck { TextBox }
 import ./geometry { Rect, Span }
-import ./roles { Figure }
 
 pub table Puzzle | message: Str {
   overlap        | "overlap, and were read from the top"

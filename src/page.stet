@@ -1,11 +1,11 @@
 // Drafts one new slide on a given layout, from what's left of an old one.
 import ./assign
+import ./captions { Figure }
 import ./deck { TextBox }
 import ./fill { Fill, text_of }
 import ./geometry { Canvases }
 import ./layouts { Layout, PictureSlot }
 import ./pour { Poured, Stream }
-import ./roles { Figure }
 import ./tally { Piece }
 
 pub type Framed {

@@ -1,8 +1,9 @@
 // Finds the text that may have been meant as a caption, but that left its picture's slide.
+import ./captions { caption_gap, is_above, is_close_beneath, lines_up }
 import ./deck { TextBox }
+import ./geometry { Rect }
 import ./order { Doubt }
 import ./remodel { Page }
-import ./roles
 
 // `pages` are the slide's new ones. The entries go by the box's line, and then the picture's.
 pub fn doubts(bodies: [TextBox], pages: [Page]) -> List<Doubt> {
@@ -15,7 +16,7 @@ pub fn doubts(bodies: [TextBox], pages: [Page]) -> List<Doubt> {
       last = framed.figure.caption.last()
       for box in bodies {
         if box.mark is none
-            and roles.lies_as_caption(box, picture.rect, last)
+            and lies_as_caption(box, picture.rect, last)
             and box.paragraphs.any(each => page_of.get(each.line) is some(other) and other != at) {
           pairs.push((box.line, picture.line))
         }
@@ -39,4 +40,14 @@ fn pages_by_line(pages: [Page]) -> Map<Int, Size> {
   }
 
   found
+}
+
+// Whether the box lies where it could begin the picture's caption, or continue one that ends with
+// `last`, whatever its type size and length.
+fn lies_as_caption(box: TextBox, picture: Rect, last: TextBox?) -> Bool {
+  if caption_gap(box, picture) is not none { return true }
+  last is some(end)
+    and not is_above(end, picture)
+    and is_close_beneath(box, end)
+    and lines_up(box.rect, picture)
 }

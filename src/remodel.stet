@@ -1,4 +1,5 @@
 // Turns each old slide into one or more new ones, and a list of what couldn't be placed.
+import ./captions { Figure }
 import ./deck { Deck, Named, Picture, Slide, TextBox }
 import ./fill { Fill }
 import ./geometry { Canvases }
@@ -8,7 +9,7 @@ import ./order { Doubt }
 import ./page { Draft, Framed, Pending }
 import ./parted
 import ./pour { Stream }
-import ./roles { Figure, Repeats, Roles }
+import ./roles { Repeats, Roles }
 import ./rows { Row }
 import ./score { Score }
 import ./suffix { Suffix }

@@ -1,26 +1,18 @@
 // Infers what each box is for, from its position and its type size, and then from its mark.
+import ./captions { Figure, caption_gap }
 import ./deck { Deck, Picture, Slide, TextBox }
 import ./geometry { Canvas, Rect, point }
+import ./labels { Candidate, is_footer, is_label, positions_where, usual_font }
 import ./marks
-import ./measure
 import ./order { Doubt }
-import ./syntax { Paragraph }
+import ./pairing
 import ./tally { Piece }
 
-// Type that's this large suits a title, and type that's this small suits a caption or a footer,
-// whatever else is on the slide.
+// Type that's this large suits a title, whatever else is on the slide.
 const large_type = 24 * point
-const small_type = 14 * point
-
-// A box with more than this is running text.
-const max_label_paragraphs = 3
-const max_label_characters = 200
 
 const max_rule_thickness = 8 * point
 const max_icon_size = 48 * point
-
-// A picture travels with the boxes of its caption, if it has one. They go from the top.
-pub data Figure { picture: Picture, caption: List<TextBox> = [] }
 
 // What one box is for. A caption holds its picture's position in the slide's list.
 pub type TextRole = title | body | footer | caption(Size) | slide_number | off_slide
@@ -65,8 +57,6 @@ fn Repeats.has_picture(self, picture: Picture) -> Bool {
 }
 
 fn words_of(box: TextBox) -> Text { box.paragraphs.map(each => each.text).join("\n") }
-
-fn characters_in(paragraphs: [Paragraph]) -> Int { paragraphs.sum(each => each.text.char_count()) }
 
 // Whether the box could be another picture's caption, and is no farther from that one.
 spec fn is_as_near(label: TextBox, own: Picture, other: Picture) -> Bool {
@@ -125,8 +115,8 @@ pub fn infer(slide: Slide, canvas: Canvas, repeats: Repeats) -> Roles {
 
   guesses = guess(slide, canvas, repeats)
   var found = Roles.of_shapes(slide)
-  captions = deal_texts(slide, guesses.texts, repeats, edit found)
-  deal_pictures(slide, guesses.pictures, captions, edit found)
+  caption_boxes = deal_texts(slide, guesses.texts, repeats, edit found)
+  deal_pictures(slide, guesses.pictures, caption_boxes, edit found)
   found.discarded.sort_by(item => item.line)
   owners = possible_owners(slide.pictures, found.figures, canvas, repeats)
   found.close_captions = close_captions(found.figures, owners)
@@ -277,9 +267,6 @@ fn deal_pictures(
 // has.
 data Guesses { texts: List<TextRole>, pictures: List<PictureRole> }
 
-// A box that could still be the title or part of a caption, and its position in the slide's list.
-data Candidate { at: Size, box: read TextBox }
-
 // Takes no notice of marks.
 fn guess(slide: Slide, canvas: Canvas, repeats: Repeats) -> Guesses {
   var texts = List<TextRole>(), candidates = List<Candidate>()
@@ -332,7 +319,7 @@ fn Guesses.add_captions(
   repeats: Repeats,
 ) {
   owners = positions_where(@pictures, role => role is :kept)
-  labels = take_labels(owners.map(at => pictures[at].rect), edit candidates)
+  labels = pairing.take_labels(owners.map(at => pictures[at].rect), edit candidates)
   var kept = List<(Size, Candidate?)>()
   for owner, at in owners {
     if labels[owner] is none and ornament_kind(pictures[at], canvas, repeats) is some(kind) {
@@ -345,32 +332,10 @@ fn Guesses.add_captions(
   // The captions take in more boxes in the order that their pictures are looked at.
   for turn in order.by_rows(kept.map(((at, _)) => pictures[at].rect)) {
     (at, some(label)) = kept[turn] else continue
-    for each in take_caption(label, pictures[at].rect, edit candidates, canvas) {
+    for each in captions.grow(label, pictures[at].rect, edit candidates, canvas) {
       @texts[each.at] = :caption(at)
     }
   }
-}
-
-// A label is a few words, and not a list or a passage.
-fn is_label(paragraphs: [Paragraph]) -> Bool {
-  paragraphs.size <= max_label_paragraphs
-    and characters_in(paragraphs) <= max_label_characters
-    and paragraphs.count(each => measure.is_list_item(each.text)) <= 1
-}
-
-// A footer is small print that starts in the bottom eighth of the slide.
-fn is_footer(box: TextBox, canvas: Canvas) -> Bool {
-  box.font <= small_type and box.rect.top * 8 >= canvas.height * 7 and is_label(box.paragraphs)
-}
-
-// Returns the type size that most of the characters have, or the smaller in a tie.
-fn usual_font(texts: [Candidate]) -> Int? {
-  var characters = Map<Int, Int>()
-  for each in texts {
-    characters.get_or_insert(each.box.font, 0) += characters_in(each.box.paragraphs)
-  }
-
-  characters.entry_list().max_by(entry => (entry.value, -entry.key))?.key
 }
 
 // Looks in the top fifth of the slide first, so that a huge number further down doesn't take the
@@ -392,15 +357,6 @@ fn find_title(texts: [Candidate], canvas: Canvas) -> Size? {
   box = texts[at].box
   is_largest = texts.all(other => other.box.line == box.line or other.box.font < box.font)
   if is_largest and box.font >= large_type { at } else { none }
-}
-
-fn positions_where<T: Any>(items: [T], is_wanted: fn(T) -> Bool) -> List<Size> {
-  var positions = List<Size>()
-  for at, item in items {
-    if is_wanted(item) { positions.push(at) }
-  }
-
-  positions
 }
 
 fn largest_label(texts: [Candidate], is_wanted: fn(TextBox) -> Bool) -> Size? {
@@ -426,104 +382,6 @@ fn ornament_kind(picture: Picture, canvas: Canvas, repeats: Repeats) -> Str? {
   is_small = rect.width * rect.height * 30 <= canvas.width * canvas.height
   if is_small and repeats.has_picture(picture) { return "logo" }
   if max(rect.width, rect.height) <= max_icon_size { "icon" } else { none }
-}
-
-// Whether the box lines up with the picture from side to side, as a caption has to.
-fn lines_up(rect: Rect, picture: Rect) -> Bool {
-  rect.shares_half_width(picture) and rect.width <= picture.width * 2 + 2 * max_icon_size
-}
-
-// How far a caption's box may be from its picture, or from the box before it: two of its own lines.
-fn reach_of(box: TextBox) -> Int { 2 * box.font }
-
-// Whether the box starts just below the picture, or over its lowest fifth.
-fn is_at_foot(box: TextBox, picture: Rect) -> Bool {
-  -picture.height / 5 <= box.rect.top - picture.bottom() <= reach_of(box)
-}
-
-// A box that's above the picture may overlap it by half of a line.
-fn is_above(box: TextBox, picture: Rect) -> Bool {
-  not is_at_foot(box, picture) and picture.top - box.rect.bottom() >= -box.font / 2
-}
-
-// Returns how far the box is from the picture, if it's where a caption would be.
-fn caption_gap(box: TextBox, picture: Rect) -> Int? {
-  if not lines_up(box.rect, picture) { return none }
-  if is_at_foot(box, picture) { return max(box.rect.top - picture.bottom(), 0) }
-  above = picture.top - box.rect.bottom()
-  if is_above(box, picture) and above <= reach_of(box) { max(above, 0) } else { none }
-}
-
-// Whether the box lies where it could begin the picture's caption, or continue one that ends with
-// `last`, whatever its type size and length.
-pub fn lies_as_caption(box: TextBox, picture: Rect, last: TextBox?) -> Bool {
-  if caption_gap(box, picture) is not none { return true }
-  last is some(end)
-    and not is_above(end, picture)
-    and is_close_beneath(box, end)
-    and lines_up(box.rect, picture)
-}
-
-data Pairing { gap: Int, picture: Size, text: Size, is_at_foot: Bool }
-
-// Returns the label in small type that each picture is paired with, and removes those from `texts`.
-// The pairs of the better trial are made first, and then the rest, nearest first.
-fn take_labels(pictures: [Rect], edit texts: List<Candidate>) -> List<Candidate?> {
-  var labels = List<Candidate?>.filled(pictures.size, none)
-  var unpaired = texts.map(each => some(each))
-  pairings = nearest_pairings(pictures, texts)
-  for pairing in better_trial(pairings) + pairings {
-    edit label = labels[pairing.picture]
-    if label is none { label = unpaired[pairing.text].take() }
-  }
-
-  texts = unpaired.filter_map(each => each)
-  labels
-}
-
-fn nearest_pairings(pictures: [Rect], texts: [Candidate]) -> List<Pairing> {
-  usual = usual_font(texts)
-  var pairings = List<Pairing>()
-  for text, candidate in texts {
-    box = candidate.box
-    is_small = box.font <= small_type or (usual is some(font) and box.font < font)
-    if not is_small or not is_label(box.paragraphs) { continue }
-    for picture, rect in pictures {
-      gap = caption_gap(box, rect) else continue
-      pairings.push(Pairing { gap, picture, text, is_at_foot: is_at_foot(box, rect) })
-    }
-  }
-
-  // A label that's midway between two pictures belongs to the upper one. Of two labels, the upper
-  // is taken, since a caption only grows downward.
-  pairings.sort_by(each => {
-    picture = pictures[each.picture]
-    label = texts[each.text].box.rect
-    (each.gap, picture.top, picture.left, label.top, label.left)
-  })
-
-  pairings
-}
-
-// A slide's captions tend to be on one side of their pictures, even if some are nearer to the next
-// picture. Returns the pairs of the side that gives more pictures a caption, or none in a tie.
-fn better_trial(pairings: [Pairing]) -> List<Pairing> {
-  beneath = trial(pairings.filter(each => each.is_at_foot))
-  above = trial(pairings.filter(each => not each.is_at_foot))
-  if beneath.size > above.size { beneath } else if above.size > beneath.size { above } else { [] }
-}
-
-// Keeps each pairing whose picture and label are both still free.
-fn trial(pairings: [Pairing]) -> List<Pairing> {
-  var pairs = List<Pairing>(), pictures = Set<Size>(), texts = Set<Size>()
-  for each in pairings {
-    if pictures.has(each.picture) or texts.has(each.text) { continue }
-    pictures.add(each.picture)
-    texts.add(each.text)
-    pairs.push(each)
-  }
-
-  pairs
 }
 
 // Leaves out the pictures that no caption would have saved.
@@ -585,37 +443,4 @@ fn is_rival(other: Picture, own: Picture, label: TextBox) -> Bool {
   other.line != own.line
     and caption_gap(label, other.rect) is some(gap)
     and gap <= label.rect.gap_to(own.rect)
-}
-
-// Returns the label and the boxes that continue it, which leave `texts`.
-fn take_caption(
-  label: Candidate,
-  picture: Rect,
-  edit texts: List<Candidate>,
-  canvas: Canvas,
-) -> List<Candidate> {
-  var caption: List<Candidate> = [label]
-  if not is_at_foot(label.box, picture) { return caption }
-  var paragraphs = copy label.box.paragraphs
-  loop {
-    decreases texts.size
-
-    last = caption[caption.size - 1].box
-    qualified = positions_where(texts, each => {
-      is_close_beneath(each.box, last)
-        and each.box.font <= last.font
-        and lines_up(each.box.rect, picture)
-        and not is_footer(each.box, canvas)
-        and is_label(paragraphs[..] + each.box.paragraphs)
-    })
-
-    next =
-      qualified.min_by(at => (texts[at].box.rect.top, texts[at].box.rect.left)) else return caption
-    paragraphs.extend(texts[next].box.paragraphs)
-    caption.push(texts.remove(next))
-  }
-}
-
-fn is_close_beneath(box: TextBox, last: TextBox) -> Bool {
-  last.rect.top < box.rect.top <= last.rect.bottom() + reach_of(box)
 }

@@ -1,14 +1,14 @@
+import ./captions { Figure }
 import ./geometry { Canvas, Canvases }
 import ./layouts
 import ./pour
-import ./roles
 import ./samples { heading, items, picture, text }
 import ./themes { company_layouts }
 
 fn scores_of(boxes: Str) -> List<Score> {
   theme = layouts.parse(company_layouts())
   found = samples.inferred(boxes)
-  var figures = Deque<roles.Figure>()
+  var figures = Deque<Figure>()
   for figure in found.figures { figures.push_back(figure) }
   pending = Pending {
     title: found.title,

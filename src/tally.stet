@@ -1,12 +1,13 @@
 // Counts how often a piece of a slide turns up, for the claims that nothing is lost or repeated.
 // Each stage claims that what it hands on has the same count as what it was given.
+import ./captions { Figure }
 import ./deck { Picture, Slide, TextBox }
 import ./fill { Fill }
 import ./order
 import ./page { Framed, Pending, figures_in }
 import ./pour { Stream }
 import ./remodel { Page, Remodeled, Unplaced }
-import ./roles { Figure, Roles }
+import ./roles { Roles }
 import ./rows { Row }
 import ./syntax { Paragraph }
 
