@@ -9,7 +9,8 @@ import ./order { Doubt }
 import ./page { Draft, Framed, Pending }
 import ./parted
 import ./pour { Stream }
-import ./roles { Repeats, Roles }
+import ./repeats { Repeats }
+import ./roles { Roles }
 import ./rows { Row }
 import ./score { Score }
 import ./suffix { Suffix }

@@ -1,18 +1,13 @@
 // Infers what each box is for, from its position and its type size, and then from its mark.
 import ./captions { Figure, caption_gap }
 import ./deck { Deck, Picture, Slide, TextBox }
+import ./decoration { backdrop_kind }
 import ./geometry { Canvas, Rect, point }
-import ./labels { Candidate, is_footer, is_label, positions_where, usual_font }
+import ./guess
 import ./marks
 import ./order { Doubt }
-import ./pairing
+import ./repeats { Repeats }
 import ./tally { Piece }
-
-// Type that's this large suits a title, whatever else is on the slide.
-const large_type = 24 * point
-
-const max_rule_thickness = 8 * point
-const max_icon_size = 48 * point
 
 // What one box is for. A caption holds its picture's position in the slide's list.
 pub type TextRole = title | body | footer | caption(Size) | slide_number | off_slide
@@ -34,29 +29,6 @@ pub data Roles {
   // The captions that might belong to another picture, in the order of their lines.
   close_captions: List<Doubt> = [],
 }
-
-// How often each text and each picture appears in the same place, in the whole deck.
-pub type Repeats { texts: Map<(Rect, Text), Int>, pictures: Map<(Rect, Text), Int> }
-
-pub fn Repeats.new(deck: Deck) -> Repeats {
-  var repeats = Repeats { texts: Map(), pictures: Map() }
-  for slide in deck.slides {
-    for box in slide.texts { repeats.texts.increment((box.rect, words_of(box))) }
-    for picture in slide.pictures { repeats.pictures.increment((picture.rect, picture.file)) }
-  }
-
-  repeats
-}
-
-fn Repeats.has_text(self, box: TextBox) -> Bool {
-  @texts.get((box.rect, words_of(box))) is some(count) and count > 1
-}
-
-fn Repeats.has_picture(self, picture: Picture) -> Bool {
-  @pictures.get((picture.rect, picture.file)) is some(count) and count > 1
-}
-
-fn words_of(box: TextBox) -> Text { box.paragraphs.map(each => each.text).join("\n") }
 
 // Whether the box could be another picture's caption, and is no farther from that one.
 spec fn is_as_near(label: TextBox, own: Picture, other: Picture) -> Bool {
@@ -113,7 +85,7 @@ pub fn infer(slide: Slide, canvas: Canvas, repeats: Repeats) -> Roles {
   claim result.tells_of_close_captions(slide, canvas, repeats)
   claim terminates
 
-  guesses = guess(slide, canvas, repeats)
+  guesses = guess.each_role(slide, canvas, repeats)
   var found = Roles.of_shapes(slide)
   caption_boxes = deal_texts(slide, guesses.texts, repeats, edit found)
   deal_pictures(slide, guesses.pictures, caption_boxes, edit found)
@@ -261,127 +233,6 @@ fn deal_pictures(
       :discarded(what) => found.discard(picture.line, what)
     }
   }
-}
-
-// A role for each box, in the order of the slide's lists. An empty box is discarded whatever it
-// has.
-data Guesses { texts: List<TextRole>, pictures: List<PictureRole> }
-
-// Takes no notice of marks.
-fn guess(slide: Slide, canvas: Canvas, repeats: Repeats) -> Guesses {
-  var texts = List<TextRole>(), candidates = List<Candidate>()
-  for at, box in slide.texts {
-    fixed = fixed_role(box, slide.number, canvas, repeats)
-    texts.push(fixed else if is_footer(box, canvas) { :footer } else { :body })
-    if fixed is none and not box.paragraphs.is_empty() { candidates.push(Candidate { at, box }) }
-  }
-
-  is_bare =
-    candidates.is_empty() and slide.pictures.count(picture => canvas.shows(picture.rect)) == 1
-  if find_title(candidates, canvas) is some(title) { texts[candidates.remove(title).at] = :title }
-
-  pictures = slide.pictures.map(picture => role_of_picture(picture, canvas, repeats, is_bare))
-  var guesses = Guesses { texts, pictures }
-  guesses.add_captions(slide.pictures, candidates, canvas, repeats)
-  guesses
-}
-
-// Returns the box's role, if that doesn't depend on the slide's other boxes.
-fn fixed_role(box: TextBox, slide_number: Int, canvas: Canvas, repeats: Repeats) -> TextRole? {
-  if not canvas.shows(box.rect) { return :off_slide }
-  if not is_footer(box, canvas) { return none }
-  if words_of(box).trim().to_int() == slide_number { return :slide_number }
-  if repeats.has_text(box) { :footer } else { none }
-}
-
-// A logo or an icon is kept for now, since it may have a caption.
-fn role_of_picture(
-  picture: Picture,
-  canvas: Canvas,
-  repeats: Repeats,
-  is_bare: Bool,
-) -> PictureRole {
-  if not canvas.shows(picture.rect) { return :off_slide }
-  kind = backdrop_kind(picture, canvas, repeats, is_bare) else return :kept
-  discarded_as(kind, picture)
-}
-
-fn discarded_as(kind: Str, picture: Picture) -> PictureRole {
-  :discarded("{kind} ({picture.file})")
-}
-
-// Finds the captions of the pictures that are kept, and discards the logos and icons that get none.
-fn Guesses.add_captions(
-  edit self,
-  pictures: [Picture],
-  take candidates: List<Candidate>,
-  canvas: Canvas,
-  repeats: Repeats,
-) {
-  owners = positions_where(@pictures, role => role is :kept)
-  labels = pairing.take_labels(owners.map(at => pictures[at].rect), edit candidates)
-  var kept = List<(Size, Candidate?)>()
-  for owner, at in owners {
-    if labels[owner] is none and ornament_kind(pictures[at], canvas, repeats) is some(kind) {
-      @pictures[at] = discarded_as(kind, pictures[at])
-    } else {
-      kept.push((at, labels[owner]))
-    }
-  }
-
-  // The captions take in more boxes in the order that their pictures are looked at.
-  for turn in order.by_rows(kept.map(((at, _)) => pictures[at].rect)) {
-    (at, some(label)) = kept[turn] else continue
-    for each in captions.grow(label, pictures[at].rect, edit candidates, canvas) {
-      @texts[each.at] = :caption(at)
-    }
-  }
-}
-
-// Looks in the top fifth of the slide first, so that a huge number further down doesn't take the
-// title's place. A cover's title can be anywhere, if it's larger than all the other text.
-fn find_title(texts: [Candidate], canvas: Canvas) -> Size? {
-  if largest_label(texts, box => box.rect.top * 5 < canvas.height) is some(at) {
-    box = texts[at].box
-    others = texts.filter(other => other.box.line != box.line)
-    stands_out = box.font >= large_type or (usual_font(others) is some(usual) and box.font > usual)
-
-    // Two headings side by side belong to columns.
-    has_twin = others.any(
-      other => other.box.font == box.font and other.box.rect.down().meets(box.rect.down())
-    )
-    if stands_out and not has_twin { return at }
-  }
-
-  at = try largest_label(texts, _ => true)
-  box = texts[at].box
-  is_largest = texts.all(other => other.box.line == box.line or other.box.font < box.font)
-  if is_largest and box.font >= large_type { at } else { none }
-}
-
-fn largest_label(texts: [Candidate], is_wanted: fn(TextBox) -> Bool) -> Size? {
-  positions_where(texts, each => is_wanted(each.box) and is_label(each.box.paragraphs))
-    .min_by(at => {
-      box = texts[at].box
-      (-box.font, box.rect.top, box.rect.left)
-    })
-}
-
-// Names the pictures that are decoration whatever text is near them. A picture that fills the slide
-// is only a background if it's used again and has something in front of it.
-fn backdrop_kind(picture: Picture, canvas: Canvas, repeats: Repeats, is_bare: Bool) -> Str? {
-  rect = picture.rect
-  if min(rect.width, rect.height) <= max_rule_thickness { return "rule" }
-  fills_slide = rect.width * 20 >= canvas.width * 19 and rect.height * 20 >= canvas.height * 19
-  if fills_slide and repeats.has_picture(picture) and not is_bare { "background" } else { none }
-}
-
-// Names the pictures that are decoration unless they have a caption.
-fn ornament_kind(picture: Picture, canvas: Canvas, repeats: Repeats) -> Str? {
-  rect = picture.rect
-  is_small = rect.width * rect.height * 30 <= canvas.width * canvas.height
-  if is_small and repeats.has_picture(picture) { return "logo" }
-  if max(rect.width, rect.height) <= max_icon_size { "icon" } else { none }
 }
 
 // Leaves out the pictures that no caption would have saved.

@@ -1,4 +1,5 @@
 import ./audit
+import ./repeats { words_of }
 import ./samples { heading, marked, picture, text }
 
 // Describes the roles on the first slide.

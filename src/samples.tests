@@ -2,7 +2,8 @@
 import ./deck { Deck, Slide }
 import ./layouts
 import ./remodel { Remodeled }
-import ./roles { Repeats, Roles }
+import ./repeats { Repeats }
+import ./roles { Roles }
 import ./syntax { Mistake }
 
 // `place` is the box's left edge, top edge, width and height. A slash separates paragraphs.
