@@ -2,7 +2,6 @@
 import ./captions { Figure }
 import ./deck { Picture, Slide, TextBox }
 import ./roles { PictureRole, Roles, TextRole }
-import ./tally { Piece }
 
 // Every marked box has its mark's role. An empty one is refused when the deck is read.
 pub spec fn are_obeyed(slide: Slide, found: Roles) -> Bool {

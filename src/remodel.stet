@@ -1,6 +1,7 @@
 // Turns each old slide into one or more new ones, and a list of what couldn't be placed.
 import ./captions { Figure }
-import ./deck { Deck, Named, Picture, Slide, TextBox }
+import ./close_captions
+import ./deck { Deck, Named, Slide, TextBox }
 import ./fill { Fill }
 import ./geometry { Canvases }
 import ./layouts { Layout, Theme }
@@ -165,7 +166,7 @@ pub fn whole_deck(deck: Deck, theme: Theme, continued: Suffix? = none) -> List<R
 
   // The user is told of every caption that's at least as near to another picture.
   claim every at, each in result {
-    each.roles.tells_of_close_captions(deck.slides[at], deck.canvas, Repeats(deck))
+    close_captions.are_told(each.roles, deck.slides[at], deck.canvas, Repeats(deck))
       and every doubt in each.roles.close_captions { each.doubts.has(doubt) }
   }
 
@@ -261,7 +262,7 @@ fn one_slide(
   claim repeats_first_title(result.pages, continued) and keeps_captions(result)
   claim keeps_title_words(result.pages, result.roles.title)
   claim places_text(result, theme.layouts) and places_figures(result, theme.layouts)
-  claim result.roles.tells_of_close_captions(slide, canvases.source, repeats)
+  claim close_captions.are_told(result.roles, slide, canvases.source, repeats)
   claim every doubt in result.roles.close_captions { result.doubts.has(doubt) }
   claim every each in result.pages { each.keeps_to(theme) }
   claim starts_as_marked(result, slide)

@@ -1,8 +1,8 @@
-// Infers what each box is for, from its position and its type size, and then from its mark.
-import ./captions { Figure, caption_gap }
-import ./deck { Deck, Picture, Slide, TextBox }
-import ./decoration { backdrop_kind }
-import ./geometry { Canvas, Rect, point }
+// Gives each box its role, by its mark if it has one, and otherwise as it's guessed.
+import ./captions { Figure }
+import ./close_captions
+import ./deck { Picture, Slide, TextBox }
+import ./geometry { Canvas }
 import ./guess
 import ./marks
 import ./order { Doubt }
@@ -30,59 +30,11 @@ pub data Roles {
   close_captions: List<Doubt> = [],
 }
 
-// Whether the box could be another picture's caption, and is no farther from that one.
-spec fn is_as_near(label: TextBox, own: Picture, other: Picture) -> Bool {
-  other.line != own.line
-    and caption_gap(label, other.rect) is not none
-    and label.rect.gap_to(other.rect) <= label.rect.gap_to(own.rect)
-}
-
-spec fn names_all(doubt: Doubt, label: TextBox, own: Picture, other: Picture) -> Bool {
-  doubt.puzzle is :caption
-    and doubt.lines.has(label.line)
-    and doubt.lines.has(own.line)
-    and doubt.lines.has(other.line)
-}
-
-// A picture that's kept can, and so can one that's only discarded because it has no caption.
-spec fn can_have_caption(
-  picture: Picture,
-  kept: [Figure],
-  canvas: Canvas,
-  repeats: Repeats,
-) -> Bool {
-  (picture.mark is not some(:decoration)
-      and canvas.shows(picture.rect)
-      and backdrop_kind(picture, canvas, repeats, is_bare: false) is none)
-    or kept.any(figure => figure.picture == picture)
-}
-
-// Each caption starts with one of the slide's boxes. If that's unmarked, and as near to another
-// picture that it could belong to, there's an entry that names the box and both pictures.
-pub spec fn Roles.tells_of_close_captions(
-  self,
-  slide: Slide,
-  canvas: Canvas,
-  repeats: Repeats,
-) -> Bool {
-  every figure in @figures {
-    if figure.caption.first() is some(label) {
-      slide.texts.has(label) and not label.paragraphs.is_empty() and every other in slide.pictures {
-        if label.mark is none
-            and can_have_caption(other, @figures, canvas, repeats)
-            and is_as_near(label, figure.picture, other) {
-          any doubt in @close_captions { names_all(doubt, label, figure.picture, other) }
-        }
-      }
-    }
-  }
-}
-
 pub fn infer(slide: Slide, canvas: Canvas, repeats: Repeats) -> Roles {
   // Every paragraph, picture and shape gets one role.
   claim every piece: Piece { piece.in_roles(result) == piece.in_slide(slide) }
   claim marks.are_obeyed(slide, result)
-  claim result.tells_of_close_captions(slide, canvas, repeats)
+  claim close_captions.are_told(result, slide, canvas, repeats)
   claim terminates
 
   guesses = guess.each_role(slide, canvas, repeats)
@@ -90,8 +42,8 @@ pub fn infer(slide: Slide, canvas: Canvas, repeats: Repeats) -> Roles {
   caption_boxes = deal_texts(slide, guesses.texts, repeats, edit found)
   deal_pictures(slide, guesses.pictures, caption_boxes, edit found)
   found.discarded.sort_by(item => item.line)
-  owners = possible_owners(slide.pictures, found.figures, canvas, repeats)
-  found.close_captions = close_captions(found.figures, owners)
+  owners = close_captions.possible_owners(slide.pictures, found.figures, canvas, repeats)
+  found.close_captions = close_captions.find(found.figures, owners)
   found
 }
 
@@ -233,65 +185,4 @@ fn deal_pictures(
       :discarded(what) => found.discard(picture.line, what)
     }
   }
-}
-
-// Leaves out the pictures that no caption would have saved.
-fn possible_owners(
-  all: [Picture],
-  kept: [Figure],
-  canvas: Canvas,
-  repeats: Repeats,
-) -> List<Picture> {
-  claim every picture in all {
-    if can_have_caption(picture, kept, canvas, repeats) { result.has(picture) }
-  }
-
-  all.filter(picture => {
-    is_ruled_out = picture.mark is some(:decoration)
-      or not canvas.shows(picture.rect)
-      or backdrop_kind(picture, canvas, repeats, is_bare: false) is not none
-    not is_ruled_out or kept.any(figure => figure.picture == picture)
-  })
-}
-
-// Finds the captions that start no farther from another picture that they could belong to. That may
-// be a logo or an icon, which is only discarded because it got no caption.
-fn close_captions(figures: [Figure], pictures: [Picture]) -> List<Doubt> {
-  claim every own in figures {
-    every other in pictures {
-      if own.caption.first() is some(label)
-          and label.mark is none
-          and is_as_near(label, own.picture, other) {
-        any doubt in result { names_all(doubt, label, own.picture, other) }
-      }
-    }
-  }
-
-  figures
-    .sorted_by(each => each.caption.first()?.line else 0)
-    .filter_map(own => doubt_about(own, pictures))
-}
-
-// A caption whose first box is marked is in no doubt.
-fn doubt_about(own: Figure, pictures: [Picture]) -> Doubt? {
-  claim every other in pictures {
-    if own.caption.first() is some(label)
-        and label.mark is none
-        and is_as_near(label, own.picture, other) {
-      result is some(doubt) and names_all(doubt, label, own.picture, other)
-    }
-  }
-
-  label = try own.caption.first()
-  if label.mark is not none { return none }
-  rivals = pictures.filter(other => is_rival(other, own.picture, label))
-  if rivals.is_empty() { return none }
-  lines = rivals.map(rival => rival.line) + [own.picture.line, label.line]
-  Doubt { puzzle: :caption, lines: lines.sorted() }
-}
-
-fn is_rival(other: Picture, own: Picture, label: TextBox) -> Bool {
-  other.line != own.line
-    and caption_gap(label, other.rect) is some(gap)
-    and gap <= label.rect.gap_to(own.rect)
 }

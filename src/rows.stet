@@ -1,6 +1,5 @@
 // Reads a slide's body across, as a table is, for the mark `read by rows`.
 import ./deck { TextBox }
-import ./geometry
 import ./syntax { Paragraph }
 import ./tally { Piece }
 
