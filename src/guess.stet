@@ -107,7 +107,7 @@ fn Guesses.add_captions(
   }
 
   // The captions take in more boxes in the order that their pictures are looked at.
-  for turn in order.by_rows(kept.map(((at, _)) => pictures[at].rect)) {
+  for turn in order.of_pictures(kept.map(((at, _)) => pictures[at].rect)) {
     (at, some(label)) = kept[turn] else continue
     for each in captions.grow(label, pictures[at].rect, edit candidates, canvas) {
       @texts[each.at] = :caption(at)

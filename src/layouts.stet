@@ -2,6 +2,7 @@
 import ./geometry { Canvas, Rect }
 import ./order
 import ./syntax { Entry, Mistake }
+import ./visits { picks_each_once }
 
 pub type Count = Int where it >= 1
 
@@ -85,13 +86,13 @@ pub fn parse(source: Str) -> Theme {
 fn in_reading_order(layout: Layout) -> Layout {
   claim every name: Text { result.slots_named(name) == layout.slots_named(name) }
 
-  turns = order.by_rows(layout.pictures.map(slot => slot.rect))
+  turns = order.of_pictures(layout.pictures.map(slot => slot.rect))
   pictures = turns.map(at => layout.pictures[at])
   prove every name: Text {
     pictures.sum(slot => slot.slots_named(name))
       == layout.pictures.sum(slot => slot.slots_named(name))
   } by {
-    order.picks_each_once(turns, layout.pictures, pictures, slot => slot.slots_named(name))
+    picks_each_once(turns, layout.pictures, pictures, slot => slot.slots_named(name))
   }
 
   Layout {
@@ -108,7 +109,7 @@ fn by_columns(slots: [TextSlot]) -> List<TextSlot> {
   turns = order.joined(order.by_columns(slots.map(slot => slot.rect)))
   ordered = turns.map(at => slots[at])
   prove every name: Text { named(ordered, name) == named(slots, name) } by {
-    order.picks_each_once(turns, slots, ordered, slot => Int(slot.name == name))
+    picks_each_once(turns, slots, ordered, slot => Int(slot.name == name))
   }
 
   ordered

@@ -114,25 +114,25 @@ test "pictures go by rows" {
     Rect { left: left * 100, top: top * 100, width: 40000, height: 15000 }
   })
 
-  expect by_rows(rects) == [3, 2, 1, 0]
+  expect of_pictures(rects) == [3, 2, 1, 0]
 }
 
 test "pictures on both sides of a tall one go by columns" {
   steps = [rect(200, 0, 90, 90), rect(300, 0, 90, 90), rect(200, 100, 90, 90)]
-  expect by_rows(steps + [rect(100, 0, 90, 190)]) == [3, 0, 1, 2]
-  expect by_rows(steps + [rect(100, 0, 90, 190), rect(0, 0, 90, 90)]) == [4, 3, 0, 2, 1]
+  expect of_pictures(steps + [rect(100, 0, 90, 190)]) == [3, 0, 1, 2]
+  expect of_pictures(steps + [rect(100, 0, 90, 190), rect(0, 0, 90, 90)]) == [4, 3, 0, 2, 1]
 }
 
 test "a tall picture only goes before or after the rows that it's beside" {
   steps = List.filled_by(8, at => rect(100 + at % 2 * 100, at / 2 * 100, 90, 90))
-  expect by_rows(steps + [rect(0, 100, 90, 190)]) == [0, 1, 8, 2, 3, 4, 5, 6, 7]
-  expect by_rows(steps + [rect(300, 100, 90, 190)]) == [0, 1, 2, 3, 4, 5, 8, 6, 7]
+  expect of_pictures(steps + [rect(0, 100, 90, 190)]) == [0, 1, 8, 2, 3, 4, 5, 6, 7]
+  expect of_pictures(steps + [rect(300, 100, 90, 190)]) == [0, 1, 2, 3, 4, 5, 8, 6, 7]
 }
 
 test "every box is read once" (rects: List<Rect>) {
   all = List.filled_by(rects.size, at => Size(at))
   expect by_columns(rects).flat_map(column => copy column).sorted() == all
-  expect by_rows(rects).sorted() == all
+  expect of_pictures(rects).sorted() == all
 }
 
 // Each row has this many pictures, and may be indented by half of one.
@@ -167,5 +167,5 @@ test "rows of pictures are looked at in order, between the tall ones on their tw
 
   var listed = copy in_order, rng = random.new(seed)
   rng.shuffle(edit listed)
-  expect by_rows(listed).map(at => listed[at]) == in_order
+  expect of_pictures(listed).map(at => listed[at]) == in_order
 }

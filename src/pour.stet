@@ -9,6 +9,7 @@ import ./order
 import ./plan { Plan }
 import ./syntax { Paragraph }
 import ./tally { Piece }
+import ./visits { visits_each_once }
 
 // These are in the units of Canvases.distance, where 1,000 is a whole slide.
 const broken_column_cost = 400
@@ -47,7 +48,7 @@ pub fn streams_of(boxes: [TextBox]) -> List<Stream> {
   }
 
   prove every piece: Piece { piece.in_visited(boxes, visits) == piece.in_boxes(boxes) } by {
-    order.visits_each_once(visits, boxes, box => piece.in_text(box.paragraphs))
+    visits_each_once(visits, boxes, box => piece.in_text(box.paragraphs))
   }
 
   streams

@@ -17,6 +17,7 @@ import ./score { Score }
 import ./suffix { Suffix }
 import ./syntax { Paragraph }
 import ./tally { Piece, times_framed, times_unplaced }
+import ./visits { visits_each_once, weight_at }
 
 pub table Reason | message: Str {
   title          | "the chosen layout has no room for this title"
@@ -521,17 +522,17 @@ fn placeable_figures(
   }
 
   var kept = Deque<Figure>()
-  turns = order.by_rows(figures.map(figure => figure.picture.rect))
+  turns = order.of_pictures(figures.map(figure => figure.picture.rect))
   for turn, at in turns {
     invariant every wanted: Figure {
       kept.items().count_of(wanted) + times_unplaced(wanted, unplaced)
-        == turns[..turn].sum(done => order.weight_at(figures, done, each => Int(each == wanted)))
+        == turns[..turn].sum(done => weight_at(figures, done, each => Int(each == wanted)))
           + times_unplaced(wanted, old unplaced)
     }
 
     invariant every piece: Piece {
       piece.in_figures(kept.items()) + piece.in_unplaced(unplaced)
-        == turns[..turn].sum(done => order.weight_at(figures, done, each => piece.in_figure(each)))
+        == turns[..turn].sum(done => weight_at(figures, done, each => piece.in_figure(each)))
           + piece.in_unplaced(old unplaced)
     }
 
@@ -559,17 +560,17 @@ fn placeable_figures(
   }
 
   prove every piece: Piece {
-    turns.sum(done => order.weight_at(figures, done, each => piece.in_figure(each)))
+    turns.sum(done => weight_at(figures, done, each => piece.in_figure(each)))
       == piece.in_figures(figures)
   } by {
-    order.visits_each_once(turns, figures, each => piece.in_figure(each))
+    visits_each_once(turns, figures, each => piece.in_figure(each))
   }
 
   prove every wanted: Figure {
-    turns.sum(done => order.weight_at(figures, done, each => Int(each == wanted)))
+    turns.sum(done => weight_at(figures, done, each => Int(each == wanted)))
       == figures.count_of(wanted)
   } by {
-    order.visits_each_once(turns, figures, each => Int(each == wanted))
+    visits_each_once(turns, figures, each => Int(each == wanted))
   }
 
   kept

@@ -3,13 +3,13 @@
 import ./captions { Figure }
 import ./deck { Picture, Slide, TextBox }
 import ./fill { Fill }
-import ./order
 import ./page { Framed, Pending, figures_in }
 import ./pour { Stream }
 import ./remodel { Page, Remodeled, Unplaced }
 import ./roles { Roles }
 import ./rows { Row }
 import ./syntax { Paragraph }
+import ./visits { weight_at }
 
 // A picture, a shape or an empty text box is known by its line in the deck's file.
 pub spec type Piece = paragraph(Paragraph) | object(Int)
@@ -44,7 +44,7 @@ pub spec fn Piece.in_rows(self, rows: [Row]) -> Int { rows.sum(row => @in_text(r
 pub spec fn Piece.by_joining(self, rows: [Row]) -> Int { @in_rows(rows) - @in_cells(rows) }
 
 pub spec fn Piece.in_visited(self, boxes: [TextBox], visits: [Size]) -> Int {
-  visits.sum(at => order.weight_at(boxes, at, box => @in_text(box.paragraphs)))
+  visits.sum(at => weight_at(boxes, at, box => @in_text(box.paragraphs)))
 }
 
 pub spec fn Piece.in_pictures(self, pictures: [Picture]) -> Int {
