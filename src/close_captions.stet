@@ -2,8 +2,8 @@
 import ./captions { Figure, caption_gap }
 import ./deck { Picture, Slide, TextBox }
 import ./decoration { backdrop_kind }
+import ./doubts { Doubt }
 import ./geometry { Canvas }
-import ./order { Doubt }
 import ./repeats { Repeats }
 import ./roles { Roles }
 

@@ -227,14 +227,14 @@ fn Box.shares_width(self, other: Box) -> Bool {
 
 fn Box.is_beside(self, other: Box) -> Bool { @shares_height(other) and not @shares_width(other) }
 
-type Group = List<Size>
+type Run = List<Size>
 data Model { boxes: List<Box> }
 
 // Each run begins with the first box that's left, and takes every box that's linked to one of its.
-fn runs(boxes: [Size], are_linked: fn(Size, Size) -> Bool) -> List<Group> {
-  var found = List<Group>(), rest = copy boxes
+fn runs(boxes: [Size], are_linked: fn(Size, Size) -> Bool) -> List<Run> {
+  var found = List<Run>(), rest = copy boxes
   while not rest.is_empty() {
-    var run: Group = [rest.remove(0)]
+    var run: Run = [rest.remove(0)]
     while rest.find_where(box => run.any(other => are_linked(box, other))) is some(at) {
       run.push(rest.remove(at))
     }
@@ -245,19 +245,19 @@ fn runs(boxes: [Size], are_linked: fn(Size, Size) -> Bool) -> List<Group> {
   found
 }
 
-fn Model.rows(self, group: [Size]) -> List<Group> {
+fn Model.rows(self, group: [Size]) -> List<Run> {
   runs(group.sorted_by(at => @boxes[at].top), (a, b) => @boxes[a].shares_height(@boxes[b]))
 }
 
-fn Model.columns(self, group: [Size]) -> List<Group> {
+fn Model.columns(self, group: [Size]) -> List<Run> {
   runs(group.sorted_by(at => @boxes[at].left), (a, b) => @boxes[a].shares_width(@boxes[b]))
     .map(column => column.sorted_by(at => (@boxes[at].top, @boxes[at].left, at)))
 }
 
 // A row is read down the same columns as the ones above, if together they have as many columns as
 // the one with more.
-fn Model.sections(self, group: [Size]) -> List<Group> {
-  var found = List<Group>()
+fn Model.sections(self, group: [Size]) -> List<Run> {
+  var found = List<Run>()
   for row in @rows(group) {
     above = found.last() else []
     most = max(@columns(above).size, @columns(row).size)
@@ -276,11 +276,11 @@ fn Model.is_tall(self, at: Size) -> Bool {
   beside.any(upper => beside.any(lower => upper.is_higher(lower)))
 }
 
-fn Model.cells(self, section: [Size]) -> List<Group> {
+fn Model.cells(self, section: [Size]) -> List<Run> {
   @rows(section).filter(row => @columns(row).size > 1)
 }
 
-fn Model.grids(self, group: [Size]) -> List<Group> {
+fn Model.grids(self, group: [Size]) -> List<Run> {
   @sections(group).filter(section => {
     fonts = @cells(section).map(row => row.map(at => @boxes[at].font))
     fonts.size > 2 or (fonts is [upper, lower] and upper.any(a => lower.any(b => a <= b)))
@@ -288,7 +288,7 @@ fn Model.grids(self, group: [Size]) -> List<Group> {
 }
 
 // Whether the line spans two or more columns of the box's section, which all have headings.
-fn Model.is_line_for(self, line: Size, box: Size, sections: [Group]) -> Bool {
+fn Model.is_line_for(self, line: Size, box: Size, sections: [Run]) -> Bool {
   columns = sections.filter(section => section.has(box)).flat_map(section => @columns(section))
   columns.count(column => column.any(at => @boxes[at].shares_width(@boxes[line]))) >= 2
     and columns.all(column => column.size > 1 and @boxes[column[0]].font > @boxes[column[1]].font)

@@ -1,4 +1,6 @@
 import random
+import ./captions { Figure }
+import ./doubts
 import ./samples { picture, text }
 
 // Shows the columns in order, and then the doubts. Each box's text is its name.
@@ -6,7 +8,7 @@ fn reading(boxes: Str) -> Text {
   slide = samples.slide_of(boxes)
   columns = by_columns(slide.texts.map(box => box.rect))
     .map(column => column.map(at => slide.texts[at].paragraphs[0].text).join(""))
-  found = doubts(slide.texts, slide.pictures.map(each => Figure { picture: each }))
+  found = doubts.about_order(slide.texts, slide.pictures.map(each => Figure { picture: each }))
   columns.join(" ") + found.map(each => "; {each.puzzle.name} {each.lines}").join("")
 }
 

@@ -1,8 +1,8 @@
 // Finds the text that may have been meant as a caption, but that left its picture's slide.
 import ./captions { caption_gap, is_above, is_close_beneath, lines_up }
 import ./deck { TextBox }
+import ./doubts { Doubt }
 import ./geometry { Rect }
-import ./order { Doubt }
 import ./remodel { Page }
 
 // `pages` are the slide's new ones. The entries go by the box's line, and then the picture's.

@@ -2,11 +2,12 @@
 import ./captions { Figure }
 import ./close_captions
 import ./deck { Deck, Named, Slide, TextBox }
+import ./doubts { Doubt }
 import ./fill { Fill }
 import ./geometry { Canvases }
 import ./layouts { Layout, Theme }
 import ./marks
-import ./order { Doubt }
+import ./order
 import ./page { Draft, Framed, Pending }
 import ./parted
 import ./pour { Stream }
@@ -308,7 +309,7 @@ fn one_slide(
   unplaced.sort_by(item => item.line())
   unused_layout = if slide.layout?.name == pages[0].layout { none } else { slide.layout }
   loose_boxes: [TextBox] = if slide.is_read_by_rows { [] } else { found.bodies }
-  doubts = order.doubts(loose_boxes, found.figures)
+  all_doubts = doubts.about_order(loose_boxes, found.figures)
     + found.close_captions
     + parted.doubts(loose_boxes, pages)
   Remodeled {
@@ -319,7 +320,7 @@ fn one_slide(
     pages,
     notes: slide.notes,
     unplaced,
-    doubts,
+    doubts: all_doubts,
     unused_layout,
   }
 }

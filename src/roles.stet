@@ -2,10 +2,10 @@
 import ./captions { Figure }
 import ./close_captions
 import ./deck { Picture, Slide, TextBox }
+import ./doubts { Doubt }
 import ./geometry { Canvas }
 import ./guess
 import ./marks
-import ./order { Doubt }
 import ./repeats { Repeats }
 import ./tally { Piece }
 
