@@ -1,8 +1,9 @@
 // Checks a remodeled slide against the original, without relying on how it was made. It shares
 // nothing with tally.stet, so it's a check on how the claims count too.
+import ./aside { Unplaced }
 import ./captions { Figure }
 import ./deck { Picture, Slide }
-import ./remodel { Remodeled, Unplaced }
+import ./remodel { Remodeled }
 import ./samples { heading, items, picture, text }
 import ./syntax { Paragraph }
 import ./themes { company_layouts }

@@ -188,3 +188,8 @@ pub fn Pending.remove_placed(edit self, placed: Draft) {
   if placed.title is none and not @is_continuation { @title = none }
   @is_continuation = true
 }
+
+// Whether one of the layout's picture slots has room for the figure's caption, if it has one.
+pub fn can_frame(layout: Layout, figure: Figure) -> Bool {
+  layout.pictures.any(slot => frame(figure, slot) is not none)
+}

@@ -1,4 +1,5 @@
 // Turns each old slide into one or more new ones, and a list of what couldn't be placed.
+import ./aside { Unplaced, has_frame_for, has_room_for }
 import ./captions { Figure }
 import ./close_captions
 import ./deck { Deck, Named, Slide, TextBox }
@@ -7,10 +8,9 @@ import ./fill { Fill }
 import ./geometry { Canvases }
 import ./layouts { Layout, Theme }
 import ./marks
-import ./order
-import ./page { Draft, Framed, Pending }
+import ./page { Draft, Framed, Pending, can_frame }
 import ./parted
-import ./pour { Stream }
+import ./pour
 import ./repeats { Repeats }
 import ./roles { Roles }
 import ./rows { Row }
@@ -18,29 +18,6 @@ import ./score { Score }
 import ./suffix { Suffix }
 import ./syntax { Paragraph }
 import ./tally { Piece, times_framed, times_unplaced }
-import ./visits { visits_each_once, weight_at }
-
-pub table Reason | message: Str {
-  title          | "the chosen layout has no room for this title"
-  body           | "no body slot can hold this paragraph"
-  picture        | "no layout has a slot for a picture"
-  caption        | "no layout can hold this picture with its caption"
-  footer         | "the chosen layout has no room for this footer"
-  off_slide      | "this lay off the slide"
-  slide_number   | "an old slide number"
-}
-
-pub type Content = text(List<Paragraph>) | figure(Figure)
-pub data Unplaced { reason: Reason, content: Content }
-
-pub fn Unplaced.needs_placing(self) -> Bool { @reason is not :slide_number }
-
-pub fn Unplaced.line(self) -> Int {
-  match @content {
-    :text(paragraphs) => paragraphs[0].line
-    :figure(figure) => figure.picture.line
-  }
-}
 
 // A new slide, with the scores that its layout won against.
 pub data Page {
@@ -195,12 +172,6 @@ spec fn has_rows_as_marked(remodeled: Remodeled, slide: Slide) -> Bool {
   }
 }
 
-spec fn has_room_for(layouts: [Layout], piece: Piece) -> Bool {
-  piece is :paragraph(paragraph) and any layout in layouts {
-    any slot in layout.bodies { fill.lines_in(paragraph, slot) <= slot.lines }
-  }
-}
-
 spec fn places_text(remodeled: Remodeled, layouts: [Layout]) -> Bool {
   every piece: Piece {
     if has_room_for(layouts, piece) {
@@ -208,10 +179,6 @@ spec fn places_text(remodeled: Remodeled, layouts: [Layout]) -> Bool {
         == piece.in_boxes(remodeled.roles.bodies) + piece.by_joining(remodeled.rows)
     }
   }
-}
-
-spec fn has_frame_for(layouts: [Layout], figure: Figure) -> Bool {
-  any layout in layouts { can_frame(layout, figure) }
 }
 
 spec fn places_figures(remodeled: Remodeled, layouts: [Layout]) -> Bool {
@@ -273,11 +240,11 @@ fn one_slide(
   }
 
   found = roles.infer(slide, canvases.source, repeats)
-  var unplaced = never_placed(found)
+  var unplaced = aside.never_placed(found)
   body_rows = if slide.is_read_by_rows { rows.read(found.bodies) } else { [] }
   boxes = boxes_to_place(found.bodies, body_rows)
-  bodies = placeable_text(boxes, theme.layouts, edit unplaced)
-  figures = placeable_figures(found.figures, theme.layouts, edit unplaced)
+  bodies = aside.placeable_text(boxes, theme.layouts, edit unplaced)
+  figures = aside.placeable_figures(found.figures, theme.layouts, edit unplaced)
   columns = bodies.chunks_by(stream => stream.column).map(column => {
     if slide.is_read_by_rows {
       rows.box_lines(body_rows)
@@ -295,7 +262,10 @@ fn one_slide(
   }
 
   pages = all_pages(edit pending, theme, canvases, continued)
-  if pages[0].title is none and found.title is some(box) { unplaced.push(whole_box(:title, box)) }
+  if pages[0].title is none and found.title is some(box) {
+    unplaced.push(aside.whole_box(:title, box))
+  }
+
   spec before = unplaced
   for at, stream in pending.footers {
     invariant every piece: Piece {
@@ -405,180 +375,6 @@ fn all_pages(
   }
 
   pages
-}
-
-// Lists what no layout is asked to hold.
-fn never_placed(found: Roles) -> List<Unplaced> {
-  claim every figure: Figure { times_unplaced(figure, result) == 0 }
-  claim every piece: Piece {
-    piece.in_unplaced(result)
-      == piece.in_boxes(found.off_slide)
-        + piece.in_pictures(found.off_slide_pictures)
-        + piece.in_boxes(found.slide_numbers)
-  }
-
-  found.off_slide.map(box => whole_box(:off_slide, box))
-    + found.off_slide_pictures.map(picture => Unplaced {
-      reason: :off_slide,
-      content: :figure(Figure { picture }),
-    })
-    + found.slide_numbers.map(box => whole_box(:slide_number, box))
-}
-
-fn whole_box(reason: Reason, box: TextBox) -> Unplaced {
-  Unplaced { reason, content: :text(box.paragraphs) }
-}
-
-// Sets aside the paragraphs that no layout could hold, so that the rest of their boxes can go on.
-// The columns are found first, since a missing box could regroup them.
-fn placeable_text(
-  boxes: [TextBox],
-  layouts: [Layout],
-  edit unplaced: List<Unplaced>,
-) -> List<Stream> {
-  claim every figure: Figure {
-    times_unplaced(figure, unplaced) == times_unplaced(figure, old unplaced)
-  }
-
-  claim every piece: Piece {
-    piece.in_streams(result) + piece.in_unplaced(unplaced)
-      == piece.in_boxes(boxes) + piece.in_unplaced(old unplaced)
-  }
-
-  claim every piece: Piece {
-    if has_room_for(layouts, piece) { piece.in_streams(result) == piece.in_boxes(boxes) }
-  }
-
-  var kept = List<Stream>()
-  streams = pour.streams_of(boxes)
-  for at, stream in streams {
-    invariant every piece: Piece {
-      piece.in_streams(kept) + piece.in_unplaced(unplaced)
-        == piece.in_streams(streams[..at]) + piece.in_unplaced(old unplaced)
-    }
-
-    invariant every piece: Piece {
-      if has_room_for(layouts, piece) { piece.in_streams(kept) == piece.in_streams(streams[..at]) }
-    }
-
-    paragraphs = placeable_paragraphs(stream.waiting(), layouts, edit unplaced)
-    if paragraphs.is_empty() { continue }
-    is_top = kept.last()?.column != stream.column
-    kept.push(Stream { box: TextBox { ..stream.box, paragraphs }, column: stream.column, is_top })
-  }
-
-  kept
-}
-
-fn placeable_paragraphs(
-  all: [Paragraph],
-  layouts: [Layout],
-  edit unplaced: List<Unplaced>,
-) -> List<Paragraph> {
-  claim every figure: Figure {
-    times_unplaced(figure, unplaced) == times_unplaced(figure, old unplaced)
-  }
-
-  claim every piece: Piece {
-    piece.in_text(result) + piece.in_unplaced(unplaced)
-      == piece.in_text(all) + piece.in_unplaced(old unplaced)
-  }
-
-  claim every piece: Piece {
-    if has_room_for(layouts, piece) { piece.in_text(result) == piece.in_text(all) }
-  }
-
-  var kept = List<Paragraph>()
-  for paragraph in all {
-    if layouts.any(layout => layout.bodies.any(slot => fill.holds(slot, paragraph))) {
-      kept.push(paragraph)
-    } else {
-      unplaced.push(Unplaced { reason: :body, content: :text([paragraph]) })
-    }
-  }
-
-  kept
-}
-
-// Returns the figures that some layout can hold, in reading order, and sets the others aside.
-fn placeable_figures(
-  figures: [Figure],
-  layouts: [Layout],
-  edit unplaced: List<Unplaced>,
-) -> Deque<Figure> {
-  claim every figure: Figure {
-    result.items().count_of(figure) + times_unplaced(figure, unplaced)
-      == figures.count_of(figure) + times_unplaced(figure, old unplaced)
-  }
-
-  claim every piece: Piece {
-    piece.in_figures(result.items()) + piece.in_unplaced(unplaced)
-      == piece.in_figures(figures) + piece.in_unplaced(old unplaced)
-  }
-
-  claim every figure: Figure {
-    if has_frame_for(layouts, figure) {
-      times_unplaced(figure, unplaced) == times_unplaced(figure, old unplaced)
-    }
-  }
-
-  var kept = Deque<Figure>()
-  turns = order.of_pictures(figures.map(figure => figure.picture.rect))
-  for turn, at in turns {
-    invariant every wanted: Figure {
-      kept.items().count_of(wanted) + times_unplaced(wanted, unplaced)
-        == turns[..turn].sum(done => weight_at(figures, done, each => Int(each == wanted)))
-          + times_unplaced(wanted, old unplaced)
-    }
-
-    invariant every piece: Piece {
-      piece.in_figures(kept.items()) + piece.in_unplaced(unplaced)
-        == turns[..turn].sum(done => weight_at(figures, done, each => piece.in_figure(each)))
-          + piece.in_unplaced(old unplaced)
-    }
-
-    invariant every wanted: Figure {
-      if has_frame_for(layouts, wanted) {
-        times_unplaced(wanted, unplaced) == times_unplaced(wanted, old unplaced)
-      }
-    }
-
-    figure = figures[at]
-    if layouts.any(
-      layout => can_frame(layout, figure)
-        or can_frame(layout.with_bodies_as_captions(_ => true), figure)
-    ) {
-      kept.push_back(figure)
-    } else {
-      reason: Reason = if layouts.all(layout => layout.pictures.is_empty()) {
-        :picture
-      } else {
-        :caption
-      }
-
-      unplaced.push(Unplaced { reason, content: :figure(figure) })
-    }
-  }
-
-  prove every piece: Piece {
-    turns.sum(done => weight_at(figures, done, each => piece.in_figure(each)))
-      == piece.in_figures(figures)
-  } by {
-    visits_each_once(turns, figures, each => piece.in_figure(each))
-  }
-
-  prove every wanted: Figure {
-    turns.sum(done => weight_at(figures, done, each => Int(each == wanted)))
-      == figures.count_of(wanted)
-  } by {
-    visits_each_once(turns, figures, each => Int(each == wanted))
-  }
-
-  kept
-}
-
-fn can_frame(layout: Layout, figure: Figure) -> Bool {
-  layout.pictures.any(slot => page.frame(figure, slot) is not none)
 }
 
 // Each slide gets the best layout for what's left, so a continuation may have a different one.

@@ -1,7 +1,8 @@
 // Tells the user what was discarded, what was guessed and what's left for them to place.
 import printf
 import unicode
-import ./remodel { Remodeled, Unplaced }
+import ./aside { Unplaced }
+import ./remodel { Remodeled }
 import ./score { Score }
 
 const excerpt_width = 40

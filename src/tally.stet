@@ -1,11 +1,12 @@
 // Counts how often a piece of a slide turns up, for the claims that nothing is lost or repeated.
 // Each stage claims that what it hands on has the same count as what it was given.
+import ./aside { Unplaced }
 import ./captions { Figure }
 import ./deck { Picture, Slide, TextBox }
 import ./fill { Fill }
 import ./page { Framed, Pending, figures_in }
 import ./pour { Stream }
-import ./remodel { Page, Remodeled, Unplaced }
+import ./remodel { Page, Remodeled }
 import ./roles { Roles }
 import ./rows { Row }
 import ./syntax { Paragraph }
