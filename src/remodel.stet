@@ -7,8 +7,9 @@ import ./doubts { Doubt }
 import ./fill { Fill }
 import ./geometry { Canvases }
 import ./layouts { Layout, Theme }
+import ./lending
 import ./marks
-import ./page { Draft, Framed, Pending, can_frame }
+import ./page { Draft, Framed, Pending }
 import ./parted
 import ./pour
 import ./repeats { Repeats }
@@ -431,9 +432,9 @@ fn useful_drafts(pending: Pending, theme: Theme, canvases: Canvases) -> List<Dra
     not pending.has_content() or not draft.bodies.fills.is_empty() or not draft.pictures.is_empty()
   }
 
-  borrowers = find_borrowers(pending.figures, theme.layouts)
+  borrowers = lending.find_borrowers(pending.figures, theme.layouts)
   var drafts = theme.layouts.map(layout => {
-    page.draft(pending, lend_bodies(layout, pending.figures, borrowers, canvases), canvases)
+    page.draft(pending, lending.lend_bodies(layout, pending.figures, borrowers, canvases), canvases)
   })
 
   if pending.has_content() {
@@ -441,37 +442,6 @@ fn useful_drafts(pending: Pending, theme: Theme, canvases: Canvases) -> List<Dra
   }
 
   drafts
-}
-
-// A caption that fits no caption slot borrows a body slot, so that it can stay with its picture.
-// Returns the positions of those figures, among the ones that could be on the next slide.
-fn find_borrowers(figures: Deque<Figure>, layouts: [Layout]) -> List<Size> {
-  var borrowers = List<Size>()
-  for at, figure in figures {
-    if layouts.all(layout => layout.pictures.size <= at) { break }
-    if not layouts.any(layout => can_frame(layout, figure)) { borrowers.push(at) }
-  }
-
-  borrowers
-}
-
-// Turns body slots into captions, but only for the picture slots that the borrowers will go to.
-fn lend_bodies(
-  layout: Layout,
-  figures: Deque<Figure>,
-  borrowers: [Size],
-  canvases: Canvases,
-) -> Layout {
-  claim result.is_form_of(layout)
-
-  if borrowers.is_empty() { return layout }
-  lent = layout.with_bodies_as_captions(_ => true)
-  chosen = page.choose_frames(figures, layout.pictures, canvases, (at, slot) => {
-    form = if borrowers.has(at) { lent } else { layout }
-    page.frame(figures[at], form.pictures[slot]) is not none
-  })
-
-  layout.with_bodies_as_captions(slot => borrowers.any(at => chosen.get(at) == slot))
 }
 
 fn page_of(take draft: Draft, take scores: List<Score>, theme: ProofOnly<Theme>) -> Page {
