@@ -1,6 +1,7 @@
 // Writes a remodeled deck as text.
 import ./fill { Fill }
-import ./remodel { Page, Remodeled }
+import ./paging { Page }
+import ./remodel { Remodeled }
 import ./syntax { Paragraph }
 
 pub fn deck_text(slides: [Remodeled]) -> Text {

@@ -3,7 +3,7 @@ import ./captions { caption_gap, is_above, is_close_beneath, lines_up }
 import ./deck { TextBox }
 import ./doubts { Doubt }
 import ./geometry { Rect }
-import ./remodel { Page }
+import ./paging { Page }
 
 // `pages` are the slide's new ones. The entries go by the box's line, and then the picture's.
 pub fn doubts(bodies: [TextBox], pages: [Page]) -> List<Doubt> {

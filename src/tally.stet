@@ -5,8 +5,9 @@ import ./captions { Figure }
 import ./deck { Picture, Slide, TextBox }
 import ./fill { Fill }
 import ./page { Framed, Pending, figures_in }
+import ./paging { Page }
 import ./pour { Stream }
-import ./remodel { Page, Remodeled }
+import ./remodel { Remodeled }
 import ./roles { Roles }
 import ./rows { Row }
 import ./syntax { Paragraph }
