@@ -2,7 +2,7 @@
 import ./aside { Unplaced, has_frame_for, has_room_for }
 import ./captions { Figure }
 import ./close_captions
-import ./deck { Deck, Named, Slide, TextBox }
+import ./deck { Deck, Named, Slide }
 import ./doubts { Doubt }
 import ./geometry { Canvases }
 import ./layouts { Layout, Theme }
@@ -11,6 +11,7 @@ import ./page { Pending }
 import ./paging { Page, keeps_title_words, repeats_first_title }
 import ./parted
 import ./pour
+import ./reading
 import ./repeats { Repeats }
 import ./roles { Roles }
 import ./rows { Row }
@@ -69,7 +70,9 @@ pub fn whole_deck(deck: Deck, theme: Theme, continued: Suffix? = none) -> List<R
   claim every at, each in result { marks.are_obeyed(deck.slides[at], each.roles) }
 
   // The rows hold all of the body if the slide is marked so, and otherwise there are none.
-  claim every at, each in result { has_rows_as_marked(each, deck.slides[at]) }
+  claim every at, each in result {
+    reading.is_as_marked(each.rows, each.roles.bodies, deck.slides[at])
+  }
 
   // A paragraph of the body is placed in a body slot, if any layout has one that can hold it.
   claim every each in result { places_text(each, theme.layouts) }
@@ -116,16 +119,6 @@ pub fn whole_deck(deck: Deck, theme: Theme, continued: Suffix? = none) -> List<R
   deck.slides.map(slide => one_slide(slide, repeats, theme, canvases, continued))
 }
 
-spec fn has_rows_as_marked(remodeled: Remodeled, slide: Slide) -> Bool {
-  if slide.is_read_by_rows {
-    every piece: Piece {
-      piece.in_cells(remodeled.rows) == piece.in_boxes(remodeled.roles.bodies)
-    }
-  } else {
-    remodeled.rows.is_empty()
-  }
-}
-
 spec fn places_text(remodeled: Remodeled, layouts: [Layout]) -> Bool {
   every piece: Piece {
     if has_room_for(layouts, piece) {
@@ -160,7 +153,8 @@ fn one_slide(
     piece.in_remodeled(result) == piece.in_slide(slide) + piece.by_joining(result.rows)
   }
 
-  claim marks.are_obeyed(slide, result.roles) and has_rows_as_marked(result, slide)
+  claim marks.are_obeyed(slide, result.roles)
+    and reading.is_as_marked(result.rows, result.roles.bodies, slide)
   claim repeats_first_title(result.pages, continued) and keeps_captions(result)
   claim keeps_title_words(result.pages, result.roles.title)
   claim places_text(result, theme.layouts) and places_figures(result, theme.layouts)
@@ -174,21 +168,11 @@ fn one_slide(
 
   found = roles.infer(slide, canvases.source, repeats)
   var unplaced = aside.never_placed(found)
-  body_rows = if slide.is_read_by_rows { rows.read(found.bodies) } else { [] }
-  boxes = boxes_to_place(found.bodies, body_rows)
-  bodies = aside.placeable_text(boxes, theme.layouts, edit unplaced)
+  body = reading.of_body(slide, found.bodies, theme.layouts, edit unplaced)
   figures = aside.placeable_figures(found.figures, theme.layouts, edit unplaced)
-  columns = bodies.chunks_by(stream => stream.column).map(column => {
-    if slide.is_read_by_rows {
-      rows.box_lines(body_rows)
-    } else {
-      column.map(stream => stream.box.line)
-    }
-  })
-
   var pending = Pending {
     title: found.title,
-    bodies,
+    bodies: body.streams,
     figures,
     footers: pour.streams_of(found.footers),
     first_layout: slide.layout?.name,
@@ -211,29 +195,18 @@ fn one_slide(
 
   unplaced.sort_by(item => item.line())
   unused_layout = if slide.layout?.name == pages[0].layout { none } else { slide.layout }
-  loose_boxes: [TextBox] = if slide.is_read_by_rows { [] } else { found.bodies }
-  all_doubts = doubts.about_order(loose_boxes, found.figures)
+  all_doubts = doubts.about_order(body.loose_boxes, found.figures)
     + found.close_captions
-    + parted.doubts(loose_boxes, pages)
+    + parted.doubts(body.loose_boxes, pages)
   Remodeled {
     number: slide.number,
     roles: found,
-    rows: body_rows,
-    columns,
+    rows: body.rows,
+    columns: body.columns,
     pages,
     notes: slide.notes,
     unplaced,
     doubts: all_doubts,
     unused_layout,
   }
-}
-
-// The body's own boxes are placed, unless they were read as rows.
-fn boxes_to_place(bodies: [TextBox], body_rows: [Row]) -> List<TextBox> {
-  claim every piece: Piece {
-    piece.in_boxes(result)
-      == if body_rows.is_empty() { piece.in_boxes(bodies) } else { piece.in_rows(body_rows) }
-  }
-
-  if rows.as_one_box(body_rows) is some(box) { [box] } else { bodies }
 }

@@ -77,6 +77,12 @@ test "rows are explained as one column, and only the pictures among them can be 
   ]
 }
 
+test "rows that are all unplaced aren't explained as a column" {
+  source =
+    "slide\nread by rows\n" + text("40 150 300 40", 18, "a") + text("500 150 300 40", 18, "b")
+  expect not report_on(source, "layout Blank", explain: true).contains("column")
+}
+
 test "a deck can't control the terminal" {
   expect report_on("slide\n" + picture("0 0 99 99", "\u{1b}[2J.png"), "layout Blank")
     .ends_with(": \u{fffd}[2J.png\n")
