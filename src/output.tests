@@ -4,6 +4,10 @@ import unicode
 import unicode/wrapping
 import ./audit
 import ./deck
+import ./drawn {
+  Cell, Few, Many, Offers, Part, Place, Room, Style, layouts_of, lines_needed, number_in,
+  offered_layouts,
+}
 import ./layouts
 import ./new_deck { NewDeck }
 import ./report
@@ -11,26 +15,6 @@ import ./samples { picture, remodeled, text }
 import ./suffix
 import ./themes { company_layouts }
 import ./typeset
-
-type Cell = Int where 0 <= it <= 5
-type Few = Int where 1 <= it <= 4
-type Many = Int where 0 <= it <= 12
-
-data Place { column: Cell, row: Cell, columns: Few, rows: Few }
-data Room { place: Place, lines: Few, width: Few }
-
-table Style | before: Str | after: Str {
-  plain     | ""          | ""
-  item      | "- "        | ""
-  sub_item  | "  • "      | ""
-  numbered  | "\t10. "    | "\tcafe\u{301}"
-  wide      | ""          | " 日本語日本語🎉"
-  broken    | ""          | "\u{b}next"
-  lead_in   | ""          | ":"
-  mixed     | " 2) "      | "   日本\u{2028} 語"
-}
-
-fn Style.around(self, words: Str) -> Text { "{@before}{words}{@after}" }
 
 // A box's paragraphs take turns at its two styles.
 type Item =
@@ -40,11 +24,6 @@ type Item =
   | footer(Cell, Style)
   | note
   | new_slide
-
-type Part = title(Room) | body(Room) | frame(Place, Room?) | small_print(Room) | new_layout
-
-fn Place.numbers(self) -> Text { "{@column * 200} {@row * 95} {@columns * 150} {@rows * 70}" }
-fn Room.numbers(self) -> Text { "{@place.numbers()} lines {@lines} width {@width * 12}" }
 
 // Every piece of text has its own name, such as s2n7p0 for slide 2, item 7, paragraph 0.
 fn name_in(paragraph: Str) -> Str {
@@ -93,37 +72,6 @@ fn sample_of(items: [Item]) -> Sample {
 
   sample
 }
-
-// A slot's name gives its room, as in 5:3:24 for part 5, with 3 lines of 24 characters.
-fn layouts_of(parts: [Part]) -> Text {
-  var source = "layout first\n", has_title = false
-  for at, part in parts {
-    match part {
-      :title(room) => {
-        if not has_title { source.add(slot_line("title", at, room)) }
-        has_title = true
-      }
-      :body(room) => source.add(slot_line("body", at, room))
-      :small_print(room) => source.add(slot_line("footer", at, room))
-      :frame(place, caption) => {
-        source.add("picture {at} {place.numbers()}\n")
-        if caption is some(room) { source.add(slot_line("caption", at, room)) }
-      }
-      :new_layout => {
-        source.add("layout {at}\n")
-        has_title = false
-      }
-    }
-  }
-
-  source
-}
-
-fn slot_line(kind: Str, at: Int, room: Room) -> Text {
-  "{kind} {at}:{room.lines}:{room.width * 12} {room.numbers()}\n"
-}
-
-fn number_in(word: Str) -> Int { word.to_int() else panic("not a number") }
 
 // The text fits its slot, and the header, which ends as in "lines 2 of 8", tells the truth.
 fn check_lines(held: [Text], lines: Int, width: Int, header: [Text]) {
@@ -211,11 +159,6 @@ test "the example's layouts leave no paragraph or picture unplaced" (items: List
   }
 }
 
-// Text that's too wide for the slot counts as too long for it.
-fn lines_needed(paragraphs: [Paragraph], slot: layouts.TextSlot) -> Int {
-  paragraphs.sum(each => typeset.lines_of(each.text, slot.width)?.size else slot.lines + 1)
-}
-
 data Footer { column: Cell, is_lower: Bool, length: Many, style: Style }
 
 test "a footer is only unplaced if no footer slot has room left" (
@@ -296,22 +239,6 @@ test "a caption only borrows a body slot that it needs, and that's by its own pi
       expect caption.slot.rect.gap_to(own.rect) <= caption.slot.rect.gap_to(other.rect)
     }
   }
-}
-
-// A layout. Its title slot may be too small for the title, but a body slot always holds an item.
-data Offer { title: Room?, body: Room?, frames: Cell }
-type Offers = List<Offer> where 1 <= it.size <= 5
-
-fn offered_layouts(offers: [Offer]) -> Text {
-  var source = ""
-  for at, offer in offers {
-    source.add("layout {at}\n")
-    if offer.title is some(room) { source.add(slot_line("title", 0, room)) }
-    if offer.body is some(room) { source.add(slot_line("body", 1, room)) }
-    for frame in 0..offer.frames { source.add("picture {frame} {frame * 150} 300 140 100\n") }
-  }
-
-  source
 }
 
 test "a titled slide starts on the best titled layout that holds some of it" (
