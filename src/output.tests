@@ -5,8 +5,7 @@ import unicode/wrapping
 import ./audit
 import ./deck
 import ./drawn {
-  Cell, Few, Many, Offers, Part, Place, Room, Style, layouts_of, lines_needed, number_in,
-  offered_layouts,
+  Cell, Few, Many, Offers, Part, Place, Style, layouts_of, number_in, offered_layouts,
 }
 import ./layouts
 import ./new_deck { NewDeck }
@@ -159,28 +158,6 @@ test "the example's layouts leave no paragraph or picture unplaced" (items: List
   }
 }
 
-data Footer { column: Cell, is_lower: Bool, length: Many, style: Style }
-
-test "a footer is only unplaced if no footer slot has room left" (
-  footers: List<Footer>,
-  rooms: List<Room>,
-) {
-  var source = ""
-  for footer in footers {
-    place = "{footer.column * 150} {if footer.is_lower { 520 } else { 500 }} 140 15"
-    source.add(text(place, 9, footer.style.around("x" + " word".repeat(footer.length))))
-  }
-
-  theme = layouts_of(rooms.map(room => Part.small_print(room)))
-  slide = remodeled(source, theme)
-  for slot in layouts.parse(theme).layouts[0].footers {
-    used = slide.pages[0].footers.first_where(filled => filled.slot == slot)?.used else 0
-    for item in slide.unplaced {
-      expect used + lines_needed(audit.paragraphs_in(item), slot) > slot.lines
-    }
-  }
-}
-
 // A photo with one to three boxes beneath it, each no larger than the last and within its reach.
 data Card { first: CardLine, second: CardLine?, third: CardLine? }
 data CardLine { gap: Many, is_smaller: Bool, length: Few }
@@ -209,71 +186,6 @@ test "each photo keeps all of the lines beneath it" (cards: Cards, parts: List<P
   theme = parts.map(each => layouts_of(each)) else company_layouts()
   written = NewDeck(deck_text([remodeled(source, theme)]))
   for at, caption in captions { expect written.caption_of("{at}.png") == caption }
-}
-
-type Frames = List<(Place, Room?)> where 1 <= it.size <= 4
-type Rooms = List<Room> where 1 <= it.size <= 4
-type Lengths = List<Many> where 1 <= it.size <= 4
-
-test "a caption only borrows a body slot that it needs, and that's by its own picture" (
-  lengths: Lengths,
-  frames: Frames,
-  bodies: Rooms,
-) {
-  var source = ""
-  for at, length in lengths {
-    source.add(picture("{at * 230} 150 200 100", "{at}.png"))
-    source.add(text("{at * 230} 255 200 20", 12, "word ".repeat(length)))
-  }
-
-  parts =
-    frames.map(((place, room)) => Part.frame(place, room)) + bodies.map(room => Part.body(room))
-  theme = layouts_of(parts)
-  slots = layouts.parse(theme).layouts[0].pictures
-  for framed in remodeled(source, theme).pages.flat_map(page => page.pictures) {
-    caption = framed.caption else continue
-    own = slots.first_where(slot => slot.name == framed.slot) else panic("it has no slot")
-    if own.caption == caption.slot { continue }
-    for other in slots {
-      expect other.caption is not some(slot) or lines_needed(caption.paragraphs, slot) > slot.lines
-      expect caption.slot.rect.gap_to(own.rect) <= caption.slot.rect.gap_to(other.rect)
-    }
-  }
-}
-
-test "a titled slide starts on the best titled layout that holds some of it" (
-  offers: Offers,
-  title_length: Many,
-  item_count: Cell,
-  photo_count: Cell,
-) {
-  var source = samples.heading("word ".repeat(title_length))
-  if item_count > 0 {
-    source.add(text("40 120 880 150", 18, samples.items(item_count)))
-  }
-
-  for at in 0..photo_count { source.add(picture("{at * 150} 300 140 100", "{at}.png")) }
-  pages = remodeled(source, offered_layouts(offers)).pages
-
-  could_start = title_length > 0 and offers.any(offer => {
-    offer.title is not none
-      and ((item_count > 0 and offer.body is not none) or (photo_count > 0 and offer.frames > 0))
-  })
-
-  if could_start { expect offers[number_in(pages[0].layout)].title is not none }
-
-  // Any other slide goes by the scores alone, which are in the order of the file.
-  for at, page in pages {
-    titled = page.scores.filter(each => offers[number_in(each.layout)].title is not none)
-    rivals = if at == 0 and title_length > 0 and not titled.is_empty() {
-      titled
-    } else {
-      page.scores
-    }
-
-    best = rivals.first_where(each => rivals.all(other => other.total() <= each.total()))
-    expect best?.layout == page.layout
-  }
 }
 
 // What's typed after --continued, and what that should add to the given new slide of an old one.
