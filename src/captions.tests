@@ -1,5 +1,8 @@
-// Checks on drawn slides which picture each caption goes to.
+// Checks on drawn slides which picture each caption goes to, and which boxes it takes in.
 import ./audit
+import ./drawn { Few, Many, Part, layouts_of }
+import ./new_deck { NewDeck }
+import ./output
 import ./remodel { Remodeled }
 import ./report
 import ./samples { picture, text }
@@ -57,6 +60,38 @@ test "each photo in a grid keeps its caption, if they're all on one side" (
   })
 
   expect found.sorted() == expected
+}
+
+// A photo with one to three boxes beneath it, each no larger than the last and within its reach.
+data Portrait { first: PortraitLine, second: PortraitLine?, third: PortraitLine? }
+data PortraitLine { gap: Many, is_smaller: Bool, length: Few }
+type Portraits = List<Portrait> where it.size <= 8
+
+fn Portrait.lines(self) -> List<PortraitLine> {
+  [some(@first), @second, @third].filter_map(line => line)
+}
+
+test "each photo keeps all of the lines beneath it" (portraits: Portraits, parts: List<Part>?) {
+  var source = "", captions = List<List<Text>>()
+  for at, portrait in portraits {
+    left = 20 + at % 4 * 230
+    var top = 20 + at / 4 * 230, font = 14, caption = List<Text>()
+    source.add(picture("{left} {top} 200 100", "{at}.png"))
+    top += 100
+    for number, line in portrait.lines() {
+      if line.is_smaller { font -= 1 }
+      words = "c{at}p{number}" + " word".repeat(line.length)
+      source.add(text("{left} {top + line.gap} 200 18", font, words))
+      caption.push(words)
+      top += line.gap + 18
+    }
+
+    captions.push(caption)
+  }
+
+  theme = parts.map(each => layouts_of(each)) else company_layouts()
+  written = NewDeck(output.deck_text([samples.remodeled(source, theme)]))
+  for at, caption in captions { expect written.caption_of("{at}.png") == caption }
 }
 
 // The rest is a slow model of the rule in README.md, which shares no code with the program. Boxes

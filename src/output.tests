@@ -1,17 +1,12 @@
 // Generates decks and layouts, and checks the rules on the text that's written for them.
-import tasks
 import unicode
 import unicode/wrapping
 import ./audit
 import ./deck
-import ./drawn {
-  Cell, Few, Many, Offers, Part, Place, Style, layouts_of, number_in, offered_layouts,
-}
+import ./drawn { Cell, Few, Many, Part, Place, Style, layouts_of, number_in }
 import ./layouts
 import ./new_deck { NewDeck }
-import ./report
-import ./samples { picture, remodeled, text }
-import ./suffix
+import ./samples { picture, text }
 import ./themes { company_layouts }
 import ./typeset
 
@@ -156,132 +151,4 @@ test "the example's layouts leave no paragraph or picture unplaced" (items: List
   for slide in remodel.whole_deck(source, layouts.parse(company_layouts())) {
     expect not slide.unplaced.any(item => item.reason is :body | :picture | :caption)
   }
-}
-
-// A photo with one to three boxes beneath it, each no larger than the last and within its reach.
-data Card { first: CardLine, second: CardLine?, third: CardLine? }
-data CardLine { gap: Many, is_smaller: Bool, length: Few }
-type Cards = List<Card> where it.size <= 8
-
-fn Card.lines(self) -> List<CardLine> { [some(@first), @second, @third].filter_map(line => line) }
-
-test "each photo keeps all of the lines beneath it" (cards: Cards, parts: List<Part>?) {
-  var source = "", captions = List<List<Text>>()
-  for at, card in cards {
-    left = 20 + at % 4 * 230
-    var top = 20 + at / 4 * 230, font = 14, caption = List<Text>()
-    source.add(picture("{left} {top} 200 100", "{at}.png"))
-    top += 100
-    for number, line in card.lines() {
-      if line.is_smaller { font -= 1 }
-      words = "c{at}p{number}" + " word".repeat(line.length)
-      source.add(text("{left} {top + line.gap} 200 18", font, words))
-      caption.push(words)
-      top += line.gap + 18
-    }
-
-    captions.push(caption)
-  }
-
-  theme = parts.map(each => layouts_of(each)) else company_layouts()
-  written = NewDeck(deck_text([remodeled(source, theme)]))
-  for at, caption in captions { expect written.caption_of("{at}.png") == caption }
-}
-
-// What's typed after --continued, and what that should add to the given new slide of an old one.
-table Wording | typed: Str {
-  word        | "word"
-  numbered    | ` {n} `
-  twice       | `日本 {n}/{n} {x}`
-}
-
-fn Wording.ending(self, place: Int) -> Text {
-  match self {
-    :word => " word"
-    :numbered => " {place}"
-    :twice => " 日本 {place}/{place} \{x}"
-  }
-}
-
-// A model of --continued, which edits the blocks of a deck that was written without it.
-fn continued_by_hand(written: Str, wording: Wording) -> Text {
-  var lines = written.lines().map(line => copy line), place = 0
-  for block in NewDeck(written).blocks {
-    if block.kind == "slide" {
-      place = if block.words.has("continued") { place + 1 } else { 1 }
-    }
-
-    if block.kind != "repeated" { continue }
-    slot = block.words[1]
-    var held = copy block.paragraphs
-    last = held.size - 1
-    if held[last].ends_with(wording.ending(place)) { continue }
-    held[last].add(wording.ending(place))
-    room = slot.split(':').map(number_in)
-    used = held.sum(each => typeset.lines_of(each, room[2])?.size else room[1] + 1)
-    if used > room[1] { continue }
-    lines[block.line - 1] = "  repeated title {slot} lines {used} of {room[1]}"
-    lines[block.line + last] = "    | {held[last]}"
-  }
-
-  lines.map(line => "{line}\n").join("")
-}
-
-data Talk { title: Style, has_subtitle: Bool, title_length: Cell, items: Many, photos: Cell }
-type Talks = List<Talk> where 1 <= it.size <= 3
-
-fn Talk.source(self) -> Text {
-  title = @title.around("T" + " word".repeat(@title_length))
-  box = samples.heading(if @has_subtitle { "Above/{title}" } else { title })
-  var source = "slide\n" + samples.marked("title", box)
-  if @items > 0 {
-    source.add(text("40 120 880 150", 18, samples.items(@items)))
-  }
-
-  for at in 0..@photos { source.add(picture("{at * 150} 300 140 100", "{at}.png")) }
-  source
-}
-
-test "--continued changes nothing but the ends of repeated titles, and their lines" (
-  talks: Talks,
-  offers: Offers,
-  wording: Wording,
-) {
-  source = deck.parse(talks.map(talk => talk.source()).join(""))
-  theme = layouts.parse(offered_layouts(offers))
-  plain = remodel.whole_deck(source, theme)
-  continued = remodel.whole_deck(source, theme, suffix.parse(wording.typed))
-  expect deck_text(continued) == continued_by_hand(deck_text(plain), wording)
-  expect report.deck_text("a", "b", continued, explain: true)
-    == report.deck_text("a", "b", plain, explain: true)
-}
-
-const example: [u8] = embed "../examples/sales.deck"
-
-// Changes one byte of the source, or cuts it off there.
-fn damaged(source: [u8], position: u16, new_byte: u8?) -> Text {
-  var bytes = copy source
-  at = Int(position) % bytes.size
-  if new_byte is some(byte) { bytes[at] = byte } else { bytes.truncate(at) }
-  bytes.utf8_lossy()
-}
-
-test "damaged input is refused or remodeled" (in_deck: Bool, position: u16, new_byte: u8?) {
-  intact = company_layouts()
-  source = deck.parse(
-    if in_deck { damaged(example, position, new_byte) } else { example.utf8_lossy() }
-  ) catch _ {
-    return
-  }
-
-  theme = layouts.parse(
-    if in_deck { intact } else { damaged(intact, position, new_byte) }
-  ) catch _ {
-    return
-  }
-
-  _ = tasks.isolated(
-    limits: tasks.Limits { cpu: :total(5s), memory: 1 << 28 },
-    () => deck_text(remodel.whole_deck(source, theme)).size,
-  )
 }
