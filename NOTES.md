@@ -38,7 +38,6 @@ Marks:
 
 Order:
 - Body and footer slots are ordered by their positions, as boxes of text are. A box that ends up unplaced still counts in finding the columns.
-- The order is reported as uncertain for a grid, and for boxes that overlap, are staggered, are side by side within a column, are in rows that don't line up or lie on a picture.
 - A slide's entries on body text come before those on pictures. They end with grids beside tall boxes, then rows that don't line up, and then boxes that are read straight after one that's higher and to their right. An entry for text on a picture can be the one that already names all of the boxes.
 - A box is beside another if their heights overlap and their widths don't. A grid counts as reported already if entries for grids name every box in its rows of two or more.
 - Close captions are reported after the entries on pictures, in the order of their lines, even if they're unplaced. The other picture may be a logo or an icon that's discarded, but not a rule or a background. A mark overrides that: a picture that it keeps counts, and one that it discards doesn't.
@@ -55,7 +54,7 @@ Placing:
 - A box with no heading takes the slot beneath its own from a later column, if more of it fits there.
 - Speaker notes go on the first slide only.
 - The text that's bound for one slot isn't broken before a sub-item, or after a heading or a colon, unless that would move more than half of the slot's paragraphs. For this, a heading may also lie above the columns that it introduces.
-- A title that isn't on the first slide is unplaced. A continuation repeats it, if its layout has room.
+- A title that isn't on the first slide is unplaced, and isn't repeated.
 - A footer is placed once, and no slide is added just to hold it. It doesn't outrank a better score, so a layout with no room for it can win. One that gets no room in its own slot goes to the nearest footer slot that has room for all of it.
 - A caption that fits no caption slot takes the body slot nearest to its picture, but never one that's nearer to another picture slot. If that fails too, both are unplaced.
 - Lines wrap at spaces, and inside a word that's wider than the slot. A list item hangs clear of its marker. A wide character counts as 2 and a tab as 4, and a vertical tab or another line separator forces a break.
