@@ -1,7 +1,7 @@
 // Where a caption may lie, and how it grows from its first box. pairing.stet chooses that box.
 import ./deck { Picture, TextBox }
 import ./geometry { Canvas, Rect, point }
-import ./labels { Candidate, is_footer, is_label, positions_where }
+import ./labels { Candidate, is_footer, is_label, positions_where, times_in }
 
 // A picture travels with the boxes of its caption, if it has one. They go from the top.
 pub data Figure { picture: Picture, caption: List<TextBox> = [] }
@@ -47,10 +47,20 @@ pub fn grow(
   edit texts: List<Candidate>,
   canvas: Canvas,
 ) -> List<Candidate> {
+  claim result.size > 0 and result[0].at == label.at
+  claim every at: Size {
+    times_in(result, at) + times_in(texts, at) == Int(label.at == at) + times_in(old texts, at)
+  }
+
   var caption: List<Candidate> = [label]
   if not is_at_foot(label.box, picture) { return caption }
   var paragraphs = copy label.box.paragraphs
   loop {
+    // Each box that the caption gains is one that `texts` loses.
+    invariant every at: Size {
+      times_in(caption, at) + times_in(texts, at) == Int(label.at == at) + times_in(old texts, at)
+    }
+
     decreases texts.size
 
     last = caption[caption.size - 1].box

@@ -14,6 +14,10 @@ const max_label_characters = 200
 // A box that could still be the title or part of a caption, and its position in the slide's list.
 pub data Candidate { at: Size, box: read TextBox }
 
+pub spec fn times_in(candidates: [Candidate], at: Size) -> Int {
+  candidates.count(each => each.at == at)
+}
+
 // A label is a few words, and not a list or a passage.
 pub fn is_label(paragraphs: [Paragraph]) -> Bool {
   paragraphs.size <= max_label_paragraphs

@@ -1,22 +1,43 @@
 // Pairs pictures with the labels that begin their captions.
 import ./captions { caption_gap, is_at_foot }
 import ./geometry { Rect }
-import ./labels { Candidate, is_label, small_type, usual_font }
+import ./labels { Candidate, is_label, small_type, times_in, usual_font }
 
 data Pairing { gap: Int, picture: Size, text: Size, is_at_foot: Bool }
+
+spec fn times_among(labels: [Candidate?], at: Size) -> Int {
+  labels.count(each => each is some(label) and label.at == at)
+}
 
 // Returns the label in small type that each picture is paired with, and removes those from `texts`.
 // The pairs of the better trial are made first, and then the rest, nearest first.
 pub fn take_labels(pictures: [Rect], edit texts: List<Candidate>) -> List<Candidate?> {
+  claim result.size == pictures.size
+
+  // Each box is either one picture's label or still in `texts`.
+  claim every at: Size {
+    times_among(result, at) + times_in(texts, at) == times_in(old texts, at)
+  }
+
   var labels = List<Candidate?>.filled(pictures.size, none)
   var unpaired = texts.map(each => some(each))
   pairings = nearest_pairings(pictures, texts)
   for pairing in better_trial(pairings) + pairings {
+    invariant every at: Size {
+      times_among(labels, at) + times_among(unpaired, at) == times_in(texts, at)
+    }
+
     edit label = labels[pairing.picture]
     if label is none { label = unpaired[pairing.text].take() }
   }
 
-  texts = unpaired.filter_map(each => each)
+  texts.clear()
+  for done, each in unpaired {
+    invariant every at: Size { times_in(texts, at) == times_among(unpaired[..done], at) }
+
+    if each is some(left) { texts.push(left) }
+  }
+
   labels
 }
 
