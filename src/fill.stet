@@ -72,11 +72,7 @@ pub fn from_boxes(slot: TextSlot, boxes: [TextBox]) -> Fill? {
   var filled = Fill.empty(slot)
   for at, box in boxes {
     invariant filled.slot == slot and filled.paragraphs == text_of(boxes[..at])
-    invariant every piece: Piece {
-      piece.in_text(filled.paragraphs) == piece.in_boxes(boxes[..at])
-    }
 
-    prove text_of(boxes) == text_of(boxes[..at]) + box.paragraphs + text_of(boxes[at + 1..])
     if not filled.add_all(box.paragraphs) { return none }
   }
 

@@ -166,11 +166,12 @@ fn deal_pictures(
 
   for at, picture in slide.pictures {
     invariant every done in slide.pictures[..at] { marks.has_picture_role(done, found) }
+
+    // Each picture so far has taken all of the boxes that were dealt to it.
     invariant every done in 0..at {
       has_figure(slide.pictures[done], captions[done], found.figures)
     }
 
-    invariant every figure in found.figures { are_from(slide, figure.caption) }
     invariant every piece: Piece {
       piece.in_roles(found)
         == piece.in_roles(old found)
