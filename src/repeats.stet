@@ -23,4 +23,4 @@ pub fn Repeats.has_picture(self, picture: Picture) -> Bool {
   @pictures.get((picture.rect, picture.file)) is some(count) and count > 1
 }
 
-pub fn words_of(box: TextBox) -> Text { box.paragraphs.map(each => each.text).join("\n") }
+pub fn words_of(box: TextBox) -> Text { box.paragraphs.map(each => each.text[..]).join("\n") }
